@@ -1,20 +1,38 @@
-// These tests run the real server on a simulated network, disk and clock.
-import server/scenarios { TestClient, anonymous, as_user, kill, start }
+// Tests of every route at once. Those of one feature are beside its routes.
+import server/access_test { Customer }
+import server/request_search
+import server/scenarios
+import ./scene { hire, logged_in, with_server }
 
-fn with_server(scene: fn()) { scenarios.run(main, scene) }
+with scenarios
 
-fn sign_up(name: Str) -> TestClient {
-  as_user(name).with_login(anonymous().post("/join", "name={name}&password={name}+password", :form))
+// The access test sets up two customers on one server. Here they're colleagues, who share it all.
+fn set_up(name: Str) -> Customer {
+  admin = logged_in("root")
+  manager = hire(admin, "{name}-manager", :manager).client
+  planner = hire(admin, "{name}-planner", :planner).client
+  author = hire(admin, "{name}-author", :author).client
+  visitor = hire(admin, "{name}-visitor", :visitor).client
+  expect planner.post("/causes", "\{\"name\":\"{name}\"}").status() == 201
+  passwords = "\{\"old_password\":\"{name}-spare password\",\"password\":\"a better one\"}"
+  expect hire(admin, "{name}-spare", :author).client.post("/password", passwords).status() == 200
+  Customer {
+    people: [manager, planner, author, visitor],
+    staff: [admin],
+    staff_only: ["/people/:id/role"],
+    refused: [
+      (visitor, "/* except /join /login /logout /password /healthz"),
+      (author, "POST PUT /* except /join /login /logout /password"),
+    ],
+  }
 }
 
-test "a cause has one spelling, and survives a crash" with scenarios {
-  with_server(() => {
-    pat = sign_up("pat")
-    expect pat.post("/causes", `{"name":"spring-sale"}`).status() == 201
-    expect pat.post("/causes", `{"name":"Spring Sale"}`).status() == 400
+test "each role is kept to its own routes" {
+  set_time_limit(5m)
+  access_test.run(with_server, set_up, [:shared("/*")])
+}
 
-    kill()
-    start([])
-    expect pat.post("/causes", `{"name":"spring-sale"}`).status() == 409
-  })
+test "no sequence of requests breaks a rule or gets a 500" (seed: request_search.Seed) {
+  set_time_limit(5m)
+  request_search.run(with_server, seed, set_up)
 }

@@ -1,6 +1,7 @@
 // The stored data, and the rules that every change to it has to follow.
 import server/saved_state { Tx }
 import server/store
+import ./access { acts_as }
 
 // A cause has one spelling, so that two claims about it can't pass as different.
 pub type CauseName = Text
@@ -24,5 +25,8 @@ pub State is saved_state.Stored {
     State { causes } = after  // A new table won't compile until it's listed here.
 
     tx.guard_rule("a cause is never changed", causes.all_old_rows(before.causes, _ => false))
+
+    by_planner = causes.all_changes(before.causes, (_, _, _) => acts_as(tx, :planner))
+    tx.guard_rule("only a planner adds a cause", by_planner)
   }
 }

@@ -1,16 +1,30 @@
 // The list of causes that an adjustment may name.
 import error
 import json { Json }
-import server/http { Created, Reply, Request, Response, SignedIn }
+import server/http { Created, Reply, Request, Response }
 import server/verbs { Verbs }
+import /src/access { Author, Planner }
 import /src/state { CauseName, Note, database }
+import ./paging { Page, Wanted }
 
-pub fn add_routes(edit router: http.Router<Text>) { router.write("POST /causes", add) }
+pub fn add_routes(edit router: http.Router<Text>) {
+  router.read("GET /causes", list)
+  router.write("POST /causes", add)
+}
 
 data Cause is Json { name: CauseName, description: Note = "" }
 
-fn add(caller: SignedIn<Text>, request: Request, cause: Cause) -> Response {
-  database.write(request, caller, (state, _) => {
+fn list(_: Author, request: Request, wanted: Wanted) -> Page<Cause> {
+  database.read(request, state => {
+    page = state.causes.all()
+      .page(wanted.cursor, wanted.limit, (name, description) => { Cause { name, description } })
+
+    Page { items: page.items, next: page.next }
+  })
+}
+
+fn add(planner: Planner, request: Request, cause: Cause) -> Response {
+  database.write(request, planner.caller, (state, _) => {
     if state.causes.has(cause.name) {
       fail error.conflict("there's already a cause with that name", code: "taken")
     }

@@ -1,0 +1,29 @@
+import server/scenarios { anonymous, as_user }
+import /src/scene { hire, logged_in, with_server }
+
+with scenarios
+
+test "someone who joins sees nothing until the admin gives them a role" {
+  with_server(() => {
+    admin = logged_in("root")
+    ann = hire(admin, "ann", :visitor)
+    expect anonymous().get("/people").status() == 401
+    expect ann.client.get("/people").status() == 403
+
+    expect admin.put("/people/{ann.id}/role", `{"role":"manager"}`).text_at("role") == "manager"
+    expect ann.client.get("/people").int_at("items.size") == 2
+    expect ann.client.put("/people/{ann.id}/role", `{"role":"admin"}`).status() == 403
+
+    expect admin.put("/people/{ann.id}/role", `{"role":"visitor"}`).status() == 200
+    expect ann.client.get("/people").status() == 403
+  })
+}
+
+test "a new password ends the old sessions" {
+  with_server(() => {
+    admin = logged_in("root")
+    changed = admin.post("/password", `{"old_password":"root password","password":"a better one"}`)
+    expect admin.get("/people").status() == 401
+    expect as_user("root").with_login(changed).get("/people").status() == 200
+  })
+}
