@@ -19,5 +19,6 @@ pub fn role_with_rank(rank: Int) -> Role {
 // A handler takes one of these to say who may call it.
 pub type Author = verbs.HasRole<Text, 1>
 pub type Planner = verbs.HasRole<Text, 2>
+pub type Manager = verbs.HasRole<Text, 3>
 
 pub fn acts_as(tx: Tx, role: Role) -> Bool { tx.role >= role.rank }

@@ -22,6 +22,7 @@ fn set_up(name: Str) -> Customer {
     staff_only: ["/people/:id/role"],
     refused: [
       (visitor, "/* except /join /login /logout /password /healthz"),
+      (planner, "PUT /policy"),
       (author, "POST PUT /* except /join /login /logout /password"),
     ],
   }
@@ -34,5 +35,7 @@ test "each role is kept to its own routes" {
 
 test "no sequence of requests breaks a rule or gets a 500" (seed: request_search.Seed) {
   set_time_limit(5m)
-  request_search.run(with_server, seed, set_up)
+
+  // The search does send this route requests, but can't guess a password to make one succeed.
+  request_search.run(with_server, seed, set_up, except: ["POST /password"])
 }

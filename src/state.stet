@@ -2,6 +2,7 @@
 import server/saved_state { Tx }
 import server/store
 import ./access { acts_as }
+import ./policy { Policy, first_policy }
 
 // A cause has one spelling, so that two claims about it can't pass as different.
 pub type CauseName = Text
@@ -11,6 +12,7 @@ pub type CauseName = Text
 pub type Note = Text where it.size <= 2_000
 
 pub type State {
+  pub policy: Policy = first_policy,
   pub causes: store.Table<Text, Note> = store.Table(),  // descriptions, by name
 }
 
@@ -22,8 +24,12 @@ pub State is saved_state.Stored {
   keeps_members = true
 
   fn rules(before: State, after: State, edit tx: Tx) {
-    State { causes } = after  // A new table won't compile until it's listed here.
+    State { policy, causes } = after  // A new table won't compile until it's listed here.
 
+    tx.guard_rule(
+      "only a manager sets the policy",
+      policy == before.policy or acts_as(tx, :manager),
+    )
     tx.guard_rule("a cause is never changed", causes.all_old_rows(before.causes, _ => false))
 
     by_planner = causes.all_changes(before.causes, (_, _, _) => acts_as(tx, :planner))
