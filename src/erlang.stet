@@ -1,5 +1,6 @@
 // The Erlang C queue formula, which turns half an hour's calls into the agents needed.
 import json { Json }
+import ./period { interval_seconds }
 
 pub const max_calls = 100_000
 
@@ -21,8 +22,6 @@ pub data Service {
 }
 
 pub Service is Json
-
-const interval_seconds = 1_800
 
 // Returns the fewest agents who meet the service's target.
 pub fn agents_needed(calls: Calls, service: Service) -> Size {

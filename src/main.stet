@@ -12,12 +12,14 @@ import server/saved_state
 import ./access { Role }
 import ./routes/accounts
 import ./routes/causes
+import ./routes/forecasts
 import ./routes/policies
 import ./state { database }
 
 fn add_routes(edit router: http.Router<Text>) {
   accounts.add_routes(edit router)
   causes.add_routes(edit router)
+  forecasts.add_routes(edit router)
   policies.add_routes(edit router)
   router.health("/healthz", () => true)
 }

@@ -2,7 +2,7 @@
 import server/access_test { Customer }
 import server/request_search
 import server/scenarios
-import ./scene { hire, logged_in, with_server }
+import ./scene { at, counts, hire, logged_in, with_server }
 
 with scenarios
 
@@ -14,6 +14,8 @@ fn set_up(name: Str) -> Customer {
   author = hire(admin, "{name}-author", :author).client
   visitor = hire(admin, "{name}-visitor", :visitor).client
   expect planner.post("/causes", "\{\"name\":\"{name}\"}").status() == 201
+  expect planner.put("/baseline", counts("09T09:00", [100, 100, 100, 100])).status() == 204
+  expect author.get("/forecast?from={at("09T09:00")}&to={at("09T11:00")}").status() == 200
   passwords = "\{\"old_password\":\"{name}-spare password\",\"password\":\"a better one\"}"
   expect hire(admin, "{name}-spare", :author).client.post("/password", passwords).status() == 200
   Customer {

@@ -1,6 +1,7 @@
 // What managers decide once for the whole call center.
 import json { Json }
 import ./erlang { Service }
+import ./period { Interval, start_of }
 
 pub type NoticeHours = Int where 0 <= it <= 8_760
 pub type AgentLimit = Int where 0 <= it <= 1_000_000
@@ -25,4 +26,10 @@ pub const first_policy = Policy {
   starting_limit: 3,
   highest_limit: 20,
   calls_per_step: 100,
+}
+
+pub fn Policy.is_late(self, from: Interval, now: Moment) -> Bool {
+  claim result == (from * 1_800_000_000 - now.micros() < @notice_hours * 3_600_000_000)
+
+  start_of(from).micros() - now.micros() < @notice_hours * 3_600_000_000
 }

@@ -1,5 +1,6 @@
 // Helpers for tests that run the real server on a simulated network, disk and clock. A scene begins
 // on Monday 2027-03-01, just after 09:00 UTC.
+import json
 import server/scenarios { Reply, TestClient, anonymous, as_user }
 import ./access { Role }
 import ./main
@@ -21,4 +22,50 @@ pub fn hire(admin: TestClient, name: Str, role: Role) -> Person {
   id = joined.text_at("id")
   expect admin.put("/people/{id}/role", "\{\"role\":\"{role}\"}").status() == 200
   Person { id, client: as_user(name).with_login(joined) }
+}
+
+// Ann and Bo are authors, Pat and Quinn are planners, and Meg is a manager.
+pub data Center {
+  ann: TestClient,
+  bo: TestClient,
+  pat: TestClient,
+  quinn: TestClient,
+  meg: TestClient,
+}
+
+// The causes are "sale" and "bills". On Tuesday the 9th, the four half hours from 09:00 have a
+// baseline of 100 calls each, which need 21 agents.
+pub fn with_center(scene: fn(Center)) {
+  with_server(() => {
+    admin = logged_in("root")
+    center = Center {
+      ann: hire(admin, "ann", :author).client,
+      bo: hire(admin, "bo", :author).client,
+      pat: hire(admin, "pat", :planner).client,
+      quinn: hire(admin, "quinn", :planner).client,
+      meg: hire(admin, "meg", :manager).client,
+    }
+
+    for name in ["sale", "bills"] {
+      expect center.pat.post("/causes", json.object().put("name", name).finish()).status() == 201
+    }
+
+    expect center.pat.put("/baseline", counts("09T09:00", [100, 100, 100, 100])).status() == 204
+    scene(center)
+  })
+}
+
+// A time in March 2027, from its day and time, as in "09T14:30".
+pub fn at(day_and_time: Str) -> Text { "2027-03-{day_and_time}:00Z" }
+
+pub fn counts(from: Str, calls: List<Int>) -> Text {
+  json.object().put("from", at(from)).put("calls", calls).finish()
+}
+
+// One field of each of a reply's intervals, as JSON.
+pub fn column(reply: Reply, field: Str) -> List<Text> {
+  List.filled_by(
+    reply.int_at("intervals.size"),
+    index => reply.json_at("intervals.{index}.{field}"),
+  )
 }

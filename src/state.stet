@@ -2,6 +2,8 @@
 import server/saved_state { Tx }
 import server/store
 import ./access { acts_as }
+import ./erlang { Calls }
+import ./period { Interval, current_interval }
 import ./policy { Policy, first_policy }
 
 // A cause has one spelling, so that two claims about it can't pass as different.
@@ -14,25 +16,48 @@ pub type Note = Text where it.size <= 2_000
 pub type State {
   pub policy: Policy = first_policy,
   pub causes: store.Table<Text, Note> = store.Table(),  // descriptions, by name
+  pub baselines: store.Table<Interval, Calls> = store.Table(),
 }
 
 pub State is store.Tables
 
 pub const database = saved_state.Database<State>.new()
 
+pub fn State.has_begun(self, interval: Interval, now: Moment) -> Bool {
+  claim if interval * 1_800 <= now.seconds() { result }
+
+  interval <= current_interval(now)
+}
+
 pub State is saved_state.Stored {
   keeps_members = true
 
+  // These run after every change, and if one is broken then nothing is saved. Those that have a
+  // `proved require` are also proved of every route.
   fn rules(before: State, after: State, edit tx: Tx) {
-    State { policy, causes } = after  // A new table won't compile until it's listed here.
+    // A new table won't compile until it's listed here.
+    State { policy, causes, baselines } = after
 
-    tx.guard_rule(
-      "only a manager sets the policy",
-      policy == before.policy or acts_as(tx, :manager),
-    )
-    tx.guard_rule("a cause is never changed", causes.all_old_rows(before.causes, _ => false))
+    by_manager = policy == before.policy or acts_as(tx, :manager)
+    tx.guard_rule("only a manager sets the policy", by_manager)
 
     by_planner = causes.all_changes(before.causes, (_, _, _) => acts_as(tx, :planner))
     tx.guard_rule("only a planner adds a cause", by_planner)
+    tx.guard_rule("a cause is never changed", causes.all_old_rows(before.causes, _ => false))
+
+    baseline_is_ahead = baselines.all_changes(before.baselines, (interval, _, _) => {
+      not before.has_begun(interval, tx.now)
+    })
+
+    kept_baseline_is_ahead =
+      tx.keeps_rule("a baseline is frozen once its calls have begun", baseline_is_ahead)
+    proved require kept_baseline_is_ahead
+
+    may_set_baseline = baselines.all_changes(before.baselines, (interval, earlier, _) => {
+      replaces_late = earlier is not none and before.policy.is_late(interval, tx.now)
+      acts_as(tx, if replaces_late { :manager } else { :planner })
+    })
+
+    tx.guard_rule("a baseline takes a planner, or a manager to replace it late", may_set_baseline)
   }
 }

@@ -1,0 +1,32 @@
+// The baseline forecast, which planners load.
+import error
+import server/saved_state { Tx }
+import ./access { acts_as }
+import ./erlang { Calls }
+import ./period { Interval, Period }
+import ./state { State }
+
+pub fn refuse_if_begun(state: State, from: Interval, now: Moment) {
+  if state.has_begun(from, now) {
+    fail error.conflict("the forecast can't change once its calls have begun", code: "frozen")
+  }
+}
+
+// Numbers that are unchanged are always accepted, so a whole week can be sent again on Wednesday.
+pub fn set_baseline(edit state: State, tx: Tx, period: Period, counts: [Calls]) {
+  require counts.size == period.size()
+
+  for offset, calls in counts {
+    interval = period.from + offset
+    earlier = state.baselines.get(interval)
+    if earlier == calls { continue }
+    refuse_if_begun(state, interval, tx.now)
+    if earlier is not none
+        and state.policy.is_late(interval, tx.now)
+        and not acts_as(tx, :manager) {
+      fail error.forbidden("it takes a manager to replace a baseline late", code: "manager_needed")
+    }
+
+    state.baselines.put(interval, calls)
+  }
+}

@@ -1,0 +1,51 @@
+// Loading the baseline, and reading the forecast.
+import json { Json }
+import time { Timestamp }
+import server/http { Request, Response }
+import server/verbs { Verbs }
+import /src/access { Author, Planner }
+import /src/erlang { Calls, agents_needed }
+import /src/forecast
+import /src/period { period_between, period_of, timestamp_of }
+import /src/state { database }
+
+pub fn add_routes(edit router: http.Router<Text>) {
+  router.write("PUT /baseline", set_baseline)
+  router.read("GET /forecast", show)
+}
+
+// The calls in each half hour, beginning at `from`.
+data Counts is Json { from: Timestamp, calls: List<Calls> }
+
+fn set_baseline(planner: Planner, request: Request, counts: Counts) -> Response {
+  period = period_of(counts.from, counts.calls.size)
+  database.write(request, planner.caller, (state, tx) => {
+    forecast.set_baseline(edit state, tx, period, counts.calls)
+    http.empty(204)
+  })
+}
+
+data Range is http.Query { from: Timestamp, to: Timestamp }
+
+// An interval that has no baseline has no forecast either.
+data IntervalView { start: Timestamp, baseline: Int?, agents: Int? }
+IntervalView is Json { writes_null = true }
+
+data ForecastView is Json { intervals: List<IntervalView> }
+
+fn show(_: Author, request: Request, range: Range) -> ForecastView {
+  period = period_between(range.from, range.to)
+  database.read(request, state => {
+    var intervals = List<IntervalView>()
+    for interval in period.from..period.to {
+      baseline = state.baselines.get(interval)
+      intervals.push(IntervalView {
+        start: timestamp_of(interval),
+        baseline,
+        agents: baseline.map(calls => agents_needed(calls, state.policy.service)),
+      })
+    }
+
+    ForecastView { intervals }
+  })
+}

@@ -1,0 +1,38 @@
+// These tests break each rule in `State.rules` on purpose. The routes never do, so nothing else
+// would notice if a rule were weakened or removed.
+import ./access { Role }
+
+// It's the start of interval 1,000, so 1,001 to 1,095 are late.
+fn now() -> Moment { Moment.from_seconds(1_000 * 1_800) }
+
+fn starting_state() -> State {
+  var state = State {}
+  state.causes.put("sale", "")
+  for interval in [1_000, 1_001, 1_096] { state.baselines.put(interval, 100) }
+  state
+}
+
+// Returns the name of the rule that this edit breaks, or "" if it's allowed.
+fn broken_by(role: Role, make_edit: fn(edit State)) -> Text {
+  before = starting_state()
+  var after = copy before, tx = saved_state.fake_tx("pat", now(), role.rank)
+  make_edit(edit after)
+  saved_state.run_rules(before, after, edit tx)
+  if tx.broken_rule is some(rule) { "{rule.text()}" } else { "" }
+}
+
+test "the policy and the causes" {
+  expect broken_by(:manager, state => state.policy.notice_hours = 1) == ""
+  expect broken_by(:planner, state => state.policy.notice_hours = 1).contains("only a manager")
+  expect broken_by(:planner, state => state.causes.put("bills", "")) == ""
+  expect broken_by(:author, state => state.causes.put("bills", "")).contains("only a planner")
+  expect broken_by(:admin, state => state.causes.remove("sale")).contains("never changed")
+}
+
+test "the baseline" {
+  expect broken_by(:planner, state => state.baselines.put(1_096, 1)) == ""
+  expect broken_by(:author, state => state.baselines.put(1_096, 1)).contains("takes a planner")
+  expect broken_by(:manager, state => state.baselines.put(1_001, 1)) == ""
+  expect broken_by(:planner, state => state.baselines.put(1_001, 1)).contains("a manager")
+  expect broken_by(:admin, state => state.baselines.put(1_000, 1)).contains("frozen")
+}
