@@ -1,0 +1,64 @@
+// A number of calls, divided among a period's intervals with none lost to rounding.
+import server/store
+import ./erlang { max_calls }
+import ./period { Interval, Period, max_intervals }
+
+const max_change = max_calls * max_intervals
+
+// Calls added to the forecast, or taken from it if negative.
+pub type Change = Int where -max_change <= it <= max_change
+
+pub type Spread {
+  pub readonly period: Period,
+  pub readonly total: Change,
+  pub readonly shares: List<Change>,
+}
+  claim @shares.size == @period.to - @period.from
+  claim @shares.sum() == @total
+
+pub Spread is store.Row
+
+// Gives each interval a share in proportion to its weight, or an equal one if no weight is above 0.
+pub fn Spread.new(period: Period, total: Change, weights: [Size]) -> Spread {
+  require weights.size == period.size()
+  claim result.period == period and result.total == total
+
+  shares = if weights.sum() > 0 {
+    divide(total, weights)
+  } else {
+    divide(total, List.filled(weights.size, 1))
+  }
+
+  Spread { period, total, shares }
+}
+
+pub fn Spread.share_at(self, interval: Interval) -> Change {
+  if @period.from <= interval < @period.to { @shares[interval - @period.from] } else { 0 }
+}
+
+// This rounds the running total and not each share, so the odd calls fall evenly through the period
+// instead of all at its start.
+fn divide(total: Change, weights: [Size]) -> List<Change> {
+  require weights.sum() > 0
+  claim result.size == weights.size and result.sum() == total
+
+  // Each share is less than one call from its exact proportion.
+  claim every index, share in result {
+    (share * weights.sum() - total * weights[index]).abs() < weights.sum()
+  }
+
+  whole = weights.sum()
+  var shares = List<Change>(), weight_so_far = 0, given = 0
+  for index, weight in weights {
+    invariant shares.size == index and shares.sum() == given
+    invariant weight_so_far == weights[..index].sum() and given == total * weight_so_far / whole
+    invariant every done, share in shares { (share * whole - total * weights[done]).abs() < whole }
+
+    weight_so_far += weight
+    due = total * weight_so_far / whole
+    shares.push(due - given)
+    given = due
+  }
+
+  shares
+}
