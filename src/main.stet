@@ -11,6 +11,7 @@ import server/members
 import server/saved_state
 import ./access { Role }
 import ./routes/accounts
+import ./routes/adjustments
 import ./routes/causes
 import ./routes/forecasts
 import ./routes/policies
@@ -18,6 +19,7 @@ import ./state { database }
 
 fn add_routes(edit router: http.Router<Text>) {
   accounts.add_routes(edit router)
+  adjustments.add_routes(edit router)
   causes.add_routes(edit router)
   forecasts.add_routes(edit router)
   policies.add_routes(edit router)

@@ -2,7 +2,7 @@
 import server/access_test { Customer }
 import server/request_search
 import server/scenarios
-import ./scene { at, counts, hire, logged_in, with_server }
+import ./scene { at, counts, decide, hire, logged_in, propose, with_server }
 
 with scenarios
 
@@ -16,6 +16,9 @@ fn set_up(name: Str) -> Customer {
   expect planner.post("/causes", "\{\"name\":\"{name}\"}").status() == 201
   expect planner.put("/baseline", counts("09T09:00", [100, 100, 100, 100])).status() == 204
   expect author.get("/forecast?from={at("09T09:00")}&to={at("09T11:00")}").status() == 200
+  expect decide(author, "withdraw", propose(author, name, 8)) == "withdrawn"
+  expect decide(planner, "reject", propose(author, name, 8)) == "rejected"
+  _ = propose(author, name, 8)
   passwords = "\{\"old_password\":\"{name}-spare password\",\"password\":\"a better one\"}"
   expect hire(admin, "{name}-spare", :author).client.post("/password", passwords).status() == 200
   Customer {
@@ -25,7 +28,10 @@ fn set_up(name: Str) -> Customer {
     refused: [
       (visitor, "/* except /join /login /logout /password /healthz"),
       (planner, "PUT /policy"),
-      (author, "POST PUT /* except /join /login /logout /password"),
+      (
+        author,
+        "POST PUT /* except /join /login /logout /password /adjustments /adjustments/:id/withdraw",
+      ),
     ],
   }
 }

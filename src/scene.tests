@@ -69,3 +69,32 @@ pub fn column(reply: Reply, field: Str) -> List<Text> {
     index => reply.json_at("intervals.{index}.{field}"),
   )
 }
+
+pub fn proposal(cause: Str, calls: Int, from: Str = "09T09:00", to: Str = "09T11:00") -> Text {
+  json.object()
+    .put("cause", cause)
+    .put("calls", calls)
+    .put("from", at(from))
+    .put("to", at(to))
+    .finish()
+}
+
+// Returns the new adjustment's id.
+pub fn propose(
+  author: TestClient,
+  cause: Str,
+  calls: Int,
+  from: Str = "09T09:00",
+  to: Str = "09T11:00",
+) -> Text {
+  author.post("/adjustments", proposal(cause, calls, from, to)).text_at("id")
+}
+
+// Returns the adjustment's new status, or the code that the request was refused with.
+pub fn outcome(reply: Reply) -> Text {
+  reply.text_at(if reply.status() < 400 { "status" } else { "error" })
+}
+
+pub fn decide(person: TestClient, action: Str, id: Str) -> Text {
+  outcome(person.post("/adjustments/{id}/{action}", `{}`))
+}

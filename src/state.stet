@@ -2,6 +2,7 @@
 import server/saved_state { Tx }
 import server/store
 import ./access { acts_as }
+import ./adjustment { Adjustment, Note }
 import ./erlang { Calls }
 import ./period { Interval, current_interval }
 import ./policy { Policy, first_policy }
@@ -11,12 +12,29 @@ pub type CauseName = Text
   where 1 <= it.size <= 64 and it.bytes.all(byte => byte is 'a'..='z' | '0'..='9' | '-'),
     "must be 1 to 64 lower-case letters, digits and hyphens"
 
-pub type Note = Text where it.size <= 2_000
+pub const any_status = ""
+
+pub data AdjustmentIndexes {
+  status: store.Index<Text>,                    // Each is also under `any_status`.
+  open_by_submitter: store.Index<(Text, Int)>,  // and then by first interval
+}
+
+pub AdjustmentIndexes is store.Indexes<Text, Adjustment> {
+  fn add_keys(edit self, _id: Text, adjustment: Adjustment) {
+    from = adjustment.period().from
+    @status.add(any_status)
+    @status.add(adjustment.status.name)
+    if adjustment.status.is_open {
+      @open_by_submitter.add((adjustment.terms.submission.by, from))
+    }
+  }
+}
 
 pub type State {
   pub policy: Policy = first_policy,
   pub causes: store.Table<Text, Note> = store.Table(),  // descriptions, by name
   pub baselines: store.Table<Interval, Calls> = store.Table(),
+  pub adjustments: store.Table<Text, Adjustment, store.InMemory, AdjustmentIndexes> = store.Table(),
 }
 
 pub State is store.Tables
@@ -36,7 +54,7 @@ pub State is saved_state.Stored {
   // `proved require` are also proved of every route.
   fn rules(before: State, after: State, edit tx: Tx) {
     // A new table won't compile until it's listed here.
-    State { policy, causes, baselines } = after
+    State { policy, causes, baselines, adjustments } = after
 
     by_manager = policy == before.policy or acts_as(tx, :manager)
     tx.guard_rule("only a manager sets the policy", by_manager)
@@ -59,5 +77,12 @@ pub State is saved_state.Stored {
     })
 
     tx.guard_rule("a baseline takes a planner, or a manager to replace it late", may_set_baseline)
+
+    terms_are_fixed = adjustments.all_changes(before.adjustments, (_, earlier, later) => {
+      earlier is none or later?.terms == earlier?.terms
+    })
+
+    kept_terms_are_fixed = tx.keeps_rule("an adjustment's terms never change", terms_are_fixed)
+    proved require kept_terms_are_fixed
   }
 }

@@ -1,14 +1,27 @@
 // These tests break each rule in `State.rules` on purpose. The routes never do, so nothing else
 // would notice if a rule were weakened or removed.
 import ./access { Role }
+import ./adjustment { Act, Terms }
+import ./period { Period }
+import ./spread { Spread }
 
 // It's the start of interval 1,000, so 1,001 to 1,095 are late.
 fn now() -> Moment { Moment.from_seconds(1_000 * 1_800) }
+
+fn act_by(person: Str) -> Act { Act { by: person, at: now(), note: "" } }
+
+fn by_ann(from: Interval, calls: Int) -> Adjustment {
+  spread = Spread(Period { from, to: from + 1 }, calls, [1])
+  Adjustment {
+    terms: Terms { authors: ["ann"], causes: ["sale"], spread, submission: act_by("ann") },
+  }
+}
 
 fn starting_state() -> State {
   var state = State {}
   state.causes.put("sale", "")
   for interval in [1_000, 1_001, 1_096] { state.baselines.put(interval, 100) }
+  state.adjustments.put("small", by_ann(1_096, 5))
   state
 }
 
@@ -35,4 +48,10 @@ test "the baseline" {
   expect broken_by(:manager, state => state.baselines.put(1_001, 1)) == ""
   expect broken_by(:planner, state => state.baselines.put(1_001, 1)).contains("a manager")
   expect broken_by(:admin, state => state.baselines.put(1_000, 1)).contains("frozen")
+}
+
+test "an adjustment's terms" {
+  expect broken_by(:admin, state => state.adjustments.put("small", by_ann(1_096, 6)))
+    .contains("terms")
+  expect broken_by(:admin, state => state.adjustments.remove("small")).contains("terms")
 }

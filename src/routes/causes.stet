@@ -4,7 +4,8 @@ import json { Json }
 import server/http { Created, Reply, Request, Response }
 import server/verbs { Verbs }
 import /src/access { Author, Planner }
-import /src/state { CauseName, Note, database }
+import /src/adjustment { Note }
+import /src/state { CauseName, database }
 import ./paging { Page, Wanted }
 
 pub fn add_routes(edit router: http.Router<Text>) {

@@ -1,0 +1,75 @@
+// Submitting an adjustment, and dropping one that hasn't been applied.
+import error
+import server/saved_state { Tx }
+import ./adjustment { Act, Adjustment, Note, Terms }
+import ./forecast { refuse_if_begun }
+import ./period { Period, current_interval }
+import ./spread { Change, Spread }
+import ./state { State }
+
+const max_waiting_per_person = 500
+
+pub fn act(tx: Tx, note: Note) -> Act { Act { by: tx.user_id, at: tx.now, note } }
+
+pub data Proposal { cause: Text, period: Period, calls: Change, note: Note = "" }
+
+// Spreads the calls in proportion to the baseline.
+pub fn submit(edit state: State, tx: Tx, id: Str, proposal: Proposal) {
+  Proposal { cause, period, calls, note } = proposal
+  if not state.causes.has(cause) {
+    fail error.conflict("a planner has to add that cause first", code: "unknown_cause")
+  }
+
+  refuse_if_begun(state, period.from, tx.now)
+  refuse_if_over_quota(state, tx)
+  var weights = List<Size>()
+  for interval in period.from..period.to {
+    weights.push(
+      state.baselines.get(interval)
+        else fail error.conflict("part of the period has no baseline", code: "no_baseline")
+    )
+  }
+
+  terms = Terms {
+    authors: [tx.user_id],
+    causes: [cause],
+    spread: Spread(period, calls, weights),
+    submission: act(tx, note),
+  }
+
+  state.adjustments.insert(id, Adjustment { terms })
+}
+
+fn refuse_if_over_quota(state: State, tx: Tx) {
+  theirs = state.adjustments.all_by(it => it.open_by_submitter).under(tx.user_id)
+  if theirs.from((tx.user_id, current_interval(tx.now) + 1)).count() >= max_waiting_per_person {
+    fail error.conflict(
+      "you already have {max_waiting_per_person} adjustments waiting",
+      code: "too_many",
+    )
+  }
+}
+
+// Returns an adjustment that's still waiting for a decision.
+pub fn open_adjustment(state: State, id: Str) -> Adjustment {
+  found = error.found(state.adjustments.get(id))
+  if not found.status.is_open {
+    fail error.conflict("it's already {found.status}", code: "wrong_status")
+  }
+
+  found
+}
+
+pub fn withdraw(edit state: State, tx: Tx, id: Str, note: Note) {
+  found = open_adjustment(state, id)
+  if found.terms.submission.by != tx.user_id {
+    fail error.forbidden("only whoever submitted it can withdraw it", code: "not_yours")
+  }
+
+  state.adjustments.put(id, Adjustment { ..found, status: :withdrawn, ending: act(tx, note) })
+}
+
+pub fn reject(edit state: State, tx: Tx, id: Str, note: Note) {
+  found = open_adjustment(state, id)
+  state.adjustments.put(id, Adjustment { ..found, status: :rejected, ending: act(tx, note) })
+}

@@ -1,0 +1,52 @@
+// An adjustment as clients see it. These are apart from the stored types, so that either can
+// change.
+import error
+import json { Json }
+import time { Timestamp }
+import server/http { Response }
+import /src/adjustment { Act, Adjustment, Status }
+import /src/period { timestamp_of }
+import /src/state { State }
+
+pub data ActView is Json { by: Text, at: Moment, note: Text }
+
+pub fn act_view(act: Act) -> ActView { ActView { by: act.by, at: act.at, note: act.note } }
+
+// `is_frozen` says that its period has begun, after which it can't enter or leave the forecast.
+pub data AdjustmentView is Json {
+  id: Text,
+  status: Status,
+  is_frozen: Bool,
+  authors: List<Text>,
+  causes: List<Text>,
+  from: Timestamp,
+  to: Timestamp,
+  calls: Int,
+  submission: ActView,
+  ending: ActView?,
+}
+
+pub fn adjustment_view(
+  state: State,
+  id: Str,
+  adjustment: Adjustment,
+  now: Moment,
+) -> AdjustmentView {
+  terms = adjustment.terms
+  AdjustmentView {
+    id,
+    status: adjustment.status,
+    is_frozen: state.has_begun(adjustment.period().from, now),
+    authors: terms.authors,
+    causes: terms.causes,
+    from: timestamp_of(adjustment.period().from),
+    to: timestamp_of(adjustment.period().to),
+    calls: terms.spread.total,
+    submission: act_view(terms.submission),
+    ending: adjustment.ending.map(act_view),
+  }
+}
+
+pub fn adjustment_reply(status: u16, state: State, id: Str, now: Moment) -> Response {
+  http.json_of(status, adjustment_view(state, id, error.found(state.adjustments.get(id)), now))
+}
