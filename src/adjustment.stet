@@ -12,13 +12,28 @@ pub data Terms { authors: List<Text>, causes: List<Text>, spread: Spread, submis
 
 pub table Status | is_open: Bool {
   pending        | true
+  applied        | false
   rejected       | false
   withdrawn      | false
 }
 
-// `ending` says who gave it its final status.
-pub data Adjustment { terms: Terms, status: Status = :pending, ending: Act? = none }
+// `ending` says who dropped it.
+pub data Adjustment {
+  terms: Terms,
+  status: Status = :pending,
+  approval: Act? = none,
+  ending: Act? = none,
+}
 
 pub fn Adjustment.period(self) -> Period { @terms.spread.period }
 
 pub fn Adjustment.is_by(self, person: Str) -> Bool { @terms.authors.has(person) }
+
+// Whether the two may be about the same calls.
+pub fn Adjustment.duplicates(self, other: Adjustment) -> Bool {
+  claim result
+    == (@period().overlaps(other.period())
+      and any cause in @terms.causes { other.terms.causes.has(cause) })
+
+  @period().overlaps(other.period()) and @terms.causes.any(cause => other.terms.causes.has(cause))
+}

@@ -2,13 +2,22 @@
 import error
 import server/saved_state { Tx }
 import ./access { acts_as }
-import ./erlang { Calls }
+import ./erlang { Calls, max_calls }
 import ./period { Interval, Period }
 import ./state { State }
 
 pub fn refuse_if_begun(state: State, from: Interval, now: Moment) {
   if state.has_begun(from, now) {
     fail error.conflict("the forecast can't change once its calls have begun", code: "frozen")
+  }
+}
+
+pub fn refuse_if_out_of_range(state: State, period: Period) {
+  if not state.is_in_range(period) {
+    fail error.conflict(
+      "a half hour's forecast has to stay from 0 to {max_calls} calls",
+      code: "out_of_range",
+    )
   }
 }
 
@@ -29,4 +38,6 @@ pub fn set_baseline(edit state: State, tx: Tx, period: Period, counts: [Calls]) 
 
     state.baselines.put(interval, calls)
   }
+
+  refuse_if_out_of_range(state, period)
 }

@@ -13,6 +13,12 @@ pub data Period { from: Interval, to: Interval } where from < to and to - from <
 
 pub fn Period.size(self) -> Size { @to - @from }
 
+pub fn Period.overlaps(self, other: Period) -> Bool {
+  claim result == (max(@from, other.from) < min(@to, other.to))
+
+  @from < other.to and other.from < @to
+}
+
 pub fn start_of(interval: Interval) -> Moment { Moment.from_seconds(interval * interval_seconds) }
 
 pub fn timestamp_of(interval: Interval) -> Timestamp { Timestamp.of(start_of(interval)) }

@@ -98,3 +98,8 @@ pub fn outcome(reply: Reply) -> Text {
 pub fn decide(person: TestClient, action: Str, id: Str) -> Text {
   outcome(person.post("/adjustments/{id}/{action}", `{}`))
 }
+
+// The forecast for Tuesday's four half hours.
+pub fn Center.tuesday(self) -> List<Text> {
+  column(@ann.get("/forecast?from={at("09T09:00")}&to={at("09T11:00")}"), "calls")
+}

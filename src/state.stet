@@ -1,10 +1,12 @@
-// The stored data, and the rules that every change to it has to follow.
+// The stored data, and how to look things up in it. rules.stet has what every change has to follow.
+part rules
+
 import server/saved_state { Tx }
 import server/store
 import ./access { acts_as }
 import ./adjustment { Adjustment, Note }
 import ./erlang { Calls }
-import ./period { Interval, current_interval }
+import ./period { Interval, Period, current_interval, max_intervals }
 import ./policy { Policy, first_policy }
 
 // A cause has one spelling, so that two claims about it can't pass as different.
@@ -17,6 +19,7 @@ pub const any_status = ""
 pub data AdjustmentIndexes {
   status: store.Index<Text>,                    // Each is also under `any_status`.
   open_by_submitter: store.Index<(Text, Int)>,  // and then by first interval
+  applied: store.Index<Int>,                    // by first interval
 }
 
 pub AdjustmentIndexes is store.Indexes<Text, Adjustment> {
@@ -24,6 +27,7 @@ pub AdjustmentIndexes is store.Indexes<Text, Adjustment> {
     from = adjustment.period().from
     @status.add(any_status)
     @status.add(adjustment.status.name)
+    if adjustment.status is :applied { @applied.add(from) }
     if adjustment.status.is_open {
       @open_by_submitter.add((adjustment.terms.submission.by, from))
     }
@@ -47,42 +51,32 @@ pub fn State.has_begun(self, interval: Interval, now: Moment) -> Bool {
   interval <= current_interval(now)
 }
 
-pub State is saved_state.Stored {
-  keeps_members = true
+// The applied adjustments that overlap the period, with their ids.
+pub fn State.applied_during(self, period: Period) -> List<(Text, Adjustment)> {
+  nearby =
+    @adjustments.all_by(it => it.applied).after(period.from - max_intervals).before(period.to)
+  nearby.to_list().filter(((_, adjustment)) => adjustment.period().overlaps(period))
+}
 
-  // These run after every change, and if one is broken then nothing is saved. Those that have a
-  // `proved require` are also proved of every route.
-  fn rules(before: State, after: State, edit tx: Tx) {
-    // A new table won't compile until it's listed here.
-    State { policy, causes, baselines, adjustments } = after
-
-    by_manager = policy == before.policy or acts_as(tx, :manager)
-    tx.guard_rule("only a manager sets the policy", by_manager)
-
-    by_planner = causes.all_changes(before.causes, (_, _, _) => acts_as(tx, :planner))
-    tx.guard_rule("only a planner adds a cause", by_planner)
-    tx.guard_rule("a cause is never changed", causes.all_old_rows(before.causes, _ => false))
-
-    baseline_is_ahead = baselines.all_changes(before.baselines, (interval, _, _) => {
-      not before.has_begun(interval, tx.now)
-    })
-
-    kept_baseline_is_ahead =
-      tx.keeps_rule("a baseline is frozen once its calls have begun", baseline_is_ahead)
-    proved require kept_baseline_is_ahead
-
-    may_set_baseline = baselines.all_changes(before.baselines, (interval, earlier, _) => {
-      replaces_late = earlier is not none and before.policy.is_late(interval, tx.now)
-      acts_as(tx, if replaces_late { :manager } else { :planner })
-    })
-
-    tx.guard_rule("a baseline takes a planner, or a manager to replace it late", may_set_baseline)
-
-    terms_are_fixed = adjustments.all_changes(before.adjustments, (_, earlier, later) => {
-      earlier is none or later?.terms == earlier?.terms
-    })
-
-    kept_terms_are_fixed = tx.keeps_rule("an adjustment's terms never change", terms_are_fixed)
-    proved require kept_terms_are_fixed
+// The forecast isn't stored. It's always the baseline plus the adjustments that are applied. An
+// interval that has no baseline has no adjustments either, and is 0 here.
+pub fn State.forecast(self, period: Period) -> List<Int> {
+  var calls =
+    List.filled_by(period.size(), offset => Int(@baselines.get(period.from + offset) else 0))
+  for (_, adjustment) in @applied_during(period) {
+    adjustment.terms.spread.add_to(edit calls, period)
   }
+
+  calls
+}
+
+pub fn State.is_in_range(self, period: Period) -> Bool {
+  @forecast(period).all(calls => Calls.of(calls) is not none)
+}
+
+// The ids of the applied adjustments that stop this one from being applied.
+pub fn State.duplicates_of(self, id: Str, adjustment: Adjustment) -> List<Text> {
+  @applied_during(adjustment.period()).filter_map(((other_id, other)) => {
+    if other_id != id and adjustment.duplicates(other) { other_id } else { none }
+  })
 }

@@ -26,9 +26,9 @@ fn starting_state() -> State {
 }
 
 // Returns the name of the rule that this edit breaks, or "" if it's allowed.
-fn broken_by(role: Role, make_edit: fn(edit State)) -> Text {
+fn broken_by(role: Role, person: Str = "pat", make_edit: fn(edit State)) -> Text {
   before = starting_state()
-  var after = copy before, tx = saved_state.fake_tx("pat", now(), role.rank)
+  var after = copy before, tx = saved_state.fake_tx(person, now(), role.rank)
   make_edit(edit after)
   saved_state.run_rules(before, after, edit tx)
   if tx.broken_rule is some(rule) { "{rule.text()}" } else { "" }
@@ -54,4 +54,19 @@ test "an adjustment's terms" {
   expect broken_by(:admin, state => state.adjustments.put("small", by_ann(1_096, 6)))
     .contains("terms")
   expect broken_by(:admin, state => state.adjustments.remove("small")).contains("terms")
+}
+
+fn apply(edit state: State, id: Str, adjustment: Adjustment) {
+  state.adjustments.put(id, Adjustment { ..adjustment, status: :applied })
+}
+
+test "putting an adjustment into the forecast" {
+  small = by_ann(1_096, 5)
+  expect broken_by(:planner, state => apply(edit state, "small", small)) == ""
+  expect broken_by(:author, state => apply(edit state, "small", small)).contains("only a planner")
+  expect broken_by(:admin, "ann", state => apply(edit state, "small", small)).contains("their own")
+  expect broken_by(:admin, state => apply(edit state, "new", by_ann(1_000, 5))).contains("frozen")
+  expect broken_by(:admin, state => apply(edit state, "new", by_ann(1_096, -101))).contains("range")
+  expect broken_by(:admin, state => for id in ["small", "new"] { apply(edit state, id, small) })
+    .contains("twice")
 }

@@ -5,6 +5,7 @@ import server/http { Request, Response }
 import server/verbs { Verbs }
 import /src/access { Author, Planner }
 import /src/adjustment { Note, Status }
+import /src/decisions
 import /src/period { period_between }
 import /src/proposals { Proposal }
 import /src/spread { Change }
@@ -18,6 +19,7 @@ pub fn add_routes(edit router: http.Router<Text>) {
   router.read("GET /adjustments/:id", show)
   router.write("POST /adjustments/:id/withdraw", withdraw)
   router.write("POST /adjustments/:id/reject", reject)
+  router.write("POST /adjustments/:id/approve", approve)
 }
 
 type SomeChange = Change where it != 0, "can't be 0"
@@ -69,6 +71,13 @@ fn withdraw(author: Author, request: Request, id: Str, remark: Remark) -> Respon
 fn reject(planner: Planner, request: Request, id: Str, remark: Remark) -> Response {
   database.write(request, planner.caller, (state, tx) => {
     proposals.reject(edit state, tx, id, remark.note)
+    adjustment_reply(200, state, id, tx.now)
+  })
+}
+
+fn approve(planner: Planner, request: Request, id: Str, remark: Remark) -> Response {
+  database.write(request, planner.caller, (state, tx) => {
+    decisions.approve(edit state, tx, id, remark.note)
     adjustment_reply(200, state, id, tx.now)
   })
 }

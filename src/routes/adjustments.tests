@@ -1,5 +1,6 @@
+import tasks
 import server/scenarios { day, wait }
-import /src/scene { decide, proposal, propose, with_center }
+import /src/scene { counts, decide, proposal, propose, with_center }
 
 with scenarios
 
@@ -36,5 +37,62 @@ test "its author can withdraw an adjustment, or a planner can reject it, once" {
     first_page = center.bo.get("/adjustments?limit=2")
     expect center.bo.get("/adjustments?cursor={first_page.text_at("next")}").text_at("items.0.id")
       == ids[0]
+  })
+}
+
+test "a planner's approval puts someone else's adjustment into the forecast, once" {
+  with_center(center => {
+    id = propose(center.pat, "sale", 22)
+    expect center.tuesday() == ["100", "100", "100", "100"]
+    expect decide(center.pat, "approve", id) == "own_adjustment"
+    expect decide(center.quinn, "approve", id) == "applied"
+    expect decide(center.quinn, "approve", id) == "wrong_status"
+    expect decide(center.pat, "withdraw", id) == "wrong_status"
+    expect center.tuesday() == ["105", "106", "105", "106"]
+
+    // A new baseline leaves the shares as they were.
+    expect center.pat.put("/baseline", counts("09T09:00", [0])).status() == 204
+    expect center.tuesday() == ["5", "106", "105", "106"]
+  })
+}
+
+test "it's too late to approve an adjustment whose period has begun" {
+  with_center(center => {
+    id = propose(center.ann, "sale", 4)
+    wait(8 * day)
+    expect decide(center.pat, "approve", id) == "frozen"
+  })
+}
+
+test "neither an adjustment nor a new baseline takes the forecast below 0" {
+  with_center(center => {
+    expect decide(center.pat, "approve", propose(center.ann, "sale", -401)) == "out_of_range"
+    expect decide(center.pat, "approve", propose(center.ann, "sale", -20)) == "applied"
+    expect center.pat.put("/baseline", counts("09T09:00", [4])).text_at("error") == "out_of_range"
+    expect center.tuesday() == ["95", "95", "95", "95"]
+  })
+}
+
+test "a duplicate has the same cause and a half hour in common" {
+  with_center(center => {
+    expect decide(center.pat, "approve", propose(center.ann, "sale", 4, to: "09T10:00"))
+      == "applied"
+    expect decide(center.pat, "approve", propose(center.bo, "sale", 3, from: "09T09:30"))
+      == "duplicate"
+    expect decide(center.pat, "approve", propose(center.bo, "sale", 2, from: "09T10:00"))
+      == "applied"
+    expect decide(center.pat, "approve", propose(center.bo, "bills", 4)) == "applied"
+    expect center.tuesday() == ["103", "103", "102", "102"]
+  })
+}
+
+test "when two planners approve duplicates at the same time, only one is applied" {
+  with_center(center => {
+    planners = [center.pat, center.quinn]
+    ids = [propose(center.ann, "sale", 8), propose(center.bo, "sale", 8)]
+    outcomes =
+      simulate(only: [], () => tasks.map_index(2, i => decide(planners[i], "approve", ids[i])))
+    expect outcomes.sorted() == ["applied", "duplicate"]
+    expect center.tuesday() == ["102", "102", "102", "102"]
   })
 }

@@ -28,7 +28,7 @@ fn set_baseline(planner: Planner, request: Request, counts: Counts) -> Response 
 data Range is http.Query { from: Timestamp, to: Timestamp }
 
 // An interval that has no baseline has no forecast either.
-data IntervalView { start: Timestamp, baseline: Int?, agents: Int? }
+data IntervalView { start: Timestamp, baseline: Int?, calls: Int?, agents: Int? }
 IntervalView is Json { writes_null = true }
 
 data ForecastView is Json { intervals: List<IntervalView> }
@@ -37,12 +37,14 @@ fn show(_: Author, request: Request, range: Range) -> ForecastView {
   period = period_between(range.from, range.to)
   database.read(request, state => {
     var intervals = List<IntervalView>()
-    for interval in period.from..period.to {
+    for offset, calls in state.forecast(period) {
+      interval = period.from + offset
       baseline = state.baselines.get(interval)
       intervals.push(IntervalView {
         start: timestamp_of(interval),
         baseline,
-        agents: baseline.map(calls => agents_needed(calls, state.policy.service)),
+        calls: baseline.map(_ => calls),
+        agents: baseline.map(_ => agents_needed(calls, state.policy.service)),
       })
     }
 

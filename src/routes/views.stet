@@ -23,6 +23,7 @@ pub data AdjustmentView is Json {
   to: Timestamp,
   calls: Int,
   submission: ActView,
+  approval: ActView?,
   ending: ActView?,
 }
 
@@ -43,6 +44,7 @@ pub fn adjustment_view(
     to: timestamp_of(adjustment.period().to),
     calls: terms.spread.total,
     submission: act_view(terms.submission),
+    approval: adjustment.approval.map(act_view),
     ending: adjustment.ending.map(act_view),
   }
 }

@@ -1,0 +1,88 @@
+// What every change to the stored data has to follow, whichever route makes it.
+part of state
+
+pub State is saved_state.Stored {
+  keeps_members = true
+
+  // These run after every change, and if one is broken then nothing is saved. Those that have a
+  // `proved require` are also proved of every route.
+  fn rules(before: State, after: State, edit tx: Tx) {
+    // A new table won't compile until it's listed here.
+    State { policy, causes, baselines, adjustments } = after
+
+    by_manager = policy == before.policy or acts_as(tx, :manager)
+    tx.guard_rule("only a manager sets the policy", by_manager)
+
+    by_planner = causes.all_changes(before.causes, (_, _, _) => acts_as(tx, :planner))
+    tx.guard_rule("only a planner adds a cause", by_planner)
+    tx.guard_rule("a cause is never changed", causes.all_old_rows(before.causes, _ => false))
+
+    baseline_is_ahead = baselines.all_changes(before.baselines, (interval, _, _) => {
+      not before.has_begun(interval, tx.now)
+    })
+
+    kept_baseline_is_ahead =
+      tx.keeps_rule("a baseline is frozen once its calls have begun", baseline_is_ahead)
+    proved require kept_baseline_is_ahead
+
+    may_set_baseline = baselines.all_changes(before.baselines, (interval, earlier, _) => {
+      replaces_late = earlier is not none and before.policy.is_late(interval, tx.now)
+      acts_as(tx, if replaces_late { :manager } else { :planner })
+    })
+
+    tx.guard_rule("a baseline takes a planner, or a manager to replace it late", may_set_baseline)
+
+    terms_are_fixed = adjustments.all_changes(before.adjustments, (_, earlier, later) => {
+      earlier is none or later?.terms == earlier?.terms
+    })
+
+    kept_terms_are_fixed = tx.keeps_rule("an adjustment's terms never change", terms_are_fixed)
+    proved require kept_terms_are_fixed
+
+    moves_ahead = adjustments.all_changes(before.adjustments, (_, earlier, later) => {
+      moved = entering_or_leaving(earlier, later) else return true
+      not before.has_begun(moved.period().from, tx.now)
+    })
+
+    kept_moves_ahead =
+      tx.keeps_rule("an adjustment is frozen once its calls have begun", moves_ahead)
+    proved require kept_moves_ahead
+
+    by_someone_else = adjustments.all_changes(before.adjustments, (_, earlier, later) => {
+      moved = entering_or_leaving(earlier, later) else return true
+      not moved.is_by(tx.user_id)
+    })
+
+    kept_by_someone_else = tx.keeps_rule("nobody decides on their own adjustment", by_someone_else)
+    proved require kept_by_someone_else
+
+    moved_by_planner = adjustments.all_changes(before.adjustments, (_, earlier, later) => {
+      entering_or_leaving(earlier, later) is none or acts_as(tx, :planner)
+    })
+
+    tx.guard_rule("only a planner changes the forecast", moved_by_planner)
+
+    no_duplicates = adjustments.all_changes(before.adjustments, (id, _, later) => {
+      applied = if_applied(later) else return true
+      after.duplicates_of(id, applied).is_empty()
+    })
+
+    tx.guard_rule("the same calls are never counted twice", no_duplicates)
+
+    stays_in_range = adjustments.all_changes(before.adjustments, (_, earlier, later) => {
+      moved = entering_or_leaving(earlier, later) else return true
+      after.is_in_range(moved.period())
+    })
+
+    tx.guard_rule("an adjustment leaves the forecast in range", stays_in_range)
+  }
+}
+
+fn if_applied(row: Adjustment?) -> Adjustment? {
+  if row?.status == :applied { row } else { none }
+}
+
+// Returns the adjustment if this edit of its row puts it into the forecast or takes it out.
+fn entering_or_leaving(earlier: Adjustment?, later: Adjustment?) -> Adjustment? {
+  if earlier?.status == later?.status { none } else { if_applied(earlier) else if_applied(later) }
+}
