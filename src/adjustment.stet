@@ -1,6 +1,7 @@
 // A proposed change to the forecast, and what has been decided about it.
 import ./period { Period }
 import ./spread { Spread }
+import ./staffing { Assessment }
 
 pub type Note = Text where it.size <= 2_000
 
@@ -10,18 +11,21 @@ pub data Act { by: Text, at: Moment, note: Note }
 // What was asked for, which never changes.
 pub data Terms { authors: List<Text>, causes: List<Text>, spread: Spread, submission: Act }
 
-pub table Status | is_open: Bool {
-  pending        | true
-  applied        | false
-  rejected       | false
-  withdrawn      | false
+pub table Status   | is_open: Bool {
+  pending          | true
+  awaiting_manager | true
+  applied          | false
+  rejected         | false
+  withdrawn        | false
 }
 
-// `ending` says who dropped it.
+// `assessment` is from the latest approval or signature, and `ending` says who dropped it.
 pub data Adjustment {
   terms: Terms,
   status: Status = :pending,
+  assessment: Assessment? = none,
   approval: Act? = none,
+  signature: Act? = none,
   ending: Act? = none,
 }
 

@@ -1,9 +1,11 @@
 // Putting an adjustment into the forecast.
 import error
 import server/saved_state { Tx }
-import ./adjustment { Adjustment, Note }
-import ./forecast { refuse_if_begun, refuse_if_out_of_range }
+import ./adjustment { Adjustment, Note, Status }
+import ./forecast { out_of_range, refuse_if_begun }
 import ./proposals { act, open_adjustment }
+import ./review { assess }
+import ./staffing { Assessment }
 import ./state { State }
 
 pub fn refuse_if_own(adjustment: Adjustment, tx: Tx) {
@@ -12,14 +14,33 @@ pub fn refuse_if_own(adjustment: Adjustment, tx: Tx) {
   }
 }
 
-pub fn approve(edit state: State, tx: Tx, id: Str, note: Note) {
-  found = open_adjustment(state, id)
-  refuse_if_own(found, tx)
-  refuse_if_begun(state, found.period().from, tx.now)
-  if not state.duplicates_of(id, found).is_empty() {
+// Fails unless this person could apply the adjustment now, with a manager's signature if need be.
+fn check_applying(state: State, tx: Tx, id: Str, adjustment: Adjustment) -> Assessment {
+  refuse_if_own(adjustment, tx)
+  refuse_if_begun(state, adjustment.period().from, tx.now)
+  if not state.duplicates_of(id, adjustment).is_empty() {
     fail error.conflict("one with the same cause and period is already applied", code: "duplicate")
   }
 
-  state.adjustments.put(id, Adjustment { ..found, status: :applied, approval: act(tx, note) })
-  refuse_if_out_of_range(state, found.period())
+  assess(state, adjustment, tx.now) else fail out_of_range()
+}
+
+// One that's awaiting a manager may be approved again, since its author's limit may have risen.
+pub fn approve(edit state: State, tx: Tx, id: Str, note: Note) {
+  found = open_adjustment(state, id)
+  assessment = check_applying(state, tx, id, found)
+  status: Status = if assessment.needs_manager() { :awaiting_manager } else { :applied }
+  state.adjustments.put(id, Adjustment { ..found, status, assessment, approval: act(tx, note) })
+}
+
+// Everything is checked again, since the forecast may have changed after the approval.
+pub fn sign(edit state: State, tx: Tx, id: Str, note: Note) {
+  found = open_adjustment(state, id)
+  if found.approval is none {
+    fail error.conflict("a planner has to approve it first", code: "wrong_status")
+  }
+
+  assessment = check_applying(state, tx, id, found)
+  signed = Adjustment { ..found, status: :applied, assessment, signature: act(tx, note) }
+  state.adjustments.put(id, signed)
 }

@@ -12,13 +12,8 @@ pub fn refuse_if_begun(state: State, from: Interval, now: Moment) {
   }
 }
 
-pub fn refuse_if_out_of_range(state: State, period: Period) {
-  if not state.is_in_range(period) {
-    fail error.conflict(
-      "a half hour's forecast has to stay from 0 to {max_calls} calls",
-      code: "out_of_range",
-    )
-  }
+pub fn out_of_range() -> error.Error {
+  error.conflict("a half hour's forecast has to be 0 to {max_calls} calls", code: "out_of_range")
 }
 
 // Numbers that are unchanged are always accepted, so a whole week can be sent again on Wednesday.
@@ -39,5 +34,5 @@ pub fn set_baseline(edit state: State, tx: Tx, period: Period, counts: [Calls]) 
     state.baselines.put(interval, calls)
   }
 
-  refuse_if_out_of_range(state, period)
+  if not state.is_in_range(period) { fail out_of_range() }
 }

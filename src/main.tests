@@ -18,7 +18,9 @@ fn set_up(name: Str) -> Customer {
   expect author.get("/forecast?from={at("09T09:00")}&to={at("09T11:00")}").status() == 200
   expect decide(author, "withdraw", propose(author, name, 8)) == "withdrawn"
   expect decide(planner, "reject", propose(author, name, 8)) == "rejected"
-  expect decide(planner, "approve", propose(author, name, 8)) == "applied"
+  large = propose(author, name, 200)
+  expect decide(planner, "approve", large) == "awaiting_manager"
+  expect decide(manager, "sign", large) == "applied"
   _ = propose(author, name, 8)
   passwords = "\{\"old_password\":\"{name}-spare password\",\"password\":\"a better one\"}"
   expect hire(admin, "{name}-spare", :author).client.post("/password", passwords).status() == 200
@@ -29,6 +31,7 @@ fn set_up(name: Str) -> Customer {
     refused: [
       (visitor, "/* except /join /login /logout /password /healthz"),
       (planner, "PUT /policy"),
+      (planner, "POST /adjustments/:id/sign"),
       (
         author,
         "POST PUT /* except /join /login /logout /password /adjustments /adjustments/:id/withdraw",

@@ -62,19 +62,27 @@ pub State is saved_state.Stored {
 
     tx.guard_rule("only a planner changes the forecast", moved_by_planner)
 
-    no_duplicates = adjustments.all_changes(before.adjustments, (id, _, later) => {
-      applied = if_applied(later) else return true
-      after.duplicates_of(id, applied).is_empty()
-    })
-
-    tx.guard_rule("the same calls are never counted twice", no_duplicates)
-
     stays_in_range = adjustments.all_changes(before.adjustments, (_, earlier, later) => {
       moved = entering_or_leaving(earlier, later) else return true
       after.is_in_range(moved.period())
     })
 
     tx.guard_rule("an adjustment leaves the forecast in range", stays_in_range)
+
+    is_authorized = adjustments.all_changes(before.adjustments, (_, earlier, later) => {
+      moved = entering_or_leaving(earlier, later) else return true
+      acts_as(tx, :manager)
+        or (assess(before, moved, tx.now) is some(effect) and not effect.needs_manager())
+    })
+
+    tx.guard_rule("a large or late change takes a manager", is_authorized)
+
+    no_duplicates = adjustments.all_changes(before.adjustments, (id, _, later) => {
+      applied = if_applied(later) else return true
+      after.duplicates_of(id, applied).is_empty()
+    })
+
+    tx.guard_rule("the same calls are never counted twice", no_duplicates)
   }
 }
 

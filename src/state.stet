@@ -8,6 +8,7 @@ import ./adjustment { Adjustment, Note }
 import ./erlang { Calls }
 import ./period { Interval, Period, current_interval, max_intervals }
 import ./policy { Policy, first_policy }
+import ./review { assess }
 
 // A cause has one spelling, so that two claims about it can't pass as different.
 pub type CauseName = Text
@@ -49,6 +50,10 @@ pub fn State.has_begun(self, interval: Interval, now: Moment) -> Bool {
   claim if interval * 1_800 <= now.seconds() { result }
 
   interval <= current_interval(now)
+}
+
+pub fn State.baseline_under_adjustment(self, interval: Interval) -> Calls {
+  @baselines.get(interval) else panic("an adjustment needs a baseline, and none is ever removed")
 }
 
 // The applied adjustments that overlap the period, with their ids.

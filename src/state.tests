@@ -70,3 +70,9 @@ test "putting an adjustment into the forecast" {
   expect broken_by(:admin, state => for id in ["small", "new"] { apply(edit state, id, small) })
     .contains("twice")
 }
+
+test "a large or late change" {
+  change = each(by_ann(1_096, 20), by_ann(1_001, 1))
+  expect broken_by(:manager, state => apply(edit state, "new", change)) == ""
+  expect broken_by(:planner, state => apply(edit state, "new", change)).contains("takes a manager")
+}

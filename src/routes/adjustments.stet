@@ -3,7 +3,7 @@ import json { Json }
 import time { Timestamp }
 import server/http { Request, Response }
 import server/verbs { Verbs }
-import /src/access { Author, Planner }
+import /src/access { Author, Manager, Planner }
 import /src/adjustment { Note, Status }
 import /src/decisions
 import /src/period { period_between }
@@ -20,6 +20,7 @@ pub fn add_routes(edit router: http.Router<Text>) {
   router.write("POST /adjustments/:id/withdraw", withdraw)
   router.write("POST /adjustments/:id/reject", reject)
   router.write("POST /adjustments/:id/approve", approve)
+  router.write("POST /adjustments/:id/sign", sign)
 }
 
 type SomeChange = Change where it != 0, "can't be 0"
@@ -78,6 +79,13 @@ fn reject(planner: Planner, request: Request, id: Str, remark: Remark) -> Respon
 fn approve(planner: Planner, request: Request, id: Str, remark: Remark) -> Response {
   database.write(request, planner.caller, (state, tx) => {
     decisions.approve(edit state, tx, id, remark.note)
+    adjustment_reply(200, state, id, tx.now)
+  })
+}
+
+fn sign(manager: Manager, request: Request, id: Str, remark: Remark) -> Response {
+  database.write(request, manager.caller, (state, tx) => {
+    decisions.sign(edit state, tx, id, remark.note)
     adjustment_reply(200, state, id, tx.now)
   })
 }

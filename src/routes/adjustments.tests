@@ -96,3 +96,55 @@ test "when two planners approve duplicates at the same time, only one is applied
     expect center.tuesday() == ["102", "102", "102", "102"]
   })
 }
+
+// 118 calls need 3 more agents than 100 do, and 120 need 4 more.
+test "a change that's over its author's limit waits for a manager" {
+  with_center(center => {
+    (within, over) = (
+      propose(center.ann, "sale", 18, to: "09T09:30"),
+      propose(center.ann, "sale", 20, from: "09T10:30"),
+    )
+    expect decide(center.pat, "approve", within) == "applied"
+    expect decide(center.meg, "sign", over) == "wrong_status"
+    expect decide(center.pat, "approve", over) == "awaiting_manager"
+    expect center.ann.get("/adjustments/{over}").json_at("assessment")
+      == `{"agents_moved":4,"limit":3,"is_large":true,"is_late":false}`
+    expect center.tuesday() == ["118", "100", "100", "100"]
+
+    expect center.quinn.post("/adjustments/{over}/sign", `{}`).status() == 403
+    expect decide(center.meg, "sign", over) == "applied"
+    expect center.tuesday() == ["118", "100", "100", "120"]
+  })
+}
+
+test "two small changes that are large together need a manager" {
+  with_center(center => {
+    expect decide(center.pat, "approve", propose(center.ann, "sale", 40)) == "applied"
+    expect decide(center.pat, "approve", propose(center.bo, "bills", 40)) == "awaiting_manager"
+  })
+}
+
+test "a change is late if it's approved late, whenever it was submitted" {
+  with_center(center => {
+    (first, second) = (propose(center.ann, "sale", 4), propose(center.ann, "bills", 4))
+    wait(6 * day - 1m)
+    expect decide(center.pat, "approve", first) == "applied"
+    wait(1m)
+    expect decide(center.pat, "approve", second) == "awaiting_manager"
+    wait(2 * day)
+    expect decide(center.meg, "sign", second) == "frozen"
+  })
+}
+
+test "a manager can't sign their own adjustment, or one that has become a duplicate" {
+  with_center(center => {
+    (by_meg, by_ann) = (propose(center.meg, "bills", 200), propose(center.ann, "sale", 200))
+    for id in [by_meg, by_ann] {
+      expect decide(center.pat, "approve", id) == "awaiting_manager"
+    }
+
+    expect decide(center.meg, "sign", by_meg) == "own_adjustment"
+    expect decide(center.pat, "approve", propose(center.bo, "sale", 4)) == "applied"
+    expect decide(center.meg, "sign", by_ann) == "duplicate"
+  })
+}

@@ -6,11 +6,19 @@ import time { Timestamp }
 import server/http { Response }
 import /src/adjustment { Act, Adjustment, Status }
 import /src/period { timestamp_of }
+import /src/staffing { Assessment }
 import /src/state { State }
 
 pub data ActView is Json { by: Text, at: Moment, note: Text }
 
 pub fn act_view(act: Act) -> ActView { ActView { by: act.by, at: act.at, note: act.note } }
+
+pub data AssessmentView is Json { agents_moved: Int, limit: Int, is_large: Bool, is_late: Bool }
+
+pub fn assessment_view(assessment: Assessment) -> AssessmentView {
+  Assessment { agents_moved, limit, is_late } = assessment
+  AssessmentView { agents_moved, limit, is_large: assessment.is_large(), is_late }
+}
 
 // `is_frozen` says that its period has begun, after which it can't enter or leave the forecast.
 pub data AdjustmentView is Json {
@@ -23,7 +31,9 @@ pub data AdjustmentView is Json {
   to: Timestamp,
   calls: Int,
   submission: ActView,
+  assessment: AssessmentView?,
   approval: ActView?,
+  signature: ActView?,
   ending: ActView?,
 }
 
@@ -44,7 +54,9 @@ pub fn adjustment_view(
     to: timestamp_of(adjustment.period().to),
     calls: terms.spread.total,
     submission: act_view(terms.submission),
+    assessment: adjustment.assessment.map(assessment_view),
     approval: adjustment.approval.map(act_view),
+    signature: adjustment.signature.map(act_view),
     ending: adjustment.ending.map(act_view),
   }
 }
