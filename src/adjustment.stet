@@ -19,6 +19,9 @@ pub table Status   | is_open: Bool {
   withdrawn        | false
 }
 
+// Whether it's in the forecast, or may yet be.
+pub fn Status.is_live(self) -> Bool { @is_open or self is :applied }
+
 // `assessment` is from the latest approval or signature, and `ending` says who dropped it.
 pub data Adjustment {
   terms: Terms,

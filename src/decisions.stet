@@ -18,8 +18,11 @@ pub fn refuse_if_own(adjustment: Adjustment, tx: Tx) {
 fn check_applying(state: State, tx: Tx, id: Str, adjustment: Adjustment) -> Assessment {
   refuse_if_own(adjustment, tx)
   refuse_if_begun(state, adjustment.period().from, tx.now)
-  if not state.duplicates_of(id, adjustment).is_empty() {
-    fail error.conflict("one with the same cause and period is already applied", code: "duplicate")
+  if not state.unruled_duplicates(id, adjustment).is_empty() {
+    fail error.conflict(
+      "one with the same cause and period is applied, so it needs a ruling",
+      code: "duplicate",
+    )
   }
 
   assess(state, adjustment, tx.now) else fail out_of_range()

@@ -8,7 +8,7 @@ pub State is saved_state.Stored {
   // `proved require` are also proved of every route.
   fn rules(before: State, after: State, edit tx: Tx) {
     // A new table won't compile until it's listed here.
-    State { policy, causes, baselines, adjustments } = after
+    State { policy, causes, baselines, adjustments, rulings } = after
 
     by_manager = policy == before.policy or acts_as(tx, :manager)
     tx.guard_rule("only a manager sets the policy", by_manager)
@@ -79,11 +79,27 @@ pub State is saved_state.Stored {
 
     no_duplicates = adjustments.all_changes(before.adjustments, (id, _, later) => {
       applied = if_applied(later) else return true
-      after.duplicates_of(id, applied).is_empty()
+      after.unruled_duplicates(id, applied).is_empty()
     })
 
     tx.guard_rule("the same calls are never counted twice", no_duplicates)
+
+    is_impartial = rulings.all_changes(before.rulings, ((id, other_id), earlier, _) => {
+      earlier is none
+        and before.is_by_others(id, tx.user_id)
+        and before.is_by_others(other_id, tx.user_id)
+    })
+
+    kept_is_impartial = tx.keeps_rule("a ruling is final, and isn't by either author", is_impartial)
+    proved require kept_is_impartial
+
+    ruled_by_planner = rulings.all_changes(before.rulings, (_, _, _) => acts_as(tx, :planner))
+    tx.guard_rule("only a planner makes a ruling", ruled_by_planner)
   }
+}
+
+fn State.is_by_others(self, id: Str, person: Str) -> Bool {
+  @adjustments.get(id) is some(adjustment) and not adjustment.is_by(person)
 }
 
 fn if_applied(row: Adjustment?) -> Adjustment? {

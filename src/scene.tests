@@ -96,10 +96,15 @@ pub fn outcome(reply: Reply) -> Text {
 }
 
 pub fn decide(person: TestClient, action: Str, id: Str) -> Text {
-  outcome(person.post("/adjustments/{id}/{action}", `{}`))
+  outcome(person.post("/adjustments/{id}/{action}", `{"note":"as discussed"}`))
 }
 
 // The forecast for Tuesday's four half hours.
 pub fn Center.tuesday(self) -> List<Text> {
   column(@ann.get("/forecast?from={at("09T09:00")}&to={at("09T11:00")}"), "calls")
+}
+
+pub fn rule_on(planner: TestClient, id: Str, other_id: Str, note: Str = "two mailings") -> Reply {
+  ruling = json.object().put("distinct_from", other_id).put("note", note).finish()
+  planner.post("/adjustments/{id}/rulings", ruling)
 }

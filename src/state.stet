@@ -4,7 +4,7 @@ part rules
 import server/saved_state { Tx }
 import server/store
 import ./access { acts_as }
-import ./adjustment { Adjustment, Note }
+import ./adjustment { Act, Adjustment, Note }
 import ./erlang { Calls }
 import ./period { Interval, Period, current_interval, max_intervals }
 import ./policy { Policy, first_policy }
@@ -40,6 +40,9 @@ pub type State {
   pub causes: store.Table<Text, Note> = store.Table(),  // descriptions, by name
   pub baselines: store.Table<Interval, Calls> = store.Table(),
   pub adjustments: store.Table<Text, Adjustment, store.InMemory, AdjustmentIndexes> = store.Table(),
+
+  // Pairs of adjustments that a planner has ruled to be about different calls, in either order.
+  pub rulings: store.Table<(Text, Text), Act> = store.Table(),
 }
 
 pub State is store.Tables
@@ -79,9 +82,14 @@ pub fn State.is_in_range(self, period: Period) -> Bool {
   @forecast(period).all(calls => Calls.of(calls) is not none)
 }
 
+pub fn State.ruling_on(self, id: Str, other_id: Str) -> Act? {
+  @rulings.get((id, other_id)) else @rulings.get((other_id, id))
+}
+
 // The ids of the applied adjustments that stop this one from being applied.
-pub fn State.duplicates_of(self, id: Str, adjustment: Adjustment) -> List<Text> {
+pub fn State.unruled_duplicates(self, id: Str, adjustment: Adjustment) -> List<Text> {
   @applied_during(adjustment.period()).filter_map(((other_id, other)) => {
-    if other_id != id and adjustment.duplicates(other) { other_id } else { none }
+    is_duplicate = other_id != id and adjustment.duplicates(other)
+    if is_duplicate and @ruling_on(id, other_id) is none { other_id } else { none }
   })
 }

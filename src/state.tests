@@ -22,6 +22,7 @@ fn starting_state() -> State {
   state.causes.put("sale", "")
   for interval in [1_000, 1_001, 1_096] { state.baselines.put(interval, 100) }
   state.adjustments.put("small", by_ann(1_096, 5))
+  state.adjustments.put("twin", by_ann(1_096, 5))
   state
 }
 
@@ -75,4 +76,17 @@ test "a large or late change" {
   change = each(by_ann(1_096, 20), by_ann(1_001, 1))
   expect broken_by(:manager, state => apply(edit state, "new", change)) == ""
   expect broken_by(:planner, state => apply(edit state, "new", change)).contains("takes a manager")
+}
+
+fn apply_twins_by_ruling(edit state: State) {
+  state.rulings.put(("small", "twin"), act_by("pat"))
+  for id in ["small", "twin"] { apply(edit state, id, by_ann(1_096, 5)) }
+}
+
+test "a ruling" {
+  pair = ("small", "twin")
+  expect broken_by(:planner, state => apply_twins_by_ruling(edit state)) == ""
+  expect broken_by(:author, state => state.rulings.put(pair, act_by("pat"))).contains("a planner")
+  expect broken_by(:admin, "ann", state => state.rulings.put(pair, act_by("ann")))
+    .contains("author")
 }
