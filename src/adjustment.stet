@@ -16,6 +16,7 @@ pub table Status   | is_open: Bool {
   awaiting_manager | true
   applied          | false
   rejected         | false
+  canceled         | false
   withdrawn        | false
 }
 

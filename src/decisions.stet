@@ -1,6 +1,7 @@
-// Putting an adjustment into the forecast.
+// Putting an adjustment into the forecast, and taking it out again.
 import error
 import server/saved_state { Tx }
+import ./access { acts_as }
 import ./adjustment { Adjustment, Note, Status }
 import ./forecast { out_of_range, refuse_if_begun }
 import ./proposals { act, open_adjustment }
@@ -25,7 +26,7 @@ fn check_applying(state: State, tx: Tx, id: Str, adjustment: Adjustment) -> Asse
     )
   }
 
-  assess(state, adjustment, tx.now) else fail out_of_range()
+  assess(state, adjustment, :apply, tx.now) else fail out_of_range()
 }
 
 // One that's awaiting a manager may be approved again, since its author's limit may have risen.
@@ -46,4 +47,21 @@ pub fn sign(edit state: State, tx: Tx, id: Str, note: Note) {
   assessment = check_applying(state, tx, id, found)
   signed = Adjustment { ..found, status: :applied, assessment, signature: act(tx, note) }
   state.adjustments.put(id, signed)
+}
+
+// Taking an adjustment out changes the staffing too, so it's held to the same limits.
+pub fn cancel(edit state: State, tx: Tx, id: Str, note: Note) {
+  found = error.found(state.adjustments.get(id))
+  if found.status is not :applied {
+    fail error.conflict("it's {found.status}, and not applied", code: "wrong_status")
+  }
+
+  refuse_if_own(found, tx)
+  refuse_if_begun(state, found.period().from, tx.now)
+  assessment = assess(state, found, :cancel, tx.now) else fail out_of_range()
+  if assessment.needs_manager() and not acts_as(tx, :manager) {
+    fail error.forbidden("a large or late cancellation takes a manager", code: "manager_needed")
+  }
+
+  state.adjustments.put(id, Adjustment { ..found, status: :canceled, ending: act(tx, note) })
 }

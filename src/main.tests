@@ -18,6 +18,10 @@ fn set_up(name: Str) -> Customer {
   expect author.get("/forecast?from={at("09T09:00")}&to={at("09T11:00")}").status() == 200
   expect decide(author, "withdraw", propose(author, name, 8)) == "withdrawn"
   expect decide(planner, "reject", propose(author, name, 8)) == "rejected"
+  canceled = propose(author, name, 200)
+  expect decide(planner, "approve", canceled) == "awaiting_manager"
+  expect decide(manager, "sign", canceled) == "applied"
+  expect decide(manager, "cancel", canceled) == "canceled"
   large = propose(author, name, 200)
   expect decide(planner, "approve", large) == "awaiting_manager"
   expect decide(manager, "sign", large) == "applied"

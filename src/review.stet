@@ -4,18 +4,24 @@ import ./erlang { Calls }
 import ./staffing { Assessment, Shift, agents_moved }
 import ./state { State }
 
-// The forecast for the adjustment's period, as it would be once the adjustment was applied.
-pub fn forecast_after(state: State, adjustment: Adjustment) -> List<Int> {
+pub type Step = apply | cancel
+
+// The forecast for the adjustment's period, as it would be after the step.
+pub fn forecast_after(state: State, adjustment: Adjustment, step: Step) -> List<Int> {
   period = adjustment.period()
   var calls = state.forecast(period)
-  adjustment.terms.spread.add_to(edit calls, period)
+  match step {
+    :apply => adjustment.terms.spread.add_to(edit calls, period)
+    :cancel => adjustment.terms.spread.add_to(edit calls, period, sign: -1)
+  }
+
   calls
 }
 
 // Returns none if the change would take the forecast out of range.
-pub fn assess(state: State, adjustment: Adjustment, now: Moment) -> Assessment? {
+pub fn assess(state: State, adjustment: Adjustment, step: Step, now: Moment) -> Assessment? {
   period = adjustment.period()
-  (before, after) = (state.forecast(period), forecast_after(state, adjustment))
+  (before, after) = (state.forecast(period), forecast_after(state, adjustment, step))
   var shifts = List<Shift>()
   for offset in 0..period.size() {
     shifts.push(Shift {

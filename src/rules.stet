@@ -71,8 +71,9 @@ pub State is saved_state.Stored {
 
     is_authorized = adjustments.all_changes(before.adjustments, (_, earlier, later) => {
       moved = entering_or_leaving(earlier, later) else return true
+      step: Step = if earlier?.status == :applied { :cancel } else { :apply }
       acts_as(tx, :manager)
-        or (assess(before, moved, tx.now) is some(effect) and not effect.needs_manager())
+        or (assess(before, moved, step, tx.now) is some(effect) and not effect.needs_manager())
     })
 
     tx.guard_rule("a large or late change takes a manager", is_authorized)

@@ -36,13 +36,17 @@ pub fn Spread.share_at(self, interval: Interval) -> Change {
   if @period.from <= interval < @period.to { @shares[interval - @period.from] } else { 0 }
 }
 
-// Adds each share to its interval in `calls`, which has a number for each interval of `period`.
-pub fn Spread.add_to(self, edit calls: List<Int>, period: Period) {
+pub type Sign = Int where it == 1 or it == -1
+
+// Adds each share to its interval, or subtracts it. `calls` has a number for each of `period`'s.
+pub fn Spread.add_to(self, edit calls: List<Int>, period: Period, sign: Sign = 1) {
   require calls.size == period.size()
   claim calls.size == period.size()
-  claim every offset, sum in calls { sum == (old calls)[offset] + @share_at(period.from + offset) }
+  claim every offset, sum in calls {
+    sum == (old calls)[offset] + sign * @share_at(period.from + offset)
+  }
 
-  for offset in 0..calls.size { calls[offset] += @share_at(period.from + offset) }
+  for offset in 0..calls.size { calls[offset] += sign * @share_at(period.from + offset) }
 }
 
 // This rounds the running total and not each share, so the odd calls fall evenly through the period

@@ -8,7 +8,7 @@ import ./adjustment { Act, Adjustment, Note }
 import ./erlang { Calls }
 import ./period { Interval, Period, current_interval, max_intervals }
 import ./policy { Policy, first_policy }
-import ./review { assess }
+import ./review { Step, assess }
 
 // A cause has one spelling, so that two claims about it can't pass as different.
 pub type CauseName = Text

@@ -20,8 +20,10 @@ fn by_ann(from: Interval, calls: Int) -> Adjustment {
 fn starting_state() -> State {
   var state = State {}
   state.causes.put("sale", "")
-  for interval in [1_000, 1_001, 1_096] { state.baselines.put(interval, 100) }
+  for interval in [1_000, 1_001, 1_096, 1_200] { state.baselines.put(interval, 100) }
   state.adjustments.put("small", by_ann(1_096, 5))
+  apply(edit state, "begun", by_ann(1_000, 5))
+  apply(edit state, "large", by_ann(1_200, 50))
   state.adjustments.put("twin", by_ann(1_096, 5))
   state
 }
@@ -89,4 +91,14 @@ test "a ruling" {
   expect broken_by(:author, state => state.rulings.put(pair, act_by("pat"))).contains("a planner")
   expect broken_by(:admin, "ann", state => state.rulings.put(pair, act_by("ann")))
     .contains("author")
+}
+
+fn cancel(edit state: State, id: Str) {
+  expect state.adjustments.update(id, adjustment => { adjustment.status = :canceled })
+}
+
+test "taking an adjustment out of the forecast" {
+  expect broken_by(:manager, state => cancel(edit state, "large")) == ""
+  expect broken_by(:planner, state => cancel(edit state, "large")).contains("takes a manager")
+  expect broken_by(:admin, state => cancel(edit state, "begun")).contains("frozen")
 }

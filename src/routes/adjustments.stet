@@ -21,6 +21,7 @@ pub fn add_routes(edit router: http.Router<Text>) {
   router.write("POST /adjustments/:id/reject", reject)
   router.write("POST /adjustments/:id/approve", approve)
   router.write("POST /adjustments/:id/sign", sign)
+  router.write("POST /adjustments/:id/cancel", cancel)
 }
 
 type SomeChange = Change where it != 0, "can't be 0"
@@ -86,6 +87,13 @@ fn approve(planner: Planner, request: Request, id: Str, remark: Remark) -> Respo
 fn sign(manager: Manager, request: Request, id: Str, remark: Remark) -> Response {
   database.write(request, manager.caller, (state, tx) => {
     decisions.sign(edit state, tx, id, remark.note)
+    adjustment_reply(200, state, id, tx.now)
+  })
+}
+
+fn cancel(planner: Planner, request: Request, id: Str, remark: Remark) -> Response {
+  database.write(request, planner.caller, (state, tx) => {
+    decisions.cancel(edit state, tx, id, remark.note)
     adjustment_reply(200, state, id, tx.now)
   })
 }

@@ -148,3 +148,32 @@ test "a manager can't sign their own adjustment, or one that has become a duplic
     expect decide(center.meg, "sign", by_ann) == "duplicate"
   })
 }
+
+test "canceling takes an adjustment out again, and makes room for its duplicate" {
+  with_center(center => {
+    (first, second) = (propose(center.pat, "sale", 22), propose(center.bo, "sale", 8))
+    expect decide(center.quinn, "cancel", first) == "wrong_status"
+    expect decide(center.quinn, "approve", first) == "applied"
+    expect decide(center.pat, "cancel", first) == "own_adjustment"
+    expect decide(center.quinn, "cancel", first) == "canceled"
+    expect center.tuesday() == ["100", "100", "100", "100"]
+
+    expect decide(center.pat, "approve", second) == "applied"
+    wait(8 * day)
+    expect decide(center.meg, "cancel", second) == "frozen"
+  })
+}
+
+test "a large cancellation takes a manager, and none takes the forecast below 0" {
+  with_center(center => {
+    (up, down) = (propose(center.ann, "sale", 400), propose(center.bo, "bills", -600))
+    for id in [up, down] {
+      expect decide(center.pat, "approve", id) == "awaiting_manager"
+      expect decide(center.meg, "sign", id) == "applied"
+    }
+
+    expect decide(center.meg, "cancel", up) == "out_of_range"
+    expect decide(center.pat, "cancel", down) == "manager_needed"
+    expect decide(center.meg, "cancel", down) == "canceled"
+  })
+}
