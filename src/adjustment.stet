@@ -8,14 +8,22 @@ pub type Note = Text where it.size <= 2_000
 // Something that a person did. `by` is their id.
 pub data Act { by: Text, at: Moment, note: Note }
 
-// What was asked for, which never changes.
-pub data Terms { authors: List<Text>, causes: List<Text>, spread: Spread, submission: Act }
+// What was asked for, which never changes. A merge has the authors and causes of all that it
+// `replaces`, and its submission is a planner's.
+pub data Terms {
+  authors: List<Text>,
+  causes: List<Text>,
+  spread: Spread,
+  submission: Act,
+  replaces: List<Text> = [],
+}
 
 pub table Status   | is_open: Bool {
   pending          | true
   awaiting_manager | true
   applied          | false
   rejected         | false
+  merged           | false
   canceled         | false
   withdrawn        | false
 }
@@ -31,11 +39,14 @@ pub data Adjustment {
   approval: Act? = none,
   signature: Act? = none,
   ending: Act? = none,
+  merged_into: Text? = none,
 }
 
 pub fn Adjustment.period(self) -> Period { @terms.spread.period }
 
 pub fn Adjustment.is_by(self, person: Str) -> Bool { @terms.authors.has(person) }
+
+pub fn Adjustment.is_merge(self) -> Bool { not @terms.replaces.is_empty() }
 
 // Whether the two may be about the same calls.
 pub fn Adjustment.duplicates(self, other: Adjustment) -> Bool {

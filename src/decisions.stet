@@ -2,23 +2,35 @@
 import error
 import server/saved_state { Tx }
 import ./access { acts_as }
-import ./adjustment { Adjustment, Note, Status }
+import ./adjustment { Adjustment, Note }
 import ./forecast { out_of_range, refuse_if_begun }
 import ./proposals { act, open_adjustment }
 import ./review { assess }
 import ./staffing { Assessment }
 import ./state { State }
 
-pub fn refuse_if_own(adjustment: Adjustment, tx: Tx) {
+fn refuse_if_own(adjustment: Adjustment, tx: Tx) {
   if adjustment.is_by(tx.user_id) {
     fail error.forbidden("nobody decides on their own adjustment", code: "own_adjustment")
   }
+}
+
+// Returns an adjustment by someone else that is in the forecast, or may yet be.
+pub fn live_adjustment(state: State, tx: Tx, id: Str) -> Adjustment {
+  found = error.found(state.adjustments.get(id))
+  refuse_if_own(found, tx)
+  if not found.status.is_live() {
+    fail error.conflict("one of them is already {found.status}", code: "wrong_status")
+  }
+
+  found
 }
 
 // Fails unless this person could apply the adjustment now, with a manager's signature if need be.
 fn check_applying(state: State, tx: Tx, id: Str, adjustment: Adjustment) -> Assessment {
   refuse_if_own(adjustment, tx)
   refuse_if_begun(state, adjustment.period().from, tx.now)
+  for source_id in adjustment.terms.replaces { _ = live_adjustment(state, tx, source_id) }
   if not state.unruled_duplicates(id, adjustment).is_empty() {
     fail error.conflict(
       "one with the same cause and period is applied, so it needs a ruling",
@@ -33,8 +45,12 @@ fn check_applying(state: State, tx: Tx, id: Str, adjustment: Adjustment) -> Asse
 pub fn approve(edit state: State, tx: Tx, id: Str, note: Note) {
   found = open_adjustment(state, id)
   assessment = check_applying(state, tx, id, found)
-  status: Status = if assessment.needs_manager() { :awaiting_manager } else { :applied }
-  state.adjustments.put(id, Adjustment { ..found, status, assessment, approval: act(tx, note) })
+  approved = Adjustment { ..found, assessment, approval: act(tx, note) }
+  if assessment.needs_manager() {
+    state.adjustments.put(id, Adjustment { ..approved, status: :awaiting_manager })
+  } else {
+    apply(edit state, id, approved)
+  }
 }
 
 // Everything is checked again, since the forecast may have changed after the approval.
@@ -45,8 +61,17 @@ pub fn sign(edit state: State, tx: Tx, id: Str, note: Note) {
   }
 
   assessment = check_applying(state, tx, id, found)
-  signed = Adjustment { ..found, status: :applied, assessment, signature: act(tx, note) }
-  state.adjustments.put(id, signed)
+  apply(edit state, id, Adjustment { ..found, assessment, signature: act(tx, note) })
+}
+
+// A merge goes in as its sources come out, so the forecast never has both or neither.
+fn apply(edit state: State, id: Str, adjustment: Adjustment) {
+  for source_id in adjustment.terms.replaces {
+    source = state.source_of_merge(source_id)
+    state.adjustments.put(source_id, Adjustment { ..source, status: :merged, merged_into: id })
+  }
+
+  state.adjustments.put(id, Adjustment { ..adjustment, status: :applied })
 }
 
 // Taking an adjustment out changes the staffing too, so it's held to the same limits.

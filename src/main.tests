@@ -2,7 +2,7 @@
 import server/access_test { Customer }
 import server/request_search
 import server/scenarios
-import ./scene { at, counts, decide, hire, logged_in, propose, rule_on, with_server }
+import ./scene { at, counts, decide, hire, logged_in, merging, propose, rule_on, with_server }
 
 with scenarios
 
@@ -26,7 +26,7 @@ fn set_up(name: Str) -> Customer {
   expect decide(planner, "approve", large) == "awaiting_manager"
   expect decide(manager, "sign", large) == "applied"
   expect rule_on(planner, propose(author, name, 8), large).status() == 201
-  _ = propose(author, name, 8)
+  expect merging(planner, [large, propose(author, name, 8)], 200).status() == 201
   passwords = "\{\"old_password\":\"{name}-spare password\",\"password\":\"a better one\"}"
   expect hire(admin, "{name}-spare", :author).client.post("/password", passwords).status() == 200
   Customer {

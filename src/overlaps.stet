@@ -1,20 +1,13 @@
 // What a planner can do about adjustments that overlap.
 import error
 import server/saved_state { Tx }
-import ./adjustment { Adjustment, Note }
-import ./decisions { refuse_if_own }
-import ./proposals { act }
+import ./adjustment { Adjustment, Note, Terms }
+import ./decisions { live_adjustment }
+import ./forecast { refuse_if_begun }
+import ./period { period_from }
+import ./proposals { act, refuse_if_over_quota }
+import ./spread { Change, Spread }
 import ./state { State }
-
-fn live_adjustment(state: State, tx: Tx, id: Str) -> Adjustment {
-  found = error.found(state.adjustments.get(id))
-  refuse_if_own(found, tx)
-  if not found.status.is_live() {
-    fail error.conflict("one of them is already {found.status}", code: "wrong_status")
-  }
-
-  found
-}
 
 // Records that two adjustments with the same cause and period are about different calls, so that
 // both may be applied. Each still needs its approval.
@@ -29,4 +22,63 @@ pub fn rule_distinct(edit state: State, tx: Tx, id: Str, other_id: Str, reason: 
   }
 
   state.rulings.insert((id, other_id), act(tx, reason))
+}
+
+pub type SourceIds = List<Text> where 2 <= it.size <= 20, "has to have 2 to 20 ids"
+
+pub data Merge { sources: SourceIds, calls: Change, note: Note = "" }
+
+// Proposes one adjustment in place of several that are about the same calls. It's approved like any
+// other, and until then they stay as they are.
+pub fn merge(edit state: State, tx: Tx, id: Str, proposal: Merge) {
+  refuse_if_over_quota(state, tx)
+  if Set.of(proposal.sources).size < proposal.sources.size { fail bad_merge("one is named twice") }
+  sources = proposal.sources.map(source_id => live_adjustment(state, tx, source_id))
+  if sources.any(source => source.status.is_open and source.is_merge()) {
+    fail bad_merge("one is itself a merge that hasn't been applied")
+  }
+
+  spread = merged_spread(sources.map(source => source.terms.spread), proposal.calls)
+  refuse_if_begun(state, spread.period.from, tx.now)
+  terms = Terms {
+    authors: Set.of(sources.flat_map(source => source.terms.authors)).keys(),
+    causes: Set.of(sources.flat_map(source => source.terms.causes)).keys(),
+    spread,
+    submission: act(tx, proposal.note),
+    replaces: proposal.sources,
+  }
+
+  state.adjustments.insert(id, Adjustment { terms })
+}
+
+// The calls follow the sources' own shares and not the baseline, so that a sharp rush isn't
+// flattened by being merged with a long, slight one.
+fn merged_spread(sources: [Spread], calls: Change) -> Spread {
+  require sources.size > 0
+  claim if succeeds { result.total == calls }
+
+  first = sources[0].period
+  var from = first.from, to = first.to
+  for source in sources {
+    if not source.period.overlaps(first) { fail bad_merge("each has to overlap the first") }
+    if source.total.sign() != calls.sign() { fail bad_merge("all have to go the same way") }
+    from = min(from, source.period.from)
+    to = max(to, source.period.to)
+  }
+
+  // A planner settles what the authors asked for, and can't add to it in their names.
+  if calls.abs() > sources.sum(source => source.total.abs()) {
+    fail bad_merge("it can't have more calls than they do together")
+  }
+
+  period = period_from(from, to - from)
+  weights = List.filled_by(period.size(), offset => {
+    Size(sources.sum(source => source.share_at(from + offset).abs()))
+  })
+
+  Spread(period, calls, weights)
+}
+
+fn bad_merge(take reason: error.Sentence) -> error.Error {
+  error.conflict(reason, code: "bad_merge")
 }

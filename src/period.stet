@@ -40,15 +40,18 @@ fn checked_interval(field: Str, start: Timestamp) -> Interval {
   error.check_field(field, interval_starting(start), "must be on the hour or half hour, since 1970")
 }
 
-// These two read a request's period, and fail with 400.
+// These read a request's period, and fail with 400.
 pub fn period_between(from: Timestamp, to: Timestamp) -> Period {
   period_of(from, checked_interval("to", to) - checked_interval("from", from))
 }
 
 pub fn period_of(start: Timestamp, intervals: Int) -> Period {
-  claim if succeeds { result.size() == intervals }
+  period_from(checked_interval("from", start), intervals)
+}
 
-  from = checked_interval("from", start)
+pub fn period_from(from: Interval, intervals: Int) -> Period {
+  claim if succeeds { result.from == from and result.size() == intervals }
+
   if not (1 <= intervals <= max_intervals) {
     fail error.bad_request("a period lasts from half an hour to 31 days", code: "bad_period")
   }

@@ -40,7 +40,7 @@ pub fn submit(edit state: State, tx: Tx, id: Str, proposal: Proposal) {
   state.adjustments.insert(id, Adjustment { terms })
 }
 
-fn refuse_if_over_quota(state: State, tx: Tx) {
+pub fn refuse_if_over_quota(state: State, tx: Tx) {
   theirs = state.adjustments.all_by(it => it.open_by_submitter).under(tx.user_id)
   if theirs.from((tx.user_id, current_interval(tx.now) + 1)).count() >= max_waiting_per_person {
     fail error.conflict(

@@ -11,7 +11,13 @@ pub fn forecast_after(state: State, adjustment: Adjustment, step: Step) -> List<
   period = adjustment.period()
   var calls = state.forecast(period)
   match step {
-    :apply => adjustment.terms.spread.add_to(edit calls, period)
+    :apply => {
+      adjustment.terms.spread.add_to(edit calls, period)
+      for source_id in adjustment.terms.replaces {
+        source = state.source_of_merge(source_id)
+        if source.status is :applied { source.terms.spread.add_to(edit calls, period, sign: -1) }
+      }
+    }
     :cancel => adjustment.terms.spread.add_to(edit calls, period, sign: -1)
   }
 

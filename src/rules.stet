@@ -69,8 +69,9 @@ pub State is saved_state.Stored {
 
     tx.guard_rule("an adjustment leaves the forecast in range", stays_in_range)
 
-    is_authorized = adjustments.all_changes(before.adjustments, (_, earlier, later) => {
+    is_authorized = adjustments.all_changes(before.adjustments, (id, earlier, later) => {
       moved = entering_or_leaving(earlier, later) else return true
+      if is_replaced_by_merge(before, after, id) { return true }  // The merge is assessed instead.
       step: Step = if earlier?.status == :applied { :cancel } else { :apply }
       acts_as(tx, :manager)
         or (assess(before, moved, step, tx.now) is some(effect) and not effect.needs_manager())
@@ -81,6 +82,7 @@ pub State is saved_state.Stored {
     no_duplicates = adjustments.all_changes(before.adjustments, (id, _, later) => {
       applied = if_applied(later) else return true
       after.unruled_duplicates(id, applied).is_empty()
+        and applied.terms.replaces.all(source_id => adjustments.get(source_id)?.status == :merged)
     })
 
     tx.guard_rule("the same calls are never counted twice", no_duplicates)
@@ -101,6 +103,12 @@ pub State is saved_state.Stored {
 
 fn State.is_by_others(self, id: Str, person: Str) -> Bool {
   @adjustments.get(id) is some(adjustment) and not adjustment.is_by(person)
+}
+
+fn is_replaced_by_merge(before: State, after: State, id: Str) -> Bool {
+  merge_id = after.adjustments.get(id)?.merged_into else return false
+  merge = if_applied(after.adjustments.get(merge_id)) else return false
+  merge.terms.replaces.has(id) and if_applied(before.adjustments.get(merge_id)) is none
 }
 
 fn if_applied(row: Adjustment?) -> Adjustment? {

@@ -108,3 +108,10 @@ pub fn rule_on(planner: TestClient, id: Str, other_id: Str, note: Str = "two mai
   ruling = json.object().put("distinct_from", other_id).put("note", note).finish()
   planner.post("/adjustments/{id}/rulings", ruling)
 }
+
+pub fn merging(planner: TestClient, ids: List<Text>, calls: Int) -> Reply {
+  planner.post(
+    "/merges",
+    json.object().put("adjustments", ids).put("calls", calls).put("note", "one rush").finish(),
+  )
+}

@@ -59,6 +59,10 @@ pub fn State.baseline_under_adjustment(self, interval: Interval) -> Calls {
   @baselines.get(interval) else panic("an adjustment needs a baseline, and none is ever removed")
 }
 
+pub fn State.source_of_merge(self, id: Str) -> Adjustment {
+  @adjustments.get(id) else panic("a merge names adjustments that exist, and none is ever removed")
+}
+
 // The applied adjustments that overlap the period, with their ids.
 pub fn State.applied_during(self, period: Period) -> List<(Text, Adjustment)> {
   nearby =
@@ -89,7 +93,11 @@ pub fn State.ruling_on(self, id: Str, other_id: Str) -> Act? {
 // The ids of the applied adjustments that stop this one from being applied.
 pub fn State.unruled_duplicates(self, id: Str, adjustment: Adjustment) -> List<Text> {
   @applied_during(adjustment.period()).filter_map(((other_id, other)) => {
-    is_duplicate = other_id != id and adjustment.duplicates(other)
-    if is_duplicate and @ruling_on(id, other_id) is none { other_id } else { none }
+    stays = other_id != id and not adjustment.terms.replaces.has(other_id)
+    if stays and adjustment.duplicates(other) and @ruling_on(id, other_id) is none {
+      other_id
+    } else {
+      none
+    }
   })
 }

@@ -1,5 +1,5 @@
 import server/scenarios
-import /src/scene { decide, propose, rule_on, with_center }
+import /src/scene { decide, merging, outcome, propose, rule_on, with_center }
 
 with scenarios
 
@@ -33,5 +33,66 @@ test "a ruling takes a reason, two duplicates, and a planner who wrote neither" 
     expect rule_on(center.quinn, by_ann, by_pat, note: " ").status() == 400
     expect rule_on(center.quinn, by_ann, by_pat).status() == 201
     expect rule_on(center.quinn, by_pat, by_ann).text_at("error") == "already_ruled"
+  })
+}
+
+test "a merge takes its sources' place, but not until it's signed" {
+  with_center(center => {
+    (first, second) = (propose(center.ann, "sale", 40), propose(center.bo, "sale", 200))
+    expect decide(center.pat, "approve", first) == "applied"
+    merged = merging(center.pat, [first, second], 200).text_at("id")
+    expect decide(center.pat, "approve", merged) == "awaiting_manager"
+    expect center.tuesday() == ["110", "110", "110", "110"]
+
+    expect decide(center.meg, "sign", merged) == "applied"
+    expect center.tuesday() == ["150", "150", "150", "150"]
+    expect center.ann.get("/adjustments/{first}").text_at("merged_into") == merged
+    expect decide(center.pat, "approve", second) == "wrong_status"
+    expect decide(center.meg, "cancel", first) == "wrong_status"
+  })
+}
+
+test "a merge keeps its sources' shape, and each of their causes" {
+  with_center(center => {
+    rush = propose(center.ann, "sale", 20, from: "09T10:30")
+    slight = propose(center.bo, "bills", 8)
+    expect decide(center.pat, "approve", rush) == "awaiting_manager"
+    expect decide(center.meg, "sign", rush) == "applied"
+    expect decide(center.pat, "approve", merging(center.pat, [rush, slight], 14).text_at("id"))
+      == "applied"
+    expect center.tuesday() == ["101", "101", "101", "111"]
+    for cause in ["sale", "bills"] {
+      expect decide(center.pat, "approve", propose(center.ann, cause, 1)) == "duplicate"
+    }
+  })
+}
+
+test "a merge can't be applied once a source is gone" {
+  with_center(center => {
+    ids = [propose(center.ann, "sale", 8), propose(center.bo, "sale", 8)]
+    merged = merging(center.pat, ids, 8).text_at("id")
+    expect decide(center.bo, "withdraw", ids[1]) == "withdrawn"
+    expect decide(center.pat, "approve", merged) == "wrong_status"
+  })
+}
+
+test "a merge is of others' overlapping adjustments, and stays within what they asked for" {
+  with_center(center => {
+    early = propose(center.ann, "sale", 8, to: "09T10:00")
+    late = propose(center.bo, "sale", 8, from: "09T10:00")
+    (whole, fewer) = (propose(center.quinn, "sale", 8), propose(center.bo, "sale", -8))
+    expect outcome(merging(center.quinn, [early, whole], 8)) == "own_adjustment"
+    expect merging(center.pat, [early], 8).status() == 400
+    for ids in [[early, early], [early, late], [early, fewer]] {
+      expect outcome(merging(center.pat, copy ids, 8)) == "bad_merge"
+    }
+
+    for calls in [25, 0, -1] {
+      expect outcome(merging(center.pat, [whole, early, late], calls)) == "bad_merge"
+    }
+
+    merged = merging(center.pat, [whole, early, late], 24).text_at("id")
+    expect outcome(merging(center.pat, [merged, early], 8)) == "bad_merge"
+    expect decide(center.quinn, "approve", merged) == "own_adjustment"
   })
 }

@@ -30,11 +30,13 @@ pub data AdjustmentView is Json {
   from: Timestamp,
   to: Timestamp,
   calls: Int,
+  replaces: List<Text>,
   submission: ActView,
   assessment: AssessmentView?,
   approval: ActView?,
   signature: ActView?,
   ending: ActView?,
+  merged_into: Text?,
 }
 
 pub fn adjustment_view(
@@ -53,11 +55,13 @@ pub fn adjustment_view(
     from: timestamp_of(adjustment.period().from),
     to: timestamp_of(adjustment.period().to),
     calls: terms.spread.total,
+    replaces: terms.replaces,
     submission: act_view(terms.submission),
     assessment: adjustment.assessment.map(assessment_view),
     approval: adjustment.approval.map(act_view),
     signature: adjustment.signature.map(act_view),
     ending: adjustment.ending.map(act_view),
+    merged_into: adjustment.merged_into,
   }
 }
 
