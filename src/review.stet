@@ -1,6 +1,7 @@
 // Works out the staffing effect of a change to the stored forecast.
 import ./adjustment { Adjustment }
 import ./erlang { Calls }
+import ./period { Period }
 import ./staffing { Assessment, Shift, agents_moved }
 import ./state { State }
 
@@ -19,6 +20,18 @@ pub fn forecast_after(state: State, adjustment: Adjustment, step: Step) -> List<
       }
     }
     :cancel => adjustment.terms.spread.add_to(edit calls, period, sign: -1)
+  }
+
+  calls
+}
+
+// The forecast if all that the authors are still asking for were applied. A merge is left out until
+// it's applied, since its sources have the same calls.
+pub fn forecast_with_every_claim(state: State, period: Period, now: Moment) -> List<Int> {
+  var calls = state.forecast(period)
+  for (_, waiting) in state.open_during(period) {
+    if waiting.is_merge() or state.has_begun(waiting.period().from, now) { continue }
+    waiting.terms.spread.add_to(edit calls, period)
   }
 
   calls

@@ -20,6 +20,7 @@ pub const any_status = ""
 pub data AdjustmentIndexes {
   status: store.Index<Text>,                    // Each is also under `any_status`.
   open_by_submitter: store.Index<(Text, Int)>,  // and then by first interval
+  open: store.Index<Int>,                       // by first interval
   applied: store.Index<Int>,                    // by first interval
 }
 
@@ -30,6 +31,7 @@ pub AdjustmentIndexes is store.Indexes<Text, Adjustment> {
     @status.add(adjustment.status.name)
     if adjustment.status is :applied { @applied.add(from) }
     if adjustment.status.is_open {
+      @open.add(from)
       @open_by_submitter.add((adjustment.terms.submission.by, from))
     }
   }
@@ -67,6 +69,12 @@ pub fn State.source_of_merge(self, id: Str) -> Adjustment {
 pub fn State.applied_during(self, period: Period) -> List<(Text, Adjustment)> {
   nearby =
     @adjustments.all_by(it => it.applied).after(period.from - max_intervals).before(period.to)
+  nearby.to_list().filter(((_, adjustment)) => adjustment.period().overlaps(period))
+}
+
+// The same for those that are waiting for a decision.
+pub fn State.open_during(self, period: Period) -> List<(Text, Adjustment)> {
+  nearby = @adjustments.all_by(it => it.open).after(period.from - max_intervals).before(period.to)
   nearby.to_list().filter(((_, adjustment)) => adjustment.period().overlaps(period))
 }
 

@@ -1,0 +1,107 @@
+// What a planner or a manager looks at before deciding on an adjustment.
+import error
+import json { Json }
+import time { Timestamp }
+import server/http { Request }
+import server/verbs { Verbs }
+import /src/access { Author }
+import /src/adjustment { Adjustment, Status }
+import /src/erlang { Calls, Service, agents_needed }
+import /src/period { timestamp_of }
+import /src/review { Step, assess, forecast_after, forecast_with_every_claim }
+import /src/state { State, database }
+import ./views { ActView, AssessmentView, act_view, assessment_view }
+
+pub fn add_routes(edit router: http.Router<Text>) {
+  router.read("GET /adjustments/:id/review", show)
+}
+
+// `agents` is left out if no forecast could have that many calls.
+data Load is Json { calls: Int, agents: Int? }
+
+fn load(calls: Int, service: Service) -> Load {
+  Load { calls, agents: Calls.of(calls).map(in_range => agents_needed(in_range, service)) }
+}
+
+data IntervalReview is Json {
+  start: Timestamp,
+  share: Int,
+  baseline: Load,
+  before: Load,
+  after: Load,
+  combined: Load,
+}
+
+data Overlap is Json {
+  id: Text,
+  status: Status,
+  authors: List<Text>,
+  causes: List<Text>,
+  calls: Int,
+  needs_ruling: Bool,
+  ruling: ActView?,
+}
+
+// `assessment` is left out if the step would take the forecast out of range.
+data Review is Json {
+  step: Step,
+  assessment: AssessmentView?,
+  overlaps: List<Overlap>,
+  intervals: List<IntervalReview>,
+}
+
+// Shows what applying it would do now, or canceling it if it's applied.
+fn show(_: Author, request: Request, id: Str) -> Review {
+  now = Clock.now()
+  database.read(request, state => {
+    found = error.found(state.adjustments.get(id))
+    if not found.status.is_live() {
+      fail error.conflict("it's already {found.status}", code: "wrong_status")
+    }
+
+    step: Step = if found.status is :applied { :cancel } else { :apply }
+    Review {
+      step,
+      assessment: assess(state, found, step, now).map(assessment_view),
+      overlaps: overlaps(state, id, found),
+      intervals: intervals(state, found, step, now),
+    }
+  })
+}
+
+fn overlaps(state: State, id: Str, adjustment: Adjustment) -> List<Overlap> {
+  period = adjustment.period()
+  (state.applied_during(period) + state.open_during(period)).filter_map(((other_id, other)) => {
+    if other_id == id { return none }
+    ruling = state.ruling_on(id, other_id)
+    replaces = adjustment.terms.replaces.has(other_id) or other.terms.replaces.has(id)
+    Overlap {
+      id: other_id,
+      status: other.status,
+      authors: other.terms.authors,
+      causes: other.terms.causes,
+      calls: other.terms.spread.total,
+      needs_ruling: adjustment.duplicates(other) and ruling is none and not replaces,
+      ruling: ruling.map(act_view),
+    }
+  })
+}
+
+fn intervals(
+  state: State,
+  adjustment: Adjustment,
+  step: Step,
+  now: Moment,
+) -> List<IntervalReview> {
+  (period, service) = (adjustment.period(), state.policy.service)
+  (before, after) = (state.forecast(period), forecast_after(state, adjustment, step))
+  combined = forecast_with_every_claim(state, period, now)
+  List.filled_by(period.size(), offset => IntervalReview {
+    start: timestamp_of(period.from + offset),
+    share: adjustment.terms.spread.shares[offset],
+    baseline: load(state.baseline_under_adjustment(period.from + offset), service),
+    before: load(before[offset], service),
+    after: load(after[offset], service),
+    combined: load(combined[offset], service),
+  })
+}

@@ -1,0 +1,58 @@
+import server/scenarios { day, wait }
+import /src/scene { column, decide, merging, propose, rule_on, with_center }
+
+with scenarios
+
+test "a review spots the overlaps, and staffs their combined volume" {
+  with_center(center => {
+    sale = propose(center.ann, "sale", 80)
+    bills = propose(center.bo, "bills", 60, to: "09T10:00")
+    twin = propose(center.bo, "sale", 5, from: "09T10:30")
+    expect decide(center.pat, "reject", propose(center.bo, "sale", 999)) == "rejected"
+
+    review = center.pat.get("/adjustments/{sale}/review")
+    expect review.int_at("assessment.agents_moved") == 4
+    expect column(review, "share") == ["20", "20", "20", "20"]
+    expect column(review, "before.agents") == ["21", "21", "21", "21"]
+    expect column(review, "after.agents") == ["25", "25", "25", "25"]
+    expect column(review, "combined.calls") == ["150", "150", "120", "125"]
+    expect column(review, "combined.agents") == ["30", "30", "25", "26"]
+
+    expect review.int_at("overlaps.size") == 2
+    expect review.text_at("overlaps.0.id") == bills and review.text_at("overlaps.1.id") == twin
+    expect review.json_at("overlaps.0.needs_ruling") == "false"
+    expect review.json_at("overlaps.1.needs_ruling") == "true"
+
+    expect rule_on(center.pat, twin, sale).status() == 201
+    ruled = center.pat.get("/adjustments/{sale}/review")
+    expect ruled.json_at("overlaps.1.needs_ruling") == "false"
+    expect ruled.text_at("overlaps.1.ruling.note") == "two mailings"
+  })
+}
+
+test "a review counts a merge's calls once, and shows what canceling would do" {
+  with_center(center => {
+    ids = [propose(center.ann, "sale", 40), propose(center.bo, "sale", 20)]
+    expect decide(center.pat, "approve", ids[0]) == "applied"
+    merged = merging(center.pat, copy ids, 48).text_at("id")
+    review = center.pat.get("/adjustments/{merged}/review")
+    expect ["before", "after", "combined"].map(field => review.int_at("intervals.0.{field}.calls"))
+      == [110, 112, 115]
+
+    expect decide(center.pat, "approve", merged) == "applied"
+    applied = center.pat.get("/adjustments/{merged}/review")
+    expect applied.text_at("step") == "cancel" and applied.int_at("intervals.0.after.calls") == 100
+    expect center.pat.get("/adjustments/{ids[0]}/review").status() == 409
+  })
+}
+
+test "the combined volume leaves out what can no longer be applied, and may be out of range" {
+  with_center(center => {
+    _ = propose(center.ann, "sale", 40)
+    later = propose(center.bo, "bills", -150, from: "09T10:30")
+    wait(8 * day)
+    review = center.pat.get("/adjustments/{later}/review")
+    expect column(review, "combined") == [`{"calls":-50}`]
+    expect not review.contains("assessment")
+  })
+}
