@@ -27,6 +27,7 @@ fn set_up(name: Str) -> Customer {
   expect decide(manager, "sign", large) == "applied"
   expect rule_on(planner, propose(author, name, 8), large).status() == 201
   expect merging(planner, [large, propose(author, name, 8)], 200).status() == 201
+  expect planner.put("/actuals", counts("01T08:00", [90])).status() == 204
   passwords = "\{\"old_password\":\"{name}-spare password\",\"password\":\"a better one\"}"
   expect hire(admin, "{name}-spare", :author).client.post("/password", passwords).status() == 200
   Customer {

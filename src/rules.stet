@@ -8,7 +8,7 @@ pub State is saved_state.Stored {
   // `proved require` are also proved of every route.
   fn rules(before: State, after: State, edit tx: Tx) {
     // A new table won't compile until it's listed here.
-    State { policy, causes, baselines, adjustments, rulings } = after
+    State { policy, causes, baselines, adjustments, rulings, actuals, counted_until } = after
 
     by_manager = policy == before.policy or acts_as(tx, :manager)
     tx.guard_rule("only a manager sets the policy", by_manager)
@@ -98,6 +98,18 @@ pub State is saved_state.Stored {
 
     ruled_by_planner = rulings.all_changes(before.rulings, (_, _, _) => acts_as(tx, :planner))
     tx.guard_rule("only a planner makes a ruling", ruled_by_planner)
+
+    counts_are_past = counted_until >= before.counted_until
+      and actuals.all_changes(before.actuals, (interval, _, _) => {
+        interval < current_interval(tx.now) and interval < counted_until
+      })
+
+    kept_counts_are_past =
+      tx.keeps_rule("what's counted has ended, and stays frozen", counts_are_past)
+    proved require kept_counts_are_past
+
+    counted_by_planner = actuals.all_changes(before.actuals, (_, _, _) => acts_as(tx, :planner))
+    tx.guard_rule("only a planner reports the calls", counted_by_planner)
   }
 }
 

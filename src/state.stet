@@ -15,6 +15,9 @@ pub type CauseName = Text
   where 1 <= it.size <= 64 and it.bytes.all(byte => byte is 'a'..='z' | '0'..='9' | '-'),
     "must be 1 to 64 lower-case letters, digits and hyphens"
 
+// The calls that arrived in an interval, and who reported them.
+pub data Count { calls: Calls, by: Text, at: Moment }
+
 pub const any_status = ""
 
 pub data AdjustmentIndexes {
@@ -45,6 +48,11 @@ pub type State {
 
   // Pairs of adjustments that a planner has ruled to be about different calls, in either order.
   pub rulings: store.Table<(Text, Text), Act> = store.Table(),
+  pub actuals: store.Table<Interval, Count> = store.Table(),
+
+  // The end of the latest interval that has been counted. What's before it stays frozen even if the
+  // clock is set back.
+  pub counted_until: Interval = 0,
 }
 
 pub State is store.Tables
@@ -52,9 +60,9 @@ pub State is store.Tables
 pub const database = saved_state.Database<State>.new()
 
 pub fn State.has_begun(self, interval: Interval, now: Moment) -> Bool {
-  claim if interval * 1_800 <= now.seconds() { result }
+  claim result == (interval * 1_800 <= now.seconds() or interval < @counted_until)
 
-  interval <= current_interval(now)
+  interval <= current_interval(now) or interval < @counted_until
 }
 
 pub fn State.baseline_under_adjustment(self, interval: Interval) -> Calls {

@@ -102,3 +102,15 @@ test "taking an adjustment out of the forecast" {
   expect broken_by(:planner, state => cancel(edit state, "large")).contains("takes a manager")
   expect broken_by(:admin, state => cancel(edit state, "begun")).contains("frozen")
 }
+
+fn count(edit state: State, interval: Interval, until: Interval) {
+  state.actuals.put(interval, Count { calls: 7, by: "pat", at: now() })
+  state.counted_until = until
+}
+
+test "the actual counts" {
+  expect broken_by(:planner, state => count(edit state, 999, 1_000)) == ""
+  expect broken_by(:author, state => count(edit state, 999, 1_000)).contains("only a planner")
+  expect broken_by(:admin, state => count(edit state, 1_000, 1_001)).contains("has ended")
+  expect broken_by(:admin, state => count(edit state, 999, 999)).contains("stays frozen")
+}

@@ -1,9 +1,10 @@
-// Loading the baseline, and reading the forecast.
+// Loading the baseline and the actual counts, and reading the forecast.
 import json { Json }
 import time { Timestamp }
 import server/http { Request, Response }
 import server/verbs { Verbs }
 import /src/access { Author, Planner }
+import /src/actuals
 import /src/erlang { Calls, agents_needed }
 import /src/forecast
 import /src/period { period_between, period_of, timestamp_of }
@@ -11,6 +12,7 @@ import /src/state { database }
 
 pub fn add_routes(edit router: http.Router<Text>) {
   router.write("PUT /baseline", set_baseline)
+  router.write("PUT /actuals", report_actuals)
   router.read("GET /forecast", show)
 }
 
@@ -25,10 +27,18 @@ fn set_baseline(planner: Planner, request: Request, counts: Counts) -> Response 
   })
 }
 
+fn report_actuals(planner: Planner, request: Request, counts: Counts) -> Response {
+  period = period_of(counts.from, counts.calls.size)
+  database.write(request, planner.caller, (state, tx) => {
+    actuals.report(edit state, tx, period, counts.calls)
+    http.empty(204)
+  })
+}
+
 data Range is http.Query { from: Timestamp, to: Timestamp }
 
 // An interval that has no baseline has no forecast either.
-data IntervalView { start: Timestamp, baseline: Int?, calls: Int?, agents: Int? }
+data IntervalView { start: Timestamp, baseline: Int?, calls: Int?, agents: Int?, actual: Int? }
 IntervalView is Json { writes_null = true }
 
 data ForecastView is Json { intervals: List<IntervalView> }
@@ -45,6 +55,7 @@ fn show(_: Author, request: Request, range: Range) -> ForecastView {
         baseline,
         calls: baseline.map(_ => calls),
         agents: baseline.map(_ => agents_needed(calls, state.policy.service)),
+        actual: state.actuals.get(interval)?.calls,
       })
     }
 

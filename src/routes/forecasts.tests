@@ -1,4 +1,4 @@
-import server/scenarios { wait }
+import server/scenarios { day, wait }
 import /src/scene { at, counts, with_center }
 
 with scenarios
@@ -26,5 +26,17 @@ test "replacing a baseline takes a manager when it's late, and nobody can once i
     expect center.meg.put("/baseline", counts("01T10:00", [70])).text_at("error") == "frozen"
     expect center.meg.put("/baseline", counts("01T09:30", [70])).text_at("error") == "frozen"
     expect center.meg.put("/baseline", counts("01T10:00", [60, 70])).status() == 204
+  })
+}
+
+test "a half hour is counted once it has ended, and its count can be corrected" {
+  with_center(center => {
+    wait(8 * day + 1h)
+    expect center.pat.put("/actuals", counts("09T09:00", [90, 80, 70])).text_at("error")
+      == "not_over"
+    expect center.pat.put("/actuals", counts("09T09:00", [90, 80])).status() == 204
+    expect center.pat.put("/actuals", counts("09T09:30", [85])).status() == 204
+    shown = center.ann.get("/forecast?from={at("09T09:00")}&to={at("09T10:30")}")
+    expect scene.column(shown, "actual") == ["90", "85", "null"]
   })
 }
