@@ -15,6 +15,7 @@ import ./routes/adjustments
 import ./routes/causes
 import ./routes/forecasts
 import ./routes/policies
+import ./routes/records
 import ./routes/reviews
 import ./routes/rulings
 import ./state { database }
@@ -25,6 +26,7 @@ fn add_routes(edit router: http.Router<Text>) {
   causes.add_routes(edit router)
   forecasts.add_routes(edit router)
   policies.add_routes(edit router)
+  records.add_routes(edit router)
   reviews.add_routes(edit router)
   rulings.add_routes(edit router)
   router.health("/healthz", () => true)

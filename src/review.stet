@@ -52,7 +52,12 @@ pub fn assess(state: State, adjustment: Adjustment, step: Step, now: Moment) -> 
 
   Assessment {
     agents_moved: agents_moved(shifts, state.policy.service),
-    limit: state.policy.starting_limit,
+    limit: lowest_limit(state, adjustment.terms.authors),
     is_late: state.policy.is_late(period.from, now),
   }
+}
+
+fn lowest_limit(state: State, authors: [Text]) -> Size {
+  authors.map(author => state.record_of(author).limit(state.policy)).min()
+    else panic("an adjustment has an author")
 }

@@ -8,7 +8,8 @@ pub State is saved_state.Stored {
   // `proved require` are also proved of every route.
   fn rules(before: State, after: State, edit tx: Tx) {
     // A new table won't compile until it's listed here.
-    State { policy, causes, baselines, adjustments, rulings, actuals, counted_until } = after
+    State { policy, causes, baselines, adjustments, rulings, actuals, records, counted_until } =
+      after
 
     by_manager = policy == before.policy or acts_as(tx, :manager)
     tx.guard_rule("only a manager sets the policy", by_manager)
@@ -110,6 +111,15 @@ pub State is saved_state.Stored {
 
     counted_by_planner = actuals.all_changes(before.actuals, (_, _, _) => acts_as(tx, :planner))
     tx.guard_rule("only a planner reports the calls", counted_by_planner)
+
+    scores_others = records.all_changes(before.records, (author, _, _) => author != tx.user_id)
+    kept_scores_others = tx.keeps_rule("nobody changes their own record", scores_others)
+    proved require kept_scores_others
+
+    has_new_counts =
+      not actuals.all_changes(before.actuals, (_, earlier, later) => earlier == later)
+    follows_counts = records.all_changes(before.records, (_, _, _) => has_new_counts)
+    tx.guard_rule("a record changes only when the counts do", follows_counts)
   }
 }
 

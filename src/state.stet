@@ -9,6 +9,7 @@ import ./erlang { Calls }
 import ./period { Interval, Period, current_interval, max_intervals }
 import ./policy { Policy, first_policy }
 import ./review { Step, assess }
+import ./scoring { Record }
 
 // A cause has one spelling, so that two claims about it can't pass as different.
 pub type CauseName = Text
@@ -49,6 +50,7 @@ pub type State {
   // Pairs of adjustments that a planner has ruled to be about different calls, in either order.
   pub rulings: store.Table<(Text, Text), Act> = store.Table(),
   pub actuals: store.Table<Interval, Count> = store.Table(),
+  pub records: store.Table<Text, Record> = store.Table(),  // by author
 
   // The end of the latest interval that has been counted. What's before it stays frozen even if the
   // clock is set back.
@@ -101,6 +103,8 @@ pub fn State.forecast(self, period: Period) -> List<Int> {
 pub fn State.is_in_range(self, period: Period) -> Bool {
   @forecast(period).all(calls => Calls.of(calls) is not none)
 }
+
+pub fn State.record_of(self, author: Str) -> Record { @records.get(author) else Record {} }
 
 pub fn State.ruling_on(self, id: Str, other_id: Str) -> Act? {
   @rulings.get((id, other_id)) else @rulings.get((other_id, id))

@@ -114,3 +114,12 @@ test "the actual counts" {
   expect broken_by(:admin, state => count(edit state, 1_000, 1_001)).contains("has ended")
   expect broken_by(:admin, state => count(edit state, 999, 999)).contains("stays frozen")
 }
+
+fn reward(edit state: State, author: Str) {
+  state.records.put(author, Record { error_without: 900 })
+}
+
+test "the records" {
+  expect broken_by(:admin, state => reward(edit state, "ann")).contains("when the counts do")
+  expect broken_by(:admin, state => reward(edit state, "pat")).contains("their own record")
+}

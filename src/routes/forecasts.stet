@@ -7,7 +7,7 @@ import /src/access { Author, Planner }
 import /src/actuals
 import /src/erlang { Calls, agents_needed }
 import /src/forecast
-import /src/period { period_between, period_of, timestamp_of }
+import /src/period { Interval, period_between, period_of, timestamp_of }
 import /src/state { database }
 
 pub fn add_routes(edit router: http.Router<Text>) {
@@ -48,7 +48,7 @@ fn show(_: Author, request: Request, range: Range) -> ForecastView {
   database.read(request, state => {
     var intervals = List<IntervalView>()
     for offset, calls in state.forecast(period) {
-      interval = period.from + offset
+      interval = Interval(period.from + offset)
       baseline = state.baselines.get(interval)
       intervals.push(IntervalView {
         start: timestamp_of(interval),

@@ -1,0 +1,83 @@
+import server/scenarios { Reply, TestClient, day, wait }
+import /src/scene { Center, counts, decide, merging, propose, rule_on, with_center }
+
+with scenarios
+
+fn record(center: Center, name: Str) -> Reply {
+  people = center.meg.get("/people")
+  for index in 0..people.int_at("items.size") {
+    if people.text_at("items.{index}.name") != name { continue }
+    return center.meg.get("/people/{people.text_at("items.{index}.id")}/record")
+  }
+
+  panic("nobody has that name")
+}
+
+fn apply(center: Center, id: Str) {
+  if decide(center.pat, "approve", id) != "applied" {
+    expect decide(center.meg, "sign", id) == "applied"
+  }
+}
+
+fn report_tuesday(center: Center, calls: Int) {
+  expect center.pat.put("/actuals", counts("09T09:00", List.filled(4, calls))).status() == 204
+}
+
+test "an author who was right gets more latitude, and one who was wrong gets less" {
+  with_center(center => {
+    apply(center, propose(center.ann, "sale", 200, to: "09T10:00"))
+    apply(center, propose(center.bo, "bills", -100, from: "09T10:00"))
+    wait(9 * day)
+    report_tuesday(center, 190)
+    expect record(center, "ann").body
+      == `{"intervals":2,"error_with":20,"error_without":180,"gain":160,"limit":4}`
+    expect record(center, "bo").int_at("limit") == 2
+
+    // 20 more calls need 4 more agents, and 18 need 3.
+    expect center.pat.put("/baseline", counts("23T09:00", [100, 100])).status() == 204
+    by_ann = propose(center.ann, "sale", 20, "23T09:00", "23T09:30")
+    by_bo = propose(center.bo, "sale", 18, "23T09:30", "23T10:00")
+    expect decide(center.pat, "approve", by_ann) == "applied"
+    expect decide(center.pat, "approve", by_bo) == "awaiting_manager"
+
+    // A merge is held to the lowest of its authors' limits.
+    both = [by_bo, propose(center.ann, "sale", 18, "23T09:30", "23T10:00")]
+    expect decide(center.pat, "approve", merging(center.pat, copy both, 18).text_at("id"))
+      == "awaiting_manager"
+  })
+}
+
+test "a count is scored once, however often it's sent or corrected" {
+  with_center(center => {
+    apply(center, propose(center.ann, "sale", 200))
+    wait(9 * day)
+    for calls in [150, 150, 100, 140] { report_tuesday(center, calls) }
+    expect record(center, "ann").int_at("intervals") == 4
+    expect record(center, "ann").int_at("gain") == 120
+  })
+}
+
+test "a change and its undoing earn nothing, and nor does one that wasn't applied" {
+  with_center(center => {
+    (up, down) = (propose(center.ann, "sale", 200), propose(center.ann, "sale", -200))
+    expect rule_on(center.pat, up, down).status() == 201
+    for id in [up, down] { apply(center, id) }
+    _ = propose(center.bo, "bills", 40)
+    wait(9 * day)
+    report_tuesday(center, 110)
+    for name in ["ann", "bo"] { expect record(center, name).int_at("intervals") == 0 }
+  })
+}
+
+test "each author of a merge is scored on it, and can't report its counts" {
+  with_center(center => {
+    ids = [propose(center.ann, "sale", 40), propose(center.quinn, "sale", 40)]
+    apply(center, merging(center.pat, copy ids, 40).text_at("id"))
+    wait(9 * day)
+    expect center.quinn.put("/actuals", counts("09T09:00", [110])).text_at("error")
+      == "own_adjustment"
+    report_tuesday(center, 110)
+    for name in ["ann", "quinn"] { expect record(center, name).int_at("gain") == 40 }
+    expect record(center, "pat").int_at("intervals") == 0
+  })
+}

@@ -1,0 +1,70 @@
+// How much an author's changes helped, and the approval limit that they earn by it.
+import ./erlang { Calls }
+import ./policy { Policy }
+
+// Over the intervals that an author changed, how many calls the forecast was off by, and how many
+// it would have been off by without them.
+pub data Record { intervals: Size = 0, error_with: Size = 0, error_without: Size = 0 }
+
+// Scores one interval. `own` is all that the author's applied adjustments added to its forecast,
+// taken together so that splitting a change, or undoing it with another, earns nothing.
+pub fn score(actual: Calls, forecast: Calls, own: Int) -> Record {
+  claim result.intervals == 1 and result.error_with == (actual - forecast).abs()
+  claim if own <= forecast { result.error_without == (actual - (forecast - own)).abs() }
+
+  // Nobody gains by pushing the forecast away from the truth, or by more calls than they moved it.
+  claim if result.gain() > 0 {
+    (actual - forecast).abs() < (actual - (forecast - own)).abs()
+  }
+
+  claim result.gain().abs() <= own.abs()
+
+  // Others' cuts may be more than the baseline, but no forecast would have been below 0.
+  without = max(forecast - own, 0)
+  Record {
+    intervals: 1,
+    error_with: (actual - forecast).abs(),
+    error_without: (actual - without).abs(),
+  }
+}
+
+// The calls of error that the author removed, which is negative if they added to it.
+pub fn Record.gain(self) -> Int {
+  claim result == @error_without - @error_with
+
+  @error_without - @error_with
+}
+
+// Adds an interval's score, in place of its earlier one if its count has been corrected.
+pub fn Record.rescore(edit self, earlier: Record, latest: Record) {
+  claim @gain() == (old self).gain() - earlier.gain() + latest.gain()
+
+  @intervals += latest.intervals - earlier.intervals
+  @error_with += latest.error_with - earlier.error_with
+  @error_without += latest.error_without - earlier.error_without
+}
+
+// The most agents that this author's change may move without a manager's signature.
+pub fn Record.limit(self, policy: Policy) -> Size {
+  claim result <= policy.highest_limit
+  claim if result > policy.starting_limit { @error_with < @error_without }
+  claim if result < policy.starting_limit { @error_with > @error_without }
+
+  // A whole step always counts, while there's room.
+  claim if @gain() >= policy.calls_per_step {
+    result >= min(policy.starting_limit + 1, policy.highest_limit)
+  }
+
+  claim if @gain() <= -policy.calls_per_step { result <= max(policy.starting_limit - 1, 0) }
+
+  (policy.starting_limit + @gain() / policy.calls_per_step).clamp(0, policy.highest_limit)
+}
+
+pub proof fn a_better_record_never_has_a_lower_limit(
+  worse: Record,
+  better: Record,
+  policy: Policy,
+) {
+  require worse.gain() <= better.gain()
+  claim worse.limit(policy) <= better.limit(policy)
+}
