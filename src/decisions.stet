@@ -49,7 +49,7 @@ pub fn approve(edit state: State, tx: Tx, id: Str, note: Note) {
   if assessment.needs_manager() {
     state.adjustments.put(id, Adjustment { ..approved, status: :awaiting_manager })
   } else {
-    apply(edit state, id, approved)
+    apply(edit state, tx, id, approved)
   }
 }
 
@@ -61,13 +61,14 @@ pub fn sign(edit state: State, tx: Tx, id: Str, note: Note) {
   }
 
   assessment = check_applying(state, tx, id, found)
-  apply(edit state, id, Adjustment { ..found, assessment, signature: act(tx, note) })
+  apply(edit state, tx, id, Adjustment { ..found, assessment, signature: act(tx, note) })
 }
 
 // A merge goes in as its sources come out, so the forecast never has both or neither.
-fn apply(edit state: State, id: Str, adjustment: Adjustment) {
+fn apply(edit state: State, tx: Tx, id: Str, adjustment: Adjustment) {
   for source_id in adjustment.terms.replaces {
-    source = state.source_of_merge(source_id)
+    source = live_adjustment(state, tx, source_id)
+    refuse_if_begun(state, source.period().from, tx.now)
     state.adjustments.put(source_id, Adjustment { ..source, status: :merged, merged_into: id })
   }
 

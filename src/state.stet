@@ -77,6 +77,15 @@ pub fn State.source_of_merge(self, id: Str) -> Adjustment {
 
 // The applied adjustments that overlap the period, with their ids.
 pub fn State.applied_during(self, period: Period) -> List<(Text, Adjustment)> {
+  // The index misses none, however long before the period it began.
+  claim every id: Text {
+    if @adjustments.row(id) is some(row)
+        and row.status is :applied
+        and row.period().overlaps(period) {
+      result.has((id, row))
+    }
+  }
+
   nearby =
     @adjustments.all_by(it => it.applied).after(period.from - max_intervals).before(period.to)
   nearby.to_list().filter(((_, adjustment)) => adjustment.period().overlaps(period))
@@ -110,8 +119,23 @@ pub fn State.ruling_on(self, id: Str, other_id: Str) -> Act? {
   @rulings.get((id, other_id)) else @rulings.get((other_id, id))
 }
 
+spec fn State.is_ruled(self, id: Text, other_id: Text) -> Bool {
+  @rulings.row((id, other_id)) is not none or @rulings.row((other_id, id)) is not none
+}
+
 // The ids of the applied adjustments that stop this one from being applied.
 pub fn State.unruled_duplicates(self, id: Str, adjustment: Adjustment) -> List<Text> {
+  claim every other_id: Text {
+    if @adjustments.row(other_id) is some(other)
+        and other.status is :applied
+        and other_id != id
+        and not adjustment.terms.replaces.has(other_id)
+        and adjustment.duplicates(other)
+        and not @is_ruled(id, other_id) {
+      not result.is_empty()
+    }
+  }
+
   @applied_during(adjustment.period()).filter_map(((other_id, other)) => {
     stays = other_id != id and not adjustment.terms.replaces.has(other_id)
     if stays and adjustment.duplicates(other) and @ruling_on(id, other_id) is none {
