@@ -28,6 +28,8 @@ pub fn live_adjustment(state: State, tx: Tx, id: Str) -> Adjustment {
 
 // Fails unless this person could apply the adjustment now, with a manager's signature if need be.
 fn check_applying(state: State, tx: Tx, id: Str, adjustment: Adjustment) -> Assessment {
+  claim if succeeds { state.has_room_for(id, adjustment) }
+
   refuse_if_own(adjustment, tx)
   refuse_if_begun(state, adjustment.period().from, tx.now)
   for source_id in adjustment.terms.replaces { _ = live_adjustment(state, tx, source_id) }
@@ -66,7 +68,20 @@ pub fn sign(edit state: State, tx: Tx, id: Str, note: Note) {
 
 // A merge goes in as its sources come out, so the forecast never has both or neither.
 fn apply(edit state: State, tx: Tx, id: Str, adjustment: Adjustment) {
-  for source_id in adjustment.terms.replaces {
+  claim if succeeds
+      and (old state).counts_nothing_twice()
+      and (old state).has_room_for(id, adjustment) {
+    state.counts_nothing_twice()
+  }
+
+  for done, source_id in adjustment.terms.replaces {
+    invariant every other_id: Text {
+      if state.adjustments.row(other_id) is some(other) and other.status is :applied {
+        (old state).adjustments.row(other_id) == some(other)
+          and not adjustment.terms.replaces[..done].has(other_id)
+      }
+    }
+
     source = live_adjustment(state, tx, source_id)
     refuse_if_begun(state, source.period().from, tx.now)
     state.adjustments.put(source_id, Adjustment { ..source, status: :merged, merged_into: id })

@@ -120,8 +120,29 @@ pub State is saved_state.Stored {
       not actuals.all_changes(before.actuals, (_, earlier, later) => earlier == later)
     follows_counts = records.all_changes(before.records, (_, _, _) => has_new_counts)
     tx.guard_rule("a record changes only when the counts do", follows_counts)
+
+    if not tx.skips_proof {
+      proved require if before.counts_nothing_twice() { after.counts_nothing_twice() }
+    }
   }
 }
+
+// Two adjustments for the same cause and period are never both applied without a ruling. This is
+// about every pair of rows, so it doesn't rest on the index that the routes search.
+pub spec fn State.counts_nothing_twice(self) -> Bool {
+  every id: Text, other_id: Text {
+    if id != other_id
+        and @adjustments.row(id) is some(one)
+        and one.status is :applied
+        and @adjustments.row(other_id) is some(other)
+        and other.status is :applied
+        and one.duplicates(other) {
+      @is_ruled(id, other_id)
+    }
+  }
+}
+
+pub proof fn a_new_server_counts_nothing_twice() { claim State {}.counts_nothing_twice() }
 
 fn State.is_by_others(self, id: Str, person: Str) -> Bool {
   @adjustments.get(id) is some(adjustment) and not adjustment.is_by(person)

@@ -119,22 +119,25 @@ pub fn State.ruling_on(self, id: Str, other_id: Str) -> Act? {
   @rulings.get((id, other_id)) else @rulings.get((other_id, id))
 }
 
-spec fn State.is_ruled(self, id: Text, other_id: Text) -> Bool {
+pub spec fn State.is_ruled(self, id: Text, other_id: Text) -> Bool {
   @rulings.row((id, other_id)) is not none or @rulings.row((other_id, id)) is not none
+}
+
+// Each applied duplicate of this adjustment has a ruling, or would be replaced by it.
+pub spec fn State.has_room_for(self, id: Text, adjustment: Adjustment) -> Bool {
+  every other_id: Text {
+    if other_id != id
+        and @adjustments.row(other_id) is some(other)
+        and other.status is :applied
+        and (adjustment.duplicates(other) or other.duplicates(adjustment)) {
+      @is_ruled(id, other_id) or adjustment.terms.replaces.has(other_id)
+    }
+  }
 }
 
 // The ids of the applied adjustments that stop this one from being applied.
 pub fn State.unruled_duplicates(self, id: Str, adjustment: Adjustment) -> List<Text> {
-  claim every other_id: Text {
-    if @adjustments.row(other_id) is some(other)
-        and other.status is :applied
-        and other_id != id
-        and not adjustment.terms.replaces.has(other_id)
-        and adjustment.duplicates(other)
-        and not @is_ruled(id, other_id) {
-      not result.is_empty()
-    }
-  }
+  claim if result.is_empty() { @has_room_for(id, adjustment) }
 
   @applied_during(adjustment.period()).filter_map(((other_id, other)) => {
     stays = other_id != id and not adjustment.terms.replaces.has(other_id)
