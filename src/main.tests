@@ -1,8 +1,12 @@
 // Tests of every route at once. Those of one feature are beside its routes.
+import tasks
 import server/access_test { Customer }
 import server/request_search
-import server/scenarios
-import ./scene { at, counts, decide, hire, logged_in, merging, propose, rule_on, with_server }
+import server/scenarios { Reply, day, wait }
+import ./scene {
+  Center, column, proposal, with_center, at, counts, decide, hire, logged_in, merging, propose,
+  rule_on, with_server,
+}
 
 with scenarios
 
@@ -56,4 +60,35 @@ test "no sequence of requests breaks a rule or gets a 500" (seed: request_search
 
   // The search does send this route requests, but can't guess a password to make one succeed.
   request_search.run(with_server, seed, set_up, except: ["POST /password"])
+}
+
+// Each of these has its own idempotency key, so that it can be sent again.
+fn approve_and_report(center: Center, id: Str) -> List<Reply> {
+  tasks.map_index(2, index => {
+    client = center.pat.with_header("idempotency-key", "key-{index}")
+    if index == 0 { return client.post("/adjustments/{id}/approve", `{}`) }
+    client.put("/actuals", counts("09T09:00", [110]))
+  })
+}
+
+// This runs many times, with a crash, a power loss or a disk fault at each point in turn.
+test "whatever fails, what was acknowledged is kept, and a retry applies and scores once" {
+  set_time_limit(5m)
+  with_center(center => {
+    scored = center.ann.post("/adjustments", proposal("sale", 40))
+    expect decide(center.pat, "approve", scored.text_at("id")) == "applied"
+    record = "/people/{scored.text_at("authors.0")}/record"
+    wait(9 * day)
+    expect center.pat.put("/baseline", counts("23T09:00", [100])).status() == 204
+    id = propose(center.bo, "sale", 5, "23T09:00", "23T09:30")
+    forecast = "/forecast?from={at("23T09:00")}&to={at("23T09:30")}"
+
+    replies = simulate(() => approve_and_report(center, id))
+    if replies[0].end is :status(200) { expect column(center.bo.get(forecast), "calls") == ["105"] }
+    if replies[1].end is :status(204) { expect center.ann.get(record).int_at("gain") == 10 }
+
+    expect approve_and_report(center, id).map(reply => reply.status()) == [200, 204]
+    expect column(center.bo.get(forecast), "calls") == ["105"]
+    expect center.ann.get(record).int_at("gain") == 10
+  })
 }

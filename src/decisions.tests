@@ -1,0 +1,120 @@
+// Plays random histories, and checks them against NOTES.md's rules by plain means: every row is
+// scanned, and each interval's forecast is written down at the moment that it begins.
+import random { Rng }
+import server/saved_state
+import ./access { Role }
+import ./actuals
+import ./erlang { Calls, agents_needed }
+import ./forecast
+import ./overlaps { Merge }
+import ./period { Period }
+import ./proposals { Proposal }
+import ./scoring { Record }
+
+const people: List<Text> = ["ann", "bo", "pat", "meg"]
+const intervals = 12
+
+// One interval's forecast, and what each person's adjustments add to it.
+data Snapshot { calls: Int, by_person: List<Int> }
+
+fn snapshot(state: State, interval: Int) -> Snapshot {
+  var calls = Int(state.baselines.get(interval) else 0), by_person = List.filled(people.size, 0)
+  for adjustment in state.adjustments.all().values() {
+    if adjustment.status is not :applied { continue }
+    share = adjustment.terms.spread.shares.get(interval - adjustment.period().from) else continue
+    calls += share
+    for index, person in people {
+      if adjustment.terms.authors.has(person) { by_person[index] += share }
+    }
+  }
+
+  Snapshot { calls, by_person }
+}
+
+fn plain_record(state: State, frozen: [Snapshot], person: Int) -> Record {
+  var record = Record {}
+  for interval, stood in frozen {
+    actual = state.actuals.get(interval)?.calls else continue
+    if stood.by_person[person] == 0 { continue }
+    record.intervals += 1
+    record.error_with += (actual - stood.calls).abs()
+    record.error_without += (actual - max(stood.calls - stood.by_person[person], 0)).abs()
+  }
+
+  record
+}
+
+// Mostly a recent one, since those are the likeliest to be live.
+fn some_id(state: State, edit rng: Rng) -> Text { "{state.adjustments.size() - 1 - rng.below(3)}" }
+
+fn random_step(edit state: State, tx: Tx, edit rng: Rng, now: Int) {
+  (id, other_id) = (some_id(state, edit rng), some_id(state, edit rng))
+  new_id = "{state.adjustments.size()}"
+  from = now + rng.below(5)
+  period = Period { from, to: from + 1 + rng.below(3) }
+  calls =
+    rng.below(if rng.below(4) == 0 { 400 } else { 40 }) * (if rng.below(3) == 0 { -1 } else { 1 })
+  count = Calls(rng.below(200))
+  past = rng.below(now + 1)
+  cause = if rng.below(3) == 0 { "bills" } else { "sale" }
+  match rng.below(16) {
+    0..=2 => proposals.submit(edit state, tx, new_id, Proposal { cause, period, calls })
+    3..=6 => approve(edit state, tx, id, "")
+    7..=9 => if acts_as(tx, :manager) { sign(edit state, tx, id, "") }
+    10 => overlaps.rule_distinct(edit state, tx, id, other_id, "")
+    11 | 12 => overlaps.merge(edit state, tx, new_id, Merge { sources: [id, other_id], calls })
+    13 => cancel(edit state, tx, id, "")
+    14 => forecast.set_baseline(edit state, tx, Period { from, to: from + 1 }, [count])
+    else => actuals.report(edit state, tx, Period { from: past, to: past + 1 }, [count])
+  }
+}
+
+// Without a manager, adjustments move no interval with under an hour's notice, or by more agents
+// than any of their authors may.
+fn expect_small_and_early(before: State, after: State, now: Int) {
+  for interval in 0..intervals + 8 {
+    (earlier, later) = (snapshot(before, interval), snapshot(after, interval))
+    baseline = before.baseline_under_adjustment(interval)
+    if earlier.calls == later.calls or after.baselines.get(interval) != baseline { continue }
+    expect interval - now >= 2
+    agents = [baseline, earlier.calls, later.calls].map(
+      calls => agents_needed(calls, before.policy.service)
+    )
+    for index, person in people {
+      if earlier.by_person[index] == later.by_person[index] { continue }
+      limit = before.record_of(person).limit(before.policy)
+      expect (agents[2] - agents[0]).abs() <= limit and (agents[2] - agents[1]).abs() <= limit
+    }
+  }
+}
+
+test "no history breaks a rule, and each record is what the frozen forecasts say" (seed: u32) {
+  var state = State {}, rng = random.new(seed), frozen = List<Snapshot>()
+  state.policy.notice_hours = 1
+  state.policy.calls_per_step = 10
+  for cause in ["sale", "bills"] { state.causes.put(cause, "") }
+  for interval in 0..intervals + 8 { state.baselines.put(interval, 100) }
+
+  for now in 0..intervals {
+    frozen.push(snapshot(state, now))
+    for _ in 0..40 {
+      person = people[rng.below(people.size)]
+      role: Role = if person == "meg" { :manager } else { :planner }
+      var after = copy state
+      var tx = saved_state.fake_tx(person, Moment.from_seconds(now * 1_800), role.rank)
+      random_step(edit after, tx, edit rng, now) catch _ { continue }  // A refusal saves nothing.
+      saved_state.run_rules(state, after, edit tx)
+      expect tx.broken_rule is none
+      if role is not :manager { expect_small_and_early(state, after, now) }
+      state = after
+    }
+
+    plain = List.filled_by(intervals + 8, interval => snapshot(state, interval).calls)
+    expect state.forecast(Period { from: 0, to: plain.size }) == plain
+    expect plain.all(calls => calls >= 0)
+    for interval, stood in frozen { expect snapshot(state, interval) == stood }
+    for index, person in people {
+      expect state.record_of(person) == plain_record(state, frozen, index)
+    }
+  }
+}
