@@ -50,19 +50,23 @@ fn some_id(state: State, edit rng: Rng) -> Text { "{state.adjustments.size() - 1
 fn random_step(edit state: State, tx: Tx, edit rng: Rng, now: Int) {
   (id, other_id) = (some_id(state, edit rng), some_id(state, edit rng))
   new_id = "{state.adjustments.size()}"
-  from = now + rng.below(5)
-  period = Period { from, to: from + 1 + rng.below(3) }
+  from = now + rng.below(6)
+  period = Period { from, to: from + 2 + rng.below(6) }
   calls =
-    rng.below(if rng.below(4) == 0 { 400 } else { 40 }) * (if rng.below(3) == 0 { -1 } else { 1 })
+    rng.below(if rng.below(4) == 0 { 400 } else { 40 }) * (if rng.below(5) == 0 { -1 } else { 1 })
   count = Calls(rng.below(200))
   past = rng.below(now + 1)
   cause = if rng.below(3) == 0 { "bills" } else { "sale" }
+  asked = state.adjustments.get(id)?.terms.spread.total else calls
   match rng.below(16) {
-    0..=2 => proposals.submit(edit state, tx, new_id, Proposal { cause, period, calls })
-    3..=6 => approve(edit state, tx, id, "")
-    7..=9 => if acts_as(tx, :manager) { sign(edit state, tx, id, "") }
-    10 => overlaps.rule_distinct(edit state, tx, id, other_id, "")
-    11 | 12 => overlaps.merge(edit state, tx, new_id, Merge { sources: [id, other_id], calls })
+    0..=2 => if tx.user_id is "ann" | "bo" {
+      proposals.submit(edit state, tx, new_id, Proposal { cause, period, calls })
+    }
+    3..=5 => approve(edit state, tx, id, "")
+    6..=8 => if acts_as(tx, :manager) { sign(edit state, tx, id, "") }
+    9 => overlaps.rule_distinct(edit state, tx, id, other_id, "")
+    10..=12 =>
+      overlaps.merge(edit state, tx, new_id, Merge { sources: [id, other_id], calls: asked })
     13 => cancel(edit state, tx, id, "")
     14 => forecast.set_baseline(edit state, tx, Period { from, to: from + 1 }, [count])
     else => actuals.report(edit state, tx, Period { from: past, to: past + 1 }, [count])
@@ -72,7 +76,7 @@ fn random_step(edit state: State, tx: Tx, edit rng: Rng, now: Int) {
 // Without a manager, adjustments move no interval with under an hour's notice, or by more agents
 // than any of their authors may.
 fn expect_small_and_early(before: State, after: State, now: Int) {
-  for interval in 0..intervals + 8 {
+  for interval in 0..intervals + 12 {
     (earlier, later) = (snapshot(before, interval), snapshot(after, interval))
     baseline = before.baseline_under_adjustment(interval)
     if earlier.calls == later.calls or after.baselines.get(interval) != baseline { continue }
@@ -93,11 +97,11 @@ test "no history breaks a rule, and each record is what the frozen forecasts say
   state.policy.notice_hours = 1
   state.policy.calls_per_step = 10
   for cause in ["sale", "bills"] { state.causes.put(cause, "") }
-  for interval in 0..intervals + 8 { state.baselines.put(interval, 100) }
+  for interval in 0..intervals + 12 { state.baselines.put(interval, 100) }
 
   for now in 0..intervals {
     frozen.push(snapshot(state, now))
-    for _ in 0..40 {
+    for _ in 0..80 {
       person = people[rng.below(people.size)]
       role: Role = if person == "meg" { :manager } else { :planner }
       var after = copy state
@@ -109,7 +113,7 @@ test "no history breaks a rule, and each record is what the frozen forecasts say
       state = after
     }
 
-    plain = List.filled_by(intervals + 8, interval => snapshot(state, interval).calls)
+    plain = List.filled_by(intervals + 12, interval => snapshot(state, interval).calls)
     expect state.forecast(Period { from: 0, to: plain.size }) == plain
     expect plain.all(calls => calls >= 0)
     for interval, stood in frozen { expect snapshot(state, interval) == stood }
