@@ -1,0 +1,102 @@
+// Sends the built server the largest requests that it allows, and then kills it to see that they
+// were saved. PROGRAM is its path, PORT a free port, and URL that port's address.
+import exec
+import json
+import settings
+import time
+import web
+
+const month = 31 * 48
+
+fn start() -> exec.Child {
+  program = settings.program("PROGRAM") else panic("PROGRAM isn't set")
+  options = exec.Start {
+    output: :pipe,
+    error: :inherit,
+    settings: [
+      exec.EnvVar { name: "ADMIN_NAME", value: "root" },
+      exec.EnvVar { name: "ADMIN_PASSWORD", value: "root password" },
+    ],
+    overrides: exec.any_environment(),
+  }
+
+  :started(server) = exec.start(program, options) else panic("the server didn't start")
+  if Exec.stream(server, :output)?.next() is none { panic("the server didn't start") }
+  server
+}
+
+fn send(api: web.Client, method: Str, path: Url, body: Str) -> List<u8> {
+  api.request(path, web.Request { method, body: :bytes("application/json", body.bytes) }).body
+}
+
+fn text_in(reply: [u8], field: Str) -> Text { json.parse(reply).at(field).text() }
+
+// Returns their id, and a client that's signed in as them.
+fn sign_in(url: Url, path: Url, name: Str) -> (Text, web.Client) {
+  login = json.object().put("name", name).put("password", "{name} password").finish()
+  reply = send(web.Client { site: web.site(url) }, "POST", path, login)
+  auth = web.bearer_from_secret(text_in(reply, "token"), url)
+  (text_in(reply, "id"), web.Client { site: web.site(url), auth })
+}
+
+fn counts(from: Moment, calls: Int) -> Text {
+  json.object().put("from", from).put("calls", List.filled(month, calls)).finish()
+}
+
+fn approve_and_sign(admin: web.Client, id: Str) {
+  _ = send(admin, "POST", "/adjustments/{id}/approve", `{}`)
+  signed = send(admin, "POST", "/adjustments/{id}/sign", `{}`)
+  if text_in(signed, "status") != "applied" { panic("it wasn't applied") }
+}
+
+fn main() {
+  url = settings.url("URL") else panic("URL isn't set")
+  var server = start()
+  (_, admin) = sign_in(url, "/login", "root")
+  (ann_id, ann) = sign_in(url, "/join", "ann")
+  _ = send(admin, "PUT", "/people/{ann_id}/role", `{"role":"author"}`)
+
+  // This is the service that takes longest to staff.
+  policy = `{"service":{"handle_seconds":3600,"answer_percent":99,"answer_seconds":0},`
+    + `"notice_hours":48,"starting_limit":3,"highest_limit":20,"calls_per_step":100}`
+  _ = send(admin, "PUT", "/policy", policy)
+
+  today = Clock.now().round_down(24h)
+  (from, to) = (today + 3 * 24h, today + 34 * 24h)
+  _ = send(admin, "PUT", "/baseline", counts(from, 99_000))
+  _ = send(admin, "PUT", "/actuals", counts(today - 32 * 24h, 100_000))
+
+  // Each adds 2 calls to every half hour, so together they reach the most that a forecast may have.
+  var ids = List<Text>()
+  for index in 0..500 {
+    cause = "cause-{index}"
+    _ = send(admin, "POST", "/causes", json.object().put("name", cause).finish())
+    proposal = json.object()
+      .put("cause", cause)
+      .put("from", from)
+      .put("to", to)
+      .put("calls", 2 * month)
+      .put("note", "n".repeat(2_000))
+      .finish()
+    ids.push(text_in(send(ann, "POST", "/adjustments", proposal), "id"))
+  }
+
+  review = json.parse(ann.get("/adjustments/{ids[0]}/review").body)
+  if review.at("intervals").item(month - 1).at("combined").at("agents").int() != 201_064 {
+    panic("the combined volume is wrong")
+  }
+
+  for id in ids[..5] { approve_and_sign(admin, id) }
+  merge = json.object().put("adjustments", copy ids[..20]).put("calls", 7 * month).finish()
+  approve_and_sign(admin, text_in(send(admin, "POST", "/merges", merge), "id"))
+  _ = ann.get("/adjustments?limit=200")
+
+  _ = exec.stop(server, :kill, 0s)
+  server = start()
+  forecast = json.parse(ann.get("/forecast?from={time.format(from)}&to={time.format(to)}").body)
+  if forecast.at("intervals").item(month - 1).at("calls").int() != 99_007 {
+    panic("the merge is lost")
+  }
+
+  if exec.stop(server, :term, 10s) is not :exited(0) { panic("the server didn't stop cleanly") }
+}
