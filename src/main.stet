@@ -1,5 +1,5 @@
 // A service that reviews manual changes to a call forecast by their staffing effect. routes/ has
-// the HTTP API, and state.stet has the data and its rules, which NOTES.md gives in a user's words.
+// the HTTP API, state.stet has the data, and rules.stet has what every change to it has to follow.
 
 import cores
 import settings
@@ -22,13 +22,18 @@ import ./state { database }
 
 fn add_routes(edit router: http.Router<Text>) {
   accounts.add_routes(edit router)
-  adjustments.add_routes(edit router)
   causes.add_routes(edit router)
-  forecasts.add_routes(edit router)
   policies.add_routes(edit router)
   records.add_routes(edit router)
-  reviews.add_routes(edit router)
-  rulings.add_routes(edit router)
+
+  // Staffing a month of the largest volumes takes about 300 ms, which is over the usual limit.
+  router.with(http.Options { cpu: 3s }, group => {
+    adjustments.add_routes(edit group)
+    forecasts.add_routes(edit group)
+    reviews.add_routes(edit group)
+    rulings.add_routes(edit group)
+  })
+
   router.health("/healthz", () => true)
 }
 

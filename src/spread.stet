@@ -46,7 +46,9 @@ pub fn Spread.add_to(self, edit calls: List<Int>, period: Period, sign: Sign = 1
     sum == (old calls)[offset] + sign * @share_at(period.from + offset)
   }
 
-  for offset in 0..calls.size { calls[offset] += sign * @share_at(period.from + offset) }
+  for interval in max(period.from, @period.from)..min(period.to, @period.to) {
+    calls[interval - period.from] += sign * @shares[interval - @period.from]
+  }
 }
 
 // This rounds the running total and not each share, so the odd calls fall evenly through the period
