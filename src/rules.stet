@@ -11,6 +11,8 @@ pub State is saved_state.Stored {
     State { policy, causes, baselines, adjustments, rulings, actuals, records, counted_until } =
       after
 
+    // ## Settings and the baseline
+
     by_manager = policy == before.policy or acts_as(tx, :manager)
     tx.guard_rule("only a manager sets the policy", by_manager)
 
@@ -32,6 +34,8 @@ pub State is saved_state.Stored {
     })
 
     tx.guard_rule("a baseline takes a planner, or a manager to replace it late", may_set_baseline)
+
+    // ## Adjustments and rulings
 
     terms_are_fixed = adjustments.all_changes(before.adjustments, (_, earlier, later) => {
       earlier is none or later?.terms == earlier?.terms
@@ -100,6 +104,8 @@ pub State is saved_state.Stored {
     ruled_by_planner = rulings.all_changes(before.rulings, (_, _, _) => acts_as(tx, :planner))
     tx.guard_rule("only a planner makes a ruling", ruled_by_planner)
 
+    // ## Counts and records
+
     counts_are_past = counted_until >= before.counted_until
       and actuals.all_changes(before.actuals, (interval, _, _) => {
         interval < current_interval(tx.now) and interval < counted_until
@@ -121,6 +127,9 @@ pub State is saved_state.Stored {
     follows_counts = records.all_changes(before.records, (_, _, _) => has_new_counts)
     tx.guard_rule("a record changes only when the counts do", follows_counts)
 
+    // ## The whole state
+
+    // This is left out only for tests that break a rule on purpose.
     if not tx.skips_proof {
       proved require if before.counts_nothing_twice() { after.counts_nothing_twice() }
     }
