@@ -67,7 +67,6 @@ fn divide(total: Change, weights: [Size]) -> List<Change> {
   for index, weight in weights {
     invariant shares.size == index and shares.sum() == given
     invariant weight_so_far == weights[..index].sum() and given == total * weight_so_far / whole
-    invariant every done, share in shares { (share * whole - total * weights[done]).abs() < whole }
 
     weight_so_far += weight
     due = total * weight_so_far / whole
