@@ -4,10 +4,11 @@ import random { Rng }
 import server/saved_state
 import ./access { Role }
 import ./actuals
-import ./erlang { Calls, agents_needed }
+import ./erlang { Calls, Service, agents_needed }
 import ./forecast
 import ./overlaps { Merge }
 import ./period { Period }
+import ./policy { Policy }
 import ./proposals { Proposal }
 import ./scoring { Record }
 
@@ -73,14 +74,29 @@ fn random_step(edit state: State, tx: Tx, edit rng: Rng, now: Int) {
   }
 }
 
-// Without a manager, adjustments move no interval with under an hour's notice, or by more agents
-// than any of their authors may.
+// Each of its numbers differs from the first policy's.
+fn random_policy(edit rng: Rng) -> Policy {
+  Policy {
+    service: Service {
+      handle_seconds: 100 + 150 * rng.below(4),
+      answer_percent: 70 + 20 * rng.below(2),
+      answer_seconds: 10 + 20 * rng.below(2),
+    },
+    notice_hours: 1 + rng.below(2),
+    starting_limit: 2 + 2 * rng.below(2),
+    highest_limit: 4 + rng.below(8),
+    calls_per_step: 5 + rng.below(10),
+  }
+}
+
+// Without a manager, adjustments move no interval with less than the policy's notice, or by more
+// agents than any of their authors may.
 fn expect_small_and_early(before: State, after: State, now: Int) {
   for interval in 0..intervals + 12 {
     (earlier, later) = (snapshot(before, interval), snapshot(after, interval))
     baseline = before.baseline_under_adjustment(interval)
     if earlier.calls == later.calls or after.baselines.get(interval) != baseline { continue }
-    expect interval - now >= 2
+    expect interval - now >= 2 * before.policy.notice_hours
     agents = [baseline, earlier.calls, later.calls].map(
       calls => agents_needed(calls, before.policy.service)
     )
@@ -100,6 +116,7 @@ test "no history breaks a rule, and each record is what the frozen forecasts say
   for interval in 0..intervals + 12 { state.baselines.put(interval, 100) }
 
   for now in 0..intervals {
+    if now >= intervals / 2 { state.policy = random_policy(edit rng) }
     frozen.push(snapshot(state, now))
     for _ in 0..80 {
       person = people[rng.below(people.size)]

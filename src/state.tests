@@ -2,6 +2,7 @@
 // would notice if a rule were weakened or removed.
 import ./access { Role }
 import ./adjustment { Act, Terms }
+import ./erlang { Service }
 import ./period { Period }
 import ./spread { Spread }
 
@@ -29,8 +30,13 @@ fn starting_state() -> State {
 }
 
 // Returns the name of the rule that this edit breaks, or "" if it's allowed.
-fn broken_by(role: Role, person: Str = "pat", make_edit: fn(edit State)) -> Text {
-  before = starting_state()
+fn broken_by(
+  role: Role,
+  person: Str = "pat",
+  policy: Policy = first_policy,
+  make_edit: fn(edit State),
+) -> Text {
+  before = State { ..starting_state(), policy }
   var after = copy before, tx = saved_state.fake_tx(person, now(), role.rank)
   make_edit(edit after)
   saved_state.run_rules(before, after, edit tx)
@@ -78,6 +84,22 @@ test "a large or late change" {
   change = each(by_ann(1_096, 20), by_ann(1_001, 1))
   expect broken_by(:manager, state => apply(edit state, "new", change)) == ""
   expect broken_by(:planner, state => apply(edit state, "new", change)).contains("takes a manager")
+}
+
+test "large and late are judged by the policy that's in force" {
+  policy = each(
+    Policy { ..first_policy, service: Service { ..first_policy.service, handle_seconds: 3_600 } },
+    Policy { ..first_policy, starting_limit: 0 },
+    Policy { ..first_policy, notice_hours: 49 },
+  )
+  expect broken_by(:planner, policy: policy, state => apply(edit state, "small", by_ann(1_096, 5)))
+    .contains("takes a manager")
+}
+
+test "a late baseline is judged by it too" {
+  policy = Policy { ..first_policy, notice_hours: 49 }
+  expect broken_by(:planner, policy: policy, state => state.baselines.put(1_096, 1))
+    .contains("a manager")
 }
 
 fn apply_twins_by_ruling(edit state: State) {
