@@ -55,8 +55,10 @@ pub fn with_center(scene: fn(Center)) {
   })
 }
 
-// A time in March 2027, from its day and time, as in "09T14:30".
-pub fn at(day_and_time: Str) -> Text { "2027-03-{day_and_time}:00Z" }
+// A time in March 2027, from its day and time, as in "09T14:30". Others have their month too.
+pub fn at(time: Str) -> Text {
+  if time.has('-') { "2027-{time}:00Z" } else { "2027-03-{time}:00Z" }
+}
 
 pub fn counts(from: Str, calls: List<Int>) -> Text {
   json.object().put("from", at(from)).put("calls", calls).finish()
@@ -114,4 +116,18 @@ pub fn merging(planner: TestClient, ids: List<Text>, calls: Int) -> Reply {
     "/merges",
     json.object().put("adjustments", ids).put("calls", calls).put("note", "one rush").finish(),
   )
+}
+
+// The longest period, of 31 days, ends with the half hour at 08:30 on April 9th.
+pub const month_ends = "04-09T09:00"
+pub const last_half_hour = "04-09T08:30"
+
+// Gives that whole period a baseline of 100 calls in each half hour.
+pub fn Center.load_month(self) {
+  expect @pat.put("/baseline", counts("09T09:00", List.filled(31 * 48, 100))).status() == 204
+}
+
+// Proposes the same calls in each of its half hours, and returns the new adjustment's id.
+pub fn propose_month(author: TestClient, cause: Str, calls_each: Int) -> Text {
+  propose(author, cause, calls_each * 31 * 48, to: month_ends)
 }

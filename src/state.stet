@@ -93,6 +93,12 @@ pub fn State.applied_during(self, period: Period) -> List<(Text, Adjustment)> {
 
 // The same for those that are waiting for a decision.
 pub fn State.open_during(self, period: Period) -> List<(Text, Adjustment)> {
+  claim every id: Text {
+    if @adjustments.row(id) is some(row) and row.status.is_open and row.period().overlaps(period) {
+      result.has((id, row))
+    }
+  }
+
   nearby = @adjustments.all_by(it => it.open).after(period.from - max_intervals).before(period.to)
   nearby.to_list().filter(((_, adjustment)) => adjustment.period().overlaps(period))
 }

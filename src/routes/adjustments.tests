@@ -1,6 +1,8 @@
 import tasks
 import server/scenarios { day, wait }
-import /src/scene { counts, decide, proposal, propose, with_center }
+import /src/scene {
+  counts, decide, last_half_hour, month_ends, proposal, propose, propose_month, with_center,
+}
 
 with scenarios
 
@@ -175,5 +177,21 @@ test "a large cancellation takes a manager, and none takes the forecast below 0"
     expect decide(center.meg, "cancel", up) == "out_of_range"
     expect decide(center.pat, "cancel", down) == "manager_needed"
     expect decide(center.meg, "cancel", down) == "canceled"
+  })
+}
+
+test "a month's adjustment is large, or out of range, if just its last half hour is" {
+  with_center(center => {
+    center.load_month()
+    expect decide(
+      center.pat,
+      "approve",
+      propose(center.bo, "bills", 18, last_half_hour, month_ends),
+    ) == "applied"
+    expect decide(center.pat, "approve", propose_month(center.ann, "sale", 2)) == "awaiting_manager"
+
+    cut = propose_month(center.ann, "sale", -20)
+    expect center.pat.put("/baseline", counts(last_half_hour, [1])).status() == 204
+    expect decide(center.pat, "approve", cut) == "out_of_range"
   })
 }

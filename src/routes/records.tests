@@ -1,5 +1,8 @@
 import server/scenarios { Reply, TestClient, day, wait }
-import /src/scene { Center, counts, decide, merging, propose, rule_on, with_center }
+import /src/scene {
+  Center, counts, decide, last_half_hour, logged_in, merging, month_ends, propose, propose_month,
+  rule_on, with_center,
+}
 
 with scenarios
 
@@ -79,5 +82,29 @@ test "each author of a merge is scored on it, and can't report its counts" {
     report_tuesday(center, 110)
     for name in ["ann", "quinn"] { expect record(center, name).int_at("gain") == 40 }
     expect record(center, "pat").int_at("intervals") == 0
+  })
+}
+
+test "a month's campaign is scored to its last half hour, as each count comes in" {
+  with_center(center => {
+    center.load_month()
+    campaign = propose_month(center.ann, "sale", 10)
+    apply(center, campaign)
+    anns = "/people/{center.ann.get("/adjustments/{campaign}").text_at("authors.0")}/record"
+
+    wait(40 * day)
+    pat = logged_in("pat")  // The earlier session has expired.
+    for done, from in ["09T09:00", "11T09:00", "16T09:00", last_half_hour] {
+      expect pat.put("/actuals", counts(from, [110])).status() == 204
+      expect pat.get(anns).int_at("gain") == 10 * (done + 1)
+    }
+
+    expect pat.put("/actuals", counts(month_ends, [110])).status() == 204
+    expect pat.get(anns).int_at("intervals") == 4
+
+    // The whole month's counts correct those four.
+    expect pat.put("/actuals", counts("09T09:00", List.filled(31 * 48, 107))).status() == 204
+    expect pat.get(anns).body
+      == `{"intervals":1488,"error_with":4464,"error_without":10416,"gain":5952,"limit":20}`
   })
 }

@@ -1,5 +1,7 @@
 import server/scenarios { day, wait }
-import /src/scene { column, decide, merging, propose, rule_on, with_center }
+import /src/scene {
+  column, decide, last_half_hour, merging, month_ends, propose, propose_month, rule_on, with_center,
+}
 
 with scenarios
 
@@ -54,5 +56,26 @@ test "the combined volume leaves out what can no longer be applied, and may be o
     review = center.pat.get("/adjustments/{later}/review")
     expect column(review, "combined") == [`{"calls":-50}`]
     expect not review.contains("assessment")
+  })
+}
+
+test "a review finds what began up to 31 days earlier, whether it's waiting or applied" {
+  with_center(center => {
+    center.load_month()
+    (waiting, applied) =
+      (propose_month(center.ann, "sale", 20), propose_month(center.ann, "bills", 5))
+    expect decide(center.pat, "approve", applied) == "applied"
+
+    last = propose(center.bo, "sale", 1, last_half_hour, month_ends)
+    review = center.pat.get("/adjustments/{last}/review")
+    expect review.int_at("overlaps.size") == 2
+    expect review.text_at("overlaps.0.id") == applied and review.text_at("overlaps.1.id") == waiting
+    expect review.json_at("overlaps.1.needs_ruling") == "true"
+    expect column(review, "before.calls") == ["105"] and column(review, "combined.calls") == ["126"]
+
+    // The long one's review finds the short one too, and a duplicate is refused that far on.
+    expect center.pat.get("/adjustments/{waiting}/review").text_at("overlaps.1.id") == last
+    expect decide(center.pat, "approve", propose(center.bo, "bills", 1, last_half_hour, month_ends))
+      == "duplicate"
   })
 }
