@@ -35,6 +35,15 @@ pub State is saved_state.Stored {
 
     tx.guard_rule("a baseline takes a planner, or a manager to replace it late", may_set_baseline)
 
+    // `baseline_under_adjustment` relies on this.
+    baselines_stay = baselines.all_changes(before.baselines, (_, _, later) => later is not none)
+    kept_baselines_stay = tx.keeps_rule("a baseline is never removed", baselines_stay)
+    proved require kept_baselines_stay
+
+    baselines_fit =
+      periods_with_new_baselines(before, after).all(period => after.is_in_range(period))
+    tx.guard_rule("a baseline leaves the forecast in range", baselines_fit)
+
     // ## Adjustments and rulings
 
     terms_are_fixed = adjustments.all_changes(before.adjustments, (_, earlier, later) => {
@@ -152,6 +161,21 @@ pub spec fn State.counts_nothing_twice(self) -> Bool {
 }
 
 pub proof fn a_new_server_counts_nothing_twice() { claim State {}.counts_nothing_twice() }
+
+// A few periods that cover every changed baseline. Adding up a forecast reads all the adjustments
+// near it, so doing that for each half hour of a month would be too slow.
+fn periods_with_new_baselines(before: State, after: State) -> List<Period> {
+  var changed = List<Interval>()
+  _ = after.baselines.all_changes(before.baselines, (interval, _, _) => {
+    changed.push(interval)
+    true
+  })
+
+  changed.sort()
+  changed
+    .chunks_by(interval => interval / max_intervals)
+    .map(run => Period { from: run[0], to: run[run.size - 1] + 1 })
+}
 
 fn State.is_by_others(self, id: Str, person: Str) -> Bool {
   @adjustments.get(id) is some(adjustment) and not adjustment.is_by(person)

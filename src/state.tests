@@ -21,10 +21,11 @@ fn by_ann(from: Interval, calls: Int) -> Adjustment {
 fn starting_state() -> State {
   var state = State {}
   state.causes.put("sale", "")
-  for interval in [1_000, 1_001, 1_096, 1_200] { state.baselines.put(interval, 100) }
+  for interval in [1_000, 1_001, 1_096, 1_200, 9_000] { state.baselines.put(interval, 100) }
   state.adjustments.put("small", by_ann(1_096, 5))
   apply(edit state, "begun", by_ann(1_000, 5))
   apply(edit state, "large", by_ann(1_200, 50))
+  apply(edit state, "cut", by_ann(9_000, -10))
   state.adjustments.put("twin", by_ann(1_096, 5))
   state
 }
@@ -57,6 +58,28 @@ test "the baseline" {
   expect broken_by(:manager, state => state.baselines.put(1_001, 1)) == ""
   expect broken_by(:planner, state => state.baselines.put(1_001, 1)).contains("a manager")
   expect broken_by(:admin, state => state.baselines.put(1_000, 1)).contains("frozen")
+}
+
+test "a baseline stays, and keeps the forecast in range" {
+  expect broken_by(:admin, state => state.baselines.remove(1_096)).contains("never removed")
+
+  // "large" adds 50 calls to 1,200, and "cut" takes 10 from 9,000.
+  (interval, fits, too_far) = each((1_200, 99_950, 99_951), (9_000, 10, 9))
+
+  // It's found among others, whether they're near or far, and whichever was put first.
+  others = each(List<Interval>(), [1_199, 1_201, 8_999, 9_001], [90_000, 9_001, 1_096])
+  for calls in [fits, too_far] {
+    broken = broken_by(:planner, state => {
+      for other in others { state.baselines.put(other, 7) }
+      state.baselines.put(interval, calls)
+    })
+
+    expect if calls == fits {
+      broken == ""
+    } else {
+      broken.contains("baseline leaves the forecast")
+    }
+  }
 }
 
 test "an adjustment's terms" {

@@ -91,11 +91,15 @@ fn main() {
   approve_and_sign(admin, text_in(send(admin, "POST", "/merges", merge), "id"))
   _ = ann.get("/adjustments?limit=200")
 
+  // A new baseline is checked against every adjustment that's applied.
+  for id in ids[20..40] { approve_and_sign(admin, id) }
+  _ = send(admin, "PUT", "/baseline", counts(from, 98_000))
+
   _ = exec.stop(server, :kill, 0s)
   server = start()
   forecast = json.parse(ann.get("/forecast?from={time.format(from)}&to={time.format(to)}").body)
-  if forecast.at("intervals").item(month - 1).at("calls").int() != 99_007 {
-    panic("the merge is lost")
+  if forecast.at("intervals").item(month - 1).at("calls").int() != 98_000 + 7 + 20 * 2 {
+    panic("the merge, or a change after it, is lost")
   }
 
   if exec.stop(server, :term, 10s) is not :exited(0) { panic("the server didn't stop cleanly") }
