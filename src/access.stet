@@ -1,4 +1,5 @@
 // The roles, each of which includes those before it.
+import error
 import server/saved_state { Tx }
 import server/verbs
 
@@ -22,3 +23,11 @@ pub type Planner = verbs.HasRole<Text, 2>
 pub type Manager = verbs.HasRole<Text, 3>
 
 pub fn acts_as(tx: Tx, role: Role) -> Bool { tx.role >= role.rank }
+
+// A handler's first parameter has already checked the role, but a proof can't see that from inside
+// the change. So a change that takes a role begins with this.
+pub fn refuse_unless(tx: Tx, role: Role) {
+  claim succeeds == (tx.role >= role.rank)
+
+  if not acts_as(tx, role) { fail error.forbidden("that takes the role of {role}") }
+}

@@ -1,6 +1,7 @@
 // The calls that really arrived, by which authors are scored.
 import error
 import server/saved_state { Tx }
+import ./access { refuse_unless }
 import ./erlang { Calls }
 import ./period { Period, current_interval }
 import ./scoring { Record, score }
@@ -10,6 +11,7 @@ import ./state { Count, State }
 pub fn report(edit state: State, tx: Tx, period: Period, counts: [Calls]) {
   require counts.size == period.size()
 
+  refuse_unless(tx, :planner)
   if period.to > current_interval(tx.now) {
     fail error.conflict("a half hour is counted once it has ended", code: "not_over")
   }

@@ -1,7 +1,7 @@
 // Putting an adjustment into the forecast, and taking it out again.
 import error
 import server/saved_state { Tx }
-import ./access { acts_as }
+import ./access { acts_as, refuse_unless }
 import ./adjustment { Adjustment, Note }
 import ./forecast { out_of_range, refuse_if_begun }
 import ./proposals { act, open_adjustment }
@@ -45,6 +45,7 @@ fn check_applying(state: State, tx: Tx, id: Str, adjustment: Adjustment) -> Asse
 
 // One that's awaiting a manager may be approved again, since its author's limit may have risen.
 pub fn approve(edit state: State, tx: Tx, id: Str, note: Note) {
+  refuse_unless(tx, :planner)
   found = open_adjustment(state, id)
   assessment = check_applying(state, tx, id, found)
   approved = Adjustment { ..found, assessment, approval: act(tx, note) }
@@ -57,6 +58,7 @@ pub fn approve(edit state: State, tx: Tx, id: Str, note: Note) {
 
 // Everything is checked again, since the forecast may have changed after the approval.
 pub fn sign(edit state: State, tx: Tx, id: Str, note: Note) {
+  refuse_unless(tx, :manager)
   found = open_adjustment(state, id)
   if found.approval is none {
     fail error.conflict("a planner has to approve it first", code: "wrong_status")
@@ -92,6 +94,7 @@ fn apply(edit state: State, tx: Tx, id: Str, adjustment: Adjustment) {
 
 // Taking an adjustment out changes the staffing too, so it's held to the same limits.
 pub fn cancel(edit state: State, tx: Tx, id: Str, note: Note) {
+  refuse_unless(tx, :planner)
   found = error.found(state.adjustments.get(id))
   if found.status is not :applied {
     fail error.conflict("it's {found.status}, and not applied", code: "wrong_status")

@@ -1,7 +1,7 @@
 // The baseline forecast, which planners load.
 import error
 import server/saved_state { Tx }
-import ./access { acts_as }
+import ./access { acts_as, refuse_unless }
 import ./erlang { Calls, max_calls }
 import ./period { Interval, Period }
 import ./state { State }
@@ -20,6 +20,7 @@ pub fn out_of_range() -> error.Error {
 pub fn set_baseline(edit state: State, tx: Tx, period: Period, counts: [Calls]) {
   require counts.size == period.size()
 
+  refuse_unless(tx, :planner)
   for offset, calls in counts {
     interval = period.from + offset
     earlier = state.baselines.get(interval)

@@ -1,6 +1,7 @@
 // What a planner can do about adjustments that overlap.
 import error
 import server/saved_state { Tx }
+import ./access { refuse_unless }
 import ./adjustment { Adjustment, Note, Terms }
 import ./decisions { live_adjustment }
 import ./forecast { refuse_if_begun }
@@ -12,6 +13,7 @@ import ./state { State }
 // Records that two adjustments with the same cause and period are about different calls, so that
 // both may be applied. Each still needs its approval.
 pub fn rule_distinct(edit state: State, tx: Tx, id: Str, other_id: Str, reason: Note) {
+  refuse_unless(tx, :planner)
   (one, other) = (live_adjustment(state, tx, id), live_adjustment(state, tx, other_id))
   if id == other_id or not one.duplicates(other) {
     fail error.conflict("it takes two with the same cause and period", code: "not_duplicates")

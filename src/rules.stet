@@ -14,10 +14,12 @@ pub State is saved_state.Stored {
     // ## Settings and the baseline
 
     by_manager = policy == before.policy or acts_as(tx, :manager)
-    tx.guard_rule("only a manager sets the policy", by_manager)
+    kept_by_manager = tx.keeps_rule("only a manager sets the policy", by_manager)
+    proved require kept_by_manager
 
     by_planner = causes.all_changes(before.causes, (_, _, _) => acts_as(tx, :planner))
-    tx.guard_rule("only a planner adds a cause", by_planner)
+    kept_by_planner = tx.keeps_rule("only a planner adds a cause", by_planner)
+    proved require kept_by_planner
     tx.guard_rule("a cause is never changed", causes.all_old_rows(before.causes, _ => false))
 
     baseline_is_ahead = baselines.all_changes(before.baselines, (interval, _, _) => {
@@ -33,7 +35,9 @@ pub State is saved_state.Stored {
       acts_as(tx, if replaces_late { :manager } else { :planner })
     })
 
-    tx.guard_rule("a baseline takes a planner, or a manager to replace it late", may_set_baseline)
+    kept_may_set_baseline =
+      tx.keeps_rule("a baseline takes a planner, or a manager to replace it late", may_set_baseline)
+    proved require kept_may_set_baseline
 
     // `baseline_under_adjustment` relies on this.
     baselines_stay = baselines.all_changes(before.baselines, (_, _, later) => later is not none)
@@ -74,7 +78,18 @@ pub State is saved_state.Stored {
       entering_or_leaving(earlier, later) is none or acts_as(tx, :planner)
     })
 
-    tx.guard_rule("only a planner changes the forecast", moved_by_planner)
+    kept_moved_by_planner = tx.keeps_rule("only a planner changes the forecast", moved_by_planner)
+    proved require kept_moved_by_planner
+
+    is_vouched_for = adjustments.all_changes(before.adjustments, (_, earlier, later) => {
+      row = later else return true
+      (row.approval == earlier?.approval or may_vouch(row.approval, row, tx, :planner))
+        and (row.signature == earlier?.signature or may_vouch(row.signature, row, tx, :manager))
+    })
+
+    kept_is_vouched_for =
+      tx.keeps_rule("another planner approves, and another manager signs", is_vouched_for)
+    proved require kept_is_vouched_for
 
     stays_in_range = adjustments.all_changes(before.adjustments, (_, earlier, later) => {
       moved = entering_or_leaving(earlier, later) else return true
@@ -110,8 +125,13 @@ pub State is saved_state.Stored {
     kept_is_impartial = tx.keeps_rule("a ruling is final, and isn't by either author", is_impartial)
     proved require kept_is_impartial
 
-    ruled_by_planner = rulings.all_changes(before.rulings, (_, _, _) => acts_as(tx, :planner))
-    tx.guard_rule("only a planner makes a ruling", ruled_by_planner)
+    ruled_by_planner = rulings.all_changes(before.rulings, (_, _, later) => {
+      later is some(ruling) and is_own_act(ruling, tx, :planner)
+    })
+
+    kept_ruled_by_planner =
+      tx.keeps_rule("only a planner makes a ruling, in their own name", ruled_by_planner)
+    proved require kept_ruled_by_planner
 
     // ## Counts and records
 
@@ -125,7 +145,8 @@ pub State is saved_state.Stored {
     proved require kept_counts_are_past
 
     counted_by_planner = actuals.all_changes(before.actuals, (_, _, _) => acts_as(tx, :planner))
-    tx.guard_rule("only a planner reports the calls", counted_by_planner)
+    kept_counted_by_planner = tx.keeps_rule("only a planner reports the calls", counted_by_planner)
+    proved require kept_counted_by_planner
 
     scores_others = records.all_changes(before.records, (author, _, _) => author != tx.user_id)
     kept_scores_others = tx.keeps_rule("nobody changes their own record", scores_others)
@@ -175,6 +196,13 @@ fn periods_with_new_baselines(before: State, after: State) -> List<Period> {
   changed
     .chunks_by(interval => interval / max_intervals)
     .map(run => Period { from: run[0], to: run[run.size - 1] + 1 })
+}
+
+fn is_own_act(act: Act, tx: Tx, role: Role) -> Bool { act.by == tx.user_id and acts_as(tx, role) }
+
+// Whether the person making this change may put that approval or signature on the adjustment.
+fn may_vouch(act: Act?, adjustment: Adjustment, tx: Tx, role: Role) -> Bool {
+  act is some(given) and is_own_act(given, tx, role) and not adjustment.is_by(given.by)
 }
 
 fn State.is_by_others(self, id: Str, person: Str) -> Bool {

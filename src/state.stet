@@ -3,7 +3,7 @@ part rules
 
 import server/saved_state { Tx }
 import server/store
-import ./access { acts_as }
+import ./access { Role, acts_as }
 import ./adjustment { Act, Adjustment, Note }
 import ./erlang { Calls }
 import ./period { Interval, Period, current_interval, max_intervals }

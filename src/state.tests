@@ -1,6 +1,5 @@
 // These tests break each rule in `State.rules` on purpose. The routes never do, so nothing else
 // would notice if a rule were weakened or removed.
-import ./access { Role }
 import ./adjustment { Act, Terms }
 import ./erlang { Service }
 import ./period { Period }
@@ -27,6 +26,7 @@ fn starting_state() -> State {
   apply(edit state, "large", by_ann(1_200, 50))
   apply(edit state, "cut", by_ann(9_000, -10))
   state.adjustments.put("twin", by_ann(1_096, 5))
+  state.rulings.put(("cut", "large"), act_by("meg"))
   state
 }
 
@@ -136,6 +136,33 @@ test "a ruling" {
   expect broken_by(:author, state => state.rulings.put(pair, act_by("pat"))).contains("a planner")
   expect broken_by(:admin, "ann", state => state.rulings.put(pair, act_by("ann")))
     .contains("author")
+  expect broken_by(:admin, state => state.rulings.put(pair, act_by("meg"))).contains("own name")
+  expect broken_by(:admin, state => state.rulings.put(("cut", "large"), act_by("pat")))
+    .contains("final")
+  expect broken_by(:admin, state => state.rulings.remove(("cut", "large"))).contains("final")
+}
+
+fn approve(edit state: State, person: Str) {
+  expect state.adjustments.update("small", adjustment => { adjustment.approval = act_by(person) })
+}
+
+fn sign(edit state: State, person: Str) {
+  expect state.adjustments.update("small", adjustment => { adjustment.signature = act_by(person) })
+}
+
+test "an approval and a signature" {
+  expect broken_by(:planner, state => approve(edit state, "pat")) == ""
+  expect broken_by(:manager, state => sign(edit state, "pat")) == ""
+  for broken in [
+    broken_by(:author, state => approve(edit state, "pat")),
+    broken_by(:planner, state => sign(edit state, "pat")),
+    broken_by(:admin, state => approve(edit state, "meg")),
+    broken_by(:admin, state => sign(edit state, "meg")),
+    broken_by(:admin, "ann", state => approve(edit state, "ann")),
+    broken_by(:admin, "ann", state => sign(edit state, "ann")),
+  ] {
+    expect broken.contains("another planner approves")
+  }
 }
 
 fn cancel(edit state: State, id: Str) {

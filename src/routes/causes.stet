@@ -3,7 +3,7 @@ import error
 import json { Json }
 import server/http { Created, Reply, Request, Response }
 import server/verbs { Verbs }
-import /src/access { Author, Planner }
+import /src/access { Author, Planner, refuse_unless }
 import /src/adjustment { Note }
 import /src/state { CauseName, database }
 import ./paging { Page, Wanted }
@@ -25,7 +25,8 @@ fn list(_: Author, request: Request, wanted: Wanted) -> Page<Cause> {
 }
 
 fn add(planner: Planner, request: Request, cause: Cause) -> Response {
-  database.write(request, planner.caller, (state, _) => {
+  database.write(request, planner.caller, (state, tx) => {
+    refuse_unless(tx, :planner)
     if state.causes.has(cause.name) {
       fail error.conflict("there's already a cause with that name", code: "taken")
     }

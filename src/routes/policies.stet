@@ -2,7 +2,7 @@
 import json { Json }
 import server/http { Request, Response }
 import server/verbs { Verbs }
-import /src/access { Author, Manager }
+import /src/access { Author, Manager, refuse_unless }
 import /src/erlang { Calls }
 import /src/policy { Policy }
 import /src/state { database }
@@ -18,7 +18,8 @@ pub fn add_routes(edit router: http.Router<Text>) {
 fn show(_: Author) -> Policy { database.state().policy }
 
 fn set(manager: Manager, request: Request, policy: Policy) -> Response {
-  database.write(request, manager.caller, (state, _) => {
+  database.write(request, manager.caller, (state, tx) => {
+    refuse_unless(tx, :manager)
     state.policy = policy
     http.json_of(200, policy)
   })
