@@ -59,7 +59,7 @@ fn rescored(state: State, period: Period, counts: [Calls]) -> Map<Text, Record> 
 // What each author's applied adjustments add to each of the period's intervals.
 fn changes_by_author(state: State, period: Period) -> Map<Text, List<Int>> {
   var changes = Map<Text, List<Int>>()
-  for (_, adjustment) in state.applied_during(period) {
+  for _, adjustment in state.applied_during(period) {
     for author in adjustment.terms.authors {
       edit theirs = changes.get_or_insert_by(author, () => List.filled(period.size(), 0))
       adjustment.terms.spread.add_to(edit theirs, period)

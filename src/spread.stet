@@ -32,8 +32,23 @@ pub fn Spread.new(period: Period, total: Change, weights: [Size]) -> Spread {
   Spread { period, total, shares }
 }
 
-pub fn Spread.share_at(self, interval: Interval) -> Change {
+pub spec fn Spread.calls_at(self, interval: Int) -> Int {
   if @period.from <= interval < @period.to { @shares[interval - @period.from] } else { 0 }
+}
+
+pub fn Spread.share_at(self, interval: Interval) -> Change {
+  claim result == @calls_at(interval)
+
+  if @period.from <= interval < @period.to { @shares[interval - @period.from] } else { 0 }
+}
+
+// What a spread adds to the intervals of its period comes to exactly its total.
+pub proof fn shares_come_to_the_total(spread: Spread) {
+  claim range_list(spread.period.from, spread.period.to).sum(interval => spread.calls_at(interval))
+    == spread.total
+
+  prove range_list(spread.period.from, spread.period.to).map(interval => spread.calls_at(interval))
+    == spread.shares
 }
 
 pub type Sign = Int where it == 1 or it == -1
@@ -43,7 +58,7 @@ pub fn Spread.add_to(self, edit calls: List<Int>, period: Period, sign: Sign = 1
   require calls.size == period.size()
   claim calls.size == period.size()
   claim every offset, sum in calls {
-    sum == (old calls)[offset] + sign * @share_at(period.from + offset)
+    sum == (old calls)[offset] + sign * @calls_at(period.from + offset)
   }
 
   for interval in max(period.from, @period.from)..min(period.to, @period.to) {

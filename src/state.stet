@@ -10,6 +10,7 @@ import ./period { Interval, Period, current_interval, max_intervals }
 import ./policy { Policy, first_policy }
 import ./review { Step, assess }
 import ./scoring { Record }
+import ./totals { Whose, added, adds, totals_agree }
 
 // A cause has one spelling, so that two claims about it can't pass as different.
 pub type CauseName = Text
@@ -75,47 +76,133 @@ pub fn State.source_of_merge(self, id: Str) -> Adjustment {
   @adjustments.get(id) else panic("a merge names adjustments that exist, and none is ever removed")
 }
 
-// The applied adjustments that overlap the period, with their ids.
-pub fn State.applied_during(self, period: Period) -> List<(Text, Adjustment)> {
+// The applied adjustments that overlap the period, by id.
+pub fn State.applied_during(self, period: Period) -> Map<Text, Adjustment> {
   // The index misses none, however long before the period it began.
   claim every id: Text {
     if @adjustments.row(id) is some(row)
         and row.status is :applied
         and row.period().overlaps(period) {
-      result.has((id, row))
+      identical(result.get(id), some(row))
+    } else {
+      result.get(id) is none
+    }
+  }
+
+  // So they're all that has to be added up.
+  claim every whose: Whose {
+    every interval in period.from..period.to {
+      added(result.entry_list(), whose, interval) == @added_at(whose, interval)
+    }
+  }
+
+  nearby = @adjustments
+    .all_by(it => it.applied)
+    .after(period.from - max_intervals)
+    .before(period.to)
+    .to_map()
+  prove every id: Text {
+    nearby.get(id) is none or identical(nearby.get(id), @adjustments.row(id))
+  }
+
+  prove every id: Text {
+    if nearby.get(id) is some(row) { row.status is :applied }
+  }
+
+  prove every id: Text {
+    if @adjustments.row(id) is some(row)
+        and row.status is :applied
+        and row.period().overlaps(period) {
+      nearby.has(id)
+    }
+  }
+
+  found = nearby.filter((_, adjustment) => adjustment.period().overlaps(period))
+  prove every whose: Whose {
+    every interval in period.from..period.to {
+      added(found.entry_list(), whose, interval) == @added_at(whose, interval)
+    }
+  } by {
+    prove every id: Text {
+      adds(SpecMap.of(found).get(id), whose, interval)
+        == adds(@adjustments.contents().get(id), whose, interval)
+    }
+
+    totals_agree(SpecMap.of(found), @adjustments.contents(), whose, interval)
+  }
+
+  found
+}
+
+// The same for those that are waiting for a decision.
+pub fn State.open_during(self, period: Period) -> Map<Text, Adjustment> {
+  claim every id: Text {
+    if @adjustments.row(id) is some(row) and row.status.is_open and row.period().overlaps(period) {
+      identical(result.get(id), some(row))
+    } else {
+      result.get(id) is none
     }
   }
 
   nearby =
-    @adjustments.all_by(it => it.applied).after(period.from - max_intervals).before(period.to)
-  nearby.to_list().filter(((_, adjustment)) => adjustment.period().overlaps(period))
-}
+    @adjustments.all_by(it => it.open).after(period.from - max_intervals).before(period.to).to_map()
+  prove every id: Text {
+    nearby.get(id) is none or identical(nearby.get(id), @adjustments.row(id))
+  }
 
-// The same for those that are waiting for a decision.
-pub fn State.open_during(self, period: Period) -> List<(Text, Adjustment)> {
-  claim every id: Text {
+  prove every id: Text {
+    if nearby.get(id) is some(row) { row.status.is_open }
+  }
+
+  prove every id: Text {
     if @adjustments.row(id) is some(row) and row.status.is_open and row.period().overlaps(period) {
-      result.has((id, row))
+      nearby.has(id)
     }
   }
 
-  nearby = @adjustments.all_by(it => it.open).after(period.from - max_intervals).before(period.to)
-  nearby.to_list().filter(((_, adjustment)) => adjustment.period().overlaps(period))
+  nearby.filter((_, adjustment) => adjustment.period().overlaps(period))
+}
+
+// What their applied adjustments add to an interval. This reads every row, so it doesn't rest on an
+// index.
+pub spec fn State.added_at(self, whose: Whose, interval: Int) -> Int {
+  added(@adjustments.contents().entry_list(), whose, interval)
+}
+
+// An interval's forecast is its baseline, plus each applied adjustment's share exactly once.
+pub spec fn State.calls_at(self, interval: Interval) -> Int {
+  (@baselines.row(interval) else 0) + @added_at(:everyone, interval)
 }
 
 // The forecast isn't stored. It's always the baseline plus the adjustments that are applied. An
 // interval that has no baseline has no adjustments either, and is 0 here.
 pub fn State.forecast(self, period: Period) -> List<Int> {
+  claim result.size == period.size()
+  claim every offset, calls in result { calls == @calls_at(period.from + offset) }
+
   var calls =
     List.filled_by(period.size(), offset => Int(@baselines.get(period.from + offset) else 0))
-  for (_, adjustment) in @applied_during(period) {
+  applied = @applied_during(period)
+  spec var done = 0
+  for _, adjustment in applied {
+    invariant calls.size == period.size()
+    invariant every offset, sum in calls {
+      sum
+        == (@baselines.row(period.from + offset) else 0)
+          + added(applied.entry_list()[..done], :everyone, period.from + offset)
+    }
+
     adjustment.terms.spread.add_to(edit calls, period)
+    spec done += 1
   }
 
+  prove identical(applied.entry_list()[..done], applied.entry_list())
   calls
 }
 
 pub fn State.is_in_range(self, period: Period) -> Bool {
+  claim result == every interval in period.from..period.to { 0 <= @calls_at(interval) <= 100_000 }
+
   @forecast(period).all(calls => Calls.of(calls) is not none)
 }
 
@@ -145,7 +232,7 @@ pub spec fn State.has_room_for(self, id: Text, adjustment: Adjustment) -> Bool {
 pub fn State.unruled_duplicates(self, id: Str, adjustment: Adjustment) -> List<Text> {
   claim if result.is_empty() { @has_room_for(id, adjustment) }
 
-  @applied_during(adjustment.period()).filter_map(((other_id, other)) => {
+  @applied_during(adjustment.period()).filter_map((other_id, other) => {
     stays = other_id != id and not adjustment.terms.replaces.has(other_id)
     if stays and adjustment.duplicates(other) and @ruling_on(id, other_id) is none {
       other_id

@@ -7,8 +7,8 @@ import /src/access { Author, Planner }
 import /src/actuals
 import /src/erlang { Calls, agents_needed }
 import /src/forecast
-import /src/period { Interval, period_between, period_of, timestamp_of }
-import /src/state { database }
+import /src/period { Interval, Period, period_between, period_of, timestamp_of }
+import /src/state { State, database }
 
 pub fn add_routes(edit router: http.Router<Text>) {
   router.write("PUT /baseline", set_baseline)
@@ -45,20 +45,32 @@ data ForecastView is Json { intervals: List<IntervalView> }
 
 fn show(_: Author, request: Request, range: Range) -> ForecastView {
   period = period_between(range.from, range.to)
-  database.read(request, state => {
-    var intervals = List<IntervalView>()
-    for offset, calls in state.forecast(period) {
-      interval = Interval(period.from + offset)
-      baseline = state.baselines.get(interval)
-      intervals.push(IntervalView {
-        start: timestamp_of(interval),
-        baseline,
-        calls: baseline.map(_ => calls),
-        agents: baseline.map(_ => agents_needed(calls, state.policy.service)),
-        actual: state.actuals.get(interval)?.calls,
-      })
-    }
+  database.read(request, state => ForecastView { intervals: interval_views(state, period) })
+}
 
-    ForecastView { intervals }
+fn interval_views(state: State, period: Period) -> List<IntervalView> {
+  claim result.size == period.size()
+
+  // It shows the baseline plus each applied adjustment, staffed by the policy that's in force.
+  claim every offset, view in result {
+    if state.baselines.row(period.from + offset) is some(baseline) {
+      view.baseline == baseline
+        and view.calls is some(calls)
+        and calls == state.calls_at(period.from + offset)
+        and view.agents == agents_needed(calls, state.policy.service)
+    }
+  }
+
+  totals = state.forecast(period)
+  List.filled_by(period.size(), offset => {
+    interval = Interval(period.from + offset)
+    baseline = state.baselines.get(interval)
+    IntervalView {
+      start: timestamp_of(interval),
+      baseline,
+      calls: baseline.map(_ => totals[offset]),
+      agents: baseline.map(_ => agents_needed(totals[offset], state.policy.service)),
+      actual: state.actuals.get(interval)?.calls,
+    }
   })
 }

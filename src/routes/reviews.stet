@@ -71,7 +71,8 @@ fn show(_: Author, request: Request, id: Str) -> Review {
 
 fn overlaps(state: State, id: Str, adjustment: Adjustment) -> List<Overlap> {
   period = adjustment.period()
-  (state.applied_during(period) + state.open_during(period)).filter_map(((other_id, other)) => {
+  live = state.applied_during(period).entry_list() + state.open_during(period).entry_list()
+  live.filter_map((MapEntry { key: other_id, value: other }) => {
     if other_id == id { return none }
     ruling = state.ruling_on(id, other_id)
     replaces = adjustment.terms.replaces.has(other_id) or other.terms.replaces.has(id)
