@@ -7,7 +7,7 @@ import ./forecast { out_of_range, refuse_if_begun }
 import ./proposals { act, open_adjustment }
 import ./review { assess }
 import ./staffing { Assessment }
-import ./state { State }
+import ./state { State, has_frozen_rows }
 
 fn refuse_if_own(adjustment: Adjustment, tx: Tx) {
   if adjustment.is_by(tx.user_id) {
@@ -76,7 +76,14 @@ fn apply(edit state: State, tx: Tx, id: Str, adjustment: Adjustment) {
     state.counts_nothing_twice()
   }
 
+  claim if succeeds
+      and not (old state).has_begun(adjustment.period().from, tx.now)
+      and (old state).adjustments.row(id)?.status != :applied {
+    has_frozen_rows(old state, state, tx.now)
+  }
+
   for done, source_id in adjustment.terms.replaces {
+    invariant has_frozen_rows(old state, state, tx.now)
     invariant every other_id: Text {
       if state.adjustments.row(other_id) is some(other) and other.status is :applied {
         (old state).adjustments.row(other_id) == some(other)

@@ -162,6 +162,9 @@ pub State is saved_state.Stored {
     // This is left out only for tests that break a rule on purpose.
     if not tx.skips_proof {
       proved require if before.counts_nothing_twice() { after.counts_nothing_twice() }
+
+      proof frozen_rows_keep_the_past(before, after, tx.now)
+      proved require keeps_the_past(before, after, tx.now)
     }
   }
 }
@@ -182,6 +185,60 @@ pub spec fn State.counts_nothing_twice(self) -> Bool {
 }
 
 pub proof fn a_new_server_counts_nothing_twice() { claim State {}.counts_nothing_twice() }
+
+// Once an interval has begun, its forecast stays as it stood, and so does each author's part in it.
+pub spec fn keeps_the_past(before: State, after: State, now: Moment) -> Bool {
+  every interval: Interval {
+    if before.has_begun(interval, now) {
+      after.calls_at(interval) == before.calls_at(interval) and every whose: Whose {
+        after.added_at(whose, interval) == before.added_at(whose, interval)
+      }
+    }
+  }
+}
+
+pub spec fn has_frozen_rows(before: State, after: State, now: Moment) -> Bool {
+  baselines = every interval: Interval {
+    if before.has_begun(interval, now) {
+      after.baselines.row(interval) == before.baselines.row(interval)
+    }
+  }
+
+  baselines and every id: Text {
+    frozen_terms(before, before.adjustments.row(id), now)
+      == frozen_terms(before, after.adjustments.row(id), now)
+  }
+}
+
+// Returns the terms of an adjustment that's applied and has begun.
+spec fn frozen_terms(state: State, row: Adjustment?, now: Moment) -> Terms? {
+  if row is some(applied)
+      and applied.status is :applied
+      and state.has_begun(applied.period().from, now) {
+    applied.terms
+  } else {
+    none
+  }
+}
+
+proof fn frozen_rows_keep_the_past(before: State, after: State, now: Moment) {
+  claim if has_frozen_rows(before, after, now) { keeps_the_past(before, after, now) }
+
+  if has_frozen_rows(before, after, now) {
+    prove every interval: Interval, whose: Whose {
+      if before.has_begun(interval, now) {
+        after.added_at(whose, interval) == before.added_at(whose, interval)
+      }
+    } by {
+      prove every id: Text {
+        adds(after.adjustments.contents().get(id), whose, interval)
+          == adds(before.adjustments.contents().get(id), whose, interval)
+      }
+
+      totals_agree(after.adjustments.contents(), before.adjustments.contents(), whose, interval)
+    }
+  }
+}
 
 // A few periods that cover every changed baseline. Adding up a forecast reads all the adjustments
 // near it, so doing that for each half hour of a month would be too slow.

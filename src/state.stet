@@ -4,7 +4,7 @@ part rules
 import server/saved_state { Tx }
 import server/store
 import ./access { Role, acts_as }
-import ./adjustment { Act, Adjustment, Note }
+import ./adjustment { Act, Adjustment, Note, Terms }
 import ./erlang { Calls }
 import ./period { Interval, Period, current_interval, max_intervals }
 import ./policy { Policy, first_policy }
