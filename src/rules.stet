@@ -165,6 +165,9 @@ pub State is saved_state.Stored {
 
       proof frozen_rows_keep_the_past(before, after, tx.now)
       proved require keeps_the_past(before, after, tx.now)
+
+      proof the_past_keeps_its_scores(before, after, tx.now)
+      proved require if before.scores_fairly() { after.scores_fairly() }
     }
   }
 }

@@ -6,11 +6,38 @@ import ./policy { Policy }
 // it would have been off by without them.
 pub data Record { intervals: Size = 0, error_with: Size = 0, error_without: Size = 0 }
 
+// A record's three totals, so that a claim can speak of each in turn.
+pub type Measure = intervals | error_with | error_without
+
+pub spec fn Record.amount(self, measure: Measure) -> Int {
+  match measure {
+    :intervals => @intervals
+    :error_with => @error_with
+    :error_without => @error_without
+  }
+}
+
+// What one counted interval is to add to a record, as README.md defines it.
+pub spec fn earning(measure: Measure, actual: Int, forecast: Int, own: Int) -> Int {
+  if own == 0 { return 0 }
+  match measure {
+    :intervals => 1
+    :error_with => (actual - forecast).abs()
+    :error_without => (actual - max(forecast - own, 0)).abs()
+  }
+}
+
 // Scores one interval. `own` is all that the author's applied adjustments added to its forecast,
 // taken together so that splitting a change, or undoing it with another, earns nothing.
 pub fn score(actual: Calls, forecast: Calls, own: Int) -> Record {
   claim result.intervals == 1 and result.error_with == (actual - forecast).abs()
   claim if own <= forecast { result.error_without == (actual - (forecast - own)).abs() }
+
+  claim every measure: Measure {
+    if own != 0 {
+      result.amount(measure) == earning(measure, actual, forecast, own)
+    }
+  }
 
   // Nobody gains by pushing the forecast away from the truth, or by more calls than they moved it.
   claim if result.gain() > 0 {
@@ -38,6 +65,10 @@ pub fn Record.gain(self) -> Int {
 // Adds an interval's score, in place of its earlier one if its count has been corrected.
 pub fn Record.rescore(edit self, earlier: Record, latest: Record) {
   claim @gain() == (old self).gain() - earlier.gain() + latest.gain()
+  claim every measure: Measure {
+    @amount(measure)
+      == (old self).amount(measure) - earlier.amount(measure) + latest.amount(measure)
+  }
 
   @intervals += latest.intervals - earlier.intervals
   @error_with += latest.error_with - earlier.error_with

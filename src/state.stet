@@ -1,5 +1,5 @@
 // The stored data, and how to look things up in it. rules.stet has what every change has to follow.
-part rules
+part rules, earnings
 
 import server/saved_state { Tx }
 import server/store
@@ -9,7 +9,7 @@ import ./erlang { Calls }
 import ./period { Interval, Period, current_interval, max_intervals }
 import ./policy { Policy, first_policy }
 import ./review { Step, assess }
-import ./scoring { Record }
+import ./scoring { Measure, Record, earning }
 import ./totals { Whose, added, adds, totals_agree }
 
 // A cause has one spelling, so that two claims about it can't pass as different.

@@ -1,0 +1,111 @@
+// What each author's record has to be, given the forecasts and the counts. None of this runs.
+part of state
+
+pub type Counts = SpecMap<Interval, Count>
+
+// Each record is the sum of its author's scores, one for each interval that has been counted. They
+// come from the latest count, and from a forecast that `keeps_the_past` has frozen.
+pub spec fn State.scores_fairly(self) -> Bool {
+  is_frozen = every interval: Interval {
+    @actuals.row(interval) is none or interval < @counted_until
+  }
+
+  is_frozen and every author: Text, measure: Measure {
+    @stored_record(author).amount(measure) == @earnings(@actuals.contents(), author, measure)
+  }
+}
+
+pub proof fn a_new_server_scores_fairly() { claim State {}.scores_fairly() }
+
+pub spec fn State.stored_record(self, author: Text) -> Record {
+  @records.row(author) else Record {}
+}
+
+pub spec fn State.earnings(self, counts: Counts, author: Text, measure: Measure) -> Int {
+  counts.entry_list().sum(count => @would_earn(author, measure, count.key, count.value.calls))
+}
+
+// What an interval would add to an author's record, if this were its count.
+pub spec fn State.would_earn(
+  self,
+  author: Text,
+  measure: Measure,
+  interval: Interval,
+  count: Calls?,
+) -> Int {
+  actual = count else return 0
+  earning(measure, actual, @calls_at(interval), @added_at(:author(author), interval))
+}
+
+// A new count takes the place of just its own interval's score.
+pub proof fn one_count_changes(state: State, was: Counts, now: Counts, interval: Interval) {
+  require every other: Interval {
+    other == interval or identical(now.get(other), was.get(other))
+  }
+
+  claim every author: Text, measure: Measure {
+    state.earnings(now, author, measure)
+        - state.would_earn(author, measure, interval, now.get(interval)?.calls)
+      == state.earnings(was, author, measure)
+        - state.would_earn(author, measure, interval, was.get(interval)?.calls)
+  } by {
+    take_one_out(state, now, interval, author, measure)
+    take_one_out(state, was, interval, author, measure)
+    order_is_ignored(state, now.without(interval), was.without(interval), author, measure)
+  }
+}
+
+proof fn order_is_ignored(
+  state: State,
+  one: Counts,
+  other: Counts,
+  author: Text,
+  measure: Measure,
+) {
+  require every interval: Interval { identical(one.get(interval), other.get(interval)) }
+  claim state.earnings(one, author, measure) == state.earnings(other, author, measure)
+  decreases one.size() + other.size()
+
+  if (one.entry_list() + other.entry_list()).first() is some(count) {
+    take_one_out(state, one, count.key, author, measure)
+    take_one_out(state, other, count.key, author, measure)
+    order_is_ignored(state, one.without(count.key), other.without(count.key), author, measure)
+  }
+}
+
+proof fn take_one_out(
+  state: State,
+  counts: Counts,
+  interval: Interval,
+  author: Text,
+  measure: Measure,
+) {
+  claim state.earnings(counts, author, measure)
+    == state.earnings(counts.without(interval), author, measure)
+      + state.would_earn(author, measure, interval, counts.get(interval)?.calls)
+}
+
+// So a change that reports no counts can't move anyone's score, or make a record stale.
+proof fn the_past_keeps_its_scores(before: State, after: State, now: Moment) {
+  claim if keeps_scores(before, after, now) and before.scores_fairly() { after.scores_fairly() }
+
+  if keeps_scores(before, after, now) and before.scores_fairly() {
+    prove every author: Text, measure: Measure {
+      after.earnings(before.actuals.contents(), author, measure)
+        == before.earnings(before.actuals.contents(), author, measure)
+    } by {
+      sum_same(
+        before.actuals.contents().entry_list(),
+        count => after.would_earn(author, measure, count.key, count.value.calls),
+        count => before.would_earn(author, measure, count.key, count.value.calls),
+      )
+    }
+  }
+}
+
+spec fn keeps_scores(before: State, after: State, now: Moment) -> Bool {
+  keeps_the_past(before, after, now)
+    and identical(after.actuals, before.actuals)
+    and identical(after.records, before.records)
+    and after.counted_until == before.counted_until
+}
