@@ -1,20 +1,48 @@
 // Works out the staffing effect of a change to the stored forecast.
-import ./adjustment { Adjustment }
-import ./erlang { Calls }
-import ./period { Period }
+import ./adjustment { Adjustment, Terms }
+import ./erlang { Calls, agents_needed }
+import ./period { Interval, Period }
 import ./staffing { Assessment, Shift, agents_moved }
 import ./state { State }
+import ./totals { adds }
 
 pub type Step = apply | cancel
 
+// What a step adds to an interval. A merge takes the place of those of its sources that are
+// applied.
+spec fn added_by_step(state: State, terms: Terms, step: Step, interval: Int) -> Int {
+  match step {
+    :apply => terms.spread.calls_at(interval) - added_by_ids(state, terms.replaces, interval)
+    :cancel => -terms.spread.calls_at(interval)
+  }
+}
+
+spec fn added_by_ids(state: State, ids: [Text], interval: Int) -> Int {
+  ids.sum(id => adds(state.adjustments.row(id), :everyone, interval))
+}
+
 // The forecast for the adjustment's period, as it would be after the step.
 pub fn forecast_after(state: State, adjustment: Adjustment, step: Step) -> List<Int> {
+  claim result.size == adjustment.period().size()
+  claim every offset, calls in result {
+    interval = adjustment.period().from + offset
+    calls == state.calls_at(interval) + added_by_step(state, adjustment.terms, step, interval)
+  }
+
   period = adjustment.period()
   var calls = state.forecast(period)
   match step {
     :apply => {
       adjustment.terms.spread.add_to(edit calls, period)
-      for source_id in adjustment.terms.replaces {
+      spec with_all = calls
+      for done, source_id in adjustment.terms.replaces {
+        invariant calls.size == period.size()
+        invariant every offset, sum in calls {
+          sum
+            == with_all[offset]
+              - added_by_ids(state, adjustment.terms.replaces[..done], period.from + offset)
+        }
+
         source = state.source_of_merge(source_id)
         if source.status is :applied { source.terms.spread.add_to(edit calls, period, sign: -1) }
       }
@@ -37,8 +65,59 @@ pub fn forecast_with_every_claim(state: State, period: Period, now: Moment) -> L
   calls
 }
 
-// Returns none if the change would take the forecast out of range.
+// Returns none if the change would take the forecast out of range. The check on saving measures a
+// change by this too, so these claims are what make that check right.
 pub fn assess(state: State, adjustment: Adjustment, step: Step, now: Moment) -> Assessment? {
+  // It's late, and its authors are limited, by the policy that's in force.
+  claim if result is some(effect) {
+    effect.is_late == state.policy.is_late(adjustment.period().from, now)
+      and every author in adjustment.terms.authors {
+        effect.limit <= state.stored_record(author).limit(state.policy)
+      }
+  }
+
+  // No half hour that it changes moves by more agents than it reports, under that policy's service.
+  claim if result is some(effect) {
+    every interval in adjustment.period().from..adjustment.period().to {
+      every shift: Shift {
+        if is_shift_at(shift, state, adjustment.terms, step, interval)
+            and shift.after != shift.before {
+          needed = agents_needed(shift.after, state.policy.service)
+          (needed - agents_needed(shift.before, state.policy.service)).abs() <= effect.agents_moved
+            and (needed - agents_needed(shift.baseline, state.policy.service)).abs()
+              <= effect.agents_moved
+        }
+      }
+    }
+  }
+
+  period = adjustment.period()
+  Assessment {
+    agents_moved: agents_moved(try shifts_of(state, adjustment, step), state.policy.service),
+    limit: lowest_limit(state, adjustment.terms.authors),
+    is_late: state.policy.is_late(period.from, now),
+  }
+}
+
+spec fn is_shift_at(
+  shift: Shift,
+  state: State,
+  terms: Terms,
+  step: Step,
+  interval: Interval,
+) -> Bool {
+  state.baselines.row(interval) == shift.baseline
+    and shift.before == state.calls_at(interval)
+    and shift.after == shift.before + added_by_step(state, terms, step, interval)
+}
+
+fn shifts_of(state: State, adjustment: Adjustment, step: Step) -> List<Shift>? {
+  claim if result is some(shifts) {
+    shifts.size == adjustment.period().size() and every offset, shift in shifts {
+      is_shift_at(shift, state, adjustment.terms, step, adjustment.period().from + offset)
+    }
+  }
+
   period = adjustment.period()
   (before, after) = (state.forecast(period), forecast_after(state, adjustment, step))
   var shifts = List<Shift>()
@@ -50,11 +129,7 @@ pub fn assess(state: State, adjustment: Adjustment, step: Step, now: Moment) -> 
     })
   }
 
-  Assessment {
-    agents_moved: agents_moved(shifts, state.policy.service),
-    limit: lowest_limit(state, adjustment.terms.authors),
-    is_late: state.policy.is_late(period.from, now),
-  }
+  shifts
 }
 
 fn lowest_limit(state: State, authors: [Text]) -> Size {

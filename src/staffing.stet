@@ -16,6 +16,14 @@ fn Shift.agents_moved(self, service: Service) -> Size {
 
 // The most agents that the change moves, up or down, in any half hour.
 pub fn agents_moved(shifts: [Shift], service: Service) -> Size {
+  claim every shift in shifts {
+    if shift.after != shift.before {
+      needed = agents_needed(shift.after, service)
+      (needed - agents_needed(shift.before, service)).abs() <= result
+        and (needed - agents_needed(shift.baseline, service)).abs() <= result
+    }
+  }
+
   shifts.map(shift => shift.agents_moved(service)).max() else 0
 }
 
