@@ -14,6 +14,13 @@ pub fn report(edit state: State, tx: Tx, period: Period, counts: [Calls]) {
   require counts.size == period.size()
   claim if succeeds and (old state).scores_fairly() { state.scores_fairly() }
 
+  claim if succeeds {
+    every interval: Interval {
+      state.actuals.row(interval) == (old state).actuals.row(interval)
+        or (old state).added_at(:author(tx.user_id), interval) == 0
+    }
+  }
+
   // The counts that are saved are those that were sent.
   claim if succeeds {
     every offset, calls in counts { state.actuals.row(period.from + offset)?.calls == calls }
@@ -45,7 +52,13 @@ pub fn report(edit state: State, tx: Tx, period: Period, counts: [Calls]) {
     state.records.put(author, record)
   }
 
+  prove not records.has(tx.user_id)
   for offset, calls in counts {
+    invariant every other: Interval {
+      state.actuals.row(other) == (old state).actuals.row(other)
+        or (old state).added_at(:author(tx.user_id), other) == 0
+    }
+
     invariant every done in 0..offset {
       state.actuals.row(period.from + done)?.calls == counts[done]
     }
@@ -85,12 +98,20 @@ fn rescored(state: State, period: Period, counts: [Calls]) -> Map<Text, Record> 
         + recounted(state, author, measure, period, counts)
   }
 
+  claim every author: Text {
+    result.has(author) or is_unaffected(state, author, period, counts)
+  }
+
   forecast = state.forecast(period)
   earlier_counts =
     List.filled_by(period.size(), offset => state.actuals.get(period.from + offset)?.calls)
   all_changes = changes_by_author(state, period)
   var records = Map<Text, Record>()
   for author, changes in all_changes {
+    invariant every other: Text {
+      _rest.has(other) or records.has(other) or is_unaffected(state, other, period, counts)
+    }
+
     invariant every other: Text {
       if _rest.has(other) or not all_changes.has(other) { not records.has(other) }
     }
@@ -105,6 +126,7 @@ fn rescored(state: State, period: Period, counts: [Calls]) -> Map<Text, Record> 
 
     var record = state.record_of(author), is_affected = false
     for offset, own in changes {
+      invariant is_affected or is_unaffected(state, author, period, counts[..offset])
       invariant is_affected or record == state.stored_record(author)
       invariant every measure: Measure {
         record.amount(measure)
@@ -203,4 +225,12 @@ spec fn recounted(
   recounted(state, author, measure, period, counts[..last])
     + state.would_earn(author, measure, period.from + last, counts[last])
     - state.would_earn(author, measure, period.from + last, earlier)
+}
+
+// None of these counts is new for an interval that the author changed.
+spec fn is_unaffected(state: State, author: Text, period: Period, counts: [Calls]) -> Bool {
+  counts.size <= period.size() and every offset, calls in counts {
+    state.added_at(:author(author), period.from + offset) == 0
+      or state.actuals.row(period.from + offset)?.calls == calls
+  }
 }

@@ -33,6 +33,16 @@ pub data Merge { sources: SourceIds, calls: Change, note: Note = "" }
 // Proposes one adjustment in place of several that are about the same calls. It's approved like any
 // other, and until then they stay as they are.
 pub fn merge(edit state: State, tx: Tx, id: Str, proposal: Merge) {
+  // Merging hides nothing from the rules about duplicates, limits and one's own adjustments.
+  claim if succeeds {
+    state.adjustments.row(id) is some(saved)
+      and saved.terms.spread.total == proposal.calls
+      and saved.terms.replaces == proposal.sources
+      and every source_id in proposal.sources {
+        (old state).adjustments.row(source_id) is some(source) and covers(saved.terms, source.terms)
+      }
+  }
+
   refuse_if_over_quota(state, tx)
   if Set.of(proposal.sources).size < proposal.sources.size { fail bad_merge("one is named twice") }
   sources = proposal.sources.map(source_id => live_adjustment(state, tx, source_id))
@@ -50,7 +60,32 @@ pub fn merge(edit state: State, tx: Tx, id: Str, proposal: Merge) {
     replaces: proposal.sources,
   }
 
+  prove every index, source in sources {
+    identical(state.adjustments.row(proposal.sources[index]), some(source))
+  }
+
+  prove every source in sources {
+    every author in source.terms.authors { terms.authors.has(author) }
+  }
+
+  prove every source in sources {
+    every cause in source.terms.causes { terms.causes.has(cause) }
+  }
+
+  prove every source in sources {
+    terms.spread.period.from <= source.period().from
+      and source.period().to <= terms.spread.period.to
+  }
+
+  prove every source in sources { covers(terms, source.terms) }
   state.adjustments.insert(id, Adjustment { terms })
+}
+
+spec fn covers(merged: Terms, source: Terms) -> Bool {
+  merged.spread.period.from <= source.spread.period.from
+    and source.spread.period.to <= merged.spread.period.to
+    and (every author in source.authors { merged.authors.has(author) })
+    and (every cause in source.causes { merged.causes.has(cause) })
 }
 
 // The calls follow the sources' own shares and not the baseline, so that a sharp rush isn't
@@ -58,10 +93,19 @@ pub fn merge(edit state: State, tx: Tx, id: Str, proposal: Merge) {
 fn merged_spread(sources: [Spread], calls: Change) -> Spread {
   require sources.size > 0
   claim if succeeds { result.total == calls }
+  claim if succeeds {
+    every source in sources {
+      result.period.from <= source.period.from and source.period.to <= result.period.to
+    }
+  }
 
   first = sources[0].period
   var from = first.from, to = first.to
-  for source in sources {
+  for done, source in sources {
+    invariant every earlier in sources[..done] {
+      from <= earlier.period.from and earlier.period.to <= to
+    }
+
     if not source.period.overlaps(first) { fail bad_merge("each has to overlap the first") }
     if source.total.sign() != calls.sign() { fail bad_merge("all have to go the same way") }
     from = min(from, source.period.from)

@@ -15,6 +15,15 @@ pub data Proposal { cause: Text, period: Period, calls: Change, note: Note = "" 
 
 // Spreads the calls in proportion to the baseline.
 pub fn submit(edit state: State, tx: Tx, id: Str, proposal: Proposal) {
+  // What's saved is what was asked for, in the name of whoever asked.
+  claim if succeeds {
+    state.adjustments.row(id) is some(saved)
+      and saved.terms.spread.total == proposal.calls
+      and saved.period() == proposal.period
+      and saved.terms.causes == [proposal.cause]
+      and saved.terms.authors == [tx.user_id]
+  }
+
   Proposal { cause, period, calls, note } = proposal
   if not state.causes.has(cause) {
     fail error.conflict("a planner has to add that cause first", code: "unknown_cause")
