@@ -55,15 +55,6 @@ pub fn report(edit state: State, tx: Tx, period: Period, counts: [Calls]) {
   prove not records.has(tx.user_id)
   for offset, calls in counts {
     invariant every other: Interval {
-      state.actuals.row(other) == (old state).actuals.row(other)
-        or (old state).added_at(:author(tx.user_id), other) == 0
-    }
-
-    invariant every done in 0..offset {
-      state.actuals.row(period.from + done)?.calls == counts[done]
-    }
-
-    invariant every other: Interval {
       period.from <= other < period.from + offset
         or state.actuals.row(other) == (old state).actuals.row(other)
     }
@@ -160,7 +151,6 @@ fn changes_by_author(state: State, period: Period) -> Map<Text, List<Int>> {
   var changes = Map<Text, List<Int>>()
   spec var done = 0
   for _, adjustment in applied {
-    invariant every _, theirs in changes { theirs.size == period.size() }
     invariant every author: Text {
       every offset in 0..period.size() {
         change_at(changes, author, offset)
@@ -172,7 +162,6 @@ fn changes_by_author(state: State, period: Period) -> Map<Text, List<Int>> {
     spec done += 1
   }
 
-  prove identical(applied.entry_list()[..done], applied.entry_list())
   changes
 }
 

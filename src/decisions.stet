@@ -83,7 +83,6 @@ fn apply(edit state: State, tx: Tx, id: Str, adjustment: Adjustment) {
   }
 
   for done, source_id in adjustment.terms.replaces {
-    invariant has_frozen_rows(old state, state, tx.now)
     invariant every other_id: Text {
       if state.adjustments.row(other_id) is some(other) and other.status is :applied {
         (old state).adjustments.row(other_id) == some(other)

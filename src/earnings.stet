@@ -49,8 +49,6 @@ pub proof fn one_count_changes(state: State, was: Counts, now: Counts, interval:
       == state.earnings(was, author, measure)
         - state.would_earn(author, measure, interval, was.get(interval)?.calls)
   } by {
-    take_one_out(state, now, interval, author, measure)
-    take_one_out(state, was, interval, author, measure)
     order_is_ignored(state, now.without(interval), was.without(interval), author, measure)
   }
 }
@@ -67,22 +65,8 @@ proof fn order_is_ignored(
   decreases one.size() + other.size()
 
   if (one.entry_list() + other.entry_list()).first() is some(count) {
-    take_one_out(state, one, count.key, author, measure)
-    take_one_out(state, other, count.key, author, measure)
     order_is_ignored(state, one.without(count.key), other.without(count.key), author, measure)
   }
-}
-
-proof fn take_one_out(
-  state: State,
-  counts: Counts,
-  interval: Interval,
-  author: Text,
-  measure: Measure,
-) {
-  claim state.earnings(counts, author, measure)
-    == state.earnings(counts.without(interval), author, measure)
-      + state.would_earn(author, measure, interval, counts.get(interval)?.calls)
 }
 
 // So a change that reports no counts can't move anyone's score, or make a record stale.

@@ -34,14 +34,8 @@ pub fn forecast_after(state: State, adjustment: Adjustment, step: Step) -> List<
   match step {
     :apply => {
       adjustment.terms.spread.add_to(edit calls, period)
-      spec with_all = calls
-      for done, source_id in adjustment.terms.replaces {
+      for source_id in adjustment.terms.replaces {
         invariant calls.size == period.size()
-        invariant every offset, sum in calls {
-          sum
-            == with_all[offset]
-              - added_by_ids(state, adjustment.terms.replaces[..done], period.from + offset)
-        }
 
         source = state.source_of_merge(source_id)
         if source.status is :applied { source.terms.spread.add_to(edit calls, period, sign: -1) }

@@ -239,11 +239,6 @@ proof fn frozen_rows_keep_the_past(before: State, after: State, now: Moment) {
         after.added_at(whose, interval) == before.added_at(whose, interval)
       }
     } by {
-      prove every id: Text {
-        adds(after.adjustments.contents().get(id), whose, interval)
-          == adds(before.adjustments.contents().get(id), whose, interval)
-      }
-
       totals_agree(after.adjustments.contents(), before.adjustments.contents(), whose, interval)
     }
   }

@@ -46,9 +46,6 @@ pub fn Spread.share_at(self, interval: Interval) -> Change {
 pub proof fn shares_come_to_the_total(spread: Spread) {
   claim range_list(spread.period.from, spread.period.to).sum(interval => spread.calls_at(interval))
     == spread.total
-
-  prove range_list(spread.period.from, spread.period.to).map(interval => spread.calls_at(interval))
-    == spread.shares
 }
 
 pub type Sign = Int where it == 1 or it == -1

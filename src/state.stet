@@ -185,7 +185,6 @@ pub fn State.forecast(self, period: Period) -> List<Int> {
   applied = @applied_during(period)
   spec var done = 0
   for _, adjustment in applied {
-    invariant calls.size == period.size()
     invariant every offset, sum in calls {
       sum
         == (@baselines.row(period.from + offset) else 0)
@@ -196,7 +195,6 @@ pub fn State.forecast(self, period: Period) -> List<Int> {
     spec done += 1
   }
 
-  prove identical(applied.entry_list()[..done], applied.entry_list())
   calls
 }
 
