@@ -1,6 +1,6 @@
 // These tests break each rule in `State.rules` on purpose. The routes never do, so nothing else
 // would notice if a rule were weakened or removed.
-import ./adjustment { Act, Terms }
+import ./adjustment { Act, Status, Terms }
 import ./erlang { Service }
 import ./period { Period }
 import ./spread { Spread }
@@ -173,6 +173,29 @@ test "taking an adjustment out of the forecast" {
   expect broken_by(:manager, state => cancel(edit state, "large")) == ""
   expect broken_by(:planner, state => cancel(edit state, "large")).contains("takes a manager")
   expect broken_by(:admin, state => cancel(edit state, "begun")).contains("frozen")
+}
+
+// Marks "large" as merged into a new adjustment, which has this status and these sources.
+fn merge_large(edit state: State, calls: Int, status: Status, replaces: List<Text>) {
+  terms = Terms { ..by_ann(1_200, calls).terms, replaces }
+  state.adjustments.put("merge", Adjustment { terms, status })
+  expect state.adjustments.update("large", source => {
+    (source.status, source.merged_into) = (:merged, "merge")
+  })
+}
+
+test "a merge is measured in place of its sources, but only if it really replaces them" {
+  expect broken_by(:planner, state => merge_large(edit state, 50, :applied, ["large"])) == ""
+  (calls, status, source) =
+    each((5, Status.applied, "large"), (50, :pending, "large"), (50, :applied, "small"))
+  expect broken_by(:planner, state => merge_large(edit state, calls, status, [source]))
+    .contains("takes a manager")
+}
+
+test "a merge isn't applied beside its source" {
+  terms = Terms { ..by_ann(1_200, 50).terms, replaces: ["large"] }
+  expect broken_by(:admin, state => apply(edit state, "merge", Adjustment { terms }))
+    .contains("twice")
 }
 
 fn count(edit state: State, interval: Interval, until: Interval) {
