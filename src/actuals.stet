@@ -14,6 +14,7 @@ pub fn report(edit state: State, tx: Tx, period: Period, counts: [Calls]) {
   require counts.size == period.size()
   claim if succeeds and (old state).scores_fairly() { state.scores_fairly() }
 
+  // Whoever reports a new count isn't scored on it.
   claim if succeeds {
     every interval: Interval {
       state.actuals.row(interval) == (old state).actuals.row(interval)

@@ -71,9 +71,11 @@ proof fn order_is_ignored(
 
 // So a change that reports no counts can't move anyone's score, or make a record stale.
 proof fn the_past_keeps_its_scores(before: State, after: State, now: Moment) {
-  claim if keeps_scores(before, after, now) and before.scores_fairly() { after.scores_fairly() }
+  claim if leaves_scoring_alone(before, after, now) and before.scores_fairly() {
+    after.scores_fairly()
+  }
 
-  if keeps_scores(before, after, now) and before.scores_fairly() {
+  if leaves_scoring_alone(before, after, now) and before.scores_fairly() {
     prove every author: Text, measure: Measure {
       after.earnings(before.actuals.contents(), author, measure)
         == before.earnings(before.actuals.contents(), author, measure)
@@ -87,7 +89,7 @@ proof fn the_past_keeps_its_scores(before: State, after: State, now: Moment) {
   }
 }
 
-spec fn keeps_scores(before: State, after: State, now: Moment) -> Bool {
+spec fn leaves_scoring_alone(before: State, after: State, now: Moment) -> Bool {
   keeps_the_past(before, after, now)
     and identical(after.actuals, before.actuals)
     and identical(after.records, before.records)

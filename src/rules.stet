@@ -206,6 +206,7 @@ pub spec fn keeps_the_past(before: State, after: State, now: Moment) -> Bool {
   }
 }
 
+// The same row by row, which is what each route shows.
 pub spec fn has_frozen_rows(before: State, after: State, now: Moment) -> Bool {
   baselines = every interval: Interval {
     if before.has_begun(interval, now) {
