@@ -36,6 +36,8 @@ SPEC.md is a short brief. Each of these is answered as it says here until the ow
   whole period's baseline is 0, they're equal.
 - An adjustment freezes whole as its first half hour begins. To undo the rest of one that's under
   way, submit an opposite adjustment.
+- If the server's clock is set back, a half hour that had begun can change again, unless it or a
+  later one has been counted.
 - A ruling is final, and covers one pair. A merge doesn't inherit its sources' rulings.
 - A merge's sources go the same way, and each overlaps the first. They may have different causes,
   and the merge then has them all. It follows their shares, and has no more calls than their sum.
