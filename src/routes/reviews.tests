@@ -1,6 +1,7 @@
 import server/scenarios { day, wait }
 import /src/scene {
-  column, decide, last_half_hour, merging, month_ends, propose, propose_month, rule_on, with_center,
+  column, decide, last_half_hour, merging, month_ends, outcome, propose, propose_month, rule_on,
+  with_center,
 }
 
 with scenarios
@@ -77,5 +78,32 @@ test "a review finds what began up to 31 days earlier, whether it's waiting or a
     expect center.pat.get("/adjustments/{waiting}/review").text_at("overlaps.1.id") == last
     expect decide(center.pat, "approve", propose(center.bo, "bills", 1, last_half_hour, month_ends))
       == "duplicate"
+  })
+}
+
+test "a review leaves out an adjustment that missed its start" {
+  with_center(center => {
+    missed = propose(center.ann, "sale", 40)
+    wait(8 * day)
+    expect decide(center.pat, "approve", missed) == "frozen"
+
+    rest = propose(center.bo, "sale", 30, from: "09T09:30")
+    expect center.pat.get("/adjustments/{rest}/review").json_at("overlaps") == "[]"
+    expect outcome(center.pat.get("/adjustments/{missed}/review")) == "frozen"
+  })
+}
+
+test "two merges of the same calls need no ruling, and the one that loses isn't reviewed" {
+  with_center(center => {
+    ids = [propose(center.ann, "sale", 40), propose(center.bo, "sale", 40)]
+    first = merging(center.pat, copy ids, 40).text_at("id")
+    second = merging(center.pat, copy ids, 48).text_at("id")
+    rivals = center.pat.get("/adjustments/{second}/review")
+    expect rivals.text_at("overlaps.2.id") == first
+    expect rivals.json_at("overlaps.2.needs_ruling") == "false"
+
+    expect decide(center.pat, "approve", second) == "applied"
+    expect center.pat.get("/adjustments/{second}/review").json_at("overlaps") == "[]"
+    expect outcome(center.pat.get("/adjustments/{first}/review")) == "wrong_status"
   })
 }
