@@ -50,23 +50,25 @@ data Review is Json {
   intervals: List<IntervalReview>,
 }
 
-// Shows what applying it would do now, or canceling it if it's applied.
 fn show(_: Author, request: Request, id: Str) -> Review {
   now = Clock.now()
-  database.read(request, state => {
-    found = error.found(state.adjustments.get(id))
-    if not found.status.is_live() {
-      fail error.conflict("it's already {found.status}", code: "wrong_status")
-    }
+  database.read(request, state => review_of(state, id, now))
+}
 
-    step: Step = if found.status is :applied { :cancel } else { :apply }
-    Review {
-      step,
-      assessment: assess(state, found, step, now).map(assessment_view),
-      overlaps: overlaps(state, id, found),
-      intervals: intervals(state, found, step, now),
-    }
-  })
+// Shows what applying it would do now, or canceling it if it's applied.
+fn review_of(state: State, id: Str, now: Moment) -> Review {
+  found = error.found(state.adjustments.get(id))
+  if not found.status.is_live() {
+    fail error.conflict("it's already {found.status}", code: "wrong_status")
+  }
+
+  step: Step = if found.status is :applied { :cancel } else { :apply }
+  Review {
+    step,
+    assessment: assess(state, found, step, now).map(assessment_view),
+    overlaps: overlaps(state, id, found),
+    intervals: intervals(state, found, step, now),
+  }
 }
 
 fn overlaps(state: State, id: Str, adjustment: Adjustment) -> List<Overlap> {

@@ -1,4 +1,11 @@
+import random { Rng }
+import server/saved_state { Tx }
 import server/scenarios { day, wait }
+import /src/access { Role }
+import /src/decisions
+import /src/overlaps as planning { Merge }
+import /src/period { Period, start_of }
+import /src/proposals { Proposal }
 import /src/scene {
   column, decide, last_half_hour, merging, month_ends, outcome, propose, propose_month, rule_on,
   with_center,
@@ -106,4 +113,98 @@ test "two merges of the same calls need no ruling, and the one that loses isn't 
     expect center.pat.get("/adjustments/{second}/review").json_at("overlaps") == "[]"
     expect outcome(center.pat.get("/adjustments/{first}/review")) == "wrong_status"
   })
+}
+
+// The rest checks each review against what really happens when a manager tries to apply things.
+
+fn as_manager(now: Moment) -> Tx { saved_state.fake_tx("meg", now, Role.manager.rank) }
+
+fn put_in_forecast(edit state: State, id: Str, now: Moment) {
+  if is_applied(state, id) { return }
+  decisions.approve(edit state, as_manager(now), id, "")
+  if not is_applied(state, id) { decisions.sign(edit state, as_manager(now), id, "") }
+}
+
+fn is_applied(state: State, id: Str) -> Bool { state.adjustments.get(id)?.status == :applied }
+
+// Whether the two can be in the forecast together, given a ruling on every other pair.
+fn can_both_apply(state: State, id: Str, other_id: Str, now: Moment, is_ruled: Bool) -> Bool {
+  var tried = copy state
+  ids = state.adjustments.all().keys()
+  for one in ids {
+    for other in ids {
+      is_this_pair = (one == id and other == other_id) or (one == other_id and other == id)
+      if is_this_pair and not is_ruled { continue }
+      tried.rulings.put((one, other), proposals.act(as_manager(now), ""))
+    }
+  }
+
+  for each_id in [id, other_id] {
+    put_in_forecast(edit tried, each_id, now) catch _ { return false }
+  }
+
+  is_applied(tried, id) and is_applied(tried, other_id)
+}
+
+// Every adjustment adds a few calls, so none is refused for being out of range.
+fn random_change(edit state: State, edit rng: Rng, now: Moment) {
+  size = state.adjustments.size()
+  (id, other_id) = ("{rng.below(size + 1)}", "{rng.below(size + 1)}")
+  from = 1 + rng.below(4)
+  proposal = Proposal {
+    cause: if rng.below(3) == 0 { "bills" } else { "sale" },
+    period: Period { from, to: from + 1 + rng.below(4) },
+    calls: 5,
+  }
+
+  tx = as_manager(now)
+  match rng.below(12) {
+    0..=2 => proposals.submit(edit state, saved_state.fake_tx("ann", now), "{size}", proposal)
+    3..=6 => planning.merge(edit state, tx, "{size}", Merge { sources: [id, other_id], calls: 5 })
+    7..=8 => put_in_forecast(edit state, id, now)
+    9 => planning.rule_distinct(edit state, tx, id, other_id, "")
+    10 => proposals.reject(edit state, tx, id, "")
+    else => decisions.cancel(edit state, tx, id, "")
+  }
+}
+
+fn expect_true_reviews(state: State, now: Moment) {
+  rows = state.adjustments.all().to_map()
+  possible = rows.filter((id, _) => can_both_apply(state, id, id, now, is_ruled: true))
+  for id, adjustment in rows {
+    if not possible.has(id) {
+      expect review_of(state, id, now) fails error.Error { status: 409, .. }
+      continue
+    }
+
+    shown = review_of(state, id, now).overlaps
+    others = possible.filter((other_id, other) => {
+      other_id != id and other.period().overlaps(adjustment.period())
+    })
+
+    expect shown.map(overlap => overlap.id).sorted() == others.keys().sorted()
+    for overlap in shown {
+      expect overlap.needs_ruling
+        == (can_both_apply(state, id, overlap.id, now, is_ruled: true)
+          and not can_both_apply(state, id, overlap.id, now, is_ruled: false))
+    }
+  }
+}
+
+test "a review shows just what can be applied, and asks for just the rulings that help" (
+  seed: u32,
+) {
+  var state = State {}, rng = random.new(seed)
+  for cause in ["sale", "bills"] { state.causes.put(cause, "") }
+  for interval in 1..8 { state.baselines.put(interval, 100) }
+  for interval in 0..3 {
+    now = start_of(interval)
+    for _ in 0..20 {
+      var after = copy state
+      random_change(edit after, edit rng, now) catch _ { continue }  // A refusal saves nothing.
+      state = after
+    }
+
+    expect_true_reviews(state, now)
+  }
 }
