@@ -51,8 +51,8 @@ pub fn forecast_after(state: State, adjustment: Adjustment, step: Step) -> List<
 // it's applied, since its sources have the same calls.
 pub fn forecast_with_every_claim(state: State, period: Period, now: Moment) -> List<Int> {
   var calls = state.forecast(period)
-  for _, waiting in state.open_during(period) {
-    if waiting.is_merge() or state.has_begun(waiting.period().from, now) { continue }
+  for _, waiting in state.waiting_during(period, now) {
+    if waiting.is_merge() { continue }
     waiting.terms.spread.add_to(edit calls, period)
   }
 

@@ -134,33 +134,49 @@ pub fn State.applied_during(self, period: Period) -> Map<Text, Adjustment> {
   found
 }
 
-// The same for those that are waiting for a decision.
-pub fn State.open_during(self, period: Period) -> Map<Text, Adjustment> {
+pub fn State.has_live_sources(self, adjustment: Adjustment) -> Bool {
+  adjustment.terms.replaces.all(id => @adjustments.get(id) is some(row) and row.status.is_live())
+}
+
+// Whether it may yet be applied. One that has missed its start or lost a source keeps its open
+// status until someone drops it, but no decision can put it in the forecast.
+pub fn State.is_waiting(self, adjustment: Adjustment, now: Moment) -> Bool {
+  adjustment.status.is_open
+    and not @has_begun(adjustment.period().from, now)
+    and @has_live_sources(adjustment)
+}
+
+// The waiting adjustments that overlap the period, by id.
+pub fn State.waiting_during(self, period: Period, now: Moment) -> Map<Text, Adjustment> {
   claim every id: Text {
-    if @adjustments.row(id) is some(row) and row.status.is_open and row.period().overlaps(period) {
+    if @adjustments.row(id) is some(row)
+        and @is_waiting(row, now)
+        and row.period().overlaps(period) {
       identical(result.get(id), some(row))
     } else {
       result.get(id) is none
     }
   }
 
-  nearby =
-    @adjustments.all_by(it => it.open).after(period.from - max_intervals).before(period.to).to_map()
+  // No quota limits those that have begun, so they aren't even read.
+  nearby = @adjustments
+    .all_by(it => it.open)
+    .after(max(period.from - max_intervals, current_interval(now)))
+    .before(period.to)
+    .to_map()
   prove every id: Text {
     nearby.get(id) is none or identical(nearby.get(id), @adjustments.row(id))
   }
 
   prove every id: Text {
-    if nearby.get(id) is some(row) { row.status.is_open }
-  }
-
-  prove every id: Text {
-    if @adjustments.row(id) is some(row) and row.status.is_open and row.period().overlaps(period) {
+    if @adjustments.row(id) is some(row)
+        and @is_waiting(row, now)
+        and row.period().overlaps(period) {
       nearby.has(id)
     }
   }
 
-  nearby.filter((_, adjustment) => adjustment.period().overlaps(period))
+  nearby.filter((_, row) => @is_waiting(row, now) and row.period().overlaps(period))
 }
 
 // What their applied adjustments add to an interval. This reads every row, so it doesn't rest on an

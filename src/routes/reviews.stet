@@ -7,6 +7,7 @@ import server/verbs { Verbs }
 import /src/access { Author }
 import /src/adjustment { Adjustment, Status }
 import /src/erlang { Calls, Service, agents_needed }
+import /src/forecast { refuse_if_begun }
 import /src/period { timestamp_of }
 import /src/review { Step, assess, forecast_after, forecast_with_every_claim }
 import /src/state { State, database }
@@ -62,29 +63,41 @@ fn review_of(state: State, id: Str, now: Moment) -> Review {
     fail error.conflict("it's already {found.status}", code: "wrong_status")
   }
 
+  if found.status.is_open {
+    refuse_if_begun(state, found.period().from, now)
+    if not state.has_live_sources(found) {
+      fail error.conflict("one of its sources has been dropped or merged", code: "wrong_status")
+    }
+  }
+
   step: Step = if found.status is :applied { :cancel } else { :apply }
   Review {
     step,
     assessment: assess(state, found, step, now).map(assessment_view),
-    overlaps: overlaps(state, id, found),
+    overlaps: overlaps(state, id, found, now),
     intervals: intervals(state, found, step, now),
   }
 }
 
-fn overlaps(state: State, id: Str, adjustment: Adjustment) -> List<Overlap> {
+fn overlaps(state: State, id: Str, adjustment: Adjustment, now: Moment) -> List<Overlap> {
   period = adjustment.period()
-  live = state.applied_during(period).entry_list() + state.open_during(period).entry_list()
+  live = state.applied_during(period).entry_list() + state.waiting_during(period, now).entry_list()
   live.filter_map((MapEntry { key: other_id, value: other }) => {
     if other_id == id { return none }
     ruling = state.ruling_on(id, other_id)
-    replaces = adjustment.terms.replaces.has(other_id) or other.terms.replaces.has(id)
+
+    // A merge is never in the forecast beside its source, or beside another merge of that source.
+    are_alternatives = other.terms.replaces.has(id) or adjustment.terms.replaces.any(source_id => {
+      source_id == other_id or other.terms.replaces.has(source_id)
+    })
+
     Overlap {
       id: other_id,
       status: other.status,
       authors: other.terms.authors,
       causes: other.terms.causes,
       calls: other.terms.spread.total,
-      needs_ruling: adjustment.duplicates(other) and ruling is none and not replaces,
+      needs_ruling: adjustment.duplicates(other) and ruling is none and not are_alternatives,
       ruling: ruling.map(act_view),
     }
   })
