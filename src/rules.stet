@@ -57,6 +57,13 @@ pub State is saved_state.Stored {
     kept_terms_are_fixed = tx.keeps_rule("an adjustment's terms never change", terms_are_fixed)
     proved require kept_terms_are_fixed
 
+    within_quota = adjustments.all_changes(before.adjustments, (_, earlier, later) => {
+      (none, some(row)) = (earlier, later) else return true
+      after.submissions_in_a_day(row.terms.submission.by, tx.now) <= max_submissions_per_day
+    })
+
+    tx.guard_rule("nobody submits more than a day's quota", within_quota)
+
     moves_ahead = adjustments.all_changes(before.adjustments, (_, earlier, later) => {
       moved = entering_or_leaving(earlier, later) else return true
       not before.has_begun(moved.period().from, tx.now)

@@ -25,6 +25,7 @@ pub const any_status = ""
 pub data AdjustmentIndexes {
   status: store.Index<Text>,                    // Each is also under `any_status`.
   open_by_submitter: store.Index<(Text, Int)>,  // and then by first interval
+  submitted: store.Index<(Text, Moment)>,       // by whom and when
   open: store.Index<Int>,                       // by first interval
   applied: store.Index<Int>,                    // by first interval
 }
@@ -34,6 +35,7 @@ pub AdjustmentIndexes is store.Indexes<Text, Adjustment> {
     from = adjustment.period().from
     @status.add(any_status)
     @status.add(adjustment.status.name)
+    @submitted.add((adjustment.terms.submission.by, adjustment.terms.submission.at))
     if adjustment.status is :applied { @applied.add(from) }
     if adjustment.status.is_open {
       @open.add(from)
@@ -218,6 +220,14 @@ pub fn State.is_in_range(self, period: Period) -> Bool {
   claim result == every interval in period.from..period.to { 0 <= @calls_at(interval) <= 100_000 }
 
   @forecast(period).all(calls => Calls.of(calls) is not none)
+}
+
+// No adjustment is ever removed, so this is what limits the memory that one person can use up.
+pub const max_submissions_per_day = 1_000
+
+// The adjustments and merges that they've submitted in the last 24 hours, whatever became of them.
+pub fn State.submissions_in_a_day(self, person: Str, now: Moment) -> Int {
+  @adjustments.all_by(it => it.submitted).under(person).after((person, now - 24h)).count()
 }
 
 pub fn State.record_of(self, author: Str) -> Record { @records.get(author) else Record {} }

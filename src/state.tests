@@ -88,6 +88,18 @@ test "an adjustment's terms" {
   expect broken_by(:admin, state => state.adjustments.remove("small")).contains("terms")
 }
 
+fn add_withdrawn(edit state: State, count: Int) {
+  for index in 0..count {
+    state.adjustments.put("new-{index}", Adjustment { ..by_ann(1_096, 5), status: :withdrawn })
+  }
+}
+
+// Ann has submitted five already.
+test "a day's submissions, whatever their status" {
+  expect broken_by(:author, "ann", state => add_withdrawn(edit state, 995)) == ""
+  expect broken_by(:author, "ann", state => add_withdrawn(edit state, 996)).contains("quota")
+}
+
 fn apply(edit state: State, id: Str, adjustment: Adjustment) {
   state.adjustments.put(id, Adjustment { ..adjustment, status: :applied })
 }

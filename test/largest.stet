@@ -29,6 +29,11 @@ fn send(api: web.Client, method: Str, path: Url, body: Str) -> List<u8> {
   api.request(path, web.Request { method, body: :bytes("application/json", body.bytes) }).body
 }
 
+fn status_of_post(api: web.Client, path: Url, body: Str) -> Int? {
+  api.send(path, web.Request { method: "POST", body: :bytes("application/json", body.bytes) })
+    .status()
+}
+
 fn text_in(reply: [u8], field: Str) -> Text { json.parse(reply).at(field).text() }
 
 // Returns their id, and a client that's signed in as them.
@@ -41,6 +46,16 @@ fn sign_in(url: Url, path: Url, name: Str) -> (Text, web.Client) {
 
 fn counts(from: Moment, calls: Int) -> Text {
   json.object().put("from", from).put("calls", List.filled(month, calls)).finish()
+}
+
+fn proposal(cause: Str, from: Moment, to: Moment) -> Text {
+  json.object()
+    .put("cause", cause)
+    .put("from", from)
+    .put("to", to)
+    .put("calls", 2 * month)
+    .put("note", "n".repeat(2_000))
+    .finish()
 }
 
 fn approve_and_sign(admin: web.Client, id: Str) {
@@ -71,14 +86,7 @@ fn main() {
   for index in 0..500 {
     cause = "cause-{index}"
     _ = send(admin, "POST", "/causes", json.object().put("name", cause).finish())
-    proposal = json.object()
-      .put("cause", cause)
-      .put("from", from)
-      .put("to", to)
-      .put("calls", 2 * month)
-      .put("note", "n".repeat(2_000))
-      .finish()
-    ids.push(text_in(send(ann, "POST", "/adjustments", proposal), "id"))
+    ids.push(text_in(send(ann, "POST", "/adjustments", proposal(cause, from, to)), "id"))
   }
 
   review = json.parse(ann.get("/adjustments/{ids[0]}/review").body)
@@ -95,8 +103,17 @@ fn main() {
   for id in ids[20..40] { approve_and_sign(admin, id) }
   _ = send(admin, "PUT", "/baseline", counts(from, 98_000))
 
+  // That leaves half of Ann's quota for the day, which withdrawing and restarting don't give back.
+  for _ in 0..500 {
+    id = text_in(send(ann, "POST", "/adjustments", proposal("cause-0", from, to)), "id")
+    _ = send(ann, "POST", "/adjustments/{id}/withdraw", `{}`)
+  }
+
   _ = exec.stop(server, :kill, 0s)
   server = start()
+  status = status_of_post(ann, "/adjustments", proposal("cause-0", from, to))
+  if status != 409 { panic("a submission over the quota got {status else 0}") }
+
   forecast = json.parse(ann.get("/forecast?from={time.format(from)}&to={time.format(to)}").body)
   if forecast.at("intervals").item(month - 1).at("calls").int() != 98_000 + 7 + 20 * 2 {
     panic("the merge, or a change after it, is lost")
