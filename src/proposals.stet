@@ -5,7 +5,7 @@ import ./adjustment { Act, Adjustment, Note, Terms }
 import ./forecast { refuse_if_begun }
 import ./period { Period, current_interval }
 import ./spread { Change, Spread }
-import ./state { State }
+import ./state { State, max_submissions_per_day }
 
 const max_waiting_per_person = 500
 
@@ -54,6 +54,13 @@ pub fn refuse_if_over_quota(state: State, tx: Tx) {
   if theirs.from((tx.user_id, current_interval(tx.now) + 1)).count() >= max_waiting_per_person {
     fail error.conflict(
       "you already have {max_waiting_per_person} adjustments waiting",
+      code: "too_many",
+    )
+  }
+
+  if state.submissions_in_a_day(tx.user_id, tx.now) >= max_submissions_per_day {
+    fail error.conflict(
+      "you've already submitted {max_submissions_per_day} adjustments in 24 hours",
       code: "too_many",
     )
   }
