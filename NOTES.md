@@ -3,18 +3,44 @@
 ## Open questions
 SPEC.md is a short brief. Each of these is answered as it says here until the owner says otherwise.
 
+### Where today's answer can do harm
+- **Should an author gain by being corrected?** Today they can. Each is asked how far off the forecast
+  would have been without their changes, and everyone else's are left in. If Ann wrongly adds 500
+  calls to each of four half hours that have 100, and Bo takes them off again, Ann's limit rises from
+  3 to 7. Scoring each change against the baseline alone would stop that, but would punish two people
+  who were both right about opposite causes.
+- **Does each author of a merge answer for all of it?** Yes, so someone who asked for 1 call earns all
+  of the credit or blame for a merge of 2,000. It could be shared by what each asked for.
+- **Is a new baseline a manual change?** No, it's taken to come from the forecasting system, so only
+  replacing one late takes a manager. But any planner can load one, of any size. A planner who adds
+  10 calls throughout a month and lowers its baseline by 10 changes nothing, and earns the highest
+  limit. A role just for the forecasting system would stop that.
+- **Can a planner undo in steps what a manager signed?** Yes, if it's at most twice the limit. With a
+  limit of 3, a signed change of 6 agents can't be canceled by a planner, but it can be merged down
+  to 3 and then canceled. Every change to a half hour that a manager signed for could take a manager.
+- **How much may one person do alone?** A manager may sign what they approved, and may loosen the
+  policy so that their own large adjustment needs only a planner. A planner may approve a merge that
+  they proposed, and may reject one that would cut their own adjustment. Each could take a second
+  person.
+- **Who may join?** Anyone who can reach the server, and no account is ever removed. So a stranger can
+  use up all 10,000 accounts, in under a day from one address, and then no colleague can join. Admins
+  could create the accounts instead, or be able to remove visitors.
+- **How does an admin leave?** They can't. Nobody can lower an admin's role, which keeps a stolen
+  admin's session from locking out the others, but also lets a former admin keep their access.
+- **Can the server's clock be trusted?** It's taken to be right. If it's set back, a half hour that
+  had begun can change again, unless it or a later one has been counted. Saving the latest time seen
+  would narrow that, but then a clock that was once fast would freeze the days ahead.
+- **How long is data kept?** Forever, in memory. An author can add about 14 MB a day. A planner's
+  baselines, counts, causes and rulings have no quota.
+
+### Definitions
 - **What does an approval limit allow?** A planner approves every adjustment. The author's limit is
   the most agents that it may move before a manager has to sign too. Nothing applies by itself.
 - **What is "large", and what is "late"?** Large is over the author's limit in any half hour, alone
   or together with what is already applied. Late is less than 48 hours before the period begins.
 - **What is "the same cause and period"?** The same name from a list that planners keep, and at
   least one half hour in common. Approving both isn't a ruling: a ruling names the pair.
-- **How is credit shared?** Each author is asked one question: how far off would the forecast have
-  been without their changes? So a good change can lose credit if someone else's has already
-  overshot, and two opposite changes can both gain. Each author of a merge answers for all of it.
 - **Does a record fade?** No. It covers all of an author's scored half hours.
-- **Is a new baseline a manual change?** No, it's taken to come from the forecasting system, so its
-  size isn't reviewed. Replacing one late does take a manager.
 - **Is there more than one queue?** No. One server holds one forecast, in half hours.
 
 ## Rules that must always hold
@@ -23,21 +49,22 @@ SPEC.md is a short brief. Each of these is answered as it says here until the ow
 2. Nobody rewrites the forecast after the fact: authors are scored against it as it stood before
    the calls arrived.
 3. No call is lost or invented: an adjustment spread across intervals keeps its exact total.
-4. No large or late adjustment enters or leaves the forecast without a manager.
+4. No approval or cancellation that's large or late takes effect without a manager.
 5. Nobody approves, signs, cancels, rules on or reports the counts for their own adjustment.
-6. My limit rises only if my changes made the forecast more accurate, and each count is scored once.
+6. My limit rises only if the forecast would have been worse without my adjustments, and each count
+   is scored once.
 7. The forecast never has a negative number of calls.
+8. Nobody submits more than 1,000 adjustments in 24 hours, whatever becomes of them.
 
 ## Other rules
 - Lateness and size are judged when an adjustment is approved, signed or canceled, and not when it's
   submitted. Exactly 48 hours' notice isn't late.
-- A manager may sign an adjustment that they approved. Approving one again replaces its approval.
+- Approving an adjustment again replaces its approval.
 - An adjustment's shares are fixed when it's submitted, and a new baseline doesn't move them. If the
   whole period's baseline is 0, they're equal.
 - An adjustment freezes whole as its first half hour begins. To undo the rest of one that's under
-  way, submit an opposite adjustment.
-- If the server's clock is set back, a half hour that had begun can change again, unless it or a
-  later one has been counted.
+  way, its own author should submit an opposite adjustment, so that the two are scored together.
+- A good change can lose credit if someone else's has already overshot.
 - A ruling is final, and covers one pair. A merge doesn't inherit its sources' rulings.
 - A merge's sources go the same way, and each overlaps the first. They may have different causes,
   and the merge then has them all. It follows their shares, and has no more calls than their sum.
@@ -51,4 +78,3 @@ SPEC.md is a short brief. Each of these is answered as it says here until the ow
   doesn't undo what's applied.
 - Losing a role doesn't undo what someone submitted, approved or ruled.
 - Everyone with a role can read everything, including each other's records.
-- Nothing is deleted. An admin's role can't be lowered, even by another admin.
