@@ -16,6 +16,12 @@ fn record(center: Center, name: Str) -> Reply {
   panic("nobody has that name")
 }
 
+// Their `intervals`, `error_with`, `error_without`, `gain` and `limit`.
+fn totals(center: Center, name: Str) -> List<Int> {
+  shown = record(center, name)
+  ["intervals", "error_with", "error_without", "gain", "limit"].map(field => shown.int_at(field))
+}
+
 fn apply(center: Center, id: Str) {
   if decide(center.pat, "approve", id) != "applied" {
     expect decide(center.meg, "sign", id) == "applied"
@@ -69,6 +75,32 @@ test "a change and its undoing earn nothing, and nor does one that wasn't applie
     wait(9 * day)
     report_tuesday(center, 110)
     for name in ["ann", "bo"] { expect record(center, name).int_at("intervals") == 0 }
+  })
+}
+
+test "an author gains nothing by being corrected, and nor does whoever corrects them" {
+  with_center(center => {
+    apply(center, propose(center.ann, "sale", 2_000))
+    apply(center, propose(center.bo, "bills", -2_000))
+    wait(9 * day)
+    report_tuesday(center, 100)
+    expect totals(center, "ann") == [4, 0, 400, 0, 3]
+    expect totals(center, "bo") == [4, 0, 2_000, 0, 3]
+  })
+}
+
+test "a gain is at most what the author's part would have gained alone, and a loss isn't capped" {
+  with_center(center => {
+    apply(center, propose(center.ann, "sale", 200))
+    apply(center, propose(center.bo, "bills", -80))
+    wait(9 * day)
+    report_tuesday(center, 140)
+    expect totals(center, "ann") == [4, 40, 240, 120, 4]
+    expect totals(center, "bo") == [4, 40, 40, 0, 3]
+
+    report_tuesday(center, 160)
+    expect totals(center, "ann") == [4, 120, 320, 200, 5]
+    expect totals(center, "bo") == [4, 120, 40, -80, 3]
   })
 }
 
