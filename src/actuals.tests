@@ -1,5 +1,9 @@
+import random { Rng }
 import ./access { Role }
+import ./decisions
 import ./forecast { set_baseline }
+import ./overlaps { Merge }
+import ./proposals { Proposal }
 
 test "a half hour that has been counted stays frozen if the clock is set back" {
   var state = State {}
@@ -11,4 +15,90 @@ test "a half hour that has been counted stays frozen if the clock is set back" {
   earlier = saved_state.fake_tx("pat", Moment.epoch(), Role.planner.rank)
   expect set_baseline(edit state, earlier, period, [70]) fails error.Error { code: "frozen", .. }
   set_baseline(edit state, earlier, Period { from: 11, to: 12 }, [70])
+}
+
+// The rest crowds a few half hours with changes that undo, repeat and merge with each other.
+
+const authors: List<Text> = ["ann", "bo", "cy"]
+const rush = Period { from: 1, to: 5 }
+
+fn as_manager(now: Moment) -> Tx { saved_state.fake_tx("meg", now, Role.manager.rank) }
+
+fn random_change(edit state: State, edit rng: Rng) {
+  (size, tx) = (state.adjustments.size(), as_manager(Moment.epoch()))
+  (id, other_id) = ("{size - 1 - rng.below(4)}", "{size - 1 - rng.below(4)}")
+  from = rush.from + rng.below(2)
+  match rng.below(10) {
+    0..=2 => {
+      state.causes.put("cause-{size}", "")
+      proposal = Proposal {
+        cause: "cause-{size}",
+        period: Period { from, to: from + 1 + rng.below(3) },
+        calls: (1 + rng.below(if rng.below(4) == 0 { 3 } else { 200 })) * (2 * rng.below(2) - 1),
+      }
+
+      author = saved_state.fake_tx(authors[rng.below(authors.size)], tx.now)
+      proposals.submit(edit state, author, "{size}", proposal)
+    }
+    3..=6 => {
+      together = [id, other_id].sum(it => state.adjustments.get(it)?.terms.spread.total else 0)
+      merge = Merge { sources: [id, other_id], calls: together / (1 + rng.below(3)) }
+      overlaps.merge(edit state, tx, "{size}", merge)
+      apply(edit state, tx, "{size}")
+    }
+    7..=8 => apply(edit state, tx, id)
+    else => decisions.cancel(edit state, tx, id, "")
+  }
+}
+
+fn apply(edit state: State, tx: Tx, id: Str) {
+  decisions.approve(edit state, tx, id, "")
+  decisions.sign(edit state, tx, id, "")  // They're all late.
+}
+
+// Each half hour ends up counted, and most are corrected.
+fn random_rush(seed: u32) -> State {
+  var state = State {}, rng = random.new(seed)
+  for interval in rush.from..rush.to { state.baselines.put(interval, 20 + rng.below(150)) }
+  for _ in 0..rng.below(60) {
+    var after = copy state
+    random_change(edit after, edit rng) catch _ { continue }  // A refusal saves nothing.
+    state = after
+  }
+
+  for from in rush.from..rush.to {
+    period = Period { from, to: rush.to }
+    counts = List.filled_by(period.size(), _ => Calls(rng.below(250)))
+    report(edit state, as_manager(Moment.epoch() + 24h), period, counts)
+  }
+
+  state
+}
+
+fn count_at(state: State, interval: Int) -> Int {
+  state.actuals.get(interval)?.calls else panic("the whole rush is counted")
+}
+
+fn plain_part(state: State, author: Str, interval: Int) -> Int {
+  state.adjustments.all().values().sum(row => {
+    if row.status is :applied and row.is_by(author) {
+      row.terms.spread.share_at(interval)
+    } else {
+      0
+    }
+  })
+}
+
+test "nobody gains more than their own changes brought the baseline closer" (seed: u32) {
+  state = random_rush(seed)
+  for author in authors {
+    var closer = 0
+    for interval in rush.from..rush.to {
+      (actual, baseline) = (count_at(state, interval), state.baseline_under_adjustment(interval))
+      theirs = max(baseline + plain_part(state, author, interval), 0)
+      closer += max((actual - baseline).abs() - (actual - theirs).abs(), 0)
+    }
+
+    expect state.record_of(author).gain() <= closer
+  }
 }
