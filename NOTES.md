@@ -4,11 +4,6 @@
 SPEC.md is a short brief. Each of these is answered as it says here until the owner says otherwise.
 
 ### Where today's answer can do harm
-- **Should an author gain by being corrected?** Today they can. Each is asked how far off the forecast
-  would have been without their changes, and everyone else's are left in. If Ann wrongly adds 500
-  calls to each of four half hours that have 100, and Bo takes them off again, Ann's limit rises from
-  3 to 7. Scoring each change against the baseline alone would stop that, but would punish two people
-  who were both right about opposite causes.
 - **Does each author of a merge answer for all of it?** Yes, so someone who asked for 1 call earns all
   of the credit or blame for a merge of 2,000. It could be shared by what each asked for.
 - **Is a new baseline a manual change?** No, it's taken to come from the forecasting system, so only
@@ -51,8 +46,8 @@ SPEC.md is a short brief. Each of these is answered as it says here until the ow
 3. No call is lost or invented: an adjustment spread across intervals keeps its exact total.
 4. No approval or cancellation that's large or late takes effect without a manager.
 5. Nobody approves, signs, cancels, rules on or reports the counts for their own adjustment.
-6. My limit rises only if the forecast would have been worse without my adjustments, and each count
-   is scored once.
+6. My limit rises only if my own changes brought the baseline closer to the real counts, and each
+   count is scored once.
 7. The forecast never has a negative number of calls.
 8. Nobody submits more than 1,000 adjustments in 24 hours, whatever becomes of them.
 

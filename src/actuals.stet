@@ -127,9 +127,10 @@ fn rescored(state: State, period: Period, counts: [Calls]) -> Map<Text, Record> 
       }
 
       if own == 0 or earlier_counts[offset] == counts[offset] { continue }
-      earlier = earlier_counts[offset].map(calls => score(calls, forecast[offset], own))
+      baseline = state.baseline_under_adjustment(period.from + offset)
+      earlier = earlier_counts[offset].map(calls => score(calls, baseline, forecast[offset], own))
         else Record {}
-      record.rescore(earlier, score(counts[offset], forecast[offset], own))
+      record.rescore(earlier, score(counts[offset], baseline, forecast[offset], own))
       is_affected = true
     }
 

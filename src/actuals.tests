@@ -99,6 +99,6 @@ test "nobody gains more than their own changes brought the baseline closer" (see
       closer += max((actual - baseline).abs() - (actual - theirs).abs(), 0)
     }
 
-    expect state.record_of(author).gain() <= closer
+    expect state.record_of(author).gain <= closer
   }
 }

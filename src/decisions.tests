@@ -37,9 +37,15 @@ fn plain_record(state: State, frozen: [Snapshot], person: Int) -> Record {
   for interval, stood in frozen {
     actual = state.actuals.get(interval)?.calls else continue
     if stood.by_person[person] == 0 { continue }
+    (baseline, part) = (state.baseline_under_adjustment(interval), stood.by_person[person])
+    (error_with, error_without) =
+      ((actual - stood.calls).abs(), (actual - max(stood.calls - part, 0)).abs())
+    cap = (actual - baseline).abs() - (actual - max(baseline + part, 0)).abs()
+    score = error_without - error_with
     record.intervals += 1
-    record.error_with += (actual - stood.calls).abs()
-    record.error_without += (actual - max(stood.calls - stood.by_person[person], 0)).abs()
+    record.error_with += error_with
+    record.error_without += error_without
+    record.gain += if score > 0 { cap.clamp(0, score) } else { score }
   }
 
   record

@@ -34,7 +34,8 @@ pub spec fn State.would_earn(
   count: Calls?,
 ) -> Int {
   actual = count else return 0
-  earning(measure, actual, @calls_at(interval), @added_at(:author(author), interval))
+  baseline = @baselines.row(interval) else 0
+  earning(measure, actual, baseline, @calls_at(interval), @added_at(:author(author), interval))
 }
 
 // A new count takes the place of just its own interval's score.

@@ -202,13 +202,16 @@ pub spec fn State.counts_nothing_twice(self) -> Bool {
 
 pub proof fn a_new_server_counts_nothing_twice() { claim State {}.counts_nothing_twice() }
 
-// Once an interval has begun, its forecast stays as it stood, and so does each author's part in it.
+// Once an interval has begun, its baseline and its forecast stay as they stood, and so does each
+// author's part in it.
 pub spec fn keeps_the_past(before: State, after: State, now: Moment) -> Bool {
   every interval: Interval {
     if before.has_begun(interval, now) {
-      after.calls_at(interval) == before.calls_at(interval) and every whose: Whose {
-        after.added_at(whose, interval) == before.added_at(whose, interval)
-      }
+      after.baselines.row(interval) == before.baselines.row(interval)
+        and after.calls_at(interval) == before.calls_at(interval)
+        and every whose: Whose {
+          after.added_at(whose, interval) == before.added_at(whose, interval)
+        }
     }
   }
 }

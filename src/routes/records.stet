@@ -28,9 +28,9 @@ fn record_view(state: State, id: Str) -> RecordView {
     result.intervals == state.earnings(counts, id, :intervals)
       and result.error_with == state.earnings(counts, id, :error_with)
       and result.error_without == state.earnings(counts, id, :error_without)
+      and result.gain == state.earnings(counts, id, :gain)
   }
 
-  claim result.gain == result.error_without - result.error_with
   claim result.limit == state.stored_record(id).limit(state.policy)
 
   record = state.record_of(id)
@@ -38,7 +38,7 @@ fn record_view(state: State, id: Str) -> RecordView {
     intervals: record.intervals,
     error_with: record.error_with,
     error_without: record.error_without,
-    gain: record.gain(),
+    gain: record.gain,
     limit: record.limit(state.policy),
   }
 }
