@@ -1,7 +1,7 @@
 import server/scenarios { Reply, TestClient, day, wait }
 import /src/scene {
-  Center, counts, decide, last_half_hour, logged_in, merging, month_ends, propose, propose_month,
-  rule_on, with_center,
+  Center, counts, decide, hire, last_half_hour, logged_in, merging, month_ends, propose,
+  propose_month, rule_on, with_center,
 }
 
 with scenarios
@@ -114,6 +114,31 @@ test "each author of a merge is scored on it, and can't report its counts" {
     report_tuesday(center, 110)
     for name in ["ann", "quinn"] { expect record(center, name).int_at("gain") == 40 }
     expect record(center, "pat").int_at("intervals") == 0
+  })
+}
+
+test "an author who asked for one call of a merge is scored on one call" {
+  with_center(center => {
+    ids = [propose(center.ann, "sale", 2_000), propose(center.bo, "sale", 1, to: "09T09:30")]
+    apply(center, merging(center.pat, copy ids, 2_000).text_at("id"))
+    wait(9 * day)
+    report_tuesday(center, 600)
+    expect totals(center, "ann") == [4, 0, 2_000, 2_000, 20]
+    expect totals(center, "bo") == [1, 0, 1, 1, 3]
+  })
+}
+
+test "what an author asked for is followed through earlier merges" {
+  with_center(center => {
+    cy = hire(logged_in("root"), "cy", :author).client
+    ids = [propose(center.ann, "sale", 400), propose(center.bo, "sale", 400)]
+    first = merging(center.pat, copy ids, 400).text_at("id")
+    apply(center, first)
+    apply(center, merging(center.pat, [first, propose(cy, "sale", 40)], 440).text_at("id"))
+    wait(9 * day)
+    report_tuesday(center, 210)
+    for name in ["ann", "bo"] { expect totals(center, name) == [4, 0, 400, 400, 7] }
+    expect totals(center, "cy") == [4, 0, 40, 40, 3]
   })
 }
 
