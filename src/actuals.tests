@@ -4,6 +4,7 @@ import ./decisions
 import ./forecast { set_baseline }
 import ./overlaps { Merge }
 import ./proposals { Proposal }
+import ./spread { Spread }
 
 test "a half hour that has been counted stays frozen if the clock is set back" {
   var state = State {}
@@ -100,5 +101,31 @@ test "nobody gains more than their own changes brought the baseline closer" (see
     }
 
     expect state.record_of(author).gain <= closer
+  }
+}
+
+// Their own submissions that are in the forecast, by themselves or through any number of merges.
+fn standing_requests(state: State, author: Str) -> List<Spread> {
+  state.adjustments.all().values().filter_map(request => {
+    var last = copy request
+    while last.merged_into is some(id) { last = state.source_of_merge(id) }
+    is_theirs = not request.is_merge() and request.terms.submission.by == author
+    if is_theirs and last.status is :applied { request.terms.spread } else { none }
+  })
+}
+
+test "nobody gains or loses more calls than they asked for, or is scored where they asked for none" (
+  seed: u32,
+) {
+  state = random_rush(seed)
+  for author in authors {
+    requests = standing_requests(state, author)
+    asked = List.filled_by(rush.size(), offset => {
+      requests.sum(request => request.share_at(rush.from + offset).abs())
+    })
+
+    record = state.record_of(author)
+    expect record.gain.abs() <= asked.sum()
+    expect record.intervals <= asked.count(calls => calls > 0)
   }
 }
