@@ -4,8 +4,6 @@
 SPEC.md is a short brief. Each of these is answered as it says here until the owner says otherwise.
 
 ### Where today's answer can do harm
-- **Does each author of a merge answer for all of it?** Yes, so someone who asked for 1 call earns all
-  of the credit or blame for a merge of 2,000. It could be shared by what each asked for.
 - **Is a new baseline a manual change?** No, it's taken to come from the forecasting system, so only
   replacing one late takes a manager. But any planner can load one, of any size. A planner who adds
   10 calls throughout a month and lowers its baseline by 10 changes nothing, and earns the highest
@@ -46,8 +44,8 @@ SPEC.md is a short brief. Each of these is answered as it says here until the ow
 3. No call is lost or invented: an adjustment spread across intervals keeps its exact total.
 4. No approval or cancellation that's large or late takes effect without a manager.
 5. Nobody approves, signs, cancels, rules on or reports the counts for their own adjustment.
-6. My limit rises only if my own changes brought the baseline closer to the real counts, and each
-   count is scored once.
+6. My limit rises only if my own changes brought the baseline closer to the real counts, and I never
+   gain or lose more calls than I asked for. Each count is scored once.
 7. The forecast never has a negative number of calls.
 8. Nobody submits more than 1,000 adjustments in 24 hours, whatever becomes of them.
 
@@ -67,8 +65,8 @@ SPEC.md is a short brief. Each of these is answered as it says here until the ow
   Canceling it doesn't bring them back.
 - A baseline can't be loaded for a half hour that has begun, but a first one can be loaded late by a
   planner. Numbers that are sent again unchanged are always accepted.
-- A half hour is scored for an author only if their applied adjustments don't add up to 0 in it. If
-  the forecast without them would have been negative, it's taken as 0.
+- Nobody reports a new count for a half hour where they have a part, or where the applied adjustments
+  that name them as an author don't add up to 0.
 - A new policy applies at once to every limit, and to the agents shown for past half hours. It
   doesn't undo what's applied.
 - Losing a role doesn't undo what someone submitted, approved or ruled.

@@ -2,8 +2,8 @@
 import error
 import server/saved_state { Tx }
 import ./access { refuse_unless }
-import ./adjustment { Terms }
 import ./erlang { Calls }
+import ./parts { parts_by_author }
 import ./period { Interval, Period, current_interval }
 import ./scoring { Measure, Record, score }
 import ./state { Count, State, one_count_changes }
@@ -14,11 +14,11 @@ pub fn report(edit state: State, tx: Tx, period: Period, counts: [Calls]) {
   require counts.size == period.size()
   claim if succeeds and (old state).scores_fairly() { state.scores_fairly() }
 
-  // Whoever reports a new count isn't scored on it.
+  // Whoever reports a new count has no stake in it.
   claim if succeeds {
     every interval: Interval {
       state.actuals.row(interval) == (old state).actuals.row(interval)
-        or (old state).added_at(:author(tx.user_id), interval) == 0
+        or (old state).is_impartial(tx.user_id, interval)
     }
   }
 
@@ -32,6 +32,7 @@ pub fn report(edit state: State, tx: Tx, period: Period, counts: [Calls]) {
     fail error.conflict("a half hour is counted once it has ended", code: "not_over")
   }
 
+  if changes_own_count(state, tx.user_id, period, counts) { fail own_count() }
   records = rescored(state, period, counts)
   for author, record in records {
     invariant every other: Text {
@@ -43,13 +44,7 @@ pub fn report(edit state: State, tx: Tx, period: Period, counts: [Calls]) {
         }
     }
 
-    if author == tx.user_id {
-      fail error.forbidden(
-        "nobody reports the counts that they're scored on",
-        code: "own_adjustment",
-      )
-    }
-
+    if author == tx.user_id { fail own_count() }
     state.records.put(author, record)
   }
 
@@ -80,6 +75,29 @@ pub fn report(edit state: State, tx: Tx, period: Period, counts: [Calls]) {
   }
 }
 
+fn own_count() -> error.Error {
+  error.forbidden("nobody reports the counts for their own adjustment", code: "own_adjustment")
+}
+
+// Whether a count is new for an interval that this person's adjustments changed. That takes in the
+// whole of a merge, even where they have no part in it.
+fn changes_own_count(state: State, person: Str, period: Period, counts: [Calls]) -> Bool {
+  require counts.size == period.size()
+
+  var changes = List.filled(period.size(), 0)
+  for _, adjustment in state.applied_during(period) {
+    if adjustment.is_by(person) { adjustment.terms.spread.add_to(edit changes, period) }
+  }
+
+  for offset, calls in counts {
+    if changes[offset] != 0 and state.actuals.get(period.from + offset)?.calls != calls {
+      return true
+    }
+  }
+
+  false
+}
+
 // Returns the new record of each author whom these counts affect. The period has ended, so its
 // forecast is frozen as it stood before the calls, and an earlier score can be worked out again.
 fn rescored(state: State, period: Period, counts: [Calls]) -> Map<Text, Record> {
@@ -97,19 +115,19 @@ fn rescored(state: State, period: Period, counts: [Calls]) -> Map<Text, Record> 
   forecast = state.forecast(period)
   earlier_counts =
     List.filled_by(period.size(), offset => state.actuals.get(period.from + offset)?.calls)
-  all_changes = changes_by_author(state, period)
+  all_parts = parts_by_author(state, period)
   var records = Map<Text, Record>()
-  for author, changes in all_changes {
+  for author, parts in all_parts {
     invariant every other: Text {
       _rest.has(other) or records.has(other) or is_unaffected(state, other, period, counts)
     }
 
     invariant every other: Text {
-      if _rest.has(other) or not all_changes.has(other) { not records.has(other) }
+      if _rest.has(other) or not all_parts.has(other) { not records.has(other) }
     }
 
     invariant every other: Text, measure: Measure {
-      if all_changes.has(other) and not _rest.has(other) {
+      if all_parts.has(other) and not _rest.has(other) {
         (records.get(other) else state.stored_record(other)).amount(measure)
           == state.stored_record(other).amount(measure)
             + recounted(state, other, measure, period, counts)
@@ -117,7 +135,7 @@ fn rescored(state: State, period: Period, counts: [Calls]) -> Map<Text, Record> 
     }
 
     var record = state.record_of(author), is_affected = false
-    for offset, own in changes {
+    for offset, own in parts {
       invariant is_affected or is_unaffected(state, author, period, counts[..offset])
       invariant is_affected or record == state.stored_record(author)
       invariant every measure: Measure {
@@ -140,68 +158,6 @@ fn rescored(state: State, period: Period, counts: [Calls]) -> Map<Text, Record> 
   records
 }
 
-// What each author's applied adjustments add to each of the period's intervals.
-fn changes_by_author(state: State, period: Period) -> Map<Text, List<Int>> {
-  claim every _, changes in result { changes.size == period.size() }
-  claim every author: Text {
-    every offset in 0..period.size() {
-      change_at(result, author, offset) == state.added_at(:author(author), period.from + offset)
-    }
-  }
-
-  applied = state.applied_during(period)
-  var changes = Map<Text, List<Int>>()
-  spec var done = 0
-  for _, adjustment in applied {
-    invariant every author: Text {
-      every offset in 0..period.size() {
-        change_at(changes, author, offset)
-          == added(applied.entry_list()[..done], :author(author), period.from + offset)
-      }
-    }
-
-    add_for_authors(edit changes, adjustment.terms, period)
-    spec done += 1
-  }
-
-  changes
-}
-
-fn add_for_authors(edit changes: Map<Text, List<Int>>, terms: Terms, period: Period) {
-  proved require every _, theirs in changes { theirs.size == period.size() }
-  claim every _, theirs in changes { theirs.size == period.size() }
-  claim every person: Text {
-    every offset in 0..period.size() {
-      change_at(changes, person, offset)
-        == change_at(old changes, person, offset)
-          + if terms.authors.has(person) { terms.spread.calls_at(period.from + offset) } else { 0 }
-    }
-  }
-
-  authors = Set.of(terms.authors)
-  for author in authors {
-    invariant every _, theirs in changes { theirs.size == period.size() }
-    invariant every person: Text {
-      every offset in 0..period.size() {
-        change_at(changes, person, offset)
-          == change_at(old changes, person, offset)
-            + if terms.authors.has(person) and not _rest.has(person) {
-              terms.spread.calls_at(period.from + offset)
-            } else {
-              0
-            }
-      }
-    }
-
-    edit theirs = changes.get_or_insert_by(author, () => List.filled(period.size(), 0))
-    terms.spread.add_to(edit theirs, period)
-  }
-}
-
-spec fn change_at(changes: Map<Text, List<Int>>, author: Text, offset: Int) -> Int {
-  if changes.get(author) is some(theirs) and 0 <= offset < theirs.size { theirs[offset] } else { 0 }
-}
-
 // How far these counts, for the start of the period, move one of an author's totals.
 spec fn recounted(
   state: State,
@@ -218,10 +174,10 @@ spec fn recounted(
     - state.would_earn(author, measure, period.from + last, earlier)
 }
 
-// None of these counts is new for an interval that the author changed.
+// None of these counts is new for an interval in which the author has a part.
 spec fn is_unaffected(state: State, author: Text, period: Period, counts: [Calls]) -> Bool {
   counts.size <= period.size() and every offset, calls in counts {
-    state.added_at(:author(author), period.from + offset) == 0
+    state.part_at(author, period.from + offset) == 0
       or state.actuals.row(period.from + offset)?.calls == calls
   }
 }

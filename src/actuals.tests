@@ -80,14 +80,30 @@ fn count_at(state: State, interval: Int) -> Int {
   state.actuals.get(interval)?.calls else panic("the whole rush is counted")
 }
 
-fn plain_part(state: State, author: Str, interval: Int) -> Int {
-  state.adjustments.all().values().sum(row => {
-    if row.status is :applied and row.is_by(author) {
-      row.terms.spread.share_at(interval)
-    } else {
-      0
+// Their own submissions, by the id of the applied adjustment that each is, or ended up in.
+fn standing_requests(state: State, author: Str) -> Map<Text, List<Spread>> {
+  var requests = Map<Text, List<Spread>>()
+  for id, request in state.adjustments.all().to_map() {
+    if request.is_merge() or request.terms.submission.by != author { continue }
+    var last = copy id
+    while state.source_of_merge(last).merged_into is some(merge_id) { last = merge_id }
+    if state.source_of_merge(last).status is :applied {
+      requests.get_or_insert(last, []).push(request.terms.spread)
     }
-  })
+  }
+
+  requests
+}
+
+fn plain_part(state: State, author: Str, interval: Int) -> Int {
+  var part = 0
+  for id, requests in standing_requests(state, author) {
+    share = state.source_of_merge(id).terms.spread.share_at(interval)
+    asked = requests.sum(request => request.share_at(interval))
+    part += asked.clamp(-share.abs(), share.abs())
+  }
+
+  part
 }
 
 test "nobody gains more than their own changes brought the baseline closer" (seed: u32) {
@@ -104,22 +120,12 @@ test "nobody gains more than their own changes brought the baseline closer" (see
   }
 }
 
-// Their own submissions that are in the forecast, by themselves or through any number of merges.
-fn standing_requests(state: State, author: Str) -> List<Spread> {
-  state.adjustments.all().values().filter_map(request => {
-    var last = copy request
-    while last.merged_into is some(id) { last = state.source_of_merge(id) }
-    is_theirs = not request.is_merge() and request.terms.submission.by == author
-    if is_theirs and last.status is :applied { request.terms.spread } else { none }
-  })
-}
-
 test "nobody gains or loses more calls than they asked for, or is scored where they asked for none" (
   seed: u32,
 ) {
   state = random_rush(seed)
   for author in authors {
-    requests = standing_requests(state, author)
+    requests = standing_requests(state, author).values().flat_map(them => them)
     asked = List.filled_by(rush.size(), offset => {
       requests.sum(request => request.share_at(rush.from + offset).abs())
     })
@@ -127,5 +133,21 @@ test "nobody gains or loses more calls than they asked for, or is scored where t
     record = state.record_of(author)
     expect record.gain.abs() <= asked.sum()
     expect record.intervals <= asked.count(calls => calls > 0)
+  }
+}
+
+test "each record is the sum of the scores of its author's parts" (seed: u32) {
+  state = random_rush(seed)
+  forecast = state.forecast(rush)
+  for author in authors {
+    var expected = Record {}
+    for interval in rush.from..rush.to {
+      (actual, baseline) = (count_at(state, interval), state.baseline_under_adjustment(interval))
+      part = plain_part(state, author, interval)
+      if part == 0 { continue }
+      expected.rescore(Record {}, score(actual, baseline, forecast[interval - rush.from], part))
+    }
+
+    expect state.record_of(author) == expected
   }
 }

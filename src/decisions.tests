@@ -15,29 +15,40 @@ import ./scoring { Record }
 const people: List<Text> = ["ann", "bo", "pat", "meg"]
 const intervals = 12
 
-// One interval's forecast, and what each person's adjustments add to it.
-data Snapshot { calls: Int, by_person: List<Int> }
+// One interval's forecast, what the adjustments that name each person add to it, and their parts.
+data Snapshot { calls: Int, by_person: List<Int>, parts: List<Int> }
+
+fn submitted(state: State, adjustment: Adjustment, person: Str, interval: Int) -> Int {
+  if adjustment.terms.submission.by == person and not adjustment.is_merge() {
+    return adjustment.terms.spread.share_at(interval)
+  }
+
+  adjustment.terms.replaces.sum(id => submitted(state, state.source_of_merge(id), person, interval))
+}
 
 fn snapshot(state: State, interval: Int) -> Snapshot {
   var calls = Int(state.baselines.get(interval) else 0), by_person = List.filled(people.size, 0)
+  var parts = List.filled(people.size, 0)
   for adjustment in state.adjustments.all().values() {
     if adjustment.status is not :applied { continue }
     share = adjustment.terms.spread.shares.get(interval - adjustment.period().from) else continue
     calls += share
     for index, person in people {
       if adjustment.terms.authors.has(person) { by_person[index] += share }
+      parts[index] += share.sign()
+        * min(share.abs(), submitted(state, adjustment, person, interval).abs())
     }
   }
 
-  Snapshot { calls, by_person }
+  Snapshot { calls, by_person, parts }
 }
 
 fn plain_record(state: State, frozen: [Snapshot], person: Int) -> Record {
   var record = Record {}
   for interval, stood in frozen {
     actual = state.actuals.get(interval)?.calls else continue
-    if stood.by_person[person] == 0 { continue }
-    (baseline, part) = (state.baseline_under_adjustment(interval), stood.by_person[person])
+    if stood.parts[person] == 0 { continue }
+    (baseline, part) = (state.baseline_under_adjustment(interval), stood.parts[person])
     (error_with, error_without) =
       ((actual - stood.calls).abs(), (actual - max(stood.calls - part, 0)).abs())
     cap = (actual - baseline).abs() - (actual - max(baseline + part, 0)).abs()

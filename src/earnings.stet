@@ -35,7 +35,7 @@ pub spec fn State.would_earn(
 ) -> Int {
   actual = count else return 0
   baseline = @baselines.row(interval) else 0
-  earning(measure, actual, baseline, @calls_at(interval), @added_at(:author(author), interval))
+  earning(measure, actual, baseline, @calls_at(interval), @part_at(author, interval))
 }
 
 // A new count takes the place of just its own interval's score.

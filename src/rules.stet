@@ -176,10 +176,10 @@ pub State is saved_state.Stored {
       proof the_past_keeps_its_scores(before, after, tx.now)
       proved require if before.scores_fairly() { after.scores_fairly() }
 
-      // Nobody reports or corrects a count that they're scored on.
+      // Nobody reports or corrects a count that they have a stake in.
       proved require every interval: Interval {
         actuals.row(interval) == before.actuals.row(interval)
-          or before.added_at(:author(tx.user_id), interval) == 0
+          or before.is_impartial(tx.user_id, interval)
       }
     }
   }

@@ -41,8 +41,8 @@ pub spec fn closer_alone(actual: Int, baseline: Int, own: Int) -> Int {
   (actual - baseline).abs() - (actual - max(baseline + own, 0)).abs()
 }
 
-// Scores one interval. `own` is all that the author's applied adjustments added to its forecast,
-// taken together so that splitting a change, or undoing it with another, earns nothing.
+// Scores one interval. `own` is the author's part in its forecast, from all of their applied
+// adjustments together, so that splitting a change, or undoing it with another, earns nothing.
 pub fn score(actual: Calls, baseline: Calls, forecast: Calls, own: Int) -> Record {
   claim result.intervals == 1 and result.error_with == (actual - forecast).abs()
   claim if own <= forecast { result.error_without == (actual - (forecast - own)).abs() }

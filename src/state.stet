@@ -187,6 +187,16 @@ pub spec fn State.added_at(self, whose: Whose, interval: Int) -> Int {
   added(@adjustments.contents().entry_list(), whose, interval)
 }
 
+// What they're scored on.
+pub spec fn State.part_at(self, author: Text, interval: Int) -> Int {
+  @added_at(:part(author, @adjustments.contents()), interval)
+}
+
+// They aren't scored on this interval, and the adjustments that name them leave it as it was.
+pub spec fn State.is_impartial(self, person: Text, interval: Int) -> Bool {
+  @part_at(person, interval) == 0 and @added_at(:author(person), interval) == 0
+}
+
 // An interval's forecast is its baseline, plus each applied adjustment's share exactly once.
 pub spec fn State.calls_at(self, interval: Interval) -> Int {
   (@baselines.row(interval) else 0) + @added_at(:everyone, interval)

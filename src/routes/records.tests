@@ -1,6 +1,6 @@
 import server/scenarios { Reply, TestClient, day, wait }
 import /src/scene {
-  Center, counts, decide, hire, last_half_hour, logged_in, merging, month_ends, propose,
+  Center, counts, decide, hire, last_half_hour, logged_in, merging, month_ends, outcome, propose,
   propose_month, rule_on, with_center,
 }
 
@@ -139,6 +139,46 @@ test "what an author asked for is followed through earlier merges" {
     report_tuesday(center, 210)
     for name in ["ann", "bo"] { expect totals(center, name) == [4, 0, 400, 400, 7] }
     expect totals(center, "cy") == [4, 0, 40, 40, 3]
+  })
+}
+
+test "an author's part is all that they submitted, even if an earlier merge had cut it" {
+  with_center(center => {
+    ids = [propose(center.ann, "sale", 400), propose(center.bo, "sale", 400)]
+    first = merging(center.pat, copy ids, 40).text_at("id")
+    apply(center, first)
+    apply(center, merging(center.pat, [first, propose(center.bo, "sale", 760)], 800).text_at("id"))
+    wait(9 * day)
+    report_tuesday(center, 300)
+    expect totals(center, "ann") == [4, 0, 400, 400, 7]
+    expect totals(center, "bo") == [4, 0, 800, 800, 11]
+  })
+}
+
+test "an author of a merge can't report its counts, even where they have no part in it" {
+  with_center(center => {
+    ids = [propose(center.ann, "sale", 40), propose(center.quinn, "sale", 1, to: "09T09:30")]
+    apply(center, merging(center.pat, copy ids, 40).text_at("id"))
+    wait(9 * day)
+    expect outcome(center.quinn.put("/actuals", counts("09T10:30", [110]))) == "own_adjustment"
+
+    // A count that's sent again unchanged isn't theirs.
+    report_tuesday(center, 110)
+    expect center.quinn.put("/actuals", counts("09T10:30", [110, 90])).status() == 204
+  })
+}
+
+test "a part in a merge adds to the author's other adjustments, and they can't report on the sum" {
+  with_center(center => {
+    ids = [propose(center.ann, "sale", 200), propose(center.quinn, "sale", 40)]
+    apply(center, merging(center.pat, copy ids, 200).text_at("id"))
+    apply(center, propose(center.quinn, "bills", -200))
+    wait(9 * day)
+    expect outcome(center.quinn.put("/actuals", counts("09T09:00", [70]))) == "own_adjustment"
+
+    // Quinn's part is 10 less 50 in each half hour.
+    report_tuesday(center, 70)
+    expect totals(center, "quinn") == [4, 120, 280, 80, 3]
   })
 }
 
