@@ -3,7 +3,9 @@ import ./access { Role }
 import ./decisions
 import ./forecast { set_baseline }
 import ./overlaps { Merge }
+import ./period { max_intervals, start_of }
 import ./proposals { Proposal }
+import ./rescoring { rescore_all }
 import ./spread { Spread }
 
 test "a half hour that has been counted stays frozen if the clock is set back" {
@@ -21,12 +23,14 @@ test "a half hour that has been counted stays frozen if the clock is set back" {
 // The rest crowds a few half hours with changes that undo, repeat and merge with each other.
 
 const authors: List<Text> = ["ann", "bo", "cy"]
-const rush = Period { from: 1, to: 5 }
+
+// It spans two of the periods that `rescore_all` works through.
+const rush = Period { from: max_intervals - 2, to: max_intervals + 2 }
 
 fn as_manager(now: Moment) -> Tx { saved_state.fake_tx("meg", now, Role.manager.rank) }
 
 fn random_change(edit state: State, edit rng: Rng) {
-  (size, tx) = (state.adjustments.size(), as_manager(Moment.epoch()))
+  (size, tx) = (state.adjustments.size(), as_manager(start_of(rush.from - 1)))
   (id, other_id) = ("{size - 1 - rng.below(4)}", "{size - 1 - rng.below(4)}")
   from = rush.from + rng.below(2)
   match rng.below(10) {
@@ -70,7 +74,7 @@ fn random_rush(seed: u32) -> State {
   for from in rush.from..rush.to {
     period = Period { from, to: rush.to }
     counts = List.filled_by(period.size(), _ => Calls(rng.below(250)))
-    report(edit state, as_manager(Moment.epoch() + 24h), period, counts)
+    report(edit state, as_manager(start_of(rush.to)), period, counts)
   }
 
   state
@@ -149,5 +153,19 @@ test "each record is the sum of the scores of its author's parts" (seed: u32) {
     }
 
     expect state.record_of(author) == expected
+  }
+}
+
+test "working the records out again gives the same, whatever had been saved" (seed: u32) {
+  state = random_rush(seed)
+  var redone = copy state
+  redone.records.remove("ann")
+  for person in ["bo", "meg"] {
+    redone.records.put(person, Record { intervals: 9, gain: 900 })
+  }
+
+  rescore_all(edit redone)
+  for person in ["ann", "bo", "cy", "meg"] {
+    expect redone.record_of(person) == state.record_of(person)
   }
 }

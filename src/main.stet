@@ -10,6 +10,7 @@ import server/http
 import server/members
 import server/saved_state
 import ./access { Role }
+import ./rescoring
 import ./routes/accounts
 import ./routes/adjustments
 import ./routes/causes
@@ -53,6 +54,7 @@ pub fn main() {
   // Anyone may join, so the number of accounts is limited.
   options = saved_state.Options { members: members.Options { max_members: 10_000 } }
   with saved_state.Store = database.open(options) {
+    rescoring.rescore_old_data()
     members.add_admin_from_env("ADMIN_NAME", "ADMIN_PASSWORD", database, role: Role.admin.rank)
     cores.each(config.core_count(port), _ => {
       http.serve(

@@ -8,8 +8,17 @@ pub State is saved_state.Stored {
   // `proved require` are also proved of every route.
   fn rules(before: State, after: State, edit tx: Tx) {
     // A new table won't compile until it's listed here.
-    State { policy, causes, baselines, adjustments, rulings, actuals, records, counted_until } =
-      after
+    State {
+      policy,
+      causes,
+      baselines,
+      adjustments,
+      rulings,
+      actuals,
+      records,
+      counted_until,
+      scored_by,
+    } = after
 
     // ## Settings and the baseline
 
@@ -161,8 +170,11 @@ pub State is saved_state.Stored {
 
     has_new_counts =
       not actuals.all_changes(before.actuals, (_, earlier, later) => earlier == later)
-    follows_counts = records.all_changes(before.records, (_, _, _) => has_new_counts)
-    tx.guard_rule("a record changes only when the counts do", follows_counts)
+    is_rescored = before.scored_by < scored_by and scored_by == scoring_version
+    follows_counts = is_rescored
+      or (scored_by == before.scored_by
+        and records.all_changes(before.records, (_, _, _) => has_new_counts))
+    tx.guard_rule("a record changes only when the counts do, or the scoring", follows_counts)
 
     // ## The whole state
 

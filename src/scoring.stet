@@ -2,6 +2,9 @@
 import ./erlang { Calls }
 import ./policy { Policy }
 
+// Raise this when the way that a record is worked out changes, and rescoring.stet redoes them all.
+pub const scoring_version = 2
+
 // Over the intervals that an author changed, how many calls the forecast was off by, and how many
 // it would have been off by without them. `gain` adds up the differences, with each one capped.
 pub data Record {

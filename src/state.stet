@@ -9,7 +9,7 @@ import ./erlang { Calls }
 import ./period { Interval, Period, current_interval, max_intervals }
 import ./policy { Policy, first_policy }
 import ./review { Step, assess }
-import ./scoring { Measure, Record, earning }
+import ./scoring { Measure, Record, earning, scoring_version }
 import ./totals { Whose, added, adds, totals_agree }
 
 // A cause has one spelling, so that two claims about it can't pass as different.
@@ -58,6 +58,7 @@ pub type State {
   // The end of the latest interval that has been counted. What's before it stays frozen even if the
   // clock is set back.
   pub counted_until: Interval = 0,
+  pub scored_by: Int = 1,  // the `scoring_version` that the records were worked out by
 }
 
 pub State is store.Tables

@@ -230,3 +230,13 @@ test "the records" {
   expect broken_by(:admin, state => reward(edit state, "ann")).contains("when the counts do")
   expect broken_by(:admin, state => reward(edit state, "pat")).contains("their own record")
 }
+
+test "the records are worked out again only for the latest scoring" {
+  version = each(0, scoring_version, scoring_version + 1)
+  broken = broken_by(:visitor, "", state => {
+    reward(edit state, "ann")
+    state.scored_by = version
+  })
+
+  expect if version == scoring_version { broken == "" } else { broken.contains("or the scoring") }
+}

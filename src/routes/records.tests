@@ -1,4 +1,5 @@
-import server/scenarios { Reply, TestClient, day, wait }
+import server/scenarios { Reply, TestClient, day, move_clock, power_loss, start, wait }
+import /src/main
 import /src/scene {
   Center, counts, decide, hire, last_half_hour, logged_in, merging, month_ends, outcome, propose,
   propose_month, rule_on, with_center,
@@ -203,5 +204,40 @@ test "a month's campaign is scored to its last half hour, as each count comes in
     expect pat.put("/actuals", counts("09T09:00", List.filled(31 * 48, 107))).status() == 204
     expect pat.get(anns).body
       == `{"intervals":1488,"error_with":4464,"error_without":10416,"gain":5952,"limit":20}`
+  })
+}
+
+// A scene on the first version of the scoring saved these files. It had the changes of "a gain is
+// at most…" up to the counts of 140. It also merged Cy's 2,000 calls on May 4th with Quinn's 1, and
+// counted 600 in each half hour. Their gains were: Ann 200, Bo 0, Cy 2,000 and Quinn 2,000.
+const first_scoring = embed "../../test/first_scoring/"
+
+fn with_old_data(scene: fn(Center)) {
+  paths = first_scoring.map(((name, _)) => "data/{name}")
+  files = List.filled_by(paths.size, index => (paths[index][..], first_scoring[index].1))
+  scenarios.run(main.main, files: files, () => {
+    move_clock(70 * day)
+    scene(Center {
+      ann: logged_in("ann"),
+      bo: logged_in("bo"),
+      pat: logged_in("pat"),
+      quinn: logged_in("quinn"),
+      meg: logged_in("meg"),
+    })
+  })
+}
+
+test "records that were saved before gains were capped and merges shared are worked out again" {
+  with_old_data(center => {
+    expect totals(center, "ann") == [4, 40, 240, 120, 4]
+    expect totals(center, "bo") == [4, 40, 40, 0, 3]
+    expect totals(center, "cy") == [4, 0, 2_000, 2_000, 20]
+    expect totals(center, "quinn") == [1, 0, 1, 1, 3]
+
+    report_tuesday(center, 160)
+    power_loss()
+    start([])
+    expect totals(center, "ann") == [4, 120, 320, 200, 5]
+    expect totals(center, "bo") == [4, 120, 40, -80, 3]
   })
 }

@@ -1,0 +1,2 @@
+
+881388653 9534 7 5 8538
