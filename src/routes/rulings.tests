@@ -1,5 +1,5 @@
 import server/scenarios
-import /src/scene { decide, merging, outcome, propose, rule_on, with_center }
+import /src/scene { Center, decide, merging, outcome, propose, rule_on, with_center }
 
 with scenarios
 
@@ -49,6 +49,33 @@ test "a merge takes its sources' place, but not until it's signed" {
     expect center.ann.get("/adjustments/{first}").text_at("merged_into") == merged
     expect decide(center.pat, "approve", second) == "wrong_status"
     expect decide(center.meg, "cancel", first) == "wrong_status"
+  })
+}
+
+// Ann's 34 calls move 6 agents, and Meg has signed them. Returns Pat's merge of them down to 17.
+fn merge_signed_down(center: Center) -> Text {
+  signed = propose(center.ann, "sale", 34, to: "09T09:30")
+  expect center.pat.post("/adjustments/{signed}/approve", `{}`).int_at("assessment.agents_moved")
+    == 6
+  expect decide(center.meg, "sign", signed) == "applied"
+  merging(center.pat, [signed, propose(center.bo, "sale", 1, to: "09T09:30")], 17).text_at("id")
+}
+
+test "a planner can't undo what a manager signed by merging it down and canceling the merge" {
+  with_center(center => {
+    merged = merge_signed_down(center)
+    approved = center.pat.post("/adjustments/{merged}/approve", `{}`)
+    expect outcome(approved) == "awaiting_manager"
+    expect approved.json_at("assessment")
+      == `{"agents_moved":3,"limit":3,"is_large":false,"is_late":false,"undoes_signature":true}`
+    expect center.tuesday()[0] == "134"
+    expect decide(center.meg, "sign", merged) == "applied"
+    expect center.tuesday()[0] == "117"
+
+    refused = center.pat.post("/adjustments/{merged}/cancel", `{}`)
+    expect refused.status() == 403 and outcome(refused) == "manager_needed"
+    expect decide(center.meg, "cancel", merged) == "canceled"
+    expect center.tuesday()[0] == "100"
   })
 }
 
