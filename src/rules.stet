@@ -124,6 +124,14 @@ pub State is saved_state.Stored {
 
     tx.guard_rule("a large or late change takes a manager", is_authorized)
 
+    signed_stays = adjustments.all_changes(before.adjustments, (_, earlier, later) => {
+      moved = if_applied(earlier) else return true
+      moved.signature is none or later?.status == :applied or acts_as(tx, :manager)
+    })
+
+    kept_signed_stays = tx.keeps_rule("only a manager takes out what was signed", signed_stays)
+    proved require kept_signed_stays
+
     no_duplicates = adjustments.all_changes(before.adjustments, (id, _, later) => {
       applied = if_applied(later) else return true
       after.unruled_duplicates(id, applied).is_empty()

@@ -20,10 +20,11 @@ fn by_ann(from: Interval, calls: Int) -> Adjustment {
 fn starting_state() -> State {
   var state = State {}
   state.causes.put("sale", "")
-  for interval in [1_000, 1_001, 1_096, 1_200, 9_000] { state.baselines.put(interval, 100) }
+  for interval in [1_000, 1_001, 1_096, 1_200, 1_300, 9_000] { state.baselines.put(interval, 100) }
   state.adjustments.put("small", by_ann(1_096, 5))
   apply(edit state, "begun", by_ann(1_000, 5))
   apply(edit state, "large", by_ann(1_200, 50))
+  apply(edit state, "signed", Adjustment { ..by_ann(1_300, 1), signature: act_by("meg") })
   apply(edit state, "cut", by_ann(9_000, -10))
   state.adjustments.put("twin", by_ann(1_096, 5))
   state.rulings.put(("cut", "large"), act_by("meg"))
@@ -94,10 +95,10 @@ fn add_withdrawn(edit state: State, count: Int) {
   }
 }
 
-// Ann has submitted five already.
+// Ann has submitted six already.
 test "a day's submissions, whatever their status" {
-  expect broken_by(:author, "ann", state => add_withdrawn(edit state, 995)) == ""
-  expect broken_by(:author, "ann", state => add_withdrawn(edit state, 996)).contains("quota")
+  expect broken_by(:author, "ann", state => add_withdrawn(edit state, 994)) == ""
+  expect broken_by(:author, "ann", state => add_withdrawn(edit state, 995)).contains("quota")
 }
 
 fn apply(edit state: State, id: Str, adjustment: Adjustment) {
@@ -185,6 +186,16 @@ test "taking an adjustment out of the forecast" {
   expect broken_by(:manager, state => cancel(edit state, "large")) == ""
   expect broken_by(:planner, state => cancel(edit state, "large")).contains("takes a manager")
   expect broken_by(:admin, state => cancel(edit state, "begun")).contains("frozen")
+}
+
+test "taking out a signed adjustment, however small" {
+  expect broken_by(:manager, state => cancel(edit state, "signed")) == ""
+  status = each(Status.all.filter(status => status is not :applied))
+  broken = broken_by(:planner, state => {
+    expect state.adjustments.update("signed", adjustment => { adjustment.status = status })
+  })
+
+  expect broken.contains("what was signed")
 }
 
 // Marks "large" as merged into a new adjustment, which has this status and these sources.
