@@ -8,9 +8,6 @@ SPEC.md is a short brief. Each of these is answered as it says here until the ow
   replacing one late takes a manager. But any planner can load one, of any size. A planner who adds
   10 calls throughout a month and lowers its baseline by 10 changes nothing, and earns the highest
   limit. A role just for the forecasting system would stop that.
-- **Can a planner undo in steps what a manager signed?** Yes, if it's at most twice the limit. With a
-  limit of 3, a signed change of 6 agents can't be canceled by a planner, but it can be merged down
-  to 3 and then canceled. Every change to a half hour that a manager signed for could take a manager.
 - **How much may one person do alone?** A manager may sign what they approved, and may loosen the
   policy so that their own large adjustment needs only a planner. A planner may approve a merge that
   they proposed, and may reject one that would cut their own adjustment. Each could take a second
@@ -42,7 +39,8 @@ SPEC.md is a short brief. Each of these is answered as it says here until the ow
 2. Nobody rewrites the forecast after the fact: authors are scored against it as it stood before
    the calls arrived.
 3. No call is lost or invented: an adjustment spread across intervals keeps its exact total.
-4. No approval or cancellation that's large or late takes effect without a manager.
+4. No large or late adjustment enters or leaves the forecast without a manager, and what a manager
+   signed leaves it only by a manager.
 5. Nobody approves, signs, cancels, rules on or reports the counts for their own adjustment.
 6. My limit rises only if my own changes brought the baseline closer to the real counts, and I never
    gain or lose more calls than I asked for. Each count is scored once.

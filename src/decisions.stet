@@ -110,7 +110,10 @@ pub fn cancel(edit state: State, tx: Tx, id: Str, note: Note) {
   refuse_if_begun(state, found.period().from, tx.now)
   assessment = assess(state, found, :cancel, tx.now) else fail out_of_range()
   if assessment.needs_manager() and not acts_as(tx, :manager) {
-    fail error.forbidden("a large or late cancellation takes a manager", code: "manager_needed")
+    fail error.forbidden(
+      "it takes a manager to cancel what's large, late or signed",
+      code: "manager_needed",
+    )
   }
 
   state.adjustments.put(id, Adjustment { ..found, status: :canceled, ending: act(tx, note) })

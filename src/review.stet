@@ -90,6 +90,15 @@ pub fn assess(state: State, adjustment: Adjustment, step: Step, now: Moment) -> 
     agents_moved: agents_moved(try shifts_of(state, adjustment, step), state.policy.service),
     limit: lowest_limit(state, adjustment.terms.authors),
     is_late: state.policy.is_late(period.from, now),
+    undoes_signature: undoes_signature(state, adjustment, step),
+  }
+}
+
+// A merge is assessed only while its sources are live, so one that's signed is in the forecast.
+fn undoes_signature(state: State, adjustment: Adjustment, step: Step) -> Bool {
+  match step {
+    :apply => adjustment.terms.replaces.any(id => state.source_of_merge(id).signature is not none)
+    :cancel => adjustment.signature is not none
   }
 }
 

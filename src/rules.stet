@@ -114,6 +114,14 @@ pub State is saved_state.Stored {
 
     tx.guard_rule("an adjustment leaves the forecast in range", stays_in_range)
 
+    signed_stays = adjustments.all_changes(before.adjustments, (_, earlier, later) => {
+      moved = if_applied(earlier) else return true
+      moved.signature is none or later?.status == :applied or acts_as(tx, :manager)
+    })
+
+    kept_signed_stays = tx.keeps_rule("only a manager takes out what was signed", signed_stays)
+    proved require kept_signed_stays
+
     is_authorized = adjustments.all_changes(before.adjustments, (id, earlier, later) => {
       moved = entering_or_leaving(earlier, later) else return true
       if is_replaced_by_merge(before, after, id) { return true }  // The merge is assessed instead.
@@ -123,14 +131,6 @@ pub State is saved_state.Stored {
     })
 
     tx.guard_rule("a large or late change takes a manager", is_authorized)
-
-    signed_stays = adjustments.all_changes(before.adjustments, (_, earlier, later) => {
-      moved = if_applied(earlier) else return true
-      moved.signature is none or later?.status == :applied or acts_as(tx, :manager)
-    })
-
-    kept_signed_stays = tx.keeps_rule("only a manager takes out what was signed", signed_stays)
-    proved require kept_signed_stays
 
     no_duplicates = adjustments.all_changes(before.adjustments, (id, _, later) => {
       applied = if_applied(later) else return true

@@ -27,12 +27,18 @@ pub fn agents_moved(shifts: [Shift], service: Service) -> Size {
   shifts.map(shift => shift.agents_moved(service)).max() else 0
 }
 
-pub data Assessment { agents_moved: Size, limit: Size, is_late: Bool }
+// `undoes_signature` says that the change takes a signed adjustment out of the forecast.
+pub data Assessment {
+  agents_moved: Size,
+  limit: Size,
+  is_late: Bool,
+  undoes_signature: Bool = false,
+}
 
 pub fn Assessment.is_large(self) -> Bool { @agents_moved > @limit }
 
 pub fn Assessment.needs_manager(self) -> Bool {
-  claim result == (@agents_moved > @limit or @is_late)
+  claim result == (@agents_moved > @limit or @is_late or @undoes_signature)
 
-  @is_large() or @is_late
+  @is_large() or @is_late or @undoes_signature
 }

@@ -110,7 +110,7 @@ test "a change that's over its author's limit waits for a manager" {
     expect decide(center.meg, "sign", over) == "wrong_status"
     expect decide(center.pat, "approve", over) == "awaiting_manager"
     expect center.ann.get("/adjustments/{over}").json_at("assessment")
-      == `{"agents_moved":4,"limit":3,"is_large":true,"is_late":false}`
+      == `{"agents_moved":4,"limit":3,"is_large":true,"is_late":false,"undoes_signature":false}`
     expect center.tuesday() == ["118", "100", "100", "100"]
 
     expect center.quinn.post("/adjustments/{over}/sign", `{}`).status() == 403
@@ -177,6 +177,23 @@ test "a large cancellation takes a manager, and none takes the forecast below 0"
     expect decide(center.meg, "cancel", up) == "out_of_range"
     expect decide(center.pat, "cancel", down) == "manager_needed"
     expect decide(center.meg, "cancel", down) == "canceled"
+  })
+}
+
+test "canceling what a manager signed takes a manager, even when it's neither large nor late" {
+  with_center(center => {
+    (first, second) = (propose(center.ann, "sale", 40), propose(center.bo, "bills", 40))
+    expect decide(center.pat, "approve", first) == "applied"
+    expect decide(center.pat, "approve", second) == "awaiting_manager"
+    expect decide(center.meg, "sign", second) == "applied"
+    expect center.pat.get("/adjustments/{second}/review").json_at("assessment")
+      == `{"agents_moved":2,"limit":3,"is_large":false,"is_late":false,"undoes_signature":true}`
+    expect decide(center.pat, "cancel", second) == "manager_needed"
+
+    // An opposite adjustment leaves it in the forecast.
+    expect decide(center.pat, "cancel", first) == "canceled"
+    expect decide(center.pat, "approve", propose(center.ann, "sale", -40)) == "applied"
+    expect decide(center.meg, "cancel", second) == "canceled"
   })
 }
 

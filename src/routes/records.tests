@@ -209,7 +209,8 @@ test "a month's campaign is scored to its last half hour, as each count comes in
 
 // A scene on the first version of the scoring saved these files. It had the changes of "a gain is
 // at most…" up to the counts of 140. It also merged Cy's 2,000 calls on May 4th with Quinn's 1, and
-// counted 600 in each half hour. Their gains were: Ann 200, Bo 0, Cy 2,000 and Quinn 2,000.
+// counted 600 in each half hour. Their gains were: Ann 200, Bo 0, Cy 2,000 and Quinn 2,000. Last,
+// Meg signed 34 calls of Ann's on June 1st.
 const first_scoring = embed "../../test/first_scoring/"
 
 fn with_old_data(scene: fn(Center)) {
@@ -239,5 +240,14 @@ test "records that were saved before gains were capped and merges shared are wor
     start([])
     expect totals(center, "ann") == [4, 120, 320, 200, 5]
     expect totals(center, "bo") == [4, 120, 40, -80, 3]
+  })
+}
+
+test "an assessment that was saved then undoes no signature, and a signature from then counts" {
+  with_old_data(center => {
+    signed = center.pat.get("/adjustments?limit=1")
+    expect signed.json_at("items.0.assessment.undoes_signature") == "false"
+    review = center.pat.get("/adjustments/{signed.text_at("items.0.id")}/review")
+    expect review.json_at("assessment.undoes_signature") == "true"
   })
 }

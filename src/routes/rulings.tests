@@ -1,3 +1,4 @@
+import tasks
 import server/scenarios
 import /src/scene { Center, decide, merging, outcome, propose, rule_on, with_center }
 
@@ -79,14 +80,32 @@ test "a planner can't undo what a manager signed by merging it down and cancelin
   })
 }
 
+test "a merge that's approved as its source is signed never takes out the signed one" {
+  with_center(center => {
+    ids = [propose(center.ann, "sale", 34, to: "09T09:30"), propose(center.bo, "sale", 1)]
+    expect decide(center.pat, "approve", ids[0]) == "awaiting_manager"
+    merged = merging(center.pat, copy ids, 17).text_at("id")
+    outcomes = simulate(only: [], () => tasks.map_index(2, index => {
+      if index == 0 {
+        decide(center.meg, "sign", ids[0])
+      } else {
+        decide(center.pat, "approve", merged)
+      }
+    }))
+
+    expect outcomes == ["applied", "awaiting_manager"] or outcomes == ["wrong_status", "applied"]
+  })
+}
+
 test "a merge keeps its sources' shape, and each of their causes" {
   with_center(center => {
     rush = propose(center.ann, "sale", 20, from: "09T10:30")
     slight = propose(center.bo, "bills", 8)
     expect decide(center.pat, "approve", rush) == "awaiting_manager"
     expect decide(center.meg, "sign", rush) == "applied"
-    expect decide(center.pat, "approve", merging(center.pat, [rush, slight], 14).text_at("id"))
-      == "applied"
+    merged = merging(center.pat, [rush, slight], 14).text_at("id")
+    expect decide(center.pat, "approve", merged) == "awaiting_manager"
+    expect decide(center.meg, "sign", merged) == "applied"
     expect center.tuesday() == ["101", "101", "101", "111"]
     for cause in ["sale", "bills"] {
       expect decide(center.pat, "approve", propose(center.ann, cause, 1)) == "duplicate"

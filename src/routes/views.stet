@@ -13,11 +13,17 @@ pub data ActView is Json { by: Text, at: Moment, note: Text }
 
 pub fn act_view(act: Act) -> ActView { ActView { by: act.by, at: act.at, note: act.note } }
 
-pub data AssessmentView is Json { agents_moved: Int, limit: Int, is_large: Bool, is_late: Bool }
+pub data AssessmentView is Json {
+  agents_moved: Int,
+  limit: Int,
+  is_large: Bool,
+  is_late: Bool,
+  undoes_signature: Bool,
+}
 
 pub fn assessment_view(assessment: Assessment) -> AssessmentView {
-  Assessment { agents_moved, limit, is_late } = assessment
-  AssessmentView { agents_moved, limit, is_large: assessment.is_large(), is_late }
+  Assessment { agents_moved, limit, is_late, undoes_signature } = assessment
+  AssessmentView { agents_moved, limit, is_large: assessment.is_large(), is_late, undoes_signature }
 }
 
 // `is_frozen` says that its period has begun, after which it can't enter or leave the forecast.
