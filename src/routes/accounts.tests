@@ -19,6 +19,12 @@ test "someone who joins sees nothing until the admin gives them a role" {
   })
 }
 
+test "a stranger can't join" {
+  with_server(() => {
+    expect anonymous().post("/join", `{"name":"eve","password":"eve password"}`).status() == 404
+  })
+}
+
 test "a new password ends the old sessions" {
   with_server(() => {
     admin = logged_in("root")
