@@ -1,4 +1,5 @@
-import server/scenarios { anonymous, as_user }
+import server/scenarios { anonymous, as_user, served_routes }
+import /src/access { Role }
 import /src/scene { hire, logged_in, with_server }
 
 with scenarios
@@ -22,6 +23,22 @@ test "someone who joins sees nothing until the admin gives them a role" {
 test "a stranger can't join" {
   with_server(() => {
     expect anonymous().post("/join", `{"name":"eve","password":"eve password"}`).status() == 404
+  })
+}
+
+test "no route creates an account for anyone but an admin" {
+  with_server(() => {
+    admin = logged_in("root")
+    others = Role.all.filter(role => role is not :admin)
+    for role in others { _ = hire(admin, role.name, role) }
+    for (method, pattern) in served_routes() {
+      path = pattern.replace(":id", "eve")
+      for caller in others.map(role => logged_in(role.name)) + [anonymous()] {
+        _ = caller.call(method, path, `{"name":"eve","password":"eve password"}`)
+      }
+    }
+
+    expect admin.get("/people").int_at("items.size") == 1 + others.size
   })
 }
 
