@@ -3,7 +3,7 @@ import error
 import server/saved_state { Tx }
 import server/verbs
 
-// Anyone may join, and is a visitor who can see nothing until an admin gives them a role. Ranks are
+// A new account is a visitor, who can see nothing until an admin gives them a role. Ranks are
 // saved with the accounts, so they can't be renumbered.
 pub table Role | rank: Int {
   visitor      | 0

@@ -21,6 +21,8 @@ import ./routes/reviews
 import ./routes/rulings
 import ./state { database }
 
+const max_accounts = 10_000
+
 fn add_routes(edit router: http.Router<Text>) {
   accounts.add_routes(edit router)
   causes.add_routes(edit router)
@@ -51,8 +53,14 @@ pub fn main() {
   // Check the settings first, since opening the data may upgrade it, and that can't be undone.
   http_config.validate(host)
 
-  // Anyone may join, so the number of accounts is limited.
-  options = saved_state.Options { members: members.Options { max_members: 10_000 } }
+  // An admin may create all of the accounts in one go.
+  options = saved_state.Options {
+    members: members.Options {
+      max_members: max_accounts,
+      max_hourly_sign_ups_per_ip: max_accounts,
+    },
+  }
+
   with saved_state.Store = database.open(options) {
     rescoring.rescore_old_data()
     members.add_admin_from_env("ADMIN_NAME", "ADMIN_PASSWORD", database, role: Role.admin.rank)

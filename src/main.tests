@@ -37,14 +37,14 @@ fn set_up(name: Str) -> Customer {
   Customer {
     people: [manager, planner, author, visitor],
     staff: [admin],
-    staff_only: ["/people/:id/role"],
+    staff_only: ["POST /people", "/people/:id/role"],
     refused: [
-      (visitor, "/* except /join /login /logout /password /healthz"),
+      (visitor, "/* except /login /logout /password /healthz"),
       (planner, "PUT /policy"),
       (planner, "POST /adjustments/:id/sign"),
       (
         author,
-        "POST PUT /* except /join /login /logout /password /adjustments /adjustments/:id/withdraw",
+        "POST PUT /* except /login /logout /password /adjustments /adjustments/:id/withdraw",
       ),
     ],
   }

@@ -18,10 +18,9 @@ pub fn logged_in(name: Str) -> TestClient {
 pub data Person { id: Text, client: TestClient }
 
 pub fn hire(admin: TestClient, name: Str, role: Role) -> Person {
-  joined = anonymous().post("/join", credentials(name), :form)
-  id = joined.text_at("id")
+  id = admin.post("/people", credentials(name), :form).text_at("id")
   expect admin.put("/people/{id}/role", "\{\"role\":\"{role}\"}").status() == 200
-  Person { id, client: as_user(name).with_login(joined) }
+  Person { id, client: logged_in(name) }
 }
 
 // Ann and Bo are authors, Pat and Quinn are planners, and Meg is a manager.

@@ -36,12 +36,13 @@ fn status_of_post(api: web.Client, path: Url, body: Str) -> Int? {
 
 fn text_in(reply: [u8], field: Str) -> Text { json.parse(reply).at(field).text() }
 
-// Returns their id, and a client that's signed in as them.
-fn sign_in(url: Url, path: Url, name: Str) -> (Text, web.Client) {
-  login = json.object().put("name", name).put("password", "{name} password").finish()
-  reply = send(web.Client { site: web.site(url) }, "POST", path, login)
-  auth = web.bearer_from_secret(text_in(reply, "token"), url)
-  (text_in(reply, "id"), web.Client { site: web.site(url), auth })
+fn credentials(name: Str) -> Text {
+  json.object().put("name", name).put("password", "{name} password").finish()
+}
+
+fn sign_in(url: Url, name: Str) -> web.Client {
+  reply = send(web.Client { site: web.site(url) }, "POST", "/login", credentials(name))
+  web.Client { site: web.site(url), auth: web.bearer_from_secret(text_in(reply, "token"), url) }
 }
 
 fn counts(from: Moment, calls: Int) -> Text {
@@ -67,8 +68,9 @@ fn approve_and_sign(admin: web.Client, id: Str) {
 fn main() {
   url = settings.url("URL") else panic("URL isn't set")
   var server = start()
-  (_, admin) = sign_in(url, "/login", "root")
-  (ann_id, ann) = sign_in(url, "/join", "ann")
+  admin = sign_in(url, "root")
+  ann_id = text_in(send(admin, "POST", "/people", credentials("ann")), "id")
+  ann = sign_in(url, "ann")
   _ = send(admin, "PUT", "/people/{ann_id}/role", `{"role":"author"}`)
 
   // This is the service that takes longest to staff.

@@ -1,4 +1,4 @@
-// Signing up, logging in, and handing out roles.
+// Creating accounts, logging in, and handing out roles.
 import error
 import json { Json }
 import server/account
@@ -16,7 +16,7 @@ pub fn add_routes(edit router: http.Router<Text>) {
 
   // These hash a password, so they get a longer time limit.
   router.with(members.slow, group => {
-    group.write("POST /join", join)
+    group.write("POST /people", add)
     group.write("POST /login", log_in)
     group.write("POST /password", change_password)
   })
@@ -28,13 +28,19 @@ fn person(member: Member) -> Person {
   Person { id: member.id, name: member.name, role: access.role_with_rank(member.role) }
 }
 
-// server/members limits the rate of these two itself.
-fn join(_: Anyone<NoLimit>, request: Request) -> Response {
-  members.sign_up_and_log_in(request, members.login_in(request, "name"), database, (_, member) => {
+// `sign_up` has the rules for names and passwords. Its change is made for the new person, so the
+// admin is looked up again, in case their role was lowered while the password was being hashed.
+fn add(admin: Staff<Text>, request: Request) -> Response {
+  members.sign_up(request, members.login_in(request, "name"), database, (draft, member) => {
+    if draft.tx.members.get(admin.id)?.role != Role.admin.rank {
+      fail error.forbidden("that takes the role of admin")
+    }
+
     http.json_of(201, person(member.to_member()))
   })
 }
 
+// server/members limits the rate of this itself.
 fn log_in(_: Anyone<NoLimit>, request: Request) -> Response {
   members.log_in(request, members.login_in(request, "name"), database, (_, member) => {
     http.json_of(200, person(member))

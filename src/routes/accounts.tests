@@ -1,10 +1,10 @@
-import server/scenarios { anonymous, as_user, served_routes }
+import server/scenarios { Reply, TestClient, anonymous, as_user, served_routes }
 import /src/access { Role }
 import /src/scene { hire, logged_in, with_server }
 
 with scenarios
 
-test "someone who joins sees nothing until the admin gives them a role" {
+test "a new person sees nothing until the admin gives them a role" {
   with_server(() => {
     admin = logged_in("root")
     ann = hire(admin, "ann", :visitor)
@@ -20,9 +20,52 @@ test "someone who joins sees nothing until the admin gives them a role" {
   })
 }
 
+fn add_person(caller: TestClient, name: Str, password: Str) -> Reply {
+  caller.post("/people", json.object().put("name", name).put("password", password).finish())
+}
+
 test "a stranger can't join" {
   with_server(() => {
     expect anonymous().post("/join", `{"name":"eve","password":"eve password"}`).status() == 404
+  })
+}
+
+test "an admin creates an account for a visitor, who then logs in" {
+  with_server(() => {
+    admin = logged_in("root")
+    expect add_person(anonymous(), "al", "al password").status() == 401
+    expect add_person(hire(admin, "meg", :manager).client, "al", "al password").status() == 403
+
+    added = add_person(admin, "al", "al password")
+    expect added.status() == 201
+    expect added.body == "\{\"id\":\"{added.text_at("id")}\",\"name\":\"al\",\"role\":\"visitor\"}"
+    expect logged_in("al").post("/logout", "").status() == 204
+
+    again = add_person(admin, "al", "another password")
+    expect again.status() == 409 and again.text_at("error") == "taken"
+  })
+}
+
+test "a repeated request doesn't create an account twice" {
+  with_server(() => {
+    admin = logged_in("root").with_header("idempotency-key", "one")
+    expect add_person(admin, "al", "al password").status() == 201
+    expect add_person(admin, "al", "al password").status() == 409
+    expect admin.get("/people").int_at("items.size") == 2
+  })
+}
+
+test "a new account needs a valid name and a good password" {
+  with_server(() => {
+    for (name, password, code) in [
+      ("ROOT", "a good password", "taken"),
+      (" al", "a good password", "bad_name"),
+      ("al", "short", "bad_password"),
+      ("al", "password", "bad_password"),
+      ("alexandria jones", "alexandria jones", "bad_password"),
+    ] {
+      expect add_person(logged_in("root"), name, password).text_at("error") == code
+    }
   })
 }
 
