@@ -85,6 +85,29 @@ test "no route creates an account for anyone but an admin" {
   })
 }
 
+// Returns the person's new role, or the code that the request was refused with.
+fn give_role(caller: TestClient, id: Str, role: Role) -> Text {
+  reply = caller.put("/people/{id}/role", "\{\"role\":\"{role}\"}")
+  reply.text_at(if reply.status() == 200 { "role" } else { "error" })
+}
+
+fn root() -> scene.Person {
+  client = logged_in("root")
+  scene.Person { id: client.get("/people").text_at("items.0.id"), client }
+}
+
+test "an admin lowers another admin, but not themselves" {
+  with_server(() => {
+    first = root()
+    al = hire(first.client, "al", :admin)
+    expect give_role(first.client, al.id, :visitor) == "visitor"
+    expect al.client.get("/people").status() == 403
+
+    refused = first.client.put("/people/{first.id}/role", `{"role":"manager"}`)
+    expect refused.status() == 403 and refused.text_at("error") == "outranked"
+  })
+}
+
 test "a new password ends the old sessions" {
   with_server(() => {
     admin = logged_in("root")
