@@ -1,3 +1,4 @@
+import tasks
 import server/scenarios { Reply, TestClient, anonymous, as_user, served_routes }
 import /src/access { Role }
 import /src/scene { hire, logged_in, with_server }
@@ -105,6 +106,33 @@ test "an admin lowers another admin, but not themselves" {
 
     refused = first.client.put("/people/{first.id}/role", `{"role":"manager"}`)
     expect refused.status() == 403 and refused.text_at("error") == "outranked"
+  })
+}
+
+fn roles_shown_to(client: TestClient) -> List<Text> {
+  people = client.get("/people")
+  List.filled_by(people.int_at("items.size"), index => people.text_at("items.{index}.role"))
+}
+
+test "whomever two admins lower at once, just the one who's lowered first loses their access" {
+  targets = [each(0, 1), each(0, 1)]
+  role = each(Role.visitor, Role.manager)
+  with_server(() => {
+    first = root()
+    admins = [first, hire(first.client, "al", :admin)]
+    watcher = hire(first.client, "ann", :author).client
+    outcomes = simulate(only: [], () => {
+      tasks.map_index(2, index => give_role(admins[index].client, admins[targets[index]].id, role))
+    })
+
+    lowered = outcomes.count(outcome => outcome == role.name)
+    expect lowered == if targets == [0, 1] { 0 } else { 1 }
+    expect roles_shown_to(watcher).count(shown => shown == "admin") == 2 - lowered
+    for index, admin in admins {
+      was_lowered = targets[1 - index] == index and outcomes[1 - index] == role.name
+      added = add_person(admin.client, "new-{index}", "a good password")
+      expect added.status() == if was_lowered { 403 } else { 201 }
+    }
   })
 }
 
