@@ -12,8 +12,6 @@ SPEC.md is a short brief. Each of these is answered as it says here until the ow
   policy so that their own large adjustment needs only a planner. A planner may approve a merge that
   they proposed, and may reject one that would cut their own adjustment. Each could take a second
   person.
-- **How does an admin leave?** They can't. Nobody can lower an admin's role, which keeps a stolen
-  admin's session from locking out the others, but also lets a former admin keep their access.
 - **Can the server's clock be trusted?** It's taken to be right. If it's set back, a half hour that
   had begun can change again, unless it or a later one has been counted. Saving the latest time seen
   would narrow that, but then a clock that was once fast would freeze the days ahead.
@@ -43,7 +41,7 @@ SPEC.md is a short brief. Each of these is answered as it says here until the ow
    gain or lose more calls than I asked for. Each count is scored once.
 7. The forecast never has a negative number of calls.
 8. Nobody submits more than 1,000 adjustments in 24 hours, whatever becomes of them.
-9. Only an admin creates an account.
+9. Only an admin creates an account, and there's always an admin.
 
 ## Other rules
 - Lateness and size are judged when an adjustment is approved, signed or canceled, and not when it's

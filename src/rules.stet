@@ -20,6 +20,15 @@ pub State is saved_state.Stored {
       scored_by,
     } = after
 
+    // ## Roles
+
+    // Whoever makes a change still has their role as it's saved, so that admin remains.
+    admin_remains = tx.members.new_roles().all(given => {
+      given.role == Role.admin.rank or (acts_as(tx, :admin) and given.id != tx.user_id)
+    })
+
+    tx.guard_rule("only another admin gives a role below admin", admin_remains)
+
     // ## Settings and the baseline
 
     by_manager = policy == before.policy or acts_as(tx, :manager)

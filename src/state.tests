@@ -1,5 +1,6 @@
 // These tests break each rule in `State.rules` on purpose. The routes never do, so nothing else
 // would notice if a rule were weakened or removed.
+import server/members
 import ./adjustment { Act, Status, Terms }
 import ./erlang { Service }
 import ./period { Period }
@@ -43,6 +44,22 @@ fn broken_by(
   make_edit(edit after)
   saved_state.run_rules(before, after, edit tx)
   if tx.broken_rule is some(rule) { "{rule.text()}" } else { "" }
+}
+
+fn may_lower_al(role: Role, is_al: Bool) -> Bool {
+  var setup = saved_state.fake_tx("", now())
+  al = members.add_account(edit setup, "al", members.no_password(), database)
+  var tx = saved_state.fake_tx(if is_al { al.id } else { "root" }, now(), role.rank)
+  tx.members = setup.members
+  members.set_role(edit tx, al.id, Role.manager.rank, members.allowed_by_app(), database)
+  saved_state.run_rules(State {}, State {}, edit tx)
+  tx.broken_rule is none
+}
+
+test "the roles" {
+  expect may_lower_al(:admin, is_al: false)
+  expect not may_lower_al(:admin, is_al: true)
+  expect not may_lower_al(:manager, is_al: false)
 }
 
 test "the policy and the causes" {

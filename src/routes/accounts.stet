@@ -5,7 +5,7 @@ import server/account
 import server/http { Anyone, NoLimit, Request, Response, SignedIn, Staff }
 import server/members { Member }
 import server/verbs { Verbs }
-import /src/access { Author, Role }
+import /src/access { Author, Role, refuse_unless }
 import /src/state { database }
 import ./paging { Page, Wanted }
 
@@ -73,7 +73,12 @@ data NewRole is Json { role: Role }
 
 fn set_role(admin: Staff<Text>, request: Request, id: Str, new: NewRole) -> Response {
   database.write(request, admin, (_, tx) => {
-    members.set_role(edit tx, id, new.role.rank, members.as_staff(admin), database)
+    refuse_unless(tx, :admin)
+
+    // A staff permission covers no admin, so it's what refuses those who lower themselves.
+    lowers_another = id != tx.user_id and new.role is not :admin
+    permission = if lowers_another { members.allowed_by_app() } else { members.as_staff(admin) }
+    members.set_role(edit tx, id, new.role.rank, permission, database)
     http.json_of(200, person(error.found(tx.members.get(id))))
   })
 }

@@ -1,5 +1,5 @@
 import tasks
-import server/scenarios { Reply, TestClient, anonymous, as_user, served_routes }
+import server/scenarios { Reply, TestClient, anonymous, as_user, kill, served_routes, start, wait }
 import /src/access { Role }
 import /src/scene { hire, logged_in, with_server }
 
@@ -133,6 +133,40 @@ test "whomever two admins lower at once, just the one who's lowered first loses 
       added = add_person(admin.client, "new-{index}", "a good password")
       expect added.status() == if was_lowered { 403 } else { 201 }
     }
+  })
+}
+
+test "an admin who's lowered while they're creating an account doesn't create it" {
+  with_server(() => {
+    first = root()
+    al = hire(first.client, "al", :admin)
+    late = al.client.with_slow_body(2s)
+    (added, role) = tasks.all(
+      () => add_person(late, "eve", "eve password"),
+      () => {
+        wait(1s)
+        give_role(first.client, al.id, :manager)
+      },
+    )
+
+    expect role == "manager" and added.status() == 403
+    expect roles_shown_to(first.client) == ["admin", "manager"]
+  })
+}
+
+test "a restart doesn't restore the first admin, but a new name adds one, who can lower the rest" {
+  with_server(() => {
+    first = root()
+    al = hire(first.client, "al", :admin)
+    expect give_role(al.client, first.id, :author) == "author"
+    kill()
+    start([])
+    expect roles_shown_to(al.client) == ["author", "admin"]
+
+    kill()
+    start(["ADMIN_NAME=rescue", "ADMIN_PASSWORD=rescue password"])
+    expect give_role(logged_in("rescue"), al.id, :author) == "author"
+    expect roles_shown_to(al.client) == ["author", "author", "admin"]
   })
 }
 
