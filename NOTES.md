@@ -42,6 +42,7 @@ SPEC.md is a short brief. Each of these is answered as it says here until the ow
 7. The forecast never has a negative number of calls.
 8. Nobody submits more than 1,000 adjustments in 24 hours, whatever becomes of them.
 9. Only an admin creates an account, and there's always an admin.
+10. Only whoever submitted an adjustment may withdraw it. For a merge, that's the planner.
 
 ## Other rules
 - Lateness and size are judged when an adjustment is approved, signed or canceled, and not when it's

@@ -149,6 +149,15 @@ pub State is saved_state.Stored {
 
     tx.guard_rule("the same calls are never counted twice", no_duplicates)
 
+    by_submitter = adjustments.all_changes(before.adjustments, (_, earlier, later) => {
+      row = later else return true
+      is_withdrawal = row.status is :withdrawn and earlier?.status != :withdrawn
+      not is_withdrawal or row.terms.submission.by == tx.user_id
+    })
+
+    kept_by_submitter = tx.keeps_rule("only its submitter withdraws an adjustment", by_submitter)
+    proved require kept_by_submitter
+
     is_impartial = rulings.all_changes(before.rulings, ((id, other_id), earlier, _) => {
       earlier is none
         and before.is_by_others(id, tx.user_id)

@@ -118,6 +118,16 @@ test "a day's submissions, whatever their status" {
   expect broken_by(:author, "ann", state => add_withdrawn(edit state, 995)).contains("quota")
 }
 
+test "a withdrawal, which for a merge isn't its author's" {
+  terms = Terms { ..by_ann(1_096, 5).terms, submission: act_by("pat"), replaces: ["small"] }
+  person = each("pat", "ann", "meg")
+  broken = broken_by(:admin, person, state => {
+    state.adjustments.put("merge", Adjustment { terms, status: :withdrawn })
+  })
+
+  expect if person == "pat" { broken == "" } else { broken.contains("only its submitter") }
+}
+
 fn apply(edit state: State, id: Str, adjustment: Adjustment) {
   state.adjustments.put(id, Adjustment { ..adjustment, status: :applied })
 }

@@ -80,6 +80,15 @@ test "a planner can't undo what a manager signed by merging it down and cancelin
   })
 }
 
+test "a merge is withdrawn by the planner who proposed it, and not by its authors" {
+  with_center(center => {
+    merged = merge_signed_down(center)
+    refused = center.ann.post("/adjustments/{merged}/withdraw", `{}`)
+    expect refused.status() == 403 and outcome(refused) == "not_yours"
+    expect decide(center.pat, "withdraw", merged) == "withdrawn"
+  })
+}
+
 test "a merge that's approved as its source is signed never takes out the signed one" {
   with_center(center => {
     ids = [propose(center.ann, "sale", 34, to: "09T09:30"), propose(center.bo, "sale", 1)]
