@@ -83,10 +83,22 @@ fn own_count() -> error.Error {
 // whole of a merge, even where they have no part in it.
 fn changes_own_count(state: State, person: Str, period: Period, counts: [Calls]) -> Bool {
   require counts.size == period.size()
+  claim result or every offset, calls in counts {
+    state.added_at(:author(person), period.from + offset) == 0
+      or state.actuals.row(period.from + offset)?.calls == calls
+  }
 
+  applied = state.applied_during(period)
   var changes = List.filled(period.size(), 0)
-  for _, adjustment in state.applied_during(period) {
+  spec var done = 0
+  for _, adjustment in applied {
+    invariant changes.size == period.size()
+    invariant every offset, sum in changes {
+      sum == added(applied.entry_list()[..done], :author(person), period.from + offset)
+    }
+
     if adjustment.is_by(person) { adjustment.terms.spread.add_to(edit changes, period) }
+    spec done += 1
   }
 
   for offset, calls in counts {

@@ -8,6 +8,7 @@ import ./proposals { act, open_adjustment }
 import ./review { assess }
 import ./staffing { Assessment }
 import ./state { State, has_frozen_rows }
+import ./totals { has_same_terms }
 
 fn refuse_if_own(adjustment: Adjustment, tx: Tx) {
   if adjustment.is_by(tx.user_id) {
@@ -82,7 +83,12 @@ fn apply(edit state: State, tx: Tx, id: Str, adjustment: Adjustment) {
     has_frozen_rows(old state, state, tx.now)
   }
 
+  claim if succeeds and (old state).adjustments.row(id)?.terms == adjustment.terms {
+    has_same_terms((old state).adjustments.contents(), state.adjustments.contents())
+  }
+
   for done, source_id in adjustment.terms.replaces {
+    invariant has_same_terms((old state).adjustments.contents(), state.adjustments.contents())
     invariant every other_id: Text {
       if state.adjustments.row(other_id) is some(other) and other.status is :applied {
         (old state).adjustments.row(other_id) == some(other)

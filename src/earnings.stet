@@ -6,13 +6,15 @@ pub type Counts = SpecMap<Interval, Count>
 // Each record is the sum of its author's scores, one for each interval that has been counted. They
 // come from the latest count, and from a forecast that `keeps_the_past` has frozen.
 pub spec fn State.scores_fairly(self) -> Bool {
-  is_frozen = every interval: Interval {
-    @actuals.row(interval) is none or interval < @counted_until
-  }
-
-  is_frozen and every author: Text, measure: Measure {
+  @can_be_scored() and every author: Text, measure: Measure {
     @stored_record(author).amount(measure) == @earnings(@actuals.contents(), author, measure)
   }
+}
+
+// What's been counted is frozen, and each merge can be traced back to what its authors asked for.
+pub spec fn State.can_be_scored(self) -> Bool {
+  has_every_source(@adjustments.contents())
+    and every interval: Interval { @actuals.row(interval) is none or interval < @counted_until }
 }
 
 pub proof fn a_new_server_scores_fairly() { claim State {}.scores_fairly() }
@@ -36,6 +38,59 @@ pub spec fn State.would_earn(
   actual = count else return 0
   baseline = @baselines.row(interval) else 0
   earning(measure, actual, baseline, @calls_at(interval), @part_at(author, interval))
+}
+
+// The same as `earnings`, interval by interval.
+pub spec fn State.earned_before(
+  self,
+  counts: Counts,
+  author: Text,
+  measure: Measure,
+  end: Interval,
+) -> Int {
+  decreases end
+
+  if end == 0 { return 0 }
+  @earned_before(counts, author, measure, end - 1)
+    + @would_earn(author, measure, end - 1, counts.get(end - 1)?.calls)
+}
+
+pub proof fn earned_in_order(
+  state: State,
+  counts: Counts,
+  author: Text,
+  measure: Measure,
+  end: Interval,
+) {
+  require every interval: Interval { counts.get(interval) is none or interval < end }
+  claim state.earnings(counts, author, measure) == state.earned_before(counts, author, measure, end)
+  decreases end
+
+  if end == 0 {
+    order_is_ignored(state, counts, Counts(), author, measure)
+  } else {
+    earned_in_order(state, counts.without(end - 1), author, measure, end - 1)
+    one_count_changes(state, counts.without(end - 1), counts, end - 1)
+    later_counts_are_ignored(state, counts, end - 1, author, measure, end - 1)
+  }
+}
+
+proof fn later_counts_are_ignored(
+  state: State,
+  counts: Counts,
+  later: Interval,
+  author: Text,
+  measure: Measure,
+  end: Interval,
+) {
+  require end <= later
+  claim state.earned_before(counts.without(later), author, measure, end)
+    == state.earned_before(counts, author, measure, end)
+  decreases end
+
+  if end > 0 {
+    later_counts_are_ignored(state, counts, later, author, measure, end - 1)
+  }
 }
 
 // A new count takes the place of just its own interval's score.
@@ -92,6 +147,8 @@ proof fn the_past_keeps_its_scores(before: State, after: State, now: Moment) {
 
 spec fn leaves_scoring_alone(before: State, after: State, now: Moment) -> Bool {
   keeps_the_past(before, after, now)
+    and keeps_the_parts(before, after, now)
+    and has_every_source(after.adjustments.contents())
     and identical(after.actuals, before.actuals)
     and identical(after.records, before.records)
     and after.counted_until == before.counted_until

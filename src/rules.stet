@@ -211,6 +211,11 @@ pub State is saved_state.Stored {
       proof frozen_rows_keep_the_past(before, after, tx.now)
       proved require keeps_the_past(before, after, tx.now)
 
+      proof fixed_terms_keep_the_parts(before, after, tx.now)
+      proved require if has_every_source(before.adjustments.contents()) {
+        has_every_source(adjustments.contents()) and keeps_the_parts(before, after, tx.now)
+      }
+
       proof the_past_keeps_its_scores(before, after, tx.now)
       proved require if before.scores_fairly() { after.scores_fairly() }
 
@@ -240,8 +245,8 @@ pub spec fn State.counts_nothing_twice(self) -> Bool {
 
 pub proof fn a_new_server_counts_nothing_twice() { claim State {}.counts_nothing_twice() }
 
-// Once an interval has begun, its baseline and its forecast stay as they stood, and so does each
-// author's part in it.
+// Once an interval has begun, its baseline and its forecast stay as they stood, and so does what
+// each author's adjustments add to it.
 pub spec fn keeps_the_past(before: State, after: State, now: Moment) -> Bool {
   every interval: Interval {
     if before.has_begun(interval, now) {
@@ -250,6 +255,15 @@ pub spec fn keeps_the_past(before: State, after: State, now: Moment) -> Bool {
         and every whose: Whose {
           after.added_at(whose, interval) == before.added_at(whose, interval)
         }
+    }
+  }
+}
+
+// So does the part that each author is scored on, whatever is merged or submitted later.
+pub spec fn keeps_the_parts(before: State, after: State, now: Moment) -> Bool {
+  every interval: Interval, author: Text {
+    if before.has_begun(interval, now) {
+      after.part_at(author, interval) == before.part_at(author, interval)
     }
   }
 }
@@ -289,6 +303,30 @@ proof fn frozen_rows_keep_the_past(before: State, after: State, now: Moment) {
       }
     } by {
       totals_agree(after.adjustments.contents(), before.adjustments.contents(), whose, interval)
+    }
+  }
+}
+
+proof fn fixed_terms_keep_the_parts(before: State, after: State, now: Moment) {
+  spec rows = before.adjustments.contents()
+  spec later_rows = after.adjustments.contents()
+  claim if keeps_the_past(before, after, now)
+      and has_every_source(rows)
+      and keeps_terms(rows, later_rows) {
+    keeps_the_parts(before, after, now)
+  }
+
+  if keeps_the_past(before, after, now)
+      and has_every_source(rows)
+      and keeps_terms(rows, later_rows) {
+    prove every interval: Interval, author: Text {
+      if before.has_begun(interval, now) {
+        after.part_at(author, interval) == before.part_at(author, interval)
+      }
+    } by {
+      parts_agree(rows, later_rows, author, interval)
+      prove after.added_at(:part(author, later_rows), interval)
+        == before.added_at(:part(author, later_rows), interval)
     }
   }
 }

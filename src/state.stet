@@ -10,7 +10,7 @@ import ./period { Interval, Period, current_interval, max_intervals }
 import ./policy { Policy, first_policy }
 import ./review { Step, assess }
 import ./scoring { Measure, Record, earning, scoring_version }
-import ./totals { Whose, added, adds, totals_agree }
+import ./totals { Whose, added, adds, has_every_source, keeps_terms, parts_agree, totals_agree }
 
 // A cause has one spelling, so that two claims about it can't pass as different.
 pub type CauseName = Text

@@ -29,20 +29,30 @@ pub const max_merge_depth = 1 << 48
 
 // The shares that a person submitted themselves, of all that went into these terms.
 pub spec fn asked(rows: Rows, terms: Terms, person: Text, interval: Int, depth: Int) -> Int {
-  decreases depth
+  decreases (max(depth, 0), 2)
 
-  if terms.replaces.is_empty() {
-    return if terms.authors.has(person) { terms.spread.calls_at(interval) } else { 0 }
+  if not terms.replaces.is_empty() {
+    return asked_in(rows, terms.replaces, person, interval, depth)
   }
 
+  if terms.authors.has(person) { terms.spread.calls_at(interval) } else { 0 }
+}
+
+pub spec fn asked_in(rows: Rows, ids: [Text], person: Text, interval: Int, depth: Int) -> Int {
+  decreases (max(depth, 0), 1)
+
   if depth <= 0 { return 0 }
-  terms.replaces.sum(id => {
-    if rows.get(id) is some(source) {
-      asked(rows, source.terms, person, interval, depth - 1)
-    } else {
-      0
-    }
-  })
+  ids.sum(id => asked_by_id(rows, id, person, interval, depth))
+}
+
+spec fn asked_by_id(rows: Rows, id: Text, person: Text, interval: Int, depth: Int) -> Int {
+  decreases (max(depth, 0), 0)
+
+  if depth > 0 and rows.get(id) is some(row) {
+    asked(rows, row.terms, person, interval, depth - 1)
+  } else {
+    0
+  }
 }
 
 // What these rows add, each exactly once.
@@ -74,4 +84,74 @@ pub proof fn totals_agree(
 proof fn take_one_out(rows: SpecMap<Text, Adjustment>, id: Text, whose: Whose, interval: Int) {
   claim added(rows.entry_list(), whose, interval)
     == added(rows.without(id).entry_list(), whose, interval) + adds(rows.get(id), whose, interval)
+}
+
+pub spec fn has_every_source(rows: Rows) -> Bool {
+  every id: Text {
+    if rows.get(id) is some(row) {
+      every source_id in row.terms.replaces { rows.has(source_id) }
+    }
+  }
+}
+
+pub spec fn keeps_terms(before: Rows, after: Rows) -> Bool {
+  every id: Text {
+    if before.get(id) is some(row) { after.get(id)?.terms == row.terms }
+  }
+}
+
+pub spec fn has_same_terms(before: Rows, after: Rows) -> Bool {
+  every id: Text { after.get(id)?.terms == before.get(id)?.terms }
+}
+
+// Later adjustments and decisions don't change what anyone asked for in the earlier ones.
+pub proof fn parts_agree(before: Rows, after: Rows, person: Text, interval: Int) {
+  require has_every_source(before), keeps_terms(before, after)
+  claim added(before.entry_list(), :part(person, after), interval)
+    == added(before.entry_list(), :part(person, before), interval)
+
+  prove every row in before.entry_list() {
+    adds(row.value, :part(person, after), interval)
+      == adds(row.value, :part(person, before), interval)
+  } by {
+    prove identical(before.get(row.key), some(row.value))
+    requests_agree(before, after, row.value.terms, person, interval, max_merge_depth)
+  }
+
+  sum_same(
+    before.entry_list(),
+    row => adds(row.value, :part(person, after), interval),
+    row => adds(row.value, :part(person, before), interval),
+  )
+}
+
+proof fn requests_agree(
+  before: Rows,
+  after: Rows,
+  terms: Terms,
+  person: Text,
+  interval: Int,
+  depth: Int,
+) {
+  require has_every_source(before), keeps_terms(before, after)
+  require every id in terms.replaces { before.has(id) }
+  claim asked(after, terms, person, interval, depth)
+    == asked(before, terms, person, interval, depth)
+  decreases depth
+
+  if depth <= 0 { return }
+  prove every id in terms.replaces {
+    asked_by_id(after, id, person, interval, depth)
+      == asked_by_id(before, id, person, interval, depth)
+  } by {
+    if before.get(id) is some(source) {
+      requests_agree(before, after, source.terms, person, interval, depth - 1)
+    }
+  }
+
+  sum_same(
+    terms.replaces,
+    id => asked_by_id(after, id, person, interval, depth),
+    id => asked_by_id(before, id, person, interval, depth),
+  )
 }
