@@ -40,6 +40,26 @@ pub spec fn State.would_earn(
   earning(measure, actual, baseline, @calls_at(interval), @part_at(author, interval))
 }
 
+// Whatever anyone else did, a limit is above the starting one only if there's a counted interval
+// where its author's part alone brought the baseline closer.
+pub proof fn only_my_own_changes_raise_my_limit(state: State, author: Text) {
+  require state.scores_fairly()
+  require every interval: Interval {
+    if state.actuals.row(interval) is some(count) {
+      baseline = state.baselines.row(interval) else 0
+      (count.calls - max(baseline + state.part_at(author, interval), 0)).abs()
+        >= (count.calls - baseline).abs()
+    }
+  }
+
+  claim state.stored_record(author).limit(state.policy) <= state.policy.starting_limit
+
+  counts = state.actuals.contents()
+  prove every end: Interval { state.earned_before(counts, author, :gain, end) <= 0 }
+  earned_in_order(state, counts, author, :gain, state.counted_until)
+  prove state.stored_record(author).amount(:gain) <= 0
+}
+
 // The same as `earnings`, interval by interval.
 pub spec fn State.earned_before(
   self,

@@ -5,13 +5,16 @@ import ./policy { Policy }
 // Raise this when the way that a record is worked out changes, and rescoring.stet redoes them all.
 pub const scoring_version = 2
 
+// It's no larger than the errors, which are Sizes, so working out a limit can't overflow.
+pub type Gain = Int where -(1 << 56) <= it <= 1 << 56
+
 // Over the intervals that an author changed, how many calls the forecast was off by, and how many
 // it would have been off by without them. `gain` adds up the differences, with each one capped.
 pub data Record {
   intervals: Size = 0,
   error_with: Size = 0,
   error_without: Size = 0,
-  gain: Int = 0,
+  gain: Gain = 0,
 }
 
 // A record's totals, so that a claim can speak of each in turn.
