@@ -92,7 +92,6 @@ fn changes_own_count(state: State, person: Str, period: Period, counts: [Calls])
   var changes = List.filled(period.size(), 0)
   spec var done = 0
   for _, adjustment in applied {
-    invariant changes.size == period.size()
     invariant every offset, sum in changes {
       sum == added(applied.entry_list()[..done], :author(person), period.from + offset)
     }

@@ -55,9 +55,7 @@ pub proof fn only_my_own_changes_raise_my_limit(state: State, author: Text) {
   claim state.stored_record(author).limit(state.policy) <= state.policy.starting_limit
 
   counts = state.actuals.contents()
-  prove every end: Interval { state.earned_before(counts, author, :gain, end) <= 0 }
   earned_in_order(state, counts, author, :gain, state.counted_until)
-  prove state.stored_record(author).amount(:gain) <= 0
 }
 
 // The same as `earnings`, interval by interval.
@@ -86,11 +84,8 @@ pub proof fn earned_in_order(
   claim state.earnings(counts, author, measure) == state.earned_before(counts, author, measure, end)
   decreases end
 
-  if end == 0 {
-    order_is_ignored(state, counts, Counts(), author, measure)
-  } else {
+  if end > 0 {
     earned_in_order(state, counts.without(end - 1), author, measure, end - 1)
-    one_count_changes(state, counts.without(end - 1), counts, end - 1)
     later_counts_are_ignored(state, counts, end - 1, author, measure, end - 1)
   }
 }

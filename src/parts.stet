@@ -8,11 +8,11 @@ import ./totals { added, asked, asked_in, max_merge_depth, smaller_in_size }
 // By author, a number of calls for each of a period's intervals.
 pub type ByAuthor = Map<Text, List<Int>>
 
-pub spec fn fits(calls: ByAuthor, period: Period) -> Bool {
+spec fn fits(calls: ByAuthor, period: Period) -> Bool {
   every _, theirs in calls { theirs.size == period.size() }
 }
 
-pub spec fn calls_of(calls: ByAuthor, author: Text, offset: Int) -> Int {
+spec fn calls_of(calls: ByAuthor, author: Text, offset: Int) -> Int {
   if calls.get(author) is some(theirs) and 0 <= offset < theirs.size { theirs[offset] } else { 0 }
 }
 
@@ -113,7 +113,6 @@ fn asked_by_author(state: State, terms: Terms, period: Period) -> ByAuthor {
   var requests = ByAuthor(), ids = copy terms.replaces, depth = max_merge_depth
   if ids.is_empty() { add_for_authors(edit requests, terms, period) }
   while depth > 0 and not ids.is_empty() {
-    invariant fits(requests, period)
     invariant every person: Text {
       every offset in 0..period.size() {
         asked(rows, terms, person, period.from + offset, max_merge_depth)

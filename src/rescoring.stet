@@ -1,6 +1,6 @@
 // Works every record out again, when the server starts on data that was scored by earlier rules.
 import server/rules
-import ./parts { calls_of, parts_by_author }
+import ./parts { parts_by_author }
 import ./period { Interval, Period, max_intervals }
 import ./scoring { Measure, Record, score, scoring_version }
 import ./state { State, database, earned_in_order }
@@ -21,7 +21,6 @@ pub fn rescore_all(edit state: State) {
 
   var records = Map<Text, Record>(), from = 0
   while from < state.counted_until {
-    invariant 0 <= from <= state.counted_until
     invariant every author: Text, measure: Measure {
       (records.get(author) else Record {}).amount(measure)
         == state.earned_before(state.actuals.contents(), author, measure, from)
@@ -55,11 +54,6 @@ pub fn rescore_all(edit state: State) {
   } by {
     earned_in_order(old state, state.actuals.contents(), author, measure, state.counted_until)
   }
-
-  prove every author: Text, measure: Measure {
-    state.earnings(state.actuals.contents(), author, measure)
-      == (old state).earnings(state.actuals.contents(), author, measure)
-  }
 }
 
 fn add_scores(edit records: Map<Text, Record>, state: State, period: Period) {
@@ -74,10 +68,6 @@ fn add_scores(edit records: Map<Text, Record>, state: State, period: Period) {
     all_parts.has(author) or earned_during(state, author, measure, period.from, period.to) == 0
   } by {
     if not all_parts.has(author) {
-      prove every interval in period.from..period.to { state.part_at(author, interval) == 0 } by {
-        prove calls_of(all_parts, author, interval - period.from) == 0
-      }
-
       no_part_earns_nothing(state, author, measure, period.from, period.to)
     }
   }

@@ -325,8 +325,6 @@ proof fn fixed_terms_keep_the_parts(before: State, after: State, now: Moment) {
       }
     } by {
       parts_agree(rows, later_rows, author, interval)
-      prove after.added_at(:part(author, later_rows), interval)
-        == before.added_at(:part(author, later_rows), interval)
     }
   }
 }

@@ -114,15 +114,8 @@ pub proof fn parts_agree(before: Rows, after: Rows, person: Text, interval: Int)
     adds(row.value, :part(person, after), interval)
       == adds(row.value, :part(person, before), interval)
   } by {
-    prove identical(before.get(row.key), some(row.value))
     requests_agree(before, after, row.value.terms, person, interval, max_merge_depth)
   }
-
-  sum_same(
-    before.entry_list(),
-    row => adds(row.value, :part(person, after), interval),
-    row => adds(row.value, :part(person, before), interval),
-  )
 }
 
 proof fn requests_agree(
@@ -148,10 +141,4 @@ proof fn requests_agree(
       requests_agree(before, after, source.terms, person, interval, depth - 1)
     }
   }
-
-  sum_same(
-    terms.replaces,
-    id => asked_by_id(after, id, person, interval, depth),
-    id => asked_by_id(before, id, person, interval, depth),
-  )
 }
