@@ -1,32 +1,14 @@
 # Notes
 
 ## Open questions
-SPEC.md is a short brief. Each of these is answered as it says here until the owner says otherwise.
+Each of these is answered as it says here until the owner says otherwise.
 
-### Where today's answer can do harm
-- **Is a new baseline a manual change?** No, it's taken to come from the forecasting system, so only
-  replacing one late takes a manager. But any planner can load one, of any size. A planner who adds
-  10 calls throughout a month and lowers its baseline by 10 changes nothing, and earns the highest
-  limit. A role just for the forecasting system would stop that.
-- **How much may one person do alone?** A manager may sign what they approved, and may loosen the
-  policy so that their own large adjustment needs only a planner. A planner may approve a merge that
-  they proposed, and may reject one that would cut their own adjustment. Each could take a second
-  person.
-- **Can the server's clock be trusted?** It's taken to be right. If it's set back, a half hour that
-  had begun can change again, unless it or a later one has been counted. Saving the latest time seen
-  would narrow that, but then a clock that was once fast would freeze the days ahead.
-- **How long is data kept?** Forever, in memory. An author can add about 14 MB a day. A planner's
-  baselines, counts, causes and rulings have no quota.
-
-### Definitions
-- **What does an approval limit allow?** A planner approves every adjustment. The author's limit is
-  the most agents that it may move before a manager has to sign too. Nothing applies by itself.
-- **What is "large", and what is "late"?** Large is over the author's limit in any half hour, alone
-  or together with what is already applied. Late is less than 48 hours before the period begins.
-- **What is "the same cause and period"?** The same name from a list that planners keep, and at
-  least one half hour in common. Approving both isn't a ruling: a ruling names the pair.
-- **Does a record fade?** No. It covers all of an author's scored half hours.
-- **Is there more than one queue?** No. One server holds one forecast, in half hours.
+- **Does a merge inherit its sources' need for a manager?** No, only a signature counts, and a merge
+  is measured by what it changes. So a planner can cancel a small merge that replaced a signed
+  adjustment before that took a manager. They can also merge down and cancel one that was never
+  signed, and has since become large by a lower limit or a new baseline.
+- **Should a new person have to change their password?** They don't have to. The admin who chose it
+  knows it until they do, even after that admin's role is lowered.
 
 ## Rules that must always hold
 1. The same rush is never counted twice: two adjustments for the same cause and period are never
@@ -45,6 +27,19 @@ SPEC.md is a short brief. Each of these is answered as it says here until the ow
 10. Only whoever submitted an adjustment may withdraw it. For a merge, that's the planner.
 
 ## Other rules
+- Planners are trusted with baselines. A new one isn't reviewed, whatever its size, and only replacing
+  one late takes a manager.
+- Managers are trusted with the policy, even where it decides their own adjustment.
+- The server's clock is trusted. If it's set back, a half hour that had begun can change again, unless
+  it or a later one has been counted.
+- A planner approves every adjustment. Nothing applies by itself, whatever its author's limit.
+- A manager may sign what they approved. A planner may approve a merge that they proposed, and may
+  reject one that would cut their own adjustment.
+- "The same cause and period" is the same name from the planners' list, and at least one half hour in
+  common. Approving both isn't a ruling.
+- A record never fades. Data is kept forever, in memory, and no account is removed. A planner's
+  baselines, counts, causes and rulings have no quota.
+- One server holds one forecast, for one queue.
 - Lateness and size are judged when an adjustment is approved, signed or canceled, and not when it's
   submitted. Exactly 48 hours' notice isn't late.
 - Approving an adjustment again replaces its approval.
@@ -64,5 +59,7 @@ SPEC.md is a short brief. Each of these is answered as it says here until the ow
   that name them as an author don't add up to 0.
 - A new policy applies at once to every limit, and to the agents shown for past half hours. It
   doesn't undo what's applied.
-- Losing a role doesn't undo what someone submitted, approved or ruled.
+- Losing a role doesn't undo what someone submitted, approved, signed or ruled, or the accounts and
+  roles that they gave out.
+- Giving the role of admin to someone who has it gets 403 `outranked`.
 - Everyone with a role can read everything, including each other's records.
