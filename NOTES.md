@@ -3,16 +3,12 @@
 ## Open questions
 Each of these is answered as it says here until the owner says otherwise.
 
-- **Does a merge inherit its sources' need for a manager?** No, only a signature counts, and a merge
-  is measured by what it changes. So a planner can cancel a small merge that replaced a signed
-  adjustment before that took a manager. They can also merge down and cancel one that was never
-  signed, and has since become large by a lower limit or a new baseline.
-- **Should a new person have to change their password?** They don't have to. The admin who chose it
-  knows it until they do, even after that admin's role is lowered.
+- **Does a waiting revision overlap what's only in the half hours that it drops?** No. A review's
+  `overlaps` go by each adjustment's own period, though its `intervals` cover the old one too.
 
 ## Rules that must always hold
 1. The same rush is never counted twice: two adjustments for the same cause and period are never
-   both applied without a planner's ruling.
+   both applied without a planner's ruling, on them or on what they were revised from.
 2. Nobody rewrites the forecast after the fact: authors are scored against it as it stood before
    the calls arrived.
 3. No call is lost or invented: an adjustment spread across intervals keeps its exact total.
@@ -25,6 +21,11 @@ Each of these is answered as it says here until the owner says otherwise.
 8. Nobody submits more than 1,000 adjustments in 24 hours, whatever becomes of them.
 9. Only an admin creates an account, and there's always an admin.
 10. Only whoever submitted an adjustment may withdraw it. For a merge, that's the planner.
+11. A revision changes nothing before its `changes_from`: no forecast, no author's part and no score.
+    That half hour is still ahead when it's applied.
+12. An adjustment and its revision are never both in the forecast, and a revision's shares are exactly
+    the calls kept plus the calls asked for.
+13. Nobody else's revision adds calls in my name.
 
 ## Other rules
 - Planners are trusted with baselines. A new one isn't reviewed, whatever its size, and only replacing
@@ -33,8 +34,13 @@ Each of these is answered as it says here until the owner says otherwise.
 - The server's clock is trusted. If it's set back, a half hour that had begun can change again, unless
   it or a later one has been counted.
 - A planner approves every adjustment. Nothing applies by itself, whatever its author's limit.
-- A manager may sign what they approved. A planner may approve a merge that they proposed, and may
-  reject one that would cut their own adjustment.
+- A manager may sign what they approved. A planner may approve a merge or a cut that they proposed,
+  and may reject one that would cut their own adjustment.
+- A merge or a revision is measured by what it changes. Of what it replaces, only a signature makes it
+  take a manager. So a planner can cancel a small, unsigned merge of a signed adjustment, which an
+  earlier version allowed, or merge down and cancel an unsigned one that has since become large.
+- A new person needn't change their password. The admin who chose it knows it until they do, even
+  after that admin's role is lowered.
 - "The same cause and period" is the same name from the planners' list, and at least one half hour in
   common. Approving both isn't a ruling.
 - A record never fades. Data is kept forever, in memory, and no account is removed. A planner's
@@ -45,10 +51,17 @@ Each of these is answered as it says here until the owner says otherwise.
 - Approving an adjustment again replaces its approval.
 - An adjustment's shares are fixed when it's submitted, and a new baseline doesn't move them. If the
   whole period's baseline is 0, they're equal.
-- An adjustment freezes whole as its first half hour begins. To undo the rest of one that's under
-  way, its own author should submit an opposite adjustment, so that the two are scored together.
+- Once an adjustment's first half hour begins, only a revision can change the rest of it.
+- A request for a revision gets the first of these that applies: `wrong_status`, `not_yours`, `frozen`,
+  `too_many`, `bad_revision`, `bad_period` and `no_baseline`.
+- A revision's `is_frozen` goes by its `changes_from` while it's pending or awaiting a manager, and
+  otherwise by its start.
+- A revision whose total is 0 may be revised either way by its author, and merges only with others
+  whose total is 0.
 - A good change can lose credit if someone else's has already overshot.
-- A ruling is final, and covers one pair. A merge doesn't inherit its sources' rulings.
+- A ruling is final. It covers one pair and every revision descended from either, and another on any
+  of those gets `already_ruled`. One on a revision doesn't cover the adjustment that it would replace.
+  A merge doesn't inherit its sources' rulings.
 - A merge's sources go the same way, and each overlaps the first. They may have different causes,
   and the merge then has them all. It follows their shares, and has no more calls than their sum.
   It's held to its authors' lowest limit, and can't be applied once a source has been dropped.
