@@ -88,7 +88,7 @@ fn count_at(state: State, interval: Int) -> Int {
 fn standing_requests(state: State, author: Str) -> Map<Text, List<Spread>> {
   var requests = Map<Text, List<Spread>>()
   for id, request in state.adjustments.all().to_map() {
-    if request.is_merge() or request.terms.submission.by != author { continue }
+    if request.is_replacement() or request.terms.submission.by != author { continue }
     var last = copy id
     while state.source_of_merge(last).merged_into is some(merge_id) { last = merge_id }
     if state.source_of_merge(last).status is :applied {

@@ -1,5 +1,5 @@
 // A proposed change to the forecast, and what has been decided about it.
-import ./period { Period }
+import ./period { Interval, Period }
 import ./spread { Spread }
 import ./staffing { Assessment }
 
@@ -9,13 +9,15 @@ pub type Note = Text where it.size <= 2_000
 pub data Act { by: Text, at: Moment, note: Note }
 
 // What was asked for, which never changes. A merge has the authors and causes of all that it
-// `replaces`, and its submission is a planner's.
+// `replaces`, and its submission is a planner's. A revision replaces one adjustment, its original,
+// and has the same shares before `changes_from`.
 pub data Terms {
   authors: List<Text>,
   causes: List<Text>,
   spread: Spread,
   submission: Act,
   replaces: List<Text> = [],
+  changes_from: Interval? = none,
 }
 
 pub table Status   | is_open: Bool {
@@ -46,7 +48,11 @@ pub fn Adjustment.period(self) -> Period { @terms.spread.period }
 
 pub fn Adjustment.is_by(self, person: Str) -> Bool { @terms.authors.has(person) }
 
-pub fn Adjustment.is_merge(self) -> Bool { not @terms.replaces.is_empty() }
+// Whether it's a merge or a revision.
+pub fn Adjustment.is_replacement(self) -> Bool { not @terms.replaces.is_empty() }
+
+// It can be applied until this interval begins.
+pub fn Adjustment.first_change(self) -> Interval { @terms.changes_from else @period().from }
 
 // Whether the two may be about the same calls.
 pub fn Adjustment.duplicates(self, other: Adjustment) -> Bool {

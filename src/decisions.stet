@@ -4,7 +4,7 @@ import server/saved_state { Tx }
 import ./access { acts_as, refuse_unless }
 import ./adjustment { Adjustment, Note }
 import ./forecast { out_of_range, refuse_if_begun }
-import ./proposals { act, open_adjustment }
+import ./proposals { act, applied_adjustment, open_adjustment }
 import ./review { assess }
 import ./staffing { Assessment }
 import ./state { State, has_frozen_rows }
@@ -107,11 +107,7 @@ fn apply(edit state: State, tx: Tx, id: Str, adjustment: Adjustment) {
 // Taking an adjustment out changes the staffing too, so it's held to the same limits.
 pub fn cancel(edit state: State, tx: Tx, id: Str, note: Note) {
   refuse_unless(tx, :planner)
-  found = error.found(state.adjustments.get(id))
-  if found.status is not :applied {
-    fail error.conflict("it's {found.status}, and not applied", code: "wrong_status")
-  }
-
+  found = applied_adjustment(state, id)
   refuse_if_own(found, tx)
   refuse_if_begun(state, found.period().from, tx.now)
   assessment = assess(state, found, :cancel, tx.now) else fail out_of_range()

@@ -19,7 +19,7 @@ const intervals = 12
 data Snapshot { calls: Int, by_person: List<Int>, parts: List<Int> }
 
 fn submitted(state: State, adjustment: Adjustment, person: Str, interval: Int) -> Int {
-  if adjustment.terms.submission.by == person and not adjustment.is_merge() {
+  if adjustment.terms.submission.by == person and not adjustment.is_replacement() {
     return adjustment.terms.spread.share_at(interval)
   }
 

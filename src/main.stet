@@ -18,6 +18,7 @@ import ./routes/forecasts
 import ./routes/policies
 import ./routes/records
 import ./routes/reviews
+import ./routes/revisions
 import ./routes/rulings
 import ./state { database }
 
@@ -34,6 +35,7 @@ fn add_routes(edit router: http.Router<Text>) {
     adjustments.add_routes(edit group)
     forecasts.add_routes(edit group)
     reviews.add_routes(edit group)
+    revisions.add_routes(edit group)
     rulings.add_routes(edit group)
   })
 

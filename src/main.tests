@@ -5,7 +5,7 @@ import server/request_search
 import server/scenarios { Reply, day, wait }
 import ./scene {
   Center, column, proposal, with_center, at, counts, decide, hire, logged_in, merging, propose,
-  rule_on, with_server,
+  revising, rule_on, with_server,
 }
 
 with scenarios
@@ -31,6 +31,7 @@ fn set_up(name: Str) -> Customer {
   expect decide(manager, "sign", large) == "applied"
   expect rule_on(planner, propose(author, name, 8), large).status() == 201
   expect merging(planner, [large, propose(author, name, 8)], 200).status() == 201
+  expect revising(author, large, "09T10:00", 8).status() == 201
   expect planner.put("/actuals", counts("01T08:00", [90])).status() == 204
   passwords = "\{\"old_password\":\"{name}-spare password\",\"password\":\"a better one\"}"
   expect hire(admin, "{name}-spare", :author).client.post("/password", passwords).status() == 200
@@ -44,7 +45,8 @@ fn set_up(name: Str) -> Customer {
       (planner, "POST /adjustments/:id/sign"),
       (
         author,
-        "POST PUT /* except /login /logout /password /adjustments /adjustments/:id/withdraw",
+        "POST PUT /* except /login /logout /password /adjustments /adjustments/:id/withdraw"
+          + " /adjustments/:id/revisions",
       ),
     ],
   }

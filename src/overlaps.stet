@@ -46,8 +46,8 @@ pub fn merge(edit state: State, tx: Tx, id: Str, proposal: Merge) {
   refuse_if_over_quota(state, tx)
   if Set.of(proposal.sources).size < proposal.sources.size { fail bad_merge("one is named twice") }
   sources = proposal.sources.map(source_id => live_adjustment(state, tx, source_id))
-  if sources.any(source => source.status.is_open and source.is_merge()) {
-    fail bad_merge("one is itself a merge that hasn't been applied")
+  if sources.any(source => source.status.is_open and source.is_replacement()) {
+    fail bad_merge("one is itself a merge or a revision that hasn't been applied")
   }
 
   spread = merged_spread(sources.map(source => source.terms.spread), proposal.calls)

@@ -36,7 +36,7 @@ fn interval_starting(start: Timestamp) -> Interval? {
   Interval.of(seconds / interval_seconds)
 }
 
-fn checked_interval(field: Str, start: Timestamp) -> Interval {
+pub fn checked_interval(field: Str, start: Timestamp) -> Interval {
   error.check_field(field, interval_starting(start), "must be on the hour or half hour, since 1970")
 }
 

@@ -31,6 +31,17 @@ pub fn submit(edit state: State, tx: Tx, id: Str, proposal: Proposal) {
 
   refuse_if_begun(state, period.from, tx.now)
   refuse_if_over_quota(state, tx)
+  terms = Terms {
+    authors: [tx.user_id],
+    causes: [cause],
+    spread: spread_by_baseline(state, period, calls),
+    submission: act(tx, note),
+  }
+
+  state.adjustments.insert(id, Adjustment { terms })
+}
+
+pub fn spread_by_baseline(state: State, period: Period, calls: Change) -> Spread {
   var weights = List<Size>()
   for interval in period.from..period.to {
     weights.push(
@@ -39,14 +50,7 @@ pub fn submit(edit state: State, tx: Tx, id: Str, proposal: Proposal) {
     )
   }
 
-  terms = Terms {
-    authors: [tx.user_id],
-    causes: [cause],
-    spread: Spread(period, calls, weights),
-    submission: act(tx, note),
-  }
-
-  state.adjustments.insert(id, Adjustment { terms })
+  Spread(period, calls, weights)
 }
 
 pub fn refuse_if_over_quota(state: State, tx: Tx) {
@@ -71,6 +75,15 @@ pub fn open_adjustment(state: State, id: Str) -> Adjustment {
   found = error.found(state.adjustments.get(id))
   if not found.status.is_open {
     fail error.conflict("it's already {found.status}", code: "wrong_status")
+  }
+
+  found
+}
+
+pub fn applied_adjustment(state: State, id: Str) -> Adjustment {
+  found = error.found(state.adjustments.get(id))
+  if found.status is not :applied {
+    fail error.conflict("it's {found.status}, and not applied", code: "wrong_status")
   }
 
   found

@@ -47,12 +47,12 @@ pub fn forecast_after(state: State, adjustment: Adjustment, step: Step) -> List<
   calls
 }
 
-// The forecast if all that the authors are still asking for were applied. A merge is left out until
-// it's applied, since its sources have the same calls.
+// The forecast if all that the authors are still asking for were applied. A merge or a revision is
+// left out until it's applied, since what it replaces has the same calls.
 pub fn forecast_with_every_claim(state: State, period: Period, now: Moment) -> List<Int> {
   var calls = state.forecast(period)
   for _, waiting in state.waiting_during(period, now) {
-    if waiting.is_merge() { continue }
+    if waiting.is_replacement() { continue }
     waiting.terms.spread.add_to(edit calls, period)
   }
 

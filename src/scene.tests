@@ -117,6 +117,12 @@ pub fn merging(planner: TestClient, ids: List<Text>, calls: Int) -> Reply {
   )
 }
 
+pub fn revising(person: TestClient, id: Str, from: Str, calls: Int, to: Str? = none) -> Reply {
+  var body = json.object().put("from", at(from)).put("calls", calls).put("note", "plans changed")
+  if to is some(end) { body = body.put("to", at(end)) }
+  person.post("/adjustments/{id}/revisions", body.finish())
+}
+
 // The longest period, of 31 days, ends with the half hour at 08:30 on April 9th.
 pub const month_ends = "04-09T09:00"
 pub const last_half_hour = "04-09T08:30"

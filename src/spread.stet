@@ -10,7 +10,7 @@ pub type Change = Int where -max_change <= it <= max_change
 
 pub type Spread {
   pub readonly period: Period,
-  pub readonly total: Change,
+  pub readonly total: Int,  // A revision's is a Change on top of the calls that it keeps.
   pub readonly shares: List<Change>,
 }
   claim @shares.size == @period.to - @period.from
@@ -30,6 +30,26 @@ pub fn Spread.new(period: Period, total: Change, weights: [Size]) -> Spread {
   }
 
   Spread { period, total, shares }
+}
+
+// The same shares before `end`, and none from there on.
+pub fn Spread.until(self, end: Interval) -> Spread {
+  require @period.from < end <= @period.to
+
+  kept = @shares[..end - @period.from]
+  Spread { period: Period { from: @period.from, to: end }, total: kept.sum(), shares: kept }
+}
+
+// The same shares until `rest` begins, and then just its own.
+pub fn Spread.followed_by(self, rest: Spread) -> Spread {
+  require @period.from <= rest.period.from <= @period.to
+
+  kept = @shares[..rest.period.from - @period.from]
+  Spread {
+    period: Period { from: @period.from, to: rest.period.to },
+    total: kept.sum() + rest.total,
+    shares: kept + rest.shares,
+  }
 }
 
 pub spec fn Spread.calls_at(self, interval: Int) -> Int {

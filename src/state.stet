@@ -24,7 +24,7 @@ pub const any_status = ""
 
 pub data AdjustmentIndexes {
   status: store.Index<Text>,                    // Each is also under `any_status`.
-  open_by_submitter: store.Index<(Text, Int)>,  // and then by first interval
+  open_by_submitter: store.Index<(Text, Int)>,  // and then by first change
   submitted: store.Index<(Text, Moment)>,       // by whom and when
   open: store.Index<Int>,                       // by first interval
   applied: store.Index<Int>,                    // by first interval
@@ -39,7 +39,7 @@ pub AdjustmentIndexes is store.Indexes<Text, Adjustment> {
     if adjustment.status is :applied { @applied.add(from) }
     if adjustment.status.is_open {
       @open.add(from)
-      @open_by_submitter.add((adjustment.terms.submission.by, from))
+      @open_by_submitter.add((adjustment.terms.submission.by, adjustment.first_change()))
     }
   }
 }

@@ -26,7 +26,8 @@ pub fn assessment_view(assessment: Assessment) -> AssessmentView {
   AssessmentView { agents_moved, limit, is_large: assessment.is_large(), is_late, undoes_signature }
 }
 
-// `is_frozen` says that its period has begun, after which it can't enter or leave the forecast.
+// `is_frozen` says that its period has begun, after which it can't enter or leave the forecast,
+// except by being revised. An open revision isn't frozen until its `changes_from` begins.
 pub data AdjustmentView is Json {
   id: Text,
   status: Status,
@@ -37,6 +38,7 @@ pub data AdjustmentView is Json {
   to: Timestamp,
   calls: Int,
   replaces: List<Text>,
+  changes_from: Timestamp?,
   submission: ActView,
   assessment: AssessmentView?,
   approval: ActView?,
@@ -52,16 +54,23 @@ pub fn adjustment_view(
   now: Moment,
 ) -> AdjustmentView {
   terms = adjustment.terms
+  freezes_at = if adjustment.status.is_open {
+    adjustment.first_change()
+  } else {
+    adjustment.period().from
+  }
+
   AdjustmentView {
     id,
     status: adjustment.status,
-    is_frozen: state.has_begun(adjustment.period().from, now),
+    is_frozen: state.has_begun(freezes_at, now),
     authors: terms.authors,
     causes: terms.causes,
     from: timestamp_of(adjustment.period().from),
     to: timestamp_of(adjustment.period().to),
     calls: terms.spread.total,
     replaces: terms.replaces,
+    changes_from: terms.changes_from.map(timestamp_of),
     submission: act_view(terms.submission),
     assessment: adjustment.assessment.map(assessment_view),
     approval: adjustment.approval.map(act_view),
