@@ -20,6 +20,17 @@ pub data Terms {
   changes_from: Interval? = none,
 }
 
+// The id of the adjustment that a revision replaces.
+pub fn Terms.original_id(self) -> Text? {
+  if @changes_from is none or @replaces.is_empty() { none } else { @replaces[0] }
+}
+
+// Whether these are a revision's terms, and differ from the original's only from `changes_from` on.
+pub fn Terms.continues(self, original: Terms) -> Bool {
+  from = @changes_from else return false
+  @authors == original.authors and @spread.matches_before(original.spread, from)
+}
+
 pub table Status   | is_open: Bool {
   pending          | true
   awaiting_manager | true
@@ -28,6 +39,7 @@ pub table Status   | is_open: Bool {
   merged           | false
   canceled         | false
   withdrawn        | false
+  revised          | false
 }
 
 // Whether it's in the forecast, or may yet be.
@@ -42,6 +54,7 @@ pub data Adjustment {
   signature: Act? = none,
   ending: Act? = none,
   merged_into: Text? = none,
+  revised_into: Text? = none,
 }
 
 pub fn Adjustment.period(self) -> Period { @terms.spread.period }

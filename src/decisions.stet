@@ -32,7 +32,7 @@ fn check_applying(state: State, tx: Tx, id: Str, adjustment: Adjustment) -> Asse
   claim if succeeds { state.has_room_for(id, adjustment) }
 
   refuse_if_own(adjustment, tx)
-  refuse_if_begun(state, adjustment.period().from, tx.now)
+  refuse_if_begun(state, adjustment.first_change(), tx.now)
   for source_id in adjustment.terms.replaces { _ = live_adjustment(state, tx, source_id) }
   if not state.unruled_duplicates(id, adjustment).is_empty() {
     fail error.conflict(
@@ -69,8 +69,25 @@ pub fn sign(edit state: State, tx: Tx, id: Str, note: Note) {
   apply(edit state, tx, id, Adjustment { ..found, assessment, signature: act(tx, note) })
 }
 
-// A merge goes in as its sources come out, so the forecast never has both or neither.
 fn apply(edit state: State, tx: Tx, id: Str, adjustment: Adjustment) {
+  if adjustment.terms.changes_from is none {
+    apply_whole(edit state, tx, id, adjustment)
+  } else {
+    apply_revision(edit state, id, adjustment)
+  }
+}
+
+// The original may be under way, so this checks again that the revision keeps its past.
+fn apply_revision(edit state: State, id: Str, revision: Adjustment) {
+  [original_id] = revision.terms.replaces else panic("a revision replaces one adjustment")
+  original = applied_adjustment(state, original_id)
+  if not revision.terms.continues(original.terms) { panic("a revision keeps its original's past") }
+  state.adjustments.put(original_id, Adjustment { ..original, status: :revised, revised_into: id })
+  state.adjustments.put(id, Adjustment { ..revision, status: :applied })
+}
+
+// A merge goes in as its sources come out, so the forecast never has both or neither.
+fn apply_whole(edit state: State, tx: Tx, id: Str, adjustment: Adjustment) {
   claim if succeeds
       and (old state).counts_nothing_twice()
       and (old state).has_room_for(id, adjustment) {

@@ -8,8 +8,8 @@ import ./totals { adds }
 
 pub type Step = apply | cancel
 
-// What a step adds to an interval. A merge takes the place of those of its sources that are
-// applied.
+// What a step adds to an interval. A merge or a revision takes the place of those of its sources
+// that are applied.
 spec fn added_by_step(state: State, terms: Terms, step: Step, interval: Int) -> Int {
   match step {
     :apply => terms.spread.calls_at(interval) - added_by_ids(state, terms.replaces, interval)
@@ -21,15 +21,27 @@ spec fn added_by_ids(state: State, ids: [Text], interval: Int) -> Int {
   ids.sum(id => adds(state.adjustments.row(id), :everyone, interval))
 }
 
-// The forecast for the adjustment's period, as it would be after the step.
+// The intervals that a step may change. Applying a revision also changes those that it drops.
+pub fn period_of_step(state: State, adjustment: Adjustment, step: Step) -> Period {
+  period = adjustment.period()
+  (:apply, some(original_id)) = (step, adjustment.terms.original_id()) else return period
+  Period { ..period, to: max(period.to, state.source_of_merge(original_id).period().to) }
+}
+
+// A step is late if this interval is too soon.
+fn start_of_step(adjustment: Adjustment, step: Step) -> Interval {
+  if step is :apply { adjustment.first_change() } else { adjustment.period().from }
+}
+
+// The forecast for the step's period, as it would be after the step.
 pub fn forecast_after(state: State, adjustment: Adjustment, step: Step) -> List<Int> {
-  claim result.size == adjustment.period().size()
+  claim result.size == period_of_step(state, adjustment, step).size()
   claim every offset, calls in result {
     interval = adjustment.period().from + offset
     calls == state.calls_at(interval) + added_by_step(state, adjustment.terms, step, interval)
   }
 
-  period = adjustment.period()
+  period = period_of_step(state, adjustment, step)
   var calls = state.forecast(period)
   match step {
     :apply => {
@@ -64,15 +76,20 @@ pub fn forecast_with_every_claim(state: State, period: Period, now: Moment) -> L
 pub fn assess(state: State, adjustment: Adjustment, step: Step, now: Moment) -> Assessment? {
   // It's late, and its authors are limited, by the policy that's in force.
   claim if result is some(effect) {
-    effect.is_late == state.policy.is_late(adjustment.period().from, now)
-      and every author in adjustment.terms.authors {
-        effect.limit <= state.stored_record(author).limit(state.policy)
-      }
+    from = if step is :apply and adjustment.terms.changes_from is some(changes_from) {
+      changes_from
+    } else {
+      adjustment.period().from
+    }
+
+    effect.is_late == state.policy.is_late(from, now) and every author in adjustment.terms.authors {
+      effect.limit <= state.stored_record(author).limit(state.policy)
+    }
   }
 
   // No half hour that it changes moves by more agents than it reports, under that policy's service.
   claim if result is some(effect) {
-    every interval in adjustment.period().from..adjustment.period().to {
+    every interval in adjustment.period().from..period_of_step(state, adjustment, step).to {
       every shift: Shift {
         if is_shift_at(shift, state, adjustment.terms, step, interval)
             and shift.after != shift.before {
@@ -85,16 +102,15 @@ pub fn assess(state: State, adjustment: Adjustment, step: Step, now: Moment) -> 
     }
   }
 
-  period = adjustment.period()
   Assessment {
     agents_moved: agents_moved(try shifts_of(state, adjustment, step), state.policy.service),
     limit: lowest_limit(state, adjustment.terms.authors),
-    is_late: state.policy.is_late(period.from, now),
+    is_late: state.policy.is_late(start_of_step(adjustment, step), now),
     undoes_signature: undoes_signature(state, adjustment, step),
   }
 }
 
-// A merge is assessed only while its sources are live, so one that's signed is in the forecast.
+// A replacement is assessed only while its sources are live, so a signed one is in the forecast.
 fn undoes_signature(state: State, adjustment: Adjustment, step: Step) -> Bool {
   match step {
     :apply => adjustment.terms.replaces.any(id => state.source_of_merge(id).signature is not none)
@@ -116,12 +132,13 @@ spec fn is_shift_at(
 
 fn shifts_of(state: State, adjustment: Adjustment, step: Step) -> List<Shift>? {
   claim if result is some(shifts) {
-    shifts.size == adjustment.period().size() and every offset, shift in shifts {
-      is_shift_at(shift, state, adjustment.terms, step, adjustment.period().from + offset)
-    }
+    shifts.size == period_of_step(state, adjustment, step).size()
+      and every offset, shift in shifts {
+        is_shift_at(shift, state, adjustment.terms, step, adjustment.period().from + offset)
+      }
   }
 
-  period = adjustment.period()
+  period = period_of_step(state, adjustment, step)
   (before, after) = (state.forecast(period), forecast_after(state, adjustment, step))
   var shifts = List<Shift>()
   for offset in 0..period.size() {

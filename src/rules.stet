@@ -82,14 +82,29 @@ pub State is saved_state.Stored {
 
     tx.guard_rule("nobody submits more than a day's quota", within_quota)
 
-    moves_ahead = adjustments.all_changes(before.adjustments, (_, earlier, later) => {
+    moves_ahead = adjustments.all_changes(before.adjustments, (id, earlier, later) => {
       moved = entering_or_leaving(earlier, later) else return true
       not before.has_begun(moved.period().from, tx.now)
+        or revises_ahead(before, after, id, tx.now)
+        or is_replaced_by_revision(before, after, id, tx.now)
     })
 
     kept_moves_ahead =
       tx.keeps_rule("an adjustment is frozen once its calls have begun", moves_ahead)
     proved require kept_moves_ahead
+
+    takes_its_place = adjustments.all_changes(before.adjustments, (id, earlier, later) => {
+      (none, some(entered)) = (if_applied(earlier), if_applied(later)) else return true
+      entered.terms.changes_from is none or revises_ahead(before, after, id, tx.now)
+    })
+
+    kept_takes_its_place =
+      tx.keeps_rule("a revision replaces its original, and keeps its past", takes_its_place)
+    proved require kept_takes_its_place
+
+    stays_revised = adjustments.all_old_rows(before.adjustments, row => row.status is not :revised)
+    kept_stays_revised = tx.keeps_rule("what's revised stays revised", stays_revised)
+    proved require kept_stays_revised
 
     by_someone_else = adjustments.all_changes(before.adjustments, (_, earlier, later) => {
       moved = entering_or_leaving(earlier, later) else return true
@@ -133,7 +148,11 @@ pub State is saved_state.Stored {
 
     is_authorized = adjustments.all_changes(before.adjustments, (id, earlier, later) => {
       moved = entering_or_leaving(earlier, later) else return true
-      if is_replaced_by_merge(before, after, id) { return true }  // The merge is assessed instead.
+      if is_replaced_by_merge(before, after, id)
+          or is_replaced_by_revision(before, after, id, tx.now) {
+        return true  // What replaces it is assessed instead.
+      }
+
       step: Step = if earlier?.status == :applied { :cancel } else { :apply }
       acts_as(tx, :manager)
         or (assess(before, moved, step, tx.now) is some(effect) and not effect.needs_manager())
@@ -143,8 +162,9 @@ pub State is saved_state.Stored {
 
     no_duplicates = adjustments.all_changes(before.adjustments, (id, _, later) => {
       applied = if_applied(later) else return true
+      replaced: Status = if applied.terms.changes_from is none { :merged } else { :revised }
       after.unruled_duplicates(id, applied).is_empty()
-        and applied.terms.replaces.all(source_id => adjustments.get(source_id)?.status == :merged)
+        and applied.terms.replaces.all(source_id => adjustments.get(source_id)?.status == replaced)
     })
 
     tx.guard_rule("the same calls are never counted twice", no_duplicates)
@@ -359,6 +379,26 @@ fn is_replaced_by_merge(before: State, after: State, id: Str) -> Bool {
   merge_id = after.adjustments.get(id)?.merged_into else return false
   merge = if_applied(after.adjustments.get(merge_id)) else return false
   merge.terms.replaces.has(id) and if_applied(before.adjustments.get(merge_id)) is none
+}
+
+// Whether this change applies a revision as its original comes out, and the two are the same in
+// every interval that has begun.
+fn revises_ahead(before: State, after: State, id: Str, now: Moment) -> Bool {
+  revision = if_applied(after.adjustments.get(id)) else return false
+  original_id = revision.terms.original_id() else return false
+  original = if_applied(before.adjustments.get(original_id)) else return false
+  if_applied(before.adjustments.get(id)) is none
+    and after.adjustments.get(original_id) is some(replaced)
+    and replaced.status is :revised
+    and replaced.revised_into == id
+    and revision.terms.continues(original.terms)
+    and not before.has_begun(revision.first_change(), now)
+}
+
+fn is_replaced_by_revision(before: State, after: State, id: Str, now: Moment) -> Bool {
+  revision_id = after.adjustments.get(id)?.revised_into else return false
+  revision = after.adjustments.get(revision_id) else return false
+  revision.terms.original_id() == id and revises_ahead(before, after, revision_id, now)
 }
 
 fn if_applied(row: Adjustment?) -> Adjustment? {

@@ -62,6 +62,14 @@ pub fn Spread.share_at(self, interval: Interval) -> Change {
   if @period.from <= interval < @period.to { @shares[interval - @period.from] } else { 0 }
 }
 
+pub fn Spread.matches_before(self, other: Spread, end: Interval) -> Bool {
+  for interval in min(@period.from, other.period.from)..end {
+    if @share_at(interval) != other.share_at(interval) { return false }
+  }
+
+  true
+}
+
 // What a spread adds to the intervals of its period comes to exactly its total.
 pub proof fn shares_come_to_the_total(spread: Spread) {
   claim range_list(spread.period.from, spread.period.to).sum(interval => spread.calls_at(interval))

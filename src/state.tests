@@ -248,6 +248,55 @@ test "a merge isn't applied beside its source" {
     .contains("twice")
 }
 
+// It has these shares from 1,000 on. "begun" has 5 calls there, and none in 1,001.
+fn revision_of_begun(shares: [Size], changes_from: Interval = 1_001) -> Terms {
+  spread = Spread(Period { from: 1_000, to: 1_002 }, shares.sum(), shares)
+  Terms { ..by_ann(1_000, 5).terms, spread, replaces: ["begun"], changes_from }
+}
+
+fn mark_revised(edit state: State, id: Str) {
+  expect state.adjustments.update(id, original => {
+    (original.status, original.revised_into) = (:revised, "revision")
+  })
+}
+
+fn revise(edit state: State, terms: Terms) {
+  mark_revised(edit state, terms.replaces[0])
+  apply(edit state, "revision", Adjustment { terms })
+}
+
+test "a revision of what's under way keeps its past" {
+  terms = revision_of_begun([5, 1])
+  expect broken_by(:manager, state => revise(edit state, terms)) == ""
+  expect broken_by(:planner, state => revise(edit state, terms)).contains("takes a manager")
+  expect broken_by(:admin, state => mark_revised(edit state, "begun")).contains("frozen")
+  rewrite = each(revision_of_begun([6, 1]), revision_of_begun([6, 1], changes_from: 1_000), Terms {
+    ..terms,
+    authors: ["bo"],
+  })
+
+  expect broken_by(:admin, state => revise(edit state, rewrite)).contains("frozen")
+}
+
+test "a revision isn't applied beside its original, or beside another of the same" {
+  terms = Terms { ..by_ann(1_200, 50).terms, replaces: ["large"], changes_from: 1_200 }
+  expect broken_by(:planner, state => revise(edit state, terms)) == ""
+  has_rival = each(false, true)
+  broken = broken_by(:admin, state => {
+    if has_rival { revise(edit state, terms) }
+    apply(edit state, "new", Adjustment { terms })
+  })
+
+  expect broken.contains("replaces its original")
+}
+
+test "a revised adjustment doesn't come back" {
+  var before = starting_state(), tx = saved_state.fake_tx("meg", now(), Role.admin.rank)
+  mark_revised(edit before, "large")
+  saved_state.run_rules(before, starting_state(), edit tx)
+  expect tx.broken_rule is some(rule) and "{rule.text()}".contains("stays revised")
+}
+
 fn count(edit state: State, interval: Interval, until: Interval) {
   state.actuals.put(interval, Count { calls: 7, by: "pat", at: now() })
   state.counted_until = until

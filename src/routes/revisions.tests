@@ -1,3 +1,4 @@
+import tasks
 import server/scenarios { Reply, day, wait }
 import /src/scene {
   Center, at, column, counts, decide, merging, month_ends, outcome, propose, propose_month,
@@ -24,6 +25,10 @@ fn with_campaign(scene: fn(Center, Text)) {
 }
 
 fn wait_until_ten_past_nine() { wait(8 * day + 10m) }
+
+fn Center.morning(self) -> Text {
+  column(@ann.get("/forecast?from={at("09T09:00")}&to={at("09T12:00")}"), "calls").join(" ")
+}
 
 fn Center.show(self, id: Str) -> Reply { @ann.get("/adjustments/{id}") }
 
@@ -109,5 +114,153 @@ test "a revision's total may be more than one request can ask for" {
     revision = revising(center.ann, id, "09T10:00", 148_800_000)
     expect revision.int_at("calls") == 148_800_020
     expect decide(center.pat, "approve", revision.text_at("id")) == "out_of_range"
+  })
+}
+
+test "an adjustment that's under way is ended early" {
+  with_campaign((center, id) => {
+    wait_until_ten_past_nine()
+    asked = revising(center.ann, id, "09T10:00", 0)
+    expect outcome(asked) == "pending" and asked.int_at("calls") == 20
+    expect ["from", "to", "changes_from"].map(field => asked.text_at(field))
+      == [at("09T09:00"), at("09T10:00"), at("09T10:00")]
+    expect asked.json_at("is_frozen") == "false"
+
+    revision = asked.text_at("id")
+    expect decide(center.pat, "approve", revision) == "awaiting_manager"
+    expect center.show(revision).int_at("assessment.agents_moved") == 2
+    expect center.show(revision).json_at("assessment.is_late") == "true"
+    expect center.morning() == "110 110 110 110 100 100"
+
+    expect decide(center.meg, "sign", revision) == "applied"
+    expect outcome(center.show(id)) == "revised"
+    expect center.show(id).text_at("revised_into") == revision
+    expect center.ann.get("/adjustments?status=revised").text_at("items.0.id") == id
+    expect center.morning() == "110 110 100 100 100 100"
+    expect decide(center.meg, "cancel", revision) == "frozen"
+  })
+}
+
+test "an extension follows the current baseline, and canceling it brings nothing back" {
+  with_campaign((center, id) => {
+    expect center.pat.put("/baseline", counts("09T11:00", [200, 200])).status() == 204
+    revision = revising(center.ann, id, "09T10:00", 30, "09T12:00")
+    expect revision.int_at("calls") == 50
+    expect decide(center.pat, "approve", revision.text_at("id")) == "applied"
+    expect center.morning() == "110 110 105 105 210 210"
+
+    expect decide(center.pat, "cancel", revision.text_at("id")) == "canceled"
+    expect center.morning() == "100 100 100 100 200 200"
+    expect outcome(center.show(id)) == "revised"
+  })
+}
+
+test "a revision is measured by the half hours that it drops, and undoes a signature" {
+  with_morning(center => {
+    id = propose(center.ann, "sale", 400)
+    center.approve_and_sign(id)
+    revision = revising(center.ann, id, "09T10:30", 0).text_at("id")
+    expect decide(center.pat, "approve", revision) == "awaiting_manager"
+    expect center.show(revision).json_at("assessment")
+      == `{"agents_moved":18,"limit":3,"is_large":true,"is_late":false,"undoes_signature":true}`
+    expect decide(center.meg, "sign", revision) == "applied"
+    expect center.morning() == "200 200 200 100 100 100"
+
+    // One call is neither large nor late, but that revision is signed too.
+    center.approve_and_sign(revising(center.ann, revision, "09T10:30", 1, "09T11:00").text_at("id"))
+    expect center.morning() == "200 200 200 101 100 100"
+  })
+}
+
+test "a revision waits until its changes begin, or the old one stops being applied" {
+  with_campaign((center, id) => {
+    ids = ["09T09:30", "09T10:00", "09T10:30"].map(from => {
+      revising(center.ann, id, from, 0).text_at("id")
+    })
+
+    wait(8 * day + 40m)
+    expect center.show(ids[0]).json_at("is_frozen") == "true"
+    expect decide(center.pat, "approve", ids[0]) == "frozen"
+    center.approve_and_sign(ids[1])
+    expect decide(center.pat, "approve", ids[2]) == "wrong_status"
+    expect outcome(revising(center.ann, id, "09T10:30", 0)) == "wrong_status"
+    expect decide(center.pat, "reject", ids[2]) == "rejected"
+  })
+}
+
+test "a revision that's approved in time can't be signed once its changes have begun" {
+  with_campaign((center, id) => {
+    wait_until_ten_past_nine()
+    revision = revising(center.ann, id, "09T09:30", 0).text_at("id")
+    expect decide(center.pat, "approve", revision) == "awaiting_manager"
+    wait(20m)
+    expect decide(center.meg, "sign", revision) == "frozen"
+  })
+}
+
+test "lateness is judged where the changes begin" {
+  with_campaign((center, id) => {
+    policy = center.meg.get("/policy").body.replace(`"notice_hours":48`, `"notice_hours":1`)
+    expect center.meg.put("/policy", policy).status() == 200
+    wait_until_ten_past_nine()
+    revision = revising(center.ann, id, "09T10:30", 5).text_at("id")
+    expect decide(center.pat, "approve", revision) == "applied"
+    applied = center.show(revision)
+    expect applied.json_at("assessment.is_late") == "false" and applied.int_at("calls") == 35
+    expect applied.json_at("is_frozen") == "true"
+    expect center.morning() == "110 110 110 105 100 100"
+  })
+}
+
+test "a planner's cut follows the old shares, whichever way they go" {
+  with_morning(center => {
+    id = propose(center.ann, "sale", -40)
+    expect decide(center.pat, "approve", id) == "applied"
+    expect center.pat.put("/baseline", counts("09T10:30", [300])).status() == 204
+    expect outcome(revising(center.pat, id, "09T10:00", -21)) == "bad_revision"
+    revision = revising(center.pat, id, "09T10:00", -16).text_at("id")
+    expect decide(center.pat, "approve", revision) == "applied"
+    expect center.morning() == "90 90 92 292 100 100"
+  })
+}
+
+test "a half hour that's dropped can't be left below 0" {
+  with_campaign((center, id) => {
+    center.approve_and_sign(propose(center.bo, "bills", -105, from: "09T10:30"))
+    revision = revising(center.ann, id, "09T10:00", 0).text_at("id")
+    expect decide(center.pat, "approve", revision) == "out_of_range"
+  })
+}
+
+test "a planner revises their own adjustment as its author, and can't approve that" {
+  with_morning(center => {
+    id = propose(center.quinn, "sale", 8)
+    expect decide(center.pat, "approve", id) == "applied"
+    revision = revising(center.quinn, id, "09T09:00", 12, "09T10:00").text_at("id")
+    expect decide(center.quinn, "approve", revision) == "own_adjustment"
+    expect decide(center.pat, "approve", revision) == "applied"
+    expect center.morning() == "106 106 100 100 100 100"
+  })
+}
+
+test "of two revisions, a merge and a cancellation at once, just one takes effect" {
+  with_campaign((center, id) => {
+    steps = [
+      ("approve", revising(center.ann, id, "09T10:00", 0).text_at("id"), "110 110 100 100"),
+      ("approve", revising(center.pat, id, "09T10:00", 8).text_at("id"), "110 110 104 104"),
+      (
+        "approve",
+        merging(center.pat, [id, propose(center.bo, "sale", 8)], 48).text_at("id"),
+        "112 112 112 112",
+      ),
+      ("cancel", id, "100 100 100 100"),
+    ]
+    outcomes = simulate(only: [], () => tasks.map_index(steps.size, index => {
+      decide(if index % 2 == 0 { center.pat } else { center.quinn }, steps[index].0, steps[index].1)
+    }))
+
+    expect outcomes.count(it => it == "wrong_status") == 3
+    expect outcomes.find_where(it => it != "wrong_status") is some(winner)
+      and center.tuesday().join(" ") == steps[winner].2
   })
 }

@@ -45,6 +45,7 @@ pub data AdjustmentView is Json {
   signature: ActView?,
   ending: ActView?,
   merged_into: Text?,
+  revised_into: Text?,
 }
 
 pub fn adjustment_view(
@@ -77,6 +78,7 @@ pub fn adjustment_view(
     signature: adjustment.signature.map(act_view),
     ending: adjustment.ending.map(act_view),
     merged_into: adjustment.merged_into,
+    revised_into: adjustment.revised_into,
   }
 }
 
