@@ -18,7 +18,7 @@ pub data Terms {
   submission: Act,
   replaces: List<Text> = [],
   changes_from: Interval? = none,
-}
+} where spread.period.from <= (changes_from else spread.period.from) <= spread.period.to
 
 // The id of the adjustment that a revision replaces.
 pub fn Terms.original_id(self) -> Text? {

@@ -26,7 +26,8 @@ pub data AdjustmentIndexes {
   status: store.Index<Text>,                    // Each is also under `any_status`.
   open_by_submitter: store.Index<(Text, Int)>,  // and then by first change
   submitted: store.Index<(Text, Moment)>,       // by whom and when
-  open: store.Index<Int>,                       // by first interval
+  open: store.Index<Int>,                       // by first interval, apart from revisions
+  open_revisions: store.Index<Int>,             // by first change
   applied: store.Index<Int>,                    // by first interval
 }
 
@@ -38,7 +39,11 @@ pub AdjustmentIndexes is store.Indexes<Text, Adjustment> {
     @submitted.add((adjustment.terms.submission.by, adjustment.terms.submission.at))
     if adjustment.status is :applied { @applied.add(from) }
     if adjustment.status.is_open {
-      @open.add(from)
+      match adjustment.terms.changes_from {
+        some(changes_from) => @open_revisions.add(changes_from)
+        none => @open.add(from)
+      }
+
       @open_by_submitter.add((adjustment.terms.submission.by, adjustment.first_change()))
     }
   }
@@ -145,7 +150,7 @@ pub fn State.has_live_sources(self, adjustment: Adjustment) -> Bool {
 // status until someone drops it, but no decision can put it in the forecast.
 pub fn State.is_waiting(self, adjustment: Adjustment, now: Moment) -> Bool {
   adjustment.status.is_open
-    and not @has_begun(adjustment.period().from, now)
+    and not @has_begun(adjustment.first_change(), now)
     and @has_live_sources(adjustment)
 }
 
@@ -162,11 +167,16 @@ pub fn State.waiting_during(self, period: Period, now: Moment) -> Map<Text, Adju
   }
 
   // No quota limits those that have begun, so they aren't even read.
-  nearby = @adjustments
-    .all_by(it => it.open)
-    .after(max(period.from - max_intervals, current_interval(now)))
-    .before(period.to)
+  too_early = max(period.from - max_intervals, current_interval(now))
+  var nearby = @adjustments.all_by(it => it.open).after(too_early).before(period.to).to_map()
+
+  // A revision's changes may begin a whole period after it does.
+  revisions = @adjustments
+    .all_by(it => it.open_revisions)
+    .after(too_early)
+    .before(period.to + max_intervals)
     .to_map()
+  for id, revision in revisions { nearby[id] = revision }
   prove every id: Text {
     nearby.get(id) is none or identical(nearby.get(id), @adjustments.row(id))
   }

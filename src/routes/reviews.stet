@@ -9,7 +9,7 @@ import /src/adjustment { Adjustment, Status }
 import /src/erlang { Calls, Service, agents_needed }
 import /src/forecast { refuse_if_begun }
 import /src/period { timestamp_of }
-import /src/review { Step, assess, forecast_after, forecast_with_every_claim }
+import /src/review { Step, assess, forecast_after, forecast_with_every_claim, period_of_step }
 import /src/state { State, database }
 import ./views { ActView, AssessmentView, act_view, assessment_view }
 
@@ -64,9 +64,9 @@ fn review_of(state: State, id: Str, now: Moment) -> Review {
   }
 
   if found.status.is_open {
-    refuse_if_begun(state, found.period().from, now)
+    refuse_if_begun(state, found.first_change(), now)
     if not state.has_live_sources(found) {
-      fail error.conflict("one of its sources has been dropped or merged", code: "wrong_status")
+      fail error.conflict("one of its sources has been dropped or replaced", code: "wrong_status")
     }
   }
 
@@ -86,7 +86,7 @@ fn overlaps(state: State, id: Str, adjustment: Adjustment, now: Moment) -> List<
     if other_id == id { return none }
     ruling = state.ruling_on(id, other_id)
 
-    // A merge is never in the forecast beside its source, or beside another merge of that source.
+    // Nothing is in the forecast beside what it replaces, or beside another replacement of that.
     are_alternatives = other.terms.replaces.has(id) or adjustment.terms.replaces.any(source_id => {
       source_id == other_id or other.terms.replaces.has(source_id)
     })
@@ -109,12 +109,12 @@ fn intervals(
   step: Step,
   now: Moment,
 ) -> List<IntervalReview> {
-  (period, service) = (adjustment.period(), state.policy.service)
+  (period, service) = (period_of_step(state, adjustment, step), state.policy.service)
   (before, after) = (state.forecast(period), forecast_after(state, adjustment, step))
   combined = forecast_with_every_claim(state, period, now)
   List.filled_by(period.size(), offset => IntervalReview {
     start: timestamp_of(period.from + offset),
-    share: adjustment.terms.spread.shares[offset],
+    share: adjustment.terms.spread.share_at(period.from + offset),
     baseline: load(state.baseline_under_adjustment(period.from + offset), service),
     before: load(before[offset], service),
     after: load(after[offset], service),

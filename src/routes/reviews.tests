@@ -6,6 +6,7 @@ import /src/decisions
 import /src/overlaps as planning { Merge }
 import /src/period { Period, start_of }
 import /src/proposals { Proposal }
+import /src/revisions { Revision, revise }
 import /src/scene {
   column, decide, last_half_hour, merging, month_ends, outcome, propose, propose_month, rule_on,
   with_center,
@@ -158,13 +159,30 @@ fn random_change(edit state: State, edit rng: Rng, now: Moment) {
   }
 
   tx = as_manager(now)
-  match rng.below(12) {
+  match rng.below(18) {
     0..=2 => proposals.submit(edit state, saved_state.fake_tx("ann", now), "{size}", proposal)
     3..=6 => planning.merge(edit state, tx, "{size}", Merge { sources: [id, other_id], calls: 5 })
     7..=8 => put_in_forecast(edit state, id, now)
     9 => planning.rule_distinct(edit state, tx, id, other_id, "")
     10 => proposals.reject(edit state, tx, id, "")
-    else => decisions.cancel(edit state, tx, id, "")
+    11 => decisions.cancel(edit state, tx, id, "")
+    12..=13 => put_in_forecast(edit state, "{size - 1}", now)
+    else => {
+      applied = state.adjustments.all_with_key(it => it.status, "applied").keys()
+      revision = if rng.below(3) == 0 {
+        Revision { from, calls: 0 }
+      } else {
+        Revision { from, calls: 5, to: proposal.period.to }
+      }
+
+      revise(
+        edit state,
+        saved_state.fake_tx("ann", now),
+        "{size}",
+        rng.choice(applied) else id,
+        revision,
+      )
+    }
   }
 }
 
@@ -199,7 +217,7 @@ test "a review shows just what can be applied, and asks for just the rulings tha
   for interval in 1..8 { state.baselines.put(interval, 100) }
   for interval in 0..3 {
     now = start_of(interval)
-    for _ in 0..20 {
+    for _ in 0..30 {
       var after = copy state
       random_change(edit after, edit rng, now) catch _ { continue }  // A refusal saves nothing.
       state = after

@@ -1,8 +1,8 @@
 import tasks
 import server/scenarios { Reply, day, wait }
 import /src/scene {
-  Center, at, column, counts, decide, merging, month_ends, outcome, propose, propose_month,
-  revising, with_center,
+  Center, at, column, counts, decide, last_half_hour, logged_in, merging, outcome, propose,
+  propose_month, revising, with_center,
 }
 
 with scenarios
@@ -262,5 +262,46 @@ test "of two revisions, a merge and a cancellation at once, just one takes effec
     expect outcomes.count(it => it == "wrong_status") == 3
     expect outcomes.find_where(it => it != "wrong_status") is some(winner)
       and center.tuesday().join(" ") == steps[winner].2
+  })
+}
+
+test "a waiting revision's review covers the old period and the new" {
+  with_campaign((center, id) => {
+    wait_until_ten_past_nine()
+    ending = revising(center.ann, id, "09T10:00", 0).text_at("id")
+    review = center.pat.get("/adjustments/{ending}/review")
+    expect column(review, "share") == ["10", "10", "0", "0"]
+    expect column(review, "after.calls") == ["110", "110", "100", "100"]
+    expect column(review, "combined.calls") == ["110", "110", "110", "110"]
+    expect review.int_at("overlaps.size") == 1 and review.text_at("overlaps.0.id") == id
+    expect review.json_at("overlaps.0.needs_ruling") == "false"
+
+    longer = revising(center.ann, id, "09T11:00", 6, "09T12:00").text_at("id")
+    rivals = center.pat.get("/adjustments/{longer}/review")
+    expect column(rivals, "share") == ["10", "10", "10", "10", "3", "3"]
+    expect rivals.text_at("overlaps.1.id") == ending
+    expect rivals.json_at("overlaps.1.needs_ruling") == "false"
+
+    center.approve_and_sign(ending)
+    expect column(center.pat.get("/adjustments/{ending}/review"), "share") == ["10", "10"]
+    expect outcome(center.pat.get("/adjustments/{longer}/review")) == "wrong_status"
+  })
+}
+
+test "a review finds a revision whose changes begin a month later, until they do" {
+  with_center(center => {
+    center.load_month()
+    id = propose_month(center.ann, "sale", 5)
+    expect decide(center.pat, "approve", id) == "applied"
+    revision = revising(center.ann, id, last_half_hour, 7).text_at("id")
+    first = propose(center.bo, "bills", 1, to: "09T09:30")
+    expect center.pat.get("/adjustments/{first}/review").text_at("overlaps.1.id") == revision
+
+    wait(39 * day - 1h)
+    pat = logged_in("pat")  // The earlier session has expired.
+    expect pat.get("/adjustments/{id}/review").text_at("overlaps.0.id") == revision
+    wait(30m)
+    expect pat.get("/adjustments/{id}/review").json_at("overlaps") == "[]"
+    expect outcome(pat.get("/adjustments/{revision}/review")) == "frozen"
   })
 }
