@@ -45,7 +45,11 @@ pub table Status   | is_open: Bool {
 // Whether it's in the forecast, or may yet be.
 pub fn Status.is_live(self) -> Bool { @is_open or self is :applied }
 
-// `assessment` is from the latest approval or signature, and `ending` says who dropped it.
+// By author, a number of calls for each of a period's intervals.
+pub type ByAuthor = Map<Text, List<Int>>
+
+// `assessment` is from the latest approval or signature, and `ending` says who dropped it. A
+// revision is given `requests` as it's applied: what each author has then asked for in its period.
 pub data Adjustment {
   terms: Terms,
   status: Status = :pending,
@@ -55,6 +59,7 @@ pub data Adjustment {
   ending: Act? = none,
   merged_into: Text? = none,
   revised_into: Text? = none,
+  requests: ByAuthor = Map(),
 }
 
 pub fn Adjustment.period(self) -> Period { @terms.spread.period }
@@ -63,6 +68,10 @@ pub fn Adjustment.is_by(self, person: Str) -> Bool { @terms.authors.has(person) 
 
 // Whether it's a merge or a revision.
 pub fn Adjustment.is_replacement(self) -> Bool { not @terms.replaces.is_empty() }
+
+pub fn Adjustment.is_revision(self) -> Bool { @terms.changes_from is not none }
+
+pub fn Adjustment.is_merge(self) -> Bool { @is_replacement() and not @is_revision() }
 
 // It can be applied until this interval begins.
 pub fn Adjustment.first_change(self) -> Interval { @terms.changes_from else @period().from }

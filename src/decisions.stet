@@ -4,6 +4,7 @@ import server/saved_state { Tx }
 import ./access { acts_as, refuse_unless }
 import ./adjustment { Adjustment, Note }
 import ./forecast { out_of_range, refuse_if_begun }
+import ./parts { revised_requests }
 import ./proposals { act, applied_adjustment, open_adjustment }
 import ./review { assess }
 import ./staffing { Assessment }
@@ -70,10 +71,10 @@ pub fn sign(edit state: State, tx: Tx, id: Str, note: Note) {
 }
 
 fn apply(edit state: State, tx: Tx, id: Str, adjustment: Adjustment) {
-  if adjustment.terms.changes_from is none {
-    apply_whole(edit state, tx, id, adjustment)
-  } else {
+  if adjustment.is_revision() {
     apply_revision(edit state, id, adjustment)
+  } else {
+    apply_whole(edit state, tx, id, adjustment)
   }
 }
 
@@ -82,8 +83,9 @@ fn apply_revision(edit state: State, id: Str, revision: Adjustment) {
   [original_id] = revision.terms.replaces else panic("a revision replaces one adjustment")
   original = applied_adjustment(state, original_id)
   if not revision.terms.continues(original.terms) { panic("a revision keeps its original's past") }
+  requests = revised_requests(state, original, revision)
   state.adjustments.put(original_id, Adjustment { ..original, status: :revised, revised_into: id })
-  state.adjustments.put(id, Adjustment { ..revision, status: :applied })
+  state.adjustments.put(id, Adjustment { ..revision, status: :applied, requests })
 }
 
 // A merge goes in as its sources come out, so the forecast never has both or neither.

@@ -1,19 +1,12 @@
 // Each author's part in the forecast, which is what they're scored on.
-import ./adjustment { Terms }
+import ./adjustment { Adjustment, ByAuthor, Terms }
 import ./period { Period }
 import ./spread { Spread }
 import ./state { State }
-import ./totals { added, asked, asked_in, max_merge_depth, smaller_in_size }
-
-// By author, a number of calls for each of a period's intervals.
-pub type ByAuthor = Map<Text, List<Int>>
+import ./totals { added, asked, asked_in, calls_of, max_merge_depth, smaller_in_size }
 
 spec fn fits(calls: ByAuthor, period: Period) -> Bool {
   every _, theirs in calls { theirs.size == period.size() }
-}
-
-spec fn calls_of(calls: ByAuthor, author: Text, offset: Int) -> Int {
-  if calls.get(author) is some(theirs) and 0 <= offset < theirs.size { theirs[offset] } else { 0 }
 }
 
 pub fn parts_by_author(state: State, period: Period) -> ByAuthor {
@@ -39,7 +32,7 @@ pub fn parts_by_author(state: State, period: Period) -> ByAuthor {
       }
     }
 
-    requests = asked_by_author(state, adjustment.terms, period)
+    requests = asked_by_author(state, adjustment, period)
     add_parts(edit parts, adjustment.terms.spread, requests, period)
     spec done += 1
   }
@@ -93,29 +86,46 @@ fn add_smaller(edit part: List<Int>, spread: Spread, requested: [Int], period: P
   }
 
   for offset, calls in requested {
-    share = spread.share_at(period.from + offset)
-    part[offset] += if calls.abs() < share.abs() { calls } else { share }
+    part[offset] += part_of(spread.share_at(period.from + offset), calls)
   }
+}
+
+fn part_of(share: Int, requested: Int) -> Int {
+  if requested.abs() < share.abs() { requested } else { share }
+}
+
+// What each author will have asked for, once this revision has replaced the original.
+pub fn revised_requests(state: State, original: Adjustment, revision: Adjustment) -> ByAuthor {
+  (period, submitter) = (revision.period(), revision.terms.submission.by)
+  var requests = asked_by_author(state, original, period)
+  for author, edit theirs in requests {
+    for interval in revision.first_change()..period.to {
+      (offset, share) = (interval - period.from, revision.terms.spread.share_at(interval))
+      theirs[offset] = if author == submitter { share } else { part_of(share, theirs[offset]) }
+    }
+  }
+
+  requests
 }
 
 // Goes back through one generation of merges at a time, since a long chain of them could overflow
 // the stack.
-fn asked_by_author(state: State, terms: Terms, period: Period) -> ByAuthor {
+fn asked_by_author(state: State, row: Adjustment, period: Period) -> ByAuthor {
   claim fits(result, period)
   claim every person: Text {
     every offset in 0..period.size() {
       calls_of(result, person, offset)
-        == asked(state.adjustments.contents(), terms, person, period.from + offset, max_merge_depth)
+        == asked(state.adjustments.contents(), row, person, period.from + offset, max_merge_depth)
     }
   }
 
   spec rows = state.adjustments.contents()
-  var requests = ByAuthor(), ids = copy terms.replaces, depth = max_merge_depth
-  if ids.is_empty() { add_for_authors(edit requests, terms, period) }
+  var requests = ByAuthor(), ids = List<Text>(), depth = max_merge_depth
+  if row.is_merge() { ids = row.terms.replaces } else { add_direct(edit requests, row, period) }
   while depth > 0 and not ids.is_empty() {
     invariant every person: Text {
       every offset in 0..period.size() {
-        asked(rows, terms, person, period.from + offset, max_merge_depth)
+        asked(rows, row, person, period.from + offset, max_merge_depth)
           == calls_of(requests, person, offset)
             + asked_in(rows, ids, person, period.from + offset, depth)
       }
@@ -159,15 +169,28 @@ fn add_generation(
       }
     }
 
-    terms = state.source_of_merge(id).terms
-    if terms.replaces.is_empty() {
-      add_for_authors(edit requests, terms, period)
+    row = state.source_of_merge(id)
+    if row.is_merge() {
+      sources.extend(row.terms.replaces)
     } else {
-      sources.extend(terms.replaces)
+      add_direct(edit requests, row, period)
     }
   }
 
   sources
+}
+
+fn add_direct(edit requests: ByAuthor, row: Adjustment, period: Period) {
+  proved require fits(requests, period)
+
+  if not row.is_revision() { return add_for_authors(edit requests, row.terms, period) }
+  from = row.period().from
+  for author, requested in row.requests {
+    edit theirs = requests.get_or_insert_by(author, () => List.filled(period.size(), 0))
+    for interval in max(period.from, from)..min(period.to, from + requested.size) {
+      theirs[interval - period.from] += requested[interval - from]
+    }
+  }
 }
 
 fn add_for_authors(edit requests: ByAuthor, terms: Terms, period: Period) {

@@ -95,7 +95,7 @@ pub State is saved_state.Stored {
 
     takes_its_place = adjustments.all_changes(before.adjustments, (id, earlier, later) => {
       (none, some(entered)) = (if_applied(earlier), if_applied(later)) else return true
-      entered.terms.changes_from is none or revises_ahead(before, after, id, tx.now)
+      not entered.is_revision() or revises_ahead(before, after, id, tx.now)
     })
 
     kept_takes_its_place =
@@ -162,7 +162,7 @@ pub State is saved_state.Stored {
 
     no_duplicates = adjustments.all_changes(before.adjustments, (id, _, later) => {
       applied = if_applied(later) else return true
-      replaced: Status = if applied.terms.changes_from is none { :merged } else { :revised }
+      replaced: Status = if applied.is_revision() { :revised } else { :merged }
       after.unruled_duplicates(id, applied).is_empty()
         and applied.terms.replaces.all(source_id => adjustments.get(source_id)?.status == replaced)
     })

@@ -105,6 +105,22 @@ pub fn Center.tuesday(self) -> List<Text> {
   column(@ann.get("/forecast?from={at("09T09:00")}&to={at("09T11:00")}"), "calls")
 }
 
+pub fn record(center: Center, name: Str) -> Reply {
+  people = center.meg.get("/people")
+  for index in 0..people.int_at("items.size") {
+    if people.text_at("items.{index}.name") != name { continue }
+    return center.meg.get("/people/{people.text_at("items.{index}.id")}/record")
+  }
+
+  panic("nobody has that name")
+}
+
+// Their `intervals`, `error_with`, `error_without`, `gain` and `limit`.
+pub fn totals(center: Center, name: Str) -> List<Int> {
+  shown = record(center, name)
+  ["intervals", "error_with", "error_without", "gain", "limit"].map(field => shown.int_at(field))
+}
+
 pub fn rule_on(planner: TestClient, id: Str, other_id: Str, note: Str = "two mailings") -> Reply {
   ruling = json.object().put("distinct_from", other_id).put("note", note).finish()
   planner.post("/adjustments/{id}/rulings", ruling)

@@ -1,10 +1,10 @@
 // What claims mean by the calls that adjustments add to an interval. None of this runs.
-import ./adjustment { Adjustment, Terms }
+import ./adjustment { Adjustment, ByAuthor }
 
 pub type Rows = SpecMap<Text, Adjustment>
 
-// `author` takes the whole of each adjustment that names them. `part` takes no more of a merge than
-// they asked for, and has the rows in which to look that up.
+// `author` takes the whole of each adjustment that names them. `part` takes no more of it than they
+// asked for, and has the rows in which to look that up.
 pub spec type Whose = everyone | author(Text) | part(Text, Rows)
 
 // What one row adds, if it's applied and is one of theirs.
@@ -16,7 +16,7 @@ pub spec fn adds(row: Adjustment?, whose: Whose, interval: Int) -> Int {
     :everyone => share
     :author(person) => if adjustment.terms.authors.has(person) { share } else { 0 }
     :part(person, rows) =>
-      smaller_in_size(share, asked(rows, adjustment.terms, person, interval, max_merge_depth))
+      smaller_in_size(share, asked(rows, adjustment, person, interval, max_merge_depth))
   }
 }
 
@@ -27,15 +27,28 @@ pub spec fn smaller_in_size(one: Int, other: Int) -> Int {
 // No store could hold a longer chain of merges. This only gives `asked` an end.
 pub const max_merge_depth = 1 << 48
 
-// The shares that a person submitted themselves, of all that went into these terms.
-pub spec fn asked(rows: Rows, terms: Terms, person: Text, interval: Int, depth: Int) -> Int {
+pub spec fn calls_of(calls: ByAuthor, author: Text, offset: Int) -> Int {
+  if calls.get(author) is some(theirs) and 0 <= offset < theirs.size { theirs[offset] } else { 0 }
+}
+
+// What a person has asked for themselves, of all that went into this adjustment.
+pub spec fn asked(rows: Rows, row: Adjustment, person: Text, interval: Int, depth: Int) -> Int {
   decreases (max(depth, 0), 2)
 
-  if not terms.replaces.is_empty() {
-    return asked_in(rows, terms.replaces, person, interval, depth)
+  if row.is_merge() {
+    return asked_in(rows, row.terms.replaces, person, interval, depth)
   }
 
-  if terms.authors.has(person) { terms.spread.calls_at(interval) } else { 0 }
+  asked_directly(row, person, interval)
+}
+
+// The same for one that isn't a merge.
+pub spec fn asked_directly(row: Adjustment, person: Text, interval: Int) -> Int {
+  if row.is_revision() {
+    return calls_of(row.requests, person, interval - row.period().from)
+  }
+
+  if row.terms.authors.has(person) { row.terms.spread.calls_at(interval) } else { 0 }
 }
 
 pub spec fn asked_in(rows: Rows, ids: [Text], person: Text, interval: Int, depth: Int) -> Int {
@@ -49,7 +62,7 @@ spec fn asked_by_id(rows: Rows, id: Text, person: Text, interval: Int, depth: In
   decreases (max(depth, 0), 0)
 
   if depth > 0 and rows.get(id) is some(row) {
-    asked(rows, row.terms, person, interval, depth - 1)
+    asked(rows, row, person, interval, depth - 1)
   } else {
     0
   }
@@ -114,31 +127,30 @@ pub proof fn parts_agree(before: Rows, after: Rows, person: Text, interval: Int)
     adds(row.value, :part(person, after), interval)
       == adds(row.value, :part(person, before), interval)
   } by {
-    requests_agree(before, after, row.value.terms, person, interval, max_merge_depth)
+    requests_agree(before, after, row.value, person, interval, max_merge_depth)
   }
 }
 
 proof fn requests_agree(
   before: Rows,
   after: Rows,
-  terms: Terms,
+  row: Adjustment,
   person: Text,
   interval: Int,
   depth: Int,
 ) {
   require has_every_source(before), keeps_terms(before, after)
-  require every id in terms.replaces { before.has(id) }
-  claim asked(after, terms, person, interval, depth)
-    == asked(before, terms, person, interval, depth)
+  require every id in row.terms.replaces { before.has(id) }
+  claim asked(after, row, person, interval, depth) == asked(before, row, person, interval, depth)
   decreases depth
 
   if depth <= 0 { return }
-  prove every id in terms.replaces {
+  prove every id in row.terms.replaces {
     asked_by_id(after, id, person, interval, depth)
       == asked_by_id(before, id, person, interval, depth)
   } by {
     if before.get(id) is some(source) {
-      requests_agree(before, after, source.terms, person, interval, depth - 1)
+      requests_agree(before, after, source, person, interval, depth - 1)
     }
   }
 }

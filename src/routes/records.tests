@@ -2,26 +2,10 @@ import server/scenarios { Reply, TestClient, day, move_clock, power_loss, start,
 import /src/main
 import /src/scene {
   Center, counts, decide, hire, last_half_hour, logged_in, merging, month_ends, outcome, propose,
-  propose_month, rule_on, with_center,
+  propose_month, record, revising, rule_on, totals, with_center,
 }
 
 with scenarios
-
-fn record(center: Center, name: Str) -> Reply {
-  people = center.meg.get("/people")
-  for index in 0..people.int_at("items.size") {
-    if people.text_at("items.{index}.name") != name { continue }
-    return center.meg.get("/people/{people.text_at("items.{index}.id")}/record")
-  }
-
-  panic("nobody has that name")
-}
-
-// Their `intervals`, `error_with`, `error_without`, `gain` and `limit`.
-fn totals(center: Center, name: Str) -> List<Int> {
-  shown = record(center, name)
-  ["intervals", "error_with", "error_without", "gain", "limit"].map(field => shown.int_at(field))
-}
 
 fn apply(center: Center, id: Str) {
   if decide(center.pat, "approve", id) != "applied" {
@@ -249,5 +233,16 @@ test "an assessment that was saved then undoes no signature, and a signature fro
     expect signed.json_at("items.0.assessment.undoes_signature") == "false"
     review = center.pat.get("/adjustments/{signed.text_at("items.0.id")}/review")
     expect review.json_at("assessment.undoes_signature") == "true"
+  })
+}
+
+test "an adjustment that was saved before there were revisions can be revised" {
+  with_old_data(center => {
+    signed = center.pat.get("/adjustments?limit=1")
+    expect not signed.contains("changes_from") and not signed.contains("revised_into")
+    revision = revising(center.ann, signed.text_at("items.0.id"), "06-01T09:00", 5).text_at("id")
+    expect decide(center.pat, "approve", revision) == "awaiting_manager"
+    expect decide(center.meg, "sign", revision) == "applied"
+    expect outcome(center.pat.get("/adjustments/{signed.text_at("items.0.id")}")) == "revised"
   })
 }

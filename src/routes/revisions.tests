@@ -1,8 +1,8 @@
 import tasks
-import server/scenarios { Reply, day, wait }
+import server/scenarios { Reply, day, power_loss, start, wait }
 import /src/scene {
   Center, at, column, counts, decide, last_half_hour, logged_in, merging, outcome, propose,
-  propose_month, revising, with_center,
+  propose_month, revising, totals, with_center,
 }
 
 with scenarios
@@ -35,6 +35,12 @@ fn Center.show(self, id: Str) -> Reply { @ann.get("/adjustments/{id}") }
 fn Center.approve_and_sign(self, id: Str) {
   expect decide(@pat, "approve", id) == "awaiting_manager"
   expect decide(@meg, "sign", id) == "applied"
+}
+
+// Waits for the morning to end, and reports its counts from 09:00 on.
+fn Center.report(self, calls: List<Int>) {
+  wait(9 * day)
+  expect @pat.put("/actuals", counts("09T09:00", calls)).status() == 204
 }
 
 test "a revision is pending, with the old start, authors and causes" {
@@ -138,6 +144,9 @@ test "an adjustment that's under way is ended early" {
     expect center.ann.get("/adjustments?status=revised").text_at("items.0.id") == id
     expect center.morning() == "110 110 100 100 100 100"
     expect decide(center.meg, "cancel", revision) == "frozen"
+
+    center.report([110, 110, 100, 100])
+    expect totals(center, "ann") == [2, 0, 20, 20, 3]
   })
 }
 
@@ -303,5 +312,50 @@ test "a review finds a revision whose changes begin a month later, until they do
     wait(30m)
     expect pat.get("/adjustments/{id}/review").json_at("overlaps") == "[]"
     expect outcome(pat.get("/adjustments/{revision}/review")) == "frozen"
+  })
+}
+
+test "in a planner's cut of a merge, each author has asked for no more than before" {
+  with_morning(center => {
+    ids = [propose(center.ann, "sale", 400), propose(center.bo, "sale", 20, from: "09T10:30")]
+    merged = merging(center.pat, copy ids, 420).text_at("id")
+    center.approve_and_sign(merged)
+    wait_until_ten_past_nine()
+    expect outcome(revising(center.ann, merged, "09T10:00", 110)) == "not_yours"
+    expect outcome(revising(center.pat, merged, "09T10:00", 220)) == "bad_revision"
+    cut = revising(center.pat, merged, "09T10:00", 110)
+    expect cut.int_at("calls") == 310
+    center.approve_and_sign(cut.text_at("id"))
+    expect center.morning() == "200 200 150 160 100 100"
+
+    center.report([200, 200, 150, 160, 100, 100])
+    expect totals(center, "ann") == [4, 0, 310, 310, 6]
+    expect totals(center, "bo") == [1, 0, 20, 20, 3]
+  })
+}
+
+test "a later merge goes by what was asked for in a revision" {
+  with_campaign((center, id) => {
+    (person, calls) = if each(true, false) { (center.ann, 30) } else { (center.pat, 4) }
+    revision = revising(person, id, "09T10:00", calls).text_at("id")
+    expect decide(center.pat, "approve", revision) == "applied"
+    merged = merging(center.pat, [revision, propose(center.bo, "sale", 80)], 100 + calls)
+    center.approve_and_sign(merged.text_at("id"))
+    center.report([200, 200, 200, 200])
+    expect totals(center, "ann")[3] == 20 + calls and totals(center, "bo")[3] == 80
+  })
+}
+
+test "a revision leaves a counted half hour's score alone, and it can still be corrected" {
+  with_campaign((center, id) => {
+    wait(8 * day + 40m)
+    expect center.pat.put("/actuals", counts("09T09:00", [108])).status() == 204
+    center.approve_and_sign(revising(center.ann, id, "09T10:00", 200).text_at("id"))
+    expect totals(center, "ann") == [1, 2, 8, 6, 3]
+
+    power_loss()
+    start([])
+    center.report([110, 110, 200])
+    expect totals(center, "ann") == [3, 0, 120, 120, 4]
   })
 }
