@@ -19,7 +19,7 @@ pub fn rule_distinct(edit state: State, tx: Tx, id: Str, other_id: Str, reason: 
     fail error.conflict("it takes two with the same cause and period", code: "not_duplicates")
   }
 
-  if state.ruling_on(id, other_id) is not none {
+  if state.ruling_among(state.rulings_for(id), other_id) is not none {
     fail error.conflict("there's already a ruling on those two", code: "already_ruled")
   }
 

@@ -6,6 +6,7 @@ import server/store
 import ./access { Role, acts_as }
 import ./adjustment { Act, Adjustment, Note, Status, Terms }
 import ./erlang { Calls }
+import ./descent { descends }
 import ./period { Interval, Period, current_interval, max_intervals }
 import ./policy { Policy, first_policy }
 import ./review { Step, assess }
@@ -49,6 +50,15 @@ pub AdjustmentIndexes is store.Indexes<Text, Adjustment> {
   }
 }
 
+pub data RulingIndexes { adjustment: store.Index<Text> }
+
+pub RulingIndexes is store.Indexes<(Text, Text), Act> {
+  fn add_keys(edit self, pair: (Text, Text), _ruling: Act) {
+    @adjustment.add(pair.0)
+    @adjustment.add(pair.1)
+  }
+}
+
 pub type State {
   pub policy: Policy = first_policy,
   pub causes: store.Table<Text, Note> = store.Table(),  // descriptions, by name
@@ -56,7 +66,7 @@ pub type State {
   pub adjustments: store.Table<Text, Adjustment, store.InMemory, AdjustmentIndexes> = store.Table(),
 
   // Pairs of adjustments that a planner has ruled to be about different calls, in either order.
-  pub rulings: store.Table<(Text, Text), Act> = store.Table(),
+  pub rulings: store.Table<(Text, Text), Act, store.InMemory, RulingIndexes> = store.Table(),
   pub actuals: store.Table<Interval, Count> = store.Table(),
   pub records: store.Table<Text, Record> = store.Table(),  // by author
 
@@ -253,11 +263,45 @@ pub fn State.submissions_in_a_day(self, person: Str, now: Moment) -> Int {
 
 pub fn State.record_of(self, author: Str) -> Record { @records.get(author) else Record {} }
 
-pub fn State.ruling_on(self, id: Str, other_id: Str) -> Act? {
-  @rulings.get((id, other_id)) else @rulings.get((other_id, id))
+// This id, and then those that it's descended from by revision. A merge has no ancestors.
+fn State.ancestry(self, id: Str) -> List<Text> {
+  var ids = List<Text>(), next: Text? = id
+  while next is some(ancestor) {
+    ids.push(ancestor)
+    next = @adjustments.read(ancestor, row => row.terms.original_id()) else none
+  }
+
+  ids
 }
 
+// The rulings on this adjustment and its ancestors, by the other id that each names.
+pub fn State.rulings_for(self, id: Str) -> Map<Text, Act> {
+  var found = Map<Text, Act>()
+  for ancestor in reverse @ancestry(id) {
+    for (one, other), ruling in @rulings.all_with_key(it => it.adjustment, ancestor).to_map() {
+      found[if one == ancestor { other } else { one }] = ruling
+    }
+  }
+
+  found
+}
+
+// Of the rulings for one adjustment, returns the one that covers this other.
+pub fn State.ruling_among(self, rulings: Map<Text, Act>, other_id: Str) -> Act? {
+  if rulings.is_empty() { return none }
+  rulings.get(try @ancestry(other_id).first_where(ancestor => rulings.has(ancestor)))
+}
+
+// A ruling on two adjustments also covers every revision descended from either.
 pub spec fn State.is_ruled(self, id: Text, other_id: Text) -> Bool {
+  any one: Text, other: Text {
+    descends(@adjustments.contents(), id, one)
+      and descends(@adjustments.contents(), other_id, other)
+      and @has_ruling(one, other)
+  }
+}
+
+spec fn State.has_ruling(self, id: Text, other_id: Text) -> Bool {
   @rulings.row((id, other_id)) is not none or @rulings.row((other_id, id)) is not none
 }
 
@@ -277,12 +321,11 @@ pub spec fn State.has_room_for(self, id: Text, adjustment: Adjustment) -> Bool {
 pub fn State.unruled_duplicates(self, id: Str, adjustment: Adjustment) -> List<Text> {
   claim if result.is_empty() { @has_room_for(id, adjustment) }
 
-  @applied_during(adjustment.period()).filter_map((other_id, other) => {
+  duplicates: List<Text> = @applied_during(adjustment.period()).filter_map((other_id, other) => {
     stays = other_id != id and not adjustment.terms.replaces.has(other_id)
-    if stays and adjustment.duplicates(other) and @ruling_on(id, other_id) is none {
-      other_id
-    } else {
-      none
-    }
+    if stays and adjustment.duplicates(other) { other_id } else { none }
   })
+
+  rulings = @rulings_for(id)
+  duplicates.filter(other_id => @ruling_among(rulings, other_id) is none)
 }

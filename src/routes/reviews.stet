@@ -5,7 +5,7 @@ import time { Timestamp }
 import server/http { Request }
 import server/verbs { Verbs }
 import /src/access { Author }
-import /src/adjustment { Adjustment, Status }
+import /src/adjustment { Act, Adjustment, Status }
 import /src/erlang { Calls, Service, agents_needed }
 import /src/forecast { refuse_if_begun }
 import /src/period { timestamp_of }
@@ -82,9 +82,15 @@ fn review_of(state: State, id: Str, now: Moment) -> Review {
 fn overlaps(state: State, id: Str, adjustment: Adjustment, now: Moment) -> List<Overlap> {
   period = adjustment.period()
   live = state.applied_during(period).entry_list() + state.waiting_during(period, now).entry_list()
+  rulings = state.rulings_for(id)
+
+  // Many revisions of one adjustment may be waiting, so its ancestry is searched just once.
+  var inherited = Map<Text, Act?>()
   live.filter_map((MapEntry { key: other_id, value: other }) => {
     if other_id == id { return none }
-    ruling = state.ruling_on(id, other_id)
+    ancestor = other.terms.original_id() else other_id
+    ruling = rulings.get(other_id)
+      else inherited.get_or_insert_by(ancestor, () => state.ruling_among(rulings, ancestor))
 
     // Nothing is in the forecast beside what it replaces, or beside another replacement of that.
     are_alternatives = other.terms.replaces.has(id) or adjustment.terms.replaces.any(source_id => {

@@ -128,18 +128,30 @@ fn put_in_forecast(edit state: State, id: Str, now: Moment) {
 
 fn is_applied(state: State, id: Str) -> Bool { state.adjustments.get(id)?.status == :applied }
 
-// Whether the two can be in the forecast together, given a ruling on every other pair.
+fn covers(state: State, named: Str, id: Str) -> Bool {
+  row = state.source_of_merge(id)
+  named == id or (row.is_revision() and covers(state, named, row.terms.replaces[0]))
+}
+
+// Whether the two can be in the forecast together, given every ruling that doesn't cover them.
 fn can_both_apply(state: State, id: Str, other_id: Str, now: Moment, is_ruled: Bool) -> Bool {
   var tried = copy state
   ids = state.adjustments.all().keys()
   for one in ids {
     for other in ids {
-      is_this_pair = (one == id and other == other_id) or (one == other_id and other == id)
+      is_this_pair = (covers(state, one, id) and covers(state, other, other_id))
+        or (covers(state, one, other_id) and covers(state, other, id))
       if is_this_pair and not is_ruled { continue }
       tried.rulings.put((one, other), proposals.act(as_manager(now), ""))
     }
   }
 
+  // A revision may have to go first, if its original has no ruling.
+  can_apply_in_order(tried, id, other_id, now) or can_apply_in_order(tried, other_id, id, now)
+}
+
+fn can_apply_in_order(state: State, id: Str, other_id: Str, now: Moment) -> Bool {
+  var tried = copy state
   for each_id in [id, other_id] {
     put_in_forecast(edit tried, each_id, now) catch _ { return false }
   }

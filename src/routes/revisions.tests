@@ -2,7 +2,7 @@ import tasks
 import server/scenarios { Reply, day, power_loss, start, wait }
 import /src/scene {
   Center, at, column, counts, decide, last_half_hour, logged_in, merging, outcome, propose,
-  propose_month, revising, totals, with_center,
+  propose_month, revising, rule_on, totals, with_center,
 }
 
 with scenarios
@@ -357,5 +357,58 @@ test "a revision leaves a counted half hour's score alone, and it can still be c
     start([])
     center.report([110, 110, 200])
     expect totals(center, "ann") == [3, 0, 120, 120, 4]
+  })
+}
+
+test "a ruling covers the revisions of both, and a new duplicate needs its own" {
+  with_campaign((center, id) => {
+    first = propose(center.bo, "sale", 8)
+    second = propose(center.bo, "sale", 8, "09T11:00", "09T12:00")
+    expect rule_on(center.pat, first, id).status() == 201
+    for by_bo in [first, second] { expect decide(center.pat, "approve", by_bo) == "applied" }
+
+    anns = revising(center.ann, id, "09T10:00", 10).text_at("id")
+    expect decide(center.pat, "approve", anns) == "applied"
+    bos = revising(center.bo, first, "09T10:00", 2).text_at("id")
+    expect decide(center.pat, "approve", bos) == "applied"
+    expect center.morning() == "112 112 106 106 104 104"
+    expect outcome(rule_on(center.pat, anns, bos)) == "already_ruled"
+
+    longer = revising(center.ann, anns, "09T11:00", 10, "09T12:00").text_at("id")
+    review = center.pat.get("/adjustments/{longer}/review")
+    expect [0, 1, 2].map(index => review.json_at("overlaps.{index}.needs_ruling"))
+      == ["false", "false", "true"]
+    expect review.text_at("overlaps.1.ruling.note") == "two mailings"
+    expect decide(center.pat, "approve", longer) == "duplicate"
+    expect rule_on(center.pat, longer, second).status() == 201
+    expect decide(center.pat, "approve", longer) == "applied"
+    expect center.show(longer).int_at("calls") == 40
+    expect center.morning() == "112 112 106 106 109 109"
+  })
+}
+
+test "a ruling passes from an original to its waiting revisions, and not the other way" {
+  with_campaign((center, id) => {
+    twin = propose(center.bo, "sale", 8)
+    ids = [4, 6].map(calls => revising(center.ann, id, "09T10:00", calls).text_at("id"))
+    expect rule_on(center.pat, ids[0], twin).status() == 201
+    expect decide(center.pat, "approve", twin) == "duplicate"
+    review = center.pat.get("/adjustments/{twin}/review")
+    expect [0, 1, 2].map(index => review.json_at("overlaps.{index}.needs_ruling"))
+      == ["true", "false", "true"]
+
+    expect rule_on(center.pat, id, twin).status() == 201
+    for next in [twin, ids[1]] { expect decide(center.pat, "approve", next) == "applied" }
+  })
+}
+
+test "a merge of a revision inherits no ruling" {
+  with_campaign((center, id) => {
+    twin = propose(center.bo, "sale", 8)
+    expect rule_on(center.pat, id, twin).status() == 201
+    revision = revising(center.ann, id, "09T10:00", 4).text_at("id")
+    for next in [twin, revision] { expect decide(center.pat, "approve", next) == "applied" }
+    merged = merging(center.pat, [revision, propose(center.bo, "bills", 4)], 24).text_at("id")
+    expect decide(center.pat, "approve", merged) == "duplicate"
   })
 }
