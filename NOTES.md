@@ -5,6 +5,9 @@ Each of these is answered as it says here until the owner says otherwise.
 
 - **Does a waiting revision overlap what's only in the half hours that it drops?** No. A review's
   `overlaps` go by each adjustment's own period, though its `intervals` cover the old one too.
+- **What's an author's part in a share that goes against what they asked for?** It's 0, and not the
+  smaller in size, which would break rules 6 and 13. That only arises after a revision whose total is 0
+  has been revised the other way, and then merged.
 
 ## Rules that must always hold
 1. The same rush is never counted twice: two adjustments for the same cause and period are never

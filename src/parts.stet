@@ -91,6 +91,7 @@ fn add_smaller(edit part: List<Int>, spread: Spread, requested: [Int], period: P
 }
 
 fn part_of(share: Int, requested: Int) -> Int {
+  if requested.sign() != share.sign() { return 0 }
   if requested.abs() < share.abs() { requested } else { share }
 }
 

@@ -20,7 +20,9 @@ pub spec fn adds(row: Adjustment?, whose: Whose, interval: Int) -> Int {
   }
 }
 
+// It's 0 if they go opposite ways.
 pub spec fn smaller_in_size(one: Int, other: Int) -> Int {
+  if one < 0 < other or other < 0 < one { return 0 }
   if other.abs() < one.abs() { other } else { one }
 }
 

@@ -412,3 +412,22 @@ test "a merge of a revision inherits no ruling" {
     expect decide(center.pat, "approve", merged) == "duplicate"
   })
 }
+
+test "nobody has a part in a share that goes against what they asked for" {
+  with_campaign((center, id) => {
+    // Ann has asked for 11 calls at 09:00, and is left with none, so she may then go either way.
+    merged = merging(center.pat, [id, propose(center.ann, "sale", 4)], 1).text_at("id")
+    expect decide(center.pat, "approve", merged) == "applied"
+    ended = revising(center.ann, merged, "09T10:00", 0)
+    expect ended.int_at("calls") == 0
+    expect decide(center.pat, "approve", ended.text_at("id")) == "applied"
+    turned = revising(center.ann, ended.text_at("id"), "09T09:30", -1).text_at("id")
+    expect decide(center.pat, "approve", turned) == "applied"
+
+    with_bos = merging(center.pat, [turned, propose(center.bo, "sale", -32)], -33).text_at("id")
+    expect decide(center.pat, "approve", with_bos) == "applied"
+    expect center.morning() == "92 91 92 92 100 100"
+    center.report([92, 91])
+    expect totals(center, "ann") == [1, 0, 1, 1, 3]
+  })
+}
