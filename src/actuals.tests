@@ -6,7 +6,7 @@ import ./overlaps { Merge }
 import ./period { max_intervals, start_of }
 import ./proposals { Proposal }
 import ./rescoring { rescore_all }
-import ./spread { Spread }
+import ./revisions { Revision, revise }
 
 test "a half hour that has been counted stays frozen if the clock is set back" {
   var state = State {}
@@ -20,7 +20,8 @@ test "a half hour that has been counted stays frozen if the clock is set back" {
   set_baseline(edit state, earlier, Period { from: 11, to: 12 }, [70])
 }
 
-// The rest crowds a few half hours with changes that undo, repeat and merge with each other.
+// The rest crowds a few half hours with changes that undo, repeat, revise and merge with each
+// other.
 
 const authors: List<Text> = ["ann", "bo", "cy"]
 
@@ -33,7 +34,7 @@ fn random_change(edit state: State, edit rng: Rng) {
   (size, tx) = (state.adjustments.size(), as_manager(start_of(rush.from - 1)))
   (id, other_id) = ("{size - 1 - rng.below(4)}", "{size - 1 - rng.below(4)}")
   from = rush.from + rng.below(2)
-  match rng.below(10) {
+  match rng.below(14) {
     0..=2 => {
       state.causes.put("cause-{size}", "")
       proposal = Proposal {
@@ -52,7 +53,19 @@ fn random_change(edit state: State, edit rng: Rng) {
       apply(edit state, tx, "{size}")
     }
     7..=8 => apply(edit state, tx, id)
-    else => decisions.cancel(edit state, tx, id, "")
+    9 => decisions.cancel(edit state, tx, id, "")
+    else => {
+      original = error.found(state.adjustments.get(id))
+      revision = Revision {
+        from: from + rng.below(3),
+        calls: original.terms.spread.total * rng.below(4) / 5,
+        to: if rng.below(4) == 0 { rush.to } else { none },
+      }
+
+      by = if rng.below(2) == 0 { "meg" } else { original.terms.authors[0][..] }
+      revise(edit state, saved_state.fake_tx(by, tx.now, Role.planner.rank), "{size}", id, revision)
+      apply(edit state, tx, "{size}")
+    }
   }
 }
 
@@ -65,7 +78,7 @@ fn apply(edit state: State, tx: Tx, id: Str) {
 fn random_rush(seed: u32) -> State {
   var state = State {}, rng = random.new(seed)
   for interval in rush.from..rush.to { state.baselines.put(interval, 20 + rng.below(150)) }
-  for _ in 0..rng.below(60) {
+  for _ in 0..rng.below(84) {
     var after = copy state
     random_change(edit after, edit rng) catch _ { continue }  // A refusal saves nothing.
     state = after
@@ -84,26 +97,27 @@ fn count_at(state: State, interval: Int) -> Int {
   state.actuals.get(interval)?.calls else panic("the whole rush is counted")
 }
 
-// Their own submissions, by the id of the applied adjustment that each is, or ended up in.
-fn standing_requests(state: State, author: Str) -> Map<Text, List<Spread>> {
-  var requests = Map<Text, List<Spread>>()
-  for id, request in state.adjustments.all().to_map() {
-    if request.is_replacement() or request.terms.submission.by != author { continue }
-    var last = copy id
-    while state.source_of_merge(last).merged_into is some(merge_id) { last = merge_id }
-    if state.source_of_merge(last).status is :applied {
-      requests.get_or_insert(last, []).push(request.terms.spread)
+// What they've asked for in each applied adjustment, found by replaying every submission in order.
+fn standing_requests(state: State, author: Str, interval: Int) -> Map<Text, Int> {
+  var requests = Map<Text, Int>()
+  for index in 0..state.adjustments.size() {
+    terms = state.source_of_merge("{index}").terms
+    (share, earlier) = (terms.spread.share_at(interval), terms.replaces.sum(id => requests[id]))
+    requests["{index}"] = match terms.changes_from {
+      some(from) if interval < from => earlier
+      _ if terms.submission.by == author => share
+      some(_) => earlier.clamp(-share.abs(), share.abs())
+      none => earlier
     }
   }
 
-  requests
+  requests.filter((id, _) => state.source_of_merge(id).status is :applied)
 }
 
 fn plain_part(state: State, author: Str, interval: Int) -> Int {
   var part = 0
-  for id, requests in standing_requests(state, author) {
+  for id, asked in standing_requests(state, author, interval) {
     share = state.source_of_merge(id).terms.spread.share_at(interval)
-    asked = requests.sum(request => request.share_at(interval))
     part += asked.clamp(-share.abs(), share.abs())
   }
 
@@ -129,9 +143,8 @@ test "nobody gains or loses more calls than they asked for, or is scored where t
 ) {
   state = random_rush(seed)
   for author in authors {
-    requests = standing_requests(state, author).values().flat_map(them => them)
     asked = List.filled_by(rush.size(), offset => {
-      requests.sum(request => request.share_at(rush.from + offset).abs())
+      standing_requests(state, author, rush.from + offset).values().sum(calls => calls.abs())
     })
 
     record = state.record_of(author)

@@ -10,6 +10,7 @@ import ./overlaps { Merge }
 import ./period { Period }
 import ./policy { Policy }
 import ./proposals { Proposal }
+import ./revisions { Revision, revise }
 import ./scoring { Record }
 
 const people: List<Text> = ["ann", "bo", "pat", "meg"]
@@ -23,8 +24,17 @@ fn submitted(state: State, adjustment: Adjustment, person: Str, interval: Int) -
     return adjustment.terms.spread.share_at(interval)
   }
 
-  adjustment.terms.replaces.sum(id => submitted(state, state.source_of_merge(id), person, interval))
+  earlier = adjustment.terms.replaces.sum(id => {
+    submitted(state, state.source_of_merge(id), person, interval)
+  })
+
+  if interval < (adjustment.terms.changes_from else return earlier) { return earlier }
+  share = adjustment.terms.spread.share_at(interval)
+  if adjustment.terms.submission.by == person and adjustment.is_by(person) { return share }
+  up_to(share, earlier)
 }
+
+fn up_to(share: Int, asked: Int) -> Int { asked.clamp(min(share, 0), max(share, 0)) }
 
 fn snapshot(state: State, interval: Int) -> Snapshot {
   var calls = Int(state.baselines.get(interval) else 0), by_person = List.filled(people.size, 0)
@@ -35,8 +45,7 @@ fn snapshot(state: State, interval: Int) -> Snapshot {
     calls += share
     for index, person in people {
       if adjustment.terms.authors.has(person) { by_person[index] += share }
-      parts[index] += share.sign()
-        * min(share.abs(), submitted(state, adjustment, person, interval).abs())
+      parts[index] += up_to(share, submitted(state, adjustment, person, interval))
     }
   }
 
@@ -76,7 +85,7 @@ fn random_step(edit state: State, tx: Tx, edit rng: Rng, now: Int) {
   past = rng.below(now + 1)
   cause = if rng.below(3) == 0 { "bills" } else { "sale" }
   asked = state.adjustments.get(id)?.terms.spread.total else calls
-  match rng.below(16) {
+  match rng.below(20) {
     0..=2 => if tx.user_id is "ann" | "bo" {
       proposals.submit(edit state, tx, new_id, Proposal { cause, period, calls })
     }
@@ -87,7 +96,17 @@ fn random_step(edit state: State, tx: Tx, edit rng: Rng, now: Int) {
       overlaps.merge(edit state, tx, new_id, Merge { sources: [id, other_id], calls: asked })
     13 => cancel(edit state, tx, id, "")
     14 => forecast.set_baseline(edit state, tx, Period { from, to: from + 1 }, [count])
-    else => actuals.report(edit state, tx, Period { from: past, to: past + 1 }, [count])
+    15 => actuals.report(edit state, tx, Period { from: past, to: past + 1 }, [count])
+    else => {
+      applied = state.adjustments.all_with_key(it => it.status, "applied").keys()
+      revision = match rng.below(3) {
+        0 => Revision { from, calls: 0 }
+        1 => Revision { from, calls }
+        else => Revision { from, calls, to: period.to }
+      }
+
+      revise(edit state, tx, new_id, rng.choice(applied) else id, revision)
+    }
   }
 }
 

@@ -59,6 +59,11 @@ fn proposal(cause: Str, from: Moment, to: Moment) -> Text {
     .finish()
 }
 
+fn revise(api: web.Client, id: Str, from: Moment, calls: Int) -> Text {
+  revision = json.object().put("from", from).put("calls", calls).finish()
+  text_in(send(api, "POST", "/adjustments/{id}/revisions", revision), "id")
+}
+
 fn approve_and_sign(admin: web.Client, id: Str) {
   _ = send(admin, "POST", "/adjustments/{id}/approve", `{}`)
   signed = send(admin, "POST", "/adjustments/{id}/sign", `{}`)
@@ -97,8 +102,17 @@ fn main() {
   }
 
   for id in ids[..5] { approve_and_sign(admin, id) }
-  merge = json.object().put("adjustments", copy ids[..20]).put("calls", 7 * month).finish()
-  approve_and_sign(admin, text_in(send(admin, "POST", "/merges", merge), "id"))
+  merge = json.object().put("adjustments", copy ids[..20]).put("calls", 9 * month).finish()
+  var latest = text_in(send(admin, "POST", "/merges", merge), "id")
+  approve_and_sign(admin, latest)
+
+  // A planner cuts the whole month of it, twice.
+  for calls_each in [8, 7] {
+    latest = revise(admin, latest, from, calls_each * month)
+    _ = ann.get("/adjustments/{latest}/review")
+    approve_and_sign(admin, latest)
+  }
+
   _ = ann.get("/adjustments?limit=200")
 
   // A new baseline is checked against every adjustment that's applied.
