@@ -66,12 +66,11 @@ pub fn Adjustment.period(self) -> Period { @terms.spread.period }
 
 pub fn Adjustment.is_by(self, person: Str) -> Bool { @terms.authors.has(person) }
 
-// Whether it's a merge or a revision.
-pub fn Adjustment.is_replacement(self) -> Bool { not @terms.replaces.is_empty() }
-
 pub fn Adjustment.is_revision(self) -> Bool { @terms.changes_from is not none }
 
-pub fn Adjustment.is_merge(self) -> Bool { @is_replacement() and not @is_revision() }
+pub fn Adjustment.is_merge(self) -> Bool { not @terms.replaces.is_empty() and not @is_revision() }
+
+pub fn Adjustment.is_replacement(self) -> Bool { @is_merge() or @is_revision() }
 
 // It can be applied until this interval begins.
 pub fn Adjustment.first_change(self) -> Interval { @terms.changes_from else @period().from }

@@ -8,8 +8,10 @@ import ./parts { revised_requests }
 import ./proposals { act, applied_adjustment, open_adjustment }
 import ./review { assess }
 import ./staffing { Assessment }
-import ./state { State, has_frozen_rows }
-import ./totals { has_same_terms }
+import ./state {
+  State, a_revision_keeps_the_past, has_frozen_rows, keeps_the_past, rulings_keep_their_cover,
+}
+import ./totals { has_same_terms, keeps_requests }
 
 fn refuse_if_own(adjustment: Adjustment, tx: Tx) {
   if adjustment.is_by(tx.user_id) {
@@ -80,17 +82,41 @@ fn apply(edit state: State, tx: Tx, id: Str, adjustment: Adjustment) {
 
 // The original may be under way, so this checks again that the revision keeps its past.
 fn apply_revision(edit state: State, id: Str, revision: Adjustment) {
+  claim if succeeds
+      and (old state).adjustments.row(id)?.terms == revision.terms
+      and (old state).counts_nothing_twice()
+      and (old state).has_room_for(id, revision) {
+    state.counts_nothing_twice()
+  }
+
+  // It changes nothing before its `changes_from`, whether or not that has begun.
+  claim if succeeds and (old state).adjustments.row(id)?.status != :applied {
+    every now: Moment {
+      (old state).has_begun(revision.first_change(), now) or keeps_the_past(old state, state, now)
+    }
+  }
+
   [original_id] = revision.terms.replaces else panic("a revision replaces one adjustment")
   original = applied_adjustment(state, original_id)
   if not revision.terms.continues(original.terms) { panic("a revision keeps its original's past") }
   requests = revised_requests(state, original, revision)
   state.adjustments.put(original_id, Adjustment { ..original, status: :revised, revised_into: id })
   state.adjustments.put(id, Adjustment { ..revision, status: :applied, requests })
+  proof rulings_keep_their_cover(old state, state)
+  prove every now: Moment {
+    if (old state).adjustments.row(id)?.status != :applied
+        and not (old state).has_begun(revision.first_change(), now) {
+      keeps_the_past(old state, state, now)
+    }
+  } by {
+    a_revision_keeps_the_past(old state, state, original_id, id, now)
+  }
 }
 
 // A merge goes in as its sources come out, so the forecast never has both or neither.
 fn apply_whole(edit state: State, tx: Tx, id: Str, adjustment: Adjustment) {
   claim if succeeds
+      and (old state).adjustments.row(id)?.terms == adjustment.terms
       and (old state).counts_nothing_twice()
       and (old state).has_room_for(id, adjustment) {
     state.counts_nothing_twice()
@@ -106,7 +132,14 @@ fn apply_whole(edit state: State, tx: Tx, id: Str, adjustment: Adjustment) {
     has_same_terms((old state).adjustments.contents(), state.adjustments.contents())
   }
 
+  claim if succeeds
+      and (old state).adjustments.row(id) is some(row)
+      and identical(row.requests, adjustment.requests) {
+    keeps_requests((old state).adjustments.contents(), state.adjustments.contents())
+  }
+
   for done, source_id in adjustment.terms.replaces {
+    invariant keeps_requests((old state).adjustments.contents(), state.adjustments.contents())
     invariant has_same_terms((old state).adjustments.contents(), state.adjustments.contents())
     invariant every other_id: Text {
       if state.adjustments.row(other_id) is some(other) and other.status is :applied {
@@ -121,6 +154,7 @@ fn apply_whole(edit state: State, tx: Tx, id: Str, adjustment: Adjustment) {
   }
 
   state.adjustments.put(id, Adjustment { ..adjustment, status: :applied })
+  proof rulings_keep_their_cover(old state, state)
 }
 
 // Taking an adjustment out changes the staffing too, so it's held to the same limits.

@@ -9,6 +9,7 @@ import ./period { period_from }
 import ./proposals { act, refuse_if_over_quota }
 import ./spread { Change, Spread }
 import ./state { State }
+import ./totals { is_settled }
 
 // Records that two adjustments with the same cause and period are about different calls, so that
 // both may be applied. Each still needs its approval.
@@ -39,7 +40,9 @@ pub fn merge(edit state: State, tx: Tx, id: Str, proposal: Merge) {
       and saved.terms.spread.total == proposal.calls
       and saved.terms.replaces == proposal.sources
       and every source_id in proposal.sources {
-        (old state).adjustments.row(source_id) is some(source) and covers(saved.terms, source.terms)
+        (old state).adjustments.row(source_id) is some(source)
+          and covers(saved.terms, source.terms)
+          and is_settled(source)
       }
   }
 
@@ -53,8 +56,8 @@ pub fn merge(edit state: State, tx: Tx, id: Str, proposal: Merge) {
   spread = merged_spread(sources.map(source => source.terms.spread), proposal.calls)
   refuse_if_begun(state, spread.period.from, tx.now)
   terms = Terms {
-    authors: Set.of(sources.flat_map(source => source.terms.authors)).keys(),
-    causes: Set.of(sources.flat_map(source => source.terms.causes)).keys(),
+    authors: all_authors(sources),
+    causes: all_causes(sources),
     spread,
     submission: act(tx, proposal.note),
     replaces: proposal.sources,
@@ -78,7 +81,24 @@ pub fn merge(edit state: State, tx: Tx, id: Str, proposal: Merge) {
   }
 
   prove every source in sources { covers(terms, source.terms) }
+  prove every source in sources { is_settled(source) }
   state.adjustments.insert(id, Adjustment { terms })
+}
+
+fn all_authors(sources: [Adjustment]) -> List<Text> {
+  claim every source in sources {
+    every author in source.terms.authors { result.has(author) }
+  }
+
+  Set.of(sources.flat_map(source => source.terms.authors)).keys()
+}
+
+fn all_causes(sources: [Adjustment]) -> List<Text> {
+  claim every source in sources {
+    every cause in source.terms.causes { result.has(cause) }
+  }
+
+  Set.of(sources.flat_map(source => source.terms.causes)).keys()
 }
 
 spec fn covers(merged: Terms, source: Terms) -> Bool {

@@ -3,7 +3,10 @@ import ./adjustment { Adjustment, ByAuthor, Terms }
 import ./period { Period }
 import ./spread { Spread }
 import ./state { State }
-import ./totals { added, asked, asked_in, calls_of, max_merge_depth, smaller_in_size }
+import ./totals {
+  added, asked, asked_after, asked_directly, asked_in, calls_of, has_true_requests, max_merge_depth,
+  smaller_in_size,
+}
 
 spec fn fits(calls: ByAuthor, period: Period) -> Bool {
   every _, theirs in calls { theirs.size == period.size() }
@@ -91,19 +94,41 @@ fn add_smaller(edit part: List<Int>, spread: Spread, requested: [Int], period: P
 }
 
 fn part_of(share: Int, requested: Int) -> Int {
+  claim result == smaller_in_size(share, requested)
+
   if requested.sign() != share.sign() { return 0 }
   if requested.abs() < share.abs() { requested } else { share }
 }
 
 // What each author will have asked for, once this revision has replaced the original.
 pub fn revised_requests(state: State, original: Adjustment, revision: Adjustment) -> ByAuthor {
+  claim has_true_requests(state.adjustments.contents(), original, revision.terms, result)
+
   (period, submitter) = (revision.period(), revision.terms.submission.by)
-  var requests = asked_by_author(state, original, period)
-  for author, edit theirs in requests {
-    for interval in revision.first_change()..period.to {
-      (offset, share) = (interval - period.from, revision.terms.spread.share_at(interval))
-      theirs[offset] = if author == submitter { share } else { part_of(share, theirs[offset]) }
+  var earlier = asked_by_author(state, original, period)
+  if revision.is_by(submitter) and not earlier.has(submitter) {
+    panic("each author has asked for something")
+  }
+
+  var requests = ByAuthor()
+  for author, theirs in earlier {
+    invariant every person: Text {
+      if earlier.has(person) and not _rest.has(person) {
+        every interval in period.from..period.to {
+          calls_of(requests, person, interval - period.from)
+            == asked_after(state.adjustments.contents(), original, revision.terms, person, interval)
+        }
+      } else {
+        not requests.has(person)
+      }
     }
+
+    is_theirs = author == submitter and revision.is_by(author)
+    requests[author] = List.filled_by(period.size(), offset => {
+      if period.from + offset < revision.first_change() { return theirs[offset] }
+      share = revision.terms.spread.shares[offset]
+      if is_theirs { share } else { part_of(share, theirs[offset]) }
+    })
   }
 
   requests
@@ -183,14 +208,46 @@ fn add_generation(
 
 fn add_direct(edit requests: ByAuthor, row: Adjustment, period: Period) {
   proved require fits(requests, period)
+  claim fits(requests, period)
+  claim every person: Text {
+    every offset in 0..period.size() {
+      calls_of(requests, person, offset)
+        == calls_of(old requests, person, offset)
+          + asked_directly(row, person, period.from + offset)
+    }
+  }
 
   if not row.is_revision() { return add_for_authors(edit requests, row.terms, period) }
   from = row.period().from
   for author, requested in row.requests {
-    edit theirs = requests.get_or_insert_by(author, () => List.filled(period.size(), 0))
-    for interval in max(period.from, from)..min(period.to, from + requested.size) {
-      theirs[interval - period.from] += requested[interval - from]
+    invariant fits(requests, period)
+    invariant every person: Text {
+      every offset in 0..period.size() {
+        calls_of(requests, person, offset)
+          == calls_of(old requests, person, offset)
+            + if _rest.has(person) {
+              0
+            } else {
+              calls_of(row.requests, person, period.from + offset - from)
+            }
+      }
     }
+
+    edit theirs = requests.get_or_insert_by(author, () => List.filled(period.size(), 0))
+    add_from(edit theirs, requested, from - period.from)
+  }
+}
+
+// Adds `calls` to the sums from index `start` on, leaving out any that fall outside them.
+fn add_from(edit sums: List<Int>, calls: [Int], start: Int) {
+  claim sums.size == (old sums).size
+  claim every index, sum in sums {
+    sum
+      == (old sums)[index] + if 0 <= index - start < calls.size { calls[index - start] } else { 0 }
+  }
+
+  for index in max(start, 0)..min(start + calls.size, sums.size) {
+    sums[index] += calls[index - start]
   }
 }
 

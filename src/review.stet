@@ -23,6 +23,11 @@ spec fn added_by_ids(state: State, ids: [Text], interval: Int) -> Int {
 
 // The intervals that a step may change. Applying a revision also changes those that it drops.
 pub fn period_of_step(state: State, adjustment: Adjustment, step: Step) -> Period {
+  claim result.from == adjustment.period().from and adjustment.period().to <= result.to
+  claim if step is :apply and adjustment.terms.original_id() is some(id) {
+    state.adjustments.row(id) is some(original) and original.period().to <= result.to
+  }
+
   period = adjustment.period()
   (:apply, some(original_id)) = (step, adjustment.terms.original_id()) else return period
   Period { ..period, to: max(period.to, state.source_of_merge(original_id).period().to) }
@@ -46,8 +51,15 @@ pub fn forecast_after(state: State, adjustment: Adjustment, step: Step) -> List<
   match step {
     :apply => {
       adjustment.terms.spread.add_to(edit calls, period)
-      for source_id in adjustment.terms.replaces {
+      for done, source_id in adjustment.terms.replaces {
         invariant calls.size == period.size()
+        invariant every offset, sum in calls {
+          interval = period.from + offset
+          sum
+            == state.calls_at(interval)
+              + adjustment.terms.spread.calls_at(interval)
+              - added_by_ids(state, adjustment.terms.replaces[..done], interval)
+        }
 
         source = state.source_of_merge(source_id)
         if source.status is :applied { source.terms.spread.add_to(edit calls, period, sign: -1) }

@@ -16,6 +16,25 @@ pub data Revision { from: Interval, calls: Change, to: Interval? = none, note: N
 // Proposes an adjustment in place of the original. It's approved like any other, and until then the
 // original stays as it is.
 pub fn revise(edit state: State, tx: Tx, id: Str, original_id: Str, revision: Revision) {
+  // It has exactly the calls kept, plus those that were asked for.
+  claim if succeeds {
+    (old state).adjustments.row(original_id) is some(original)
+      and state.adjustments.row(id) is some(saved)
+      and saved.terms.replaces == [original_id]
+      and saved.terms.changes_from == revision.from
+      and saved.terms.authors == original.terms.authors
+      and saved.terms.causes == original.terms.causes
+      and is_exact(saved.terms.spread, original.terms.spread, revision)
+  }
+
+  // Nobody but its sole author can add a call to any half hour.
+  claim if succeeds
+      and (old state).adjustments.row(original_id) is some(original)
+      and original.terms.authors != [tx.user_id] {
+    state.adjustments.row(id) is some(saved)
+      and is_within(saved.terms.spread, original.terms.spread)
+  }
+
   original = applied_adjustment(state, original_id)
   is_author = original.is_by(tx.user_id)
   may_revise = if is_author { original.terms.authors.size == 1 } else { acts_as(tx, :planner) }
@@ -39,7 +58,25 @@ pub fn revise(edit state: State, tx: Tx, id: Str, original_id: Str, revision: Re
   state.adjustments.insert(id, Adjustment { terms })
 }
 
+spec fn is_exact(revised: Spread, original: Spread, revision: Revision) -> Bool {
+  kept = revision.from - original.period.from
+  revised.period.from == original.period.from
+    and 0 <= kept <= min(original.shares.size, revised.shares.size)
+    and revised.shares[..kept] == original.shares[..kept]
+    and revised.total == original.shares[..kept].sum() + revision.calls
+}
+
+spec fn is_within(revised: Spread, original: Spread) -> Bool {
+  every interval: Interval {
+    revised.calls_at(interval).abs() <= original.calls_at(interval).abs()
+  }
+}
+
 fn revised_spread(state: State, original: Spread, revision: Revision, is_author: Bool) -> Spread {
+  claim if succeeds {
+    is_exact(result, original, revision) and (is_author or is_within(result, original))
+  }
+
   Revision { from, calls, to, .. } = revision
   Period { from: start, to: end } = original.period
   if not (start <= from <= end) { fail bad_revision("`from` is outside its period") }
@@ -57,6 +94,10 @@ fn revised_spread(state: State, original: Spread, revision: Revision, is_author:
 
 // The calls follow the old shares and not the baseline, so that no half hour gains any.
 fn cut_spread(original: Spread, revision: Revision) -> Spread {
+  claim if succeeds {
+    is_exact(result, original, revision) and is_within(result, original)
+  }
+
   Revision { from, calls, to, .. } = revision
   weights = original.shares[from - original.period.from..].map(share => Size(share.abs()))
   if to is not none or calls.abs() >= weights.sum() {

@@ -1,3 +1,4 @@
+import ./access { Role }
 import ./period { start_of }
 
 // Ann's applied adjustment has the id "0", and these shares from interval 0 on.
@@ -36,4 +37,23 @@ test "a revision is one of a person's 1,000 submissions in a day" {
   }
 
   expect ask_to_end(edit state, now: 0, from: 2) fails error.Error { code: "too_many", .. }
+}
+
+test "a planner's cut leaves each share between 0 and the old one" (
+  first: i16,
+  rest: List<u16>,
+  from: u8,
+  calls: i16,
+) {
+  shares = [Int(first)] + rest.map(size => Int(size) * if first < 0 { -1 } else { 1 })
+  var state = state_with(shares)
+  revision = Revision { from: from % shares.size, calls }
+  tx = saved_state.fake_tx("pat", Moment.epoch() - 1h, Role.planner.rank)
+  revise(edit state, tx, "1", "0", revision) catch error.Error { code: "bad_revision", .. } {
+    return
+  }
+
+  for interval, share in state.source_of_merge("1").terms.spread.shares {
+    expect min(shares[interval], 0) <= share <= max(shares[interval], 0)
+  }
 }

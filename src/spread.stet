@@ -22,6 +22,9 @@ pub Spread is store.Row
 pub fn Spread.new(period: Period, total: Change, weights: [Size]) -> Spread {
   require weights.size == period.size()
   claim result.period == period and result.total == total
+  claim if total.abs() < weights.sum() {
+    every index, share in result.shares { share.abs() <= weights[index] }
+  }
 
   shares = if weights.sum() > 0 {
     divide(total, weights)
@@ -35,6 +38,9 @@ pub fn Spread.new(period: Period, total: Change, weights: [Size]) -> Spread {
 // The same shares before `end`, and none from there on.
 pub fn Spread.until(self, end: Interval) -> Spread {
   require @period.from < end <= @period.to
+  claim every interval: Int {
+    result.calls_at(interval) == if interval < end { @calls_at(interval) } else { 0 }
+  }
 
   kept = @shares[..end - @period.from]
   Spread { period: Period { from: @period.from, to: end }, total: kept.sum(), shares: kept }
@@ -43,6 +49,10 @@ pub fn Spread.until(self, end: Interval) -> Spread {
 // The same shares until `rest` begins, and then just its own.
 pub fn Spread.followed_by(self, rest: Spread) -> Spread {
   require @period.from <= rest.period.from <= @period.to
+  claim every interval: Int {
+    result.calls_at(interval)
+      == if interval < rest.period.from { @calls_at(interval) } else { rest.calls_at(interval) }
+  }
 
   kept = @shares[..rest.period.from - @period.from]
   Spread {
@@ -63,6 +73,8 @@ pub fn Spread.share_at(self, interval: Interval) -> Change {
 }
 
 pub fn Spread.matches_before(self, other: Spread, end: Interval) -> Bool {
+  claim result == every interval in 0..end { @calls_at(interval) == other.calls_at(interval) }
+
   for interval in min(@period.from, other.period.from)..end {
     if @share_at(interval) != other.share_at(interval) { return false }
   }

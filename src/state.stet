@@ -6,12 +6,15 @@ import server/store
 import ./access { Role, acts_as }
 import ./adjustment { Act, Adjustment, Note, Status, Terms }
 import ./erlang { Calls }
-import ./descent { descends }
+import ./descent { ancestor_of, descends, descent_stays }
 import ./period { Interval, Period, current_interval, max_intervals }
 import ./policy { Policy, first_policy }
 import ./review { Step, assess }
 import ./scoring { Measure, Record, earning, scoring_version }
-import ./totals { Whose, added, adds, has_every_source, keeps_terms, parts_agree, totals_agree }
+import ./totals {
+  Whose, added, adds, adds_none_applied, has_every_source, has_true_requests, keeps_requests,
+  keeps_terms, parts_agree, totals_agree, two_rows_change,
+}
 
 // A cause has one spelling, so that two claims about it can't pass as different.
 pub type CauseName = Text
@@ -176,23 +179,90 @@ pub fn State.waiting_during(self, period: Period, now: Moment) -> Map<Text, Adju
     }
   }
 
-  // No quota limits those that have begun, so they aren't even read.
-  too_early = max(period.from - max_intervals, current_interval(now))
-  var nearby = @adjustments.all_by(it => it.open).after(too_early).before(period.to).to_map()
+  var found = @waiting_apart_from_revisions(period, now)
+  revisions = @waiting_revisions(period, now)
+  spec others = found
+  for revision_id, revision in revisions {
+    invariant every id: Text {
+      identical(
+        found.get(id),
+        if revisions.has(id) and not _rest.has(id) { revisions.get(id) } else { others.get(id) },
+      )
+    }
 
-  // A revision's changes may begin a whole period after it does.
-  revisions = @adjustments
-    .all_by(it => it.open_revisions)
-    .after(too_early)
-    .before(period.to + max_intervals)
+    found[revision_id] = revision
+  }
+
+  found
+}
+
+fn State.waiting_apart_from_revisions(self, period: Period, now: Moment) -> Map<Text, Adjustment> {
+  claim every id: Text {
+    if @adjustments.row(id) is some(row)
+        and not row.is_revision()
+        and @is_waiting(row, now)
+        and row.period().overlaps(period) {
+      identical(result.get(id), some(row))
+    } else {
+      result.get(id) is none
+    }
+  }
+
+  // No quota limits those that have begun, so they aren't even read.
+  nearby = @adjustments
+    .all_by(it => it.open)
+    .after(max(period.from - max_intervals, current_interval(now)))
+    .before(period.to)
     .to_map()
-  for id, revision in revisions { nearby[id] = revision }
   prove every id: Text {
     nearby.get(id) is none or identical(nearby.get(id), @adjustments.row(id))
   }
 
   prove every id: Text {
+    if nearby.get(id) is some(row) { not row.is_revision() }
+  }
+
+  prove every id: Text {
     if @adjustments.row(id) is some(row)
+        and not row.is_revision()
+        and @is_waiting(row, now)
+        and row.period().overlaps(period) {
+      nearby.has(id)
+    }
+  }
+
+  nearby.filter((_, row) => @is_waiting(row, now) and row.period().overlaps(period))
+}
+
+fn State.waiting_revisions(self, period: Period, now: Moment) -> Map<Text, Adjustment> {
+  claim every id: Text {
+    if @adjustments.row(id) is some(row)
+        and row.is_revision()
+        and @is_waiting(row, now)
+        and row.period().overlaps(period) {
+      identical(result.get(id), some(row))
+    } else {
+      result.get(id) is none
+    }
+  }
+
+  // A revision's changes may begin a whole period after it does.
+  nearby = @adjustments
+    .all_by(it => it.open_revisions)
+    .after(max(period.from - max_intervals, current_interval(now)))
+    .before(period.to + max_intervals)
+    .to_map()
+  prove every id: Text {
+    nearby.get(id) is none or identical(nearby.get(id), @adjustments.row(id))
+  }
+
+  prove every id: Text {
+    if nearby.get(id) is some(row) { row.is_revision() }
+  }
+
+  prove every id: Text {
+    if @adjustments.row(id) is some(row)
+        and row.is_revision()
         and @is_waiting(row, now)
         and row.period().overlaps(period) {
       nearby.has(id)
@@ -265,8 +335,13 @@ pub fn State.record_of(self, author: Str) -> Record { @records.get(author) else 
 
 // This id, and then those that it's descended from by revision. A merge has no ancestors.
 fn State.ancestry(self, id: Str) -> List<Text> {
+  claim every ancestor in result { descends(@adjustments.contents(), id, ancestor) }
+
   var ids = List<Text>(), next: Text? = id
   while next is some(ancestor) {
+    invariant next == ancestor_of(@adjustments.contents(), id, ids.size)
+    invariant every earlier in ids { descends(@adjustments.contents(), id, earlier) }
+
     ids.push(ancestor)
     next = @adjustments.read(ancestor, row => row.terms.original_id()) else none
   }
@@ -276,6 +351,8 @@ fn State.ancestry(self, id: Str) -> List<Text> {
 
 // The rulings on this adjustment and its ancestors, by the other id that each names.
 pub fn State.rulings_for(self, id: Str) -> Map<Text, Act> {
+  claim every other_id, _ in result { @inherits_ruling(id, other_id) }
+
   var found = Map<Text, Act>()
   for ancestor in reverse @ancestry(id) {
     for (one, other), ruling in @rulings.all_with_key(it => it.adjustment, ancestor).to_map() {
@@ -288,16 +365,25 @@ pub fn State.rulings_for(self, id: Str) -> Map<Text, Act> {
 
 // Of the rulings for one adjustment, returns the one that covers this other.
 pub fn State.ruling_among(self, rulings: Map<Text, Act>, other_id: Str) -> Act? {
+  claim result is none or any ancestor: Text {
+    rulings.has(ancestor) and descends(@adjustments.contents(), other_id, ancestor)
+  }
+
   if rulings.is_empty() { return none }
   rulings.get(try @ancestry(other_id).first_where(ancestor => rulings.has(ancestor)))
 }
 
 // A ruling on two adjustments also covers every revision descended from either.
 pub spec fn State.is_ruled(self, id: Text, other_id: Text) -> Bool {
-  any one: Text, other: Text {
-    descends(@adjustments.contents(), id, one)
-      and descends(@adjustments.contents(), other_id, other)
-      and @has_ruling(one, other)
+  opaque
+  any other: Text {
+    descends(@adjustments.contents(), other_id, other) and @inherits_ruling(id, other)
+  }
+}
+
+pub spec fn State.inherits_ruling(self, id: Text, other_id: Text) -> Bool {
+  any ancestor: Text {
+    descends(@adjustments.contents(), id, ancestor) and @has_ruling(ancestor, other_id)
   }
 }
 

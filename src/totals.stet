@@ -1,5 +1,5 @@
 // What claims mean by the calls that adjustments add to an interval. None of this runs.
-import ./adjustment { Adjustment, ByAuthor }
+import ./adjustment { Adjustment, ByAuthor, Terms }
 
 pub type Rows = SpecMap<Text, Adjustment>
 
@@ -96,15 +96,115 @@ pub proof fn totals_agree(
   }
 }
 
+pub proof fn two_rows_change(
+  before: Rows,
+  after: Rows,
+  one: Text,
+  other: Text,
+  whose: Whose,
+  interval: Int,
+) {
+  require one != other
+  require every id: Text {
+    id == one or id == other or identical(after.get(id), before.get(id))
+  }
+
+  claim added(after.entry_list(), whose, interval)
+      - adds(after.get(one), whose, interval)
+      - adds(after.get(other), whose, interval)
+    == added(before.entry_list(), whose, interval)
+      - adds(before.get(one), whose, interval)
+      - adds(before.get(other), whose, interval)
+
+  take_one_out(before, one, whose, interval)
+  take_one_out(after, one, whose, interval)
+  take_one_out(before.without(one), other, whose, interval)
+  take_one_out(after.without(one), other, whose, interval)
+  totals_agree(
+    before.without(one).without(other),
+    after.without(one).without(other),
+    whose,
+    interval,
+  )
+}
+
 proof fn take_one_out(rows: SpecMap<Text, Adjustment>, id: Text, whose: Whose, interval: Int) {
   claim added(rows.entry_list(), whose, interval)
     == added(rows.without(id).entry_list(), whose, interval) + adds(rows.get(id), whose, interval)
 }
 
+// What a person has asked for once a revision is applied, as README.md defines it.
+pub spec fn asked_after(
+  rows: Rows,
+  original: Adjustment,
+  revision: Terms,
+  person: Text,
+  interval: Int,
+) -> Int {
+  earlier = asked(rows, original, person, interval, max_merge_depth)
+  if revision.changes_from is some(from) and interval < from { return earlier }
+  share = revision.spread.calls_at(interval)
+  if revision.submission.by == person and revision.authors.has(person) {
+    share
+  } else {
+    smaller_in_size(share, earlier)
+  }
+}
+
+pub spec fn has_true_requests(
+  rows: Rows,
+  original: Adjustment,
+  revision: Terms,
+  requests: ByAuthor,
+) -> Bool {
+  period = revision.spread.period
+  every person: Text {
+    every interval in period.from..period.to {
+      calls_of(requests, person, interval - period.from)
+        == asked_after(rows, original, revision, person, interval)
+    }
+  }
+}
+
+// After someone else's revision, I've asked for no more than before. If it only cuts the share,
+// then my part is no larger either.
+pub proof fn nobody_else_adds_calls_in_my_name(
+  rows: Rows,
+  original: Adjustment,
+  revision: Terms,
+  me: Text,
+  interval: Int,
+) {
+  require revision.submission.by != me
+
+  spec earlier = asked(rows, original, me, interval, max_merge_depth)
+  spec later = asked_after(rows, original, revision, me, interval)
+  claim min(earlier, 0) <= later <= max(earlier, 0)
+
+  spec old_share = original.terms.spread.calls_at(interval)
+  spec share = revision.spread.calls_at(interval)
+  claim if min(old_share, 0) <= share <= max(old_share, 0) {
+    smaller_in_size(share, later).abs() <= smaller_in_size(old_share, earlier).abs()
+  }
+}
+
+// It has all the `requests` that it ever will.
+pub spec fn is_settled(row: Adjustment) -> Bool { not (row.is_revision() and row.status.is_open) }
+
 pub spec fn has_every_source(rows: Rows) -> Bool {
   every id: Text {
-    if rows.get(id) is some(row) {
-      every source_id in row.terms.replaces { rows.has(source_id) }
+    if rows.get(id) is some(row) { has_sources(rows, row.terms) }
+  }
+}
+
+pub spec fn has_sources(rows: Rows, terms: Terms) -> Bool {
+  every id in terms.replaces { rows.get(id) is some(source) and is_settled(source) }
+}
+
+pub spec fn keeps_requests(before: Rows, after: Rows) -> Bool {
+  every id: Text {
+    if before.get(id) is some(row) and is_settled(row) {
+      after.get(id) is some(later) and is_settled(later) and identical(later.requests, row.requests)
     }
   }
 }
@@ -119,17 +219,24 @@ pub spec fn has_same_terms(before: Rows, after: Rows) -> Bool {
   every id: Text { after.get(id)?.terms == before.get(id)?.terms }
 }
 
+pub spec fn adds_none_applied(before: Rows, after: Rows) -> Bool {
+  every id: Text { before.has(id) or after.get(id)?.status != :applied }
+}
+
 // Later adjustments and decisions don't change what anyone asked for in the earlier ones.
 pub proof fn parts_agree(before: Rows, after: Rows, person: Text, interval: Int) {
-  require has_every_source(before), keeps_terms(before, after)
-  claim added(before.entry_list(), :part(person, after), interval)
-    == added(before.entry_list(), :part(person, before), interval)
+  require has_every_source(before), keeps_terms(before, after), keeps_requests(before, after)
+  require adds_none_applied(before, after)
+  claim added(after.entry_list(), :part(person, after), interval)
+    == added(after.entry_list(), :part(person, before), interval)
 
-  prove every row in before.entry_list() {
+  prove every row in after.entry_list() {
     adds(row.value, :part(person, after), interval)
       == adds(row.value, :part(person, before), interval)
   } by {
-    requests_agree(before, after, row.value, person, interval, max_merge_depth)
+    if row.value.status is :applied {
+      requests_agree(before, after, row.value, person, interval, max_merge_depth)
+    }
   }
 }
 
@@ -141,8 +248,8 @@ proof fn requests_agree(
   interval: Int,
   depth: Int,
 ) {
-  require has_every_source(before), keeps_terms(before, after)
-  require every id in row.terms.replaces { before.has(id) }
+  require has_every_source(before), keeps_terms(before, after), keeps_requests(before, after)
+  require has_sources(before, row.terms)
   claim asked(after, row, person, interval, depth) == asked(before, row, person, interval, depth)
   decreases depth
 
