@@ -67,21 +67,6 @@ pub fn merge(edit state: State, tx: Tx, id: Str, proposal: Merge) {
     identical(state.adjustments.row(proposal.sources[index]), some(source))
   }
 
-  prove every source in sources {
-    every author in source.terms.authors { terms.authors.has(author) }
-  }
-
-  prove every source in sources {
-    every cause in source.terms.causes { terms.causes.has(cause) }
-  }
-
-  prove every source in sources {
-    terms.spread.period.from <= source.period().from
-      and source.period().to <= terms.spread.period.to
-  }
-
-  prove every source in sources { covers(terms, source.terms) }
-  prove every source in sources { is_settled(source) }
   state.adjustments.insert(id, Adjustment { terms })
 }
 

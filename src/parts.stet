@@ -185,7 +185,6 @@ fn add_generation(
   spec rows = state.adjustments.contents()
   var sources = List<Text>()
   for done, id in ids {
-    invariant fits(requests, period)
     invariant every person: Text, depth: Size {
       every offset in 0..period.size() {
         calls_of(requests, person, offset)

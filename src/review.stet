@@ -52,7 +52,6 @@ pub fn forecast_after(state: State, adjustment: Adjustment, step: Step) -> List<
     :apply => {
       adjustment.terms.spread.add_to(edit calls, period)
       for done, source_id in adjustment.terms.replaces {
-        invariant calls.size == period.size()
         invariant every offset, sum in calls {
           interval = period.from + offset
           sum

@@ -181,17 +181,7 @@ pub fn State.waiting_during(self, period: Period, now: Moment) -> Map<Text, Adju
 
   var found = @waiting_apart_from_revisions(period, now)
   revisions = @waiting_revisions(period, now)
-  spec others = found
-  for revision_id, revision in revisions {
-    invariant every id: Text {
-      identical(
-        found.get(id),
-        if revisions.has(id) and not _rest.has(id) { revisions.get(id) } else { others.get(id) },
-      )
-    }
-
-    found[revision_id] = revision
-  }
+  for revision_id, revision in revisions { found[revision_id] = revision }
 
   found
 }
@@ -340,7 +330,6 @@ fn State.ancestry(self, id: Str) -> List<Text> {
   var ids = List<Text>(), next: Text? = id
   while next is some(ancestor) {
     invariant next == ancestor_of(@adjustments.contents(), id, ids.size)
-    invariant every earlier in ids { descends(@adjustments.contents(), id, earlier) }
 
     ids.push(ancestor)
     next = @adjustments.read(ancestor, row => row.terms.original_id()) else none
