@@ -431,3 +431,17 @@ test "nobody has a part in a share that goes against what they asked for" {
     expect totals(center, "ann") == [1, 0, 1, 1, 3]
   })
 }
+
+test "a month's campaign is cut on its last day, and then scored whole" {
+  with_center(center => {
+    center.load_month()
+    id = propose_month(center.ann, "sale", 5)
+    expect decide(center.pat, "approve", id) == "applied"
+
+    wait(39 * day - 1h)
+    later = Center { ..center, pat: logged_in("pat"), meg: logged_in("meg") }
+    later.approve_and_sign(revising(later.pat, id, last_half_hour, 2).text_at("id"))
+    later.report(List.filled(31 * 48, 105))
+    expect totals(later, "ann") == [1_488, 3, 7_440, 7_437, 20]
+  })
+}
