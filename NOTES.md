@@ -3,11 +3,11 @@
 ## Open questions
 Each of these is answered as it says here until the owner says otherwise.
 
-- **Does a waiting revision overlap what's only in the half hours that it drops?** No. A review's
-  `overlaps` go by each adjustment's own period, though its `intervals` cover the old one too.
-- **What's an author's part in a share that goes against what they asked for?** It's 0, and not the
-  smaller in size, which would break rules 6 and 13. That only arises after a revision whose total is 0
-  has been revised the other way, and then merged.
+- **May a correction give two applied adjustments the same cause and period?** Only if a ruling already
+  covers them. Otherwise it would break rule 1, so it gets 409 `duplicate`, after the ticket's refusals.
+- **May a planner rule on two adjustments ahead of such a correction?** No. While their causes differ,
+  that still gets `not_duplicates`. A revision can be corrected, ruled on and applied instead, but once
+  it's too late to revise either one, that correction can't be made.
 
 ## Rules that must always hold
 1. The same rush is never counted twice: two adjustments for the same cause and period are never
@@ -29,6 +29,9 @@ Each of these is answered as it says here until the owner says otherwise.
 12. An adjustment and its revision are never both in the forecast, and a revision's shares are exactly
     the calls kept plus the calls asked for.
 13. Nobody else's revision adds calls in my name.
+14. A correction changes no forecast and no author's record.
+15. An adjustment's causes change only by a correction that it shows, in the name of a planner who
+    isn't one of its authors.
 
 ## Other rules
 - Planners are trusted with baselines. A new one isn't reviewed, whatever its size, and only replacing
@@ -47,24 +50,29 @@ Each of these is answered as it says here until the owner says otherwise.
 - "The same cause and period" is the same name from the planners' list, and at least one half hour in
   common. Approving both isn't a ruling.
 - A record never fades. Data is kept forever, in memory, and no account is removed. A planner's
-  baselines, counts, causes and rulings have no quota.
+  baselines, counts, causes, rulings and corrections have no quota.
 - One server holds one forecast, for one queue.
 - Lateness and size are judged when an adjustment is approved, signed or canceled, and not when it's
   submitted. Exactly 48 hours' notice isn't late.
 - Approving an adjustment again replaces its approval.
 - An adjustment's shares are fixed when it's submitted, and a new baseline doesn't move them. If the
   whole period's baseline is 0, they're equal.
-- Once an adjustment's first half hour begins, only a revision can change the rest of it.
+- Once an adjustment's first half hour begins, only a revision can change the rest of its calls.
 - A request for a revision gets the first of these that applies: `wrong_status`, `not_yours`, `frozen`,
   `too_many`, `bad_revision`, `bad_period` and `no_baseline`.
 - A revision's `is_frozen` goes by its `changes_from` while it's pending or awaiting a manager, and
   otherwise by its start.
 - A revision whose total is 0 may be revised either way by its author, and merges only with others
   whose total is 0.
+- A review's `overlaps` go by each adjustment's own period. So a waiting revision's leave out what's
+  only in the half hours that it drops, though its `intervals` cover those too.
+- An author's part is 0 in a share that goes against what they asked for.
+- In a correction, an `old` or a `new` that couldn't be a cause's name gets 400, as in a submission.
+- A planner may correct a merge or a cut that they proposed, and what a manager signed.
 - A good change can lose credit if someone else's has already overshot.
-- A ruling is final. It covers one pair and every revision descended from either, and another on any
-  of those gets `already_ruled`. One on a revision doesn't cover the adjustment that it would replace.
-  A merge doesn't inherit its sources' rulings.
+- A ruling is final. It covers one pair and every revision descended from either, whatever their causes
+  are corrected to, and another on any of those gets `already_ruled`. One on a revision doesn't cover
+  the adjustment that it would replace. A merge doesn't inherit its sources' rulings.
 - A merge's sources go the same way, and each overlaps the first. They may have different causes,
   and the merge then has them all. It follows their shares, and has no more calls than their sum.
   It's held to its authors' lowest limit, and can't be applied once a source has been dropped.
@@ -75,7 +83,7 @@ Each of these is answered as it says here until the owner says otherwise.
   that name them as an author don't add up to 0.
 - A new policy applies at once to every limit, and to the agents shown for past half hours. It
   doesn't undo what's applied.
-- Losing a role doesn't undo what someone submitted, approved, signed or ruled, or the accounts and
-  roles that they gave out.
+- Losing a role doesn't undo what someone submitted, approved, signed, ruled or corrected, or the
+  accounts and roles that they gave out.
 - Giving the role of admin to someone who has it gets 403 `outranked`.
 - Everyone with a role can read everything, including each other's records.
