@@ -8,9 +8,9 @@ pub type Note = Text where it.size <= 2_000
 // Something that a person did. `by` is their id.
 pub data Act { by: Text, at: Moment, note: Note }
 
-// What was asked for, which never changes. A merge has the authors and causes of all that it
-// `replaces`, and its submission is a planner's. A revision replaces one adjustment, its original,
-// and has the same shares before `changes_from`.
+// What was asked for. Only its causes ever change, by a correction. A merge starts with the authors
+// and causes of all that it `replaces`, and its submission is a planner's. A revision replaces one
+// adjustment, its original, and has the same shares before `changes_from`.
 pub data Terms {
   authors: List<Text>,
   causes: List<Text>,
@@ -30,6 +30,13 @@ pub fn Terms.continues(self, original: Terms) -> Bool {
   from = @changes_from else return false
   @authors == original.authors and @spread.matches_before(original.spread, from)
 }
+
+pub fn Terms.matches_apart_from_causes(self, other: Terms) -> Bool {
+  self == Terms { ..other, causes: @causes }
+}
+
+// A planner's change of a cause that was picked by mistake.
+pub data Correction { old_cause: Text, new_cause: Text, act: Act }
 
 pub table Status   | is_open: Bool {
   pending          | true
@@ -60,6 +67,7 @@ pub data Adjustment {
   merged_into: Text? = none,
   revised_into: Text? = none,
   requests: ByAuthor = Map(),
+  corrections: List<Correction> = [],  // oldest first
 }
 
 pub fn Adjustment.period(self) -> Period { @terms.spread.period }
@@ -82,4 +90,16 @@ pub fn Adjustment.duplicates(self, other: Adjustment) -> Bool {
       and any cause in @terms.causes { other.terms.causes.has(cause) })
 
   @period().overlaps(other.period()) and @terms.causes.any(cause => other.terms.causes.has(cause))
+}
+
+// The new cause takes the old one's place, unless it's there already.
+pub fn Adjustment.corrected(self, correction: Correction) -> Adjustment {
+  Correction { old_cause, new_cause, .. } = correction
+  causes = if @terms.causes.has(new_cause) {
+    @terms.causes.filter(cause => cause != old_cause)
+  } else {
+    @terms.causes.map(cause => if cause == old_cause { new_cause } else { cause })
+  }
+
+  Adjustment { ..self, terms: Terms { ..@terms, causes }, corrections: @corrections + [correction] }
 }

@@ -69,11 +69,26 @@ pub State is saved_state.Stored {
     // ## Adjustments and rulings
 
     terms_are_fixed = adjustments.all_changes(before.adjustments, (_, earlier, later) => {
-      earlier is none or later?.terms == earlier?.terms
+      was = earlier else return true
+      later is some(row) and row.terms.matches_apart_from_causes(was.terms)
     })
 
-    kept_terms_are_fixed = tx.keeps_rule("an adjustment's terms never change", terms_are_fixed)
+    kept_terms_are_fixed =
+      tx.keeps_rule("an adjustment's terms never change, apart from its causes", terms_are_fixed)
     proved require kept_terms_are_fixed
+
+    shows_corrections = adjustments.all_changes(before.adjustments, (_, earlier, later) => {
+      row = later else return true
+      was = earlier else return row.corrections.is_empty()
+      if row.corrections == was.corrections { return row.terms.causes == was.terms.causes }
+      row.corrections.last() is some(correction)
+        and may_vouch(correction.act, row, tx, :planner)
+        and row == was.corrected(correction)
+    })
+
+    kept_shows_corrections =
+      tx.keeps_rule("causes change only by another planner's correction", shows_corrections)
+    proved require kept_shows_corrections
 
     within_quota = adjustments.all_changes(before.adjustments, (_, earlier, later) => {
       (none, some(row)) = (earlier, later) else return true
@@ -458,7 +473,7 @@ fn periods_with_new_baselines(before: State, after: State) -> List<Period> {
 
 fn is_own_act(act: Act, tx: Tx, role: Role) -> Bool { act.by == tx.user_id and acts_as(tx, role) }
 
-// Whether the person making this change may put that approval or signature on the adjustment.
+// Whether the person making this change may put that approval, signature or correction on it.
 fn may_vouch(act: Act?, adjustment: Adjustment, tx: Tx, role: Role) -> Bool {
   act is some(given) and is_own_act(given, tx, role) and not adjustment.is_by(given.by)
 }

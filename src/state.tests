@@ -1,7 +1,7 @@
 // These tests break each rule in `State.rules` on purpose. The routes never do, so nothing else
 // would notice if a rule were weakened or removed.
 import server/members
-import ./adjustment { Act, Status, Terms }
+import ./adjustment { Act, Correction, Status, Terms }
 import ./erlang { Service }
 import ./period { Period }
 import ./spread { Spread }
@@ -104,6 +104,51 @@ test "an adjustment's terms" {
   expect broken_by(:admin, state => state.adjustments.put("small", by_ann(1_096, 6)))
     .contains("terms")
   expect broken_by(:admin, state => state.adjustments.remove("small")).contains("terms")
+}
+
+fn sale_to(new_cause: Str, person: Str = "pat") -> Correction {
+  Correction { old_cause: "sale", new_cause, act: act_by(person) }
+}
+
+fn correct(edit state: State, id: Str, correction: Correction) {
+  state.adjustments.put(id, state.source_of_merge(id).corrected(correction))
+}
+
+test "a correction is another planner's, in their own name" {
+  id = each("small", "begun", "signed")
+  expect broken_by(:planner, state => correct(edit state, id, sale_to("bills"))) == ""
+  for broken in [
+    broken_by(:author, state => correct(edit state, id, sale_to("bills"))),
+    broken_by(:admin, state => correct(edit state, id, sale_to("bills", "meg"))),
+    broken_by(:admin, "ann", state => correct(edit state, id, sale_to("bills", "ann"))),
+  ] {
+    expect broken.contains("another planner's correction")
+  }
+}
+
+test "a correction is shown, says what changed, and changes nothing else" {
+  (small, corrected) = (by_ann(1_096, 5), by_ann(1_096, 5).corrected(sale_to("bills")))
+  (id, row) = each(
+    ("small", Adjustment { ..corrected, corrections: [] }),
+    ("small", Adjustment { ..corrected, corrections: [sale_to("storm")] }),
+    ("small", Adjustment { ..corrected, terms: small.terms }),
+    ("small", Adjustment { ..corrected, status: :applied }),
+    ("new", corrected),
+  )
+  expect broken_by(:admin, state => state.adjustments.put(id, row))
+    .contains("another planner's correction")
+}
+
+test "a correction stays as it was made" {
+  var before = starting_state(), tx = saved_state.fake_tx("pat", now(), Role.admin.rank)
+  correct(edit before, "small", sale_to("bills", "meg"))
+  var after = copy before
+  expect after.adjustments.update("small", row => {
+    row.corrections = each(List<Correction>(), [sale_to("bills")])
+  })
+
+  saved_state.run_rules(before, after, edit tx)
+  expect tx.broken_rule is some(rule) and "{rule.text()}".contains("another planner's correction")
 }
 
 fn add_withdrawn(edit state: State, count: Int) {
