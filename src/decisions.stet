@@ -13,7 +13,7 @@ import ./state {
 }
 import ./totals { has_same_terms, keeps_requests }
 
-fn refuse_if_own(adjustment: Adjustment, tx: Tx) {
+pub fn refuse_if_own(adjustment: Adjustment, tx: Tx) {
   if adjustment.is_by(tx.user_id) {
     fail error.forbidden("nobody decides on their own adjustment", code: "own_adjustment")
   }
@@ -30,6 +30,17 @@ pub fn live_adjustment(state: State, tx: Tx, id: Str) -> Adjustment {
   found
 }
 
+pub fn refuse_if_duplicate(state: State, id: Str, adjustment: Adjustment) {
+  claim if succeeds { state.has_room_for(id, adjustment) }
+
+  if not state.unruled_duplicates(id, adjustment).is_empty() {
+    fail error.conflict(
+      "one with the same cause and period is applied, so it needs a ruling",
+      code: "duplicate",
+    )
+  }
+}
+
 // Fails unless this person could apply the adjustment now, with a manager's signature if need be.
 fn check_applying(state: State, tx: Tx, id: Str, adjustment: Adjustment) -> Assessment {
   claim if succeeds { state.has_room_for(id, adjustment) }
@@ -37,13 +48,7 @@ fn check_applying(state: State, tx: Tx, id: Str, adjustment: Adjustment) -> Asse
   refuse_if_own(adjustment, tx)
   refuse_if_begun(state, adjustment.first_change(), tx.now)
   for source_id in adjustment.terms.replaces { _ = live_adjustment(state, tx, source_id) }
-  if not state.unruled_duplicates(id, adjustment).is_empty() {
-    fail error.conflict(
-      "one with the same cause and period is applied, so it needs a ruling",
-      code: "duplicate",
-    )
-  }
-
+  refuse_if_duplicate(state, id, adjustment)
   assess(state, adjustment, :apply, tx.now) else fail out_of_range()
 }
 

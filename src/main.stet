@@ -14,6 +14,7 @@ import ./rescoring
 import ./routes/accounts
 import ./routes/adjustments
 import ./routes/causes
+import ./routes/corrections
 import ./routes/forecasts
 import ./routes/policies
 import ./routes/records
@@ -33,6 +34,7 @@ fn add_routes(edit router: http.Router<Text>) {
   // Staffing a month of the largest volumes takes about 300 ms, which is over the usual limit.
   router.with(http.Options { cpu: 3s }, group => {
     adjustments.add_routes(edit group)
+    corrections.add_routes(edit group)
     forecasts.add_routes(edit group)
     reviews.add_routes(edit group)
     revisions.add_routes(edit group)

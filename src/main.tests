@@ -4,8 +4,8 @@ import server/access_test { Customer }
 import server/request_search
 import server/scenarios { Reply, day, wait }
 import ./scene {
-  Center, column, proposal, with_center, at, counts, decide, hire, logged_in, merging, propose,
-  revising, rule_on, with_server,
+  Center, column, proposal, with_center, at, correcting, counts, decide, hire, logged_in, merging,
+  propose, revising, rule_on, with_server,
 }
 
 with scenarios
@@ -32,6 +32,8 @@ fn set_up(name: Str) -> Customer {
   expect rule_on(planner, propose(author, name, 8), large).status() == 201
   expect merging(planner, [large, propose(author, name, 8)], 200).status() == 201
   expect revising(author, large, "09T10:00", 8).status() == 201
+  expect planner.post("/causes", "\{\"name\":\"{name}-other\"}").status() == 201
+  expect correcting(planner, propose(author, name, 8), name, "{name}-other").status() == 200
   expect planner.put("/actuals", counts("01T08:00", [90])).status() == 204
   passwords = "\{\"old_password\":\"{name}-spare password\",\"password\":\"a better one\"}"
   expect hire(admin, "{name}-spare", :author).client.post("/password", passwords).status() == 200

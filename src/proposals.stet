@@ -25,10 +25,7 @@ pub fn submit(edit state: State, tx: Tx, id: Str, proposal: Proposal) {
   }
 
   Proposal { cause, period, calls, note } = proposal
-  if not state.causes.has(cause) {
-    fail error.conflict("a planner has to add that cause first", code: "unknown_cause")
-  }
-
+  refuse_if_unknown(state, cause)
   refuse_if_begun(state, period.from, tx.now)
   refuse_if_over_quota(state, tx)
   terms = Terms {
@@ -39,6 +36,12 @@ pub fn submit(edit state: State, tx: Tx, id: Str, proposal: Proposal) {
   }
 
   state.adjustments.insert(id, Adjustment { terms })
+}
+
+pub fn refuse_if_unknown(state: State, cause: Str) {
+  if not state.causes.has(cause) {
+    fail error.conflict("a planner has to add that cause first", code: "unknown_cause")
+  }
 }
 
 pub fn spread_by_baseline(state: State, period: Period, calls: Change) -> Spread {

@@ -139,6 +139,11 @@ pub fn revising(person: TestClient, id: Str, from: Str, calls: Int, to: Str? = n
   person.post("/adjustments/{id}/revisions", body.finish())
 }
 
+pub fn correcting(planner: TestClient, id: Str, old_cause: Str, new_cause: Str) -> Reply {
+  body = json.object().put("old", old_cause).put("new", new_cause).finish()
+  planner.post("/adjustments/{id}/corrections", body)
+}
+
 // The longest period, of 31 days, ends with the half hour at 08:30 on April 9th.
 pub const month_ends = "04-09T09:00"
 pub const last_half_hour = "04-09T08:30"

@@ -1,8 +1,8 @@
 import server/scenarios { Reply, TestClient, day, move_clock, power_loss, start, wait }
 import /src/main
 import /src/scene {
-  Center, counts, decide, hire, last_half_hour, logged_in, merging, month_ends, outcome, propose,
-  propose_month, record, revising, rule_on, totals, with_center,
+  Center, correcting, counts, decide, hire, last_half_hour, logged_in, merging, month_ends, outcome,
+  propose, propose_month, record, revising, rule_on, totals, with_center,
 }
 
 with scenarios
@@ -244,5 +244,20 @@ test "an adjustment that was saved before there were revisions can be revised" {
     expect decide(center.pat, "approve", revision) == "awaiting_manager"
     expect decide(center.meg, "sign", revision) == "applied"
     expect outcome(center.pat.get("/adjustments/{signed.text_at("items.0.id")}")) == "revised"
+  })
+}
+
+test "an adjustment that was saved before there were corrections has none, and can be corrected" {
+  with_old_data(center => {
+    signed = center.pat.get("/adjustments?limit=1")
+    expect signed.json_at("items.0.corrections") == "[]"
+    expect center.pat.post("/causes", `{"name":"outage"}`).status() == 201
+    corrected = correcting(
+      center.pat,
+      signed.text_at("items.0.id"),
+      signed.text_at("items.0.causes.0"),
+      "outage",
+    )
+    expect outcome(corrected) == "applied" and corrected.json_at("causes") == `["outage"]`
   })
 }

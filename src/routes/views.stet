@@ -4,7 +4,7 @@ import error
 import json { Json }
 import time { Timestamp }
 import server/http { Response }
-import /src/adjustment { Act, Adjustment, Status }
+import /src/adjustment { Act, Adjustment, Correction, Status }
 import /src/period { timestamp_of }
 import /src/staffing { Assessment }
 import /src/state { State }
@@ -24,6 +24,18 @@ pub data AssessmentView is Json {
 pub fn assessment_view(assessment: Assessment) -> AssessmentView {
   Assessment { agents_moved, limit, is_late, undoes_signature } = assessment
   AssessmentView { agents_moved, limit, is_large: assessment.is_large(), is_late, undoes_signature }
+}
+
+pub data CorrectionView { old_cause: Text, new_cause: Text, by: Text, at: Moment, note: Text }
+
+pub CorrectionView is Json {
+  old_cause as "old"
+  new_cause as "new"
+}
+
+fn correction_view(correction: Correction) -> CorrectionView {
+  Correction { old_cause, new_cause, act } = correction
+  CorrectionView { old_cause, new_cause, by: act.by, at: act.at, note: act.note }
 }
 
 // `is_frozen` says that its period has begun, after which it can't enter or leave the forecast,
@@ -46,6 +58,7 @@ pub data AdjustmentView is Json {
   ending: ActView?,
   merged_into: Text?,
   revised_into: Text?,
+  corrections: List<CorrectionView>,
 }
 
 pub fn adjustment_view(
@@ -79,6 +92,7 @@ pub fn adjustment_view(
     ending: adjustment.ending.map(act_view),
     merged_into: adjustment.merged_into,
     revised_into: adjustment.revised_into,
+    corrections: adjustment.corrections.map(correction_view),
   }
 }
 

@@ -1,0 +1,55 @@
+import ./access { Role }
+import ./adjustment { Status }
+import ./period { Period }
+import ./proposals { Proposal }
+
+fn as_planner(person: Str) -> Tx {
+  saved_state.fake_tx(person, Moment.epoch(), Role.planner.rank)
+}
+
+fn submit_as(edit state: State, person: Str) {
+  proposal = Proposal { cause: "sale", period: Period { from: 1, to: 2 }, calls: 5 }
+  proposals.submit(edit state, as_planner(person), "{state.adjustments.size()}", proposal)
+}
+
+// Ann's pending adjustment for "sale" has the id "0".
+fn starting_state() -> State {
+  var state = State {}
+  for cause in ["sale", "bills"] { state.causes.put(cause, "") }
+  state.baselines.put(1, 100)
+  submit_as(edit state, "ann")
+  state
+}
+
+test "it has to be pending, awaiting a manager or applied" {
+  var state = starting_state()
+  (status, tx) = (each(Status.all), as_planner("pat"))
+  expect state.adjustments.update("0", row => { row.status = status })
+  if status is :pending | :awaiting_manager | :applied {
+    correct(edit state, tx, "0", "sale", "bills", "")
+    expect state.source_of_merge("0").status == status
+  } else {
+    expect correct(edit state, tx, "0", "sale", "bills", "") fails error.Error {
+      code: "wrong_status",
+      ..,
+    }
+  }
+}
+
+test "corrections use up neither quota, and a full one doesn't stop them" {
+  var state = starting_state()
+  for _ in 0..500 {
+    correct(edit state, as_planner("pat"), "0", "sale", "bills", "")
+    correct(edit state, as_planner("pat"), "0", "bills", "sale", "")
+  }
+
+  submit_as(edit state, "ann")
+  for _ in 0..500 {
+    submit_as(edit state, "pat")
+    proposals.withdraw(edit state, as_planner("pat"), "{state.adjustments.size() - 1}", "")
+  }
+
+  for _ in 0..500 { submit_as(edit state, "pat") }
+  expect submit_as(edit state, "pat") fails error.Error { code: "too_many", .. }
+  correct(edit state, as_planner("pat"), "0", "sale", "bills", "")
+}
