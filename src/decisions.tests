@@ -4,6 +4,7 @@ import random { Rng }
 import server/saved_state
 import ./access { Role }
 import ./actuals
+import ./corrections { correct }
 import ./erlang { Calls, Service, agents_needed }
 import ./forecast
 import ./overlaps { Merge }
@@ -74,6 +75,10 @@ fn plain_record(state: State, frozen: [Snapshot], person: Int) -> Record {
 // Mostly a recent one, since those are the likeliest to be live.
 fn some_id(state: State, edit rng: Rng) -> Text { "{state.adjustments.size() - 1 - rng.below(3)}" }
 
+fn other_cause(cause: Str) -> Text {
+  if cause == "sale" { "bills" } else { "sale" }
+}
+
 fn random_step(edit state: State, tx: Tx, edit rng: Rng, now: Int) {
   (id, other_id) = (some_id(state, edit rng), some_id(state, edit rng))
   new_id = "{state.adjustments.size()}"
@@ -85,7 +90,7 @@ fn random_step(edit state: State, tx: Tx, edit rng: Rng, now: Int) {
   past = rng.below(now + 1)
   cause = if rng.below(3) == 0 { "bills" } else { "sale" }
   asked = state.adjustments.get(id)?.terms.spread.total else calls
-  match rng.below(20) {
+  match rng.below(23) {
     0..=2 => if tx.user_id is "ann" | "bo" {
       proposals.submit(edit state, tx, new_id, Proposal { cause, period, calls })
     }
@@ -97,6 +102,10 @@ fn random_step(edit state: State, tx: Tx, edit rng: Rng, now: Int) {
     13 => cancel(edit state, tx, id, "")
     14 => forecast.set_baseline(edit state, tx, Period { from, to: from + 1 }, [count])
     15 => actuals.report(edit state, tx, Period { from: past, to: past + 1 }, [count])
+    16..=18 => {
+      ids = state.adjustments.all_with_key(it => it.status, "applied").keys() + [id]
+      correct(edit state, tx, ids[rng.below(ids.size)], cause, other_cause(cause), "")
+    }
     else => {
       applied = state.adjustments.all_with_key(it => it.status, "applied").keys()
       revision = match rng.below(3) {
@@ -144,8 +153,47 @@ fn expect_small_and_early(before: State, after: State, now: Int) {
   }
 }
 
+// Each adjustment has the causes that it began with, as changed by the corrections that it shows.
+fn expect_explained_causes(state: State, first_causes: Map<Text, List<Text>>) {
+  for id, adjustment in state.adjustments.all().to_map() {
+    var causes = copy first_causes[id]
+    for correction in adjustment.corrections {
+      expect not adjustment.terms.authors.has(correction.act.by)
+      at = causes.find(correction.old_cause) else panic("that wasn't one of its causes")
+      if causes.has(correction.new_cause) {
+        _ = causes.remove(at)
+      } else {
+        causes[at] = correction.new_cause
+      }
+    }
+
+    expect adjustment.terms.causes == causes
+  }
+}
+
+// Its own id, and those of all that it was revised from.
+fn lineage(state: State, id: Str) -> List<Text> {
+  row = state.source_of_merge(id)
+  if row.is_revision() { lineage(state, row.terms.replaces[0]) + [id] } else { [id] }
+}
+
+fn expect_nothing_counted_twice(state: State) {
+  applied = state.adjustments.all().to_map().filter((_, row) => row.status is :applied)
+  for id, one in applied {
+    for other_id, other in applied {
+      if id == other_id or not one.period().overlaps(other.period()) { continue }
+      if not Set.of(one.terms.causes).has_any(Set.of(other.terms.causes)) { continue }
+      expect state.rulings.all().keys().any(pair => {
+        lineage(state, id).any(it => it == pair.0 or it == pair.1)
+          and lineage(state, other_id).any(it => it == pair.0 or it == pair.1)
+      })
+    }
+  }
+}
+
 test "no history breaks a rule, and each record is what the frozen forecasts say" (seed: u32) {
   var state = State {}, rng = random.new(seed), frozen = List<Snapshot>()
+  var first_causes = Map<Text, List<Text>>()
   state.policy.notice_hours = 1
   state.policy.calls_per_step = 10
   for cause in ["sale", "bills"] { state.causes.put(cause, "") }
@@ -154,7 +202,7 @@ test "no history breaks a rule, and each record is what the frozen forecasts say
   for now in 0..intervals {
     if now >= intervals / 2 { state.policy = random_policy(edit rng) }
     frozen.push(snapshot(state, now))
-    for _ in 0..80 {
+    for _ in 0..92 {
       person = people[rng.below(people.size)]
       role: Role = if person == "meg" { :manager } else { :planner }
       var after = copy state
@@ -163,9 +211,13 @@ test "no history breaks a rule, and each record is what the frozen forecasts say
       saved_state.run_rules(state, after, edit tx)
       expect tx.broken_rule is none
       if role is not :manager { expect_small_and_early(state, after, now) }
+      new_id = "{state.adjustments.size()}"
+      if after.adjustments.get(new_id) is some(new) { first_causes[new_id] = new.terms.causes }
       state = after
+      expect_nothing_counted_twice(state)
     }
 
+    expect_explained_causes(state, first_causes)
     plain = List.filled_by(intervals + 12, interval => snapshot(state, interval).calls)
     expect state.forecast(Period { from: 0, to: plain.size }) == plain
     expect plain.all(calls => calls >= 0)

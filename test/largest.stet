@@ -64,6 +64,15 @@ fn revise(api: web.Client, id: Str, from: Moment, calls: Int) -> Text {
   text_in(send(api, "POST", "/adjustments/{id}/revisions", revision), "id")
 }
 
+fn correct(planner: web.Client, id: Str, old_cause: Str, new_cause: Str) {
+  correction = json.object()
+    .put("old", old_cause)
+    .put("new", new_cause)
+    .put("note", "n".repeat(2_000))
+    .finish()
+  _ = send(planner, "POST", "/adjustments/{id}/corrections", correction)
+}
+
 fn approve_and_sign(admin: web.Client, id: Str) {
   _ = send(admin, "POST", "/adjustments/{id}/approve", `{}`)
   signed = send(admin, "POST", "/adjustments/{id}/sign", `{}`)
@@ -113,6 +122,16 @@ fn main() {
     approve_and_sign(admin, latest)
   }
 
+  // Each of its 20 causes is corrected, ten times over.
+  for index in 0..200 {
+    correct(
+      admin,
+      latest,
+      "cause-{if index < 20 { index } else { index + 80 }}",
+      "cause-{index + 100}",
+    )
+  }
+
   _ = ann.get("/adjustments?limit=200")
 
   // A new baseline is checked against every adjustment that's applied.
@@ -133,6 +152,12 @@ fn main() {
   forecast = json.parse(ann.get("/forecast?from={time.format(from)}&to={time.format(to)}").body)
   if forecast.at("intervals").item(month - 1).at("calls").int() != 98_000 + 7 + 20 * 2 {
     panic("the merge, or a change after it, is lost")
+  }
+
+  corrected = json.parse(ann.get("/adjustments/{latest}").body)
+  if corrected.at("causes").item(19).text() != "cause-299"
+      or corrected.at("corrections").item(199).at("new").text() != "cause-299" {
+    panic("a correction is lost")
   }
 
   if exec.stop(server, :term, 10s) is not :exited(0) { panic("the server didn't stop cleanly") }

@@ -2,6 +2,7 @@ import random { Rng }
 import server/saved_state { Tx }
 import server/scenarios { day, wait }
 import /src/access { Role }
+import /src/corrections { correct }
 import /src/decisions
 import /src/overlaps as planning { Merge }
 import /src/period { Period, start_of }
@@ -171,7 +172,7 @@ fn random_change(edit state: State, edit rng: Rng, now: Moment) {
   }
 
   tx = as_manager(now)
-  match rng.below(18) {
+  match rng.below(21) {
     0..=2 => proposals.submit(edit state, saved_state.fake_tx("ann", now), "{size}", proposal)
     3..=6 => planning.merge(edit state, tx, "{size}", Merge { sources: [id, other_id], calls: 5 })
     7..=8 => put_in_forecast(edit state, id, now)
@@ -179,6 +180,10 @@ fn random_change(edit state: State, edit rng: Rng, now: Moment) {
     10 => proposals.reject(edit state, tx, id, "")
     11 => decisions.cancel(edit state, tx, id, "")
     12..=13 => put_in_forecast(edit state, "{size - 1}", now)
+    14..=16 => {
+      new_cause = if proposal.cause == "sale" { "bills" } else { "sale" }
+      correct(edit state, tx, id, proposal.cause, new_cause, "")
+    }
     else => {
       applied = state.adjustments.all_with_key(it => it.status, "applied").keys()
       revision = if rng.below(3) == 0 {
@@ -229,7 +234,7 @@ test "a review shows just what can be applied, and asks for just the rulings tha
   for interval in 1..8 { state.baselines.put(interval, 100) }
   for interval in 0..3 {
     now = start_of(interval)
-    for _ in 0..30 {
+    for _ in 0..35 {
       var after = copy state
       random_change(edit after, edit rng, now) catch _ { continue }  // A refusal saves nothing.
       state = after
