@@ -80,6 +80,11 @@ pub fn Adjustment.is_merge(self) -> Bool { not @terms.replaces.is_empty() and no
 
 pub fn Adjustment.is_replacement(self) -> Bool { @is_merge() or @is_revision() }
 
+// Whether applying it is still to come, and would take that one out.
+pub fn Adjustment.would_replace(self, id: Str) -> Bool {
+  @status.is_open and @terms.replaces.has(id)
+}
+
 // It can be applied until this interval begins.
 pub fn Adjustment.first_change(self) -> Interval { @terms.changes_from else @period().from }
 

@@ -2,13 +2,45 @@
 import error
 import server/saved_state { Tx }
 import ./access { refuse_unless }
-import ./adjustment { Correction, Note }
+import ./adjustment { Adjustment, Correction, Note, Terms }
 import ./decisions { refuse_if_duplicate, refuse_if_own }
+import ./period { Interval }
 import ./proposals { act, refuse_if_unknown }
 import ./state { State }
+import ./totals { Whose, has_every_source, parts_agree, totals_agree }
 
 // No calls move, so it needs no approval, and the adjustment may have begun.
 pub fn correct(edit state: State, tx: Tx, id: Str, old_cause: Str, new_cause: Str, note: Note) {
+  // It moves no calls, in any half hour, and nobody's record.
+  claim identical(state.records, (old state).records)
+  claim every interval: Interval { state.calls_at(interval) == (old state).calls_at(interval) }
+
+  // Nor does it change what anyone will be scored on.
+  claim if has_every_source((old state).adjustments.contents()) {
+    every interval: Interval, author: Text {
+      state.part_at(author, interval) == (old state).part_at(author, interval)
+    }
+  }
+
+  // Only the adjustment that's named changes.
+  claim identical(state, State { ..old state, adjustments: state.adjustments })
+  claim state.adjustments.differs_only_at((old state).adjustments, id)
+
+  // It gains the new cause, loses the old one and shows who did that. All else about it stays.
+  claim if succeeds {
+    (old state).adjustments.row(id) is some(was)
+      and state.adjustments.row(id) is some(saved)
+      and identical(saved, Adjustment {
+        ..was,
+        terms: Terms { ..was.terms, causes: saved.terms.causes },
+        corrections: was.corrections + [Correction { old_cause, new_cause, act: act(tx, note) }],
+      })
+      and every cause: Text {
+        saved.terms.causes.has(cause)
+          == (cause == new_cause or (cause != old_cause and was.terms.causes.has(cause)))
+      }
+  }
+
   refuse_unless(tx, :planner)
   found = error.found(state.adjustments.get(id))
   refuse_if_own(found, tx)
@@ -29,4 +61,20 @@ pub fn correct(edit state: State, tx: Tx, id: Str, old_cause: Str, new_cause: St
   // One that isn't applied yet is checked when it's approved or signed.
   if corrected.status is :applied { refuse_if_duplicate(state, id, corrected) }
   state.adjustments.put(id, corrected)
+
+  spec rows = (old state).adjustments.contents()
+  spec later_rows = state.adjustments.contents()
+  prove every whose: Whose, interval: Interval {
+    state.added_at(whose, interval) == (old state).added_at(whose, interval)
+  } by {
+    totals_agree(later_rows, rows, whose, interval)
+  }
+
+  prove every interval: Interval, author: Text {
+    if has_every_source(rows) {
+      state.part_at(author, interval) == (old state).part_at(author, interval)
+    }
+  } by {
+    parts_agree(rows, later_rows, author, interval)
+  }
 }

@@ -143,7 +143,19 @@ fn apply_whole(edit state: State, tx: Tx, id: Str, adjustment: Adjustment) {
     keeps_requests((old state).adjustments.contents(), state.adjustments.contents())
   }
 
+  // Any other row that it changes is one of its sources, and is just marked as merged.
+  claim if succeeds {
+    identical(state.adjustments.row(id), some(Adjustment { ..adjustment, status: :applied }))
+      and every other_id: Text {
+        other_id == id or is_kept_or_merged(old state, state, other_id, id, adjustment)
+      }
+  }
+
   for done, source_id in adjustment.terms.replaces {
+    invariant every other_id: Text {
+      is_kept_or_merged(old state, state, other_id, id, adjustment)
+    }
+
     invariant keeps_requests((old state).adjustments.contents(), state.adjustments.contents())
     invariant has_same_terms((old state).adjustments.contents(), state.adjustments.contents())
     invariant every other_id: Text {
@@ -160,6 +172,23 @@ fn apply_whole(edit state: State, tx: Tx, id: Str, adjustment: Adjustment) {
 
   state.adjustments.put(id, Adjustment { ..adjustment, status: :applied })
   proof rulings_keep_their_cover(old state, state)
+}
+
+spec fn is_kept_or_merged(
+  before: State,
+  after: State,
+  id: Text,
+  merge_id: Text,
+  merge: Adjustment,
+) -> Bool {
+  identical(after.adjustments.row(id), before.adjustments.row(id))
+    or (merge.terms.replaces.has(id)
+      and before.adjustments.row(id) is some(source)
+      and source.status.is_live()
+      and identical(
+        after.adjustments.row(id),
+        some(Adjustment { ..source, status: :merged, merged_into: merge_id }),
+      ))
 }
 
 // Taking an adjustment out changes the staffing too, so it's held to the same limits.

@@ -354,12 +354,12 @@ pub spec fn has_frozen_rows(before: State, after: State, now: Moment) -> Bool {
   }
 }
 
-// Returns an adjustment that's applied and has begun.
+// Returns an adjustment that's applied and has begun, without what a correction may still change.
 spec fn frozen_row(state: State, row: Adjustment?, now: Moment) -> Adjustment? {
   if row is some(applied)
       and applied.status is :applied
       and state.has_begun(applied.period().from, now) {
-    applied
+    Adjustment { ..applied, terms: Terms { ..applied.terms, causes: [] }, corrections: [] }
   } else {
     none
   }

@@ -387,17 +387,17 @@ pub spec fn State.has_room_for(self, id: Text, adjustment: Adjustment) -> Bool {
         and @adjustments.row(other_id) is some(other)
         and other.status is :applied
         and (adjustment.duplicates(other) or other.duplicates(adjustment)) {
-      @is_ruled(id, other_id) or adjustment.terms.replaces.has(other_id)
+      @is_ruled(id, other_id) or adjustment.would_replace(other_id)
     }
   }
 }
 
-// The ids of the applied adjustments that stop this one from being applied.
+// The ids of the applied adjustments that stop this one from being applied with these causes.
 pub fn State.unruled_duplicates(self, id: Str, adjustment: Adjustment) -> List<Text> {
   claim if result.is_empty() { @has_room_for(id, adjustment) }
 
   duplicates: List<Text> = @applied_during(adjustment.period()).filter_map((other_id, other) => {
-    stays = other_id != id and not adjustment.terms.replaces.has(other_id)
+    stays = other_id != id and not adjustment.would_replace(other_id)
     if stays and adjustment.duplicates(other) { other_id } else { none }
   })
 

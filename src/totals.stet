@@ -209,9 +209,12 @@ pub spec fn keeps_requests(before: Rows, after: Rows) -> Bool {
   }
 }
 
+// Apart from their causes, which no total depends on.
 pub spec fn keeps_terms(before: Rows, after: Rows) -> Bool {
   every id: Text {
-    if before.get(id) is some(row) { after.get(id)?.terms == row.terms }
+    if before.get(id) is some(row) {
+      after.get(id) is some(later) and later.terms.matches_apart_from_causes(row.terms)
+    }
   }
 }
 
