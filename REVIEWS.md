@@ -49,3 +49,56 @@ The owner has already accepted these, and they're still so:
   limits back. The forecast is 1,100, with no signature.
 - Ann's unsigned 60 calls take a manager to cancel once her limit falls to 2. A planner alone can merge
   them down to 30, with a one-call adjustment of Bo's, and cancel that.
+
+## 2027-01-09, of ca516be
+**No bug was found.** The code is the same as in the review above, so I tried what that left out, on
+the built server. To move the date, I changed what that one process read from the clock.
+- 120 random histories of 450 steps or more, against a separate model, with crashes and a clock that
+  went both ways. 112 began on one of four earlier versions, and were upgraded along the way. On this
+  version, every refusal, forecast, record, review and list matched.
+- An upgrade that rescored five years, with 20,000 adjustments, in under 2 seconds. Killing it at ten
+  different times left the same records.
+- A full disk, failing writes and syncs, and the data folder replaced while in use. No write that had
+  been acknowledged was lost, and no retry was done twice. Also files cut short, changed or removed,
+  a linked folder, and a second server on the same one.
+- 200 races in which one adjustment was revised, merged and canceled at once. Just one ever won.
+- A chain of merges with 1,000 authors, cut three times, under 4,000 more month-long adjustments.
+  Counting that month took 0.3 seconds.
+- Misspelled fields, names that look alike, and tokens and idempotency keys used after a demotion.
+  Ended sessions stayed ended after a crash.
+
+I didn't try running out of memory, or the toolchain's backup and restore.
+
+**One sentence in README.md says too much:** "An earlier version won't open data that this one has
+saved." c94e9e0 and 2848295 both opened data that had no revision or correction, and going back to
+2848295 and forward again lost nothing. c94e9e0 refused once there was a correction.
+
+### Gaps for the owner to decide
+These are in addition to the six above, with the same set-up, and the worst come first. The first two
+follow from trusting planners with baselines and the server with its clock, which the owner has
+accepted, but NOTES.md doesn't give these results of it.
+
+1. **A new baseline changes what an author is scored on, even their own.**
+   - Quinn, a planner, has 720 calls applied over a day of 100s, and then loads a baseline of 85 for
+     that day. The forecast is 100 again, and so is each count. Quinn gains 720, and goes from a limit
+     of 3 to 10, for a rush that never came. Should it take someone else to replace that baseline?
+   - Ann's 400 are signed, and Pat then loads a baseline of 200 that allows for the same rush. The
+     forecast is 300, with no warning. Each count is 200, just as Ann said, and her limit falls to 0.
+2. **One count on a fast clock freezes the forecast until that date.** With the clock a year ahead, a
+   planner counts the half hour that has just ended, as a feed on the same machine might. After the
+   clock is put right and the server restarted, next week's baselines, submissions, revisions and
+   cancellations all get `frozen`, even an admin's baseline. No route undoes it.
+3. **Any planner with no stake can replace a count at any time, and nobody can see that.** Counts of 200
+   give Ann's signed 400 a limit of 7. Quinn replaces them with 100 after 200 days, and her limit is 0.
+   No route shows the earlier counts or who changed them, and the log has only who sent a request.
+4. **A planner can reject a manager's cut of their own adjustment.** A manager asks to end Quinn's signed
+   400 early, and Pat approves. Quinn rejects that, signing it gets `wrong_status`, and the forecast
+   stays at 200. NOTES.md allows this.
+5. **After a crash, a journal that's cut short still opens.** With half of it gone, as from a bad copy,
+   the server started with none of its 31 adjustments, and logged only that it had removed 95 bytes.
+   After a clean stop it refuses such a file. README.md says to take a backup, but not how.
+
+The owner has already accepted these, and they're still so:
+- With the clock set back before any count, a manager signed Ann's 400 after their calls had arrived,
+  and her limit rose to 7.
+- A planner alone can cancel a small, unsigned merge of a signed adjustment that an earlier version made.
