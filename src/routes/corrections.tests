@@ -18,10 +18,10 @@ fn with_causes(scene: fn(Center)) {
   })
 }
 
-// The scene is also given the id of Ann's 40 calls for "bill-run", which are applied.
-fn with_bill_run(scene: fn(Center, Text)) {
+// The scene is also given the id of Ann's calls for "bill-run", which are applied.
+fn with_bill_run(calls: Int = 40, scene: fn(Center, Text)) {
   with_causes(center => {
-    id = propose(center.ann, "bill-run", 40)
+    id = propose(center.ann, "bill-run", calls)
     expect decide(center.pat, "approve", id) == "applied"
     scene(center, id)
   })
@@ -129,6 +129,49 @@ test "only a merge that's asked for afterward takes the corrected cause" {
     expect_uncorrected(merging(center.pat, copy ids, 40), `["outage","price-rise"]`)
     expect decide(center.pat, "approve", first) == "applied"
     expect_uncorrected(center.show(first), `["bill-run","price-rise"]`)
+  })
+}
+
+test "an earlier revision isn't applied until it's corrected too" {
+  with_bill_run(16, (center, id) => {
+    revision = revising(center.ann, id, "09T10:30", 0).text_at("id")
+    expect outcome(correcting(center.pat, id, "bill-run", "outage")) == "applied"
+    refused = center.pat.post("/adjustments/{revision}/approve", `{}`)
+    expect refused.status() == 409 and outcome(refused) == "cause_corrected"
+    expect outcome(center.show(revision)) == "pending"
+    expect center.tuesday() == ["104", "104", "104", "104"]
+
+    expect outcome(correcting(center.pat, revision, "bill-run", "outage")) == "pending"
+    expect decide(center.pat, "approve", revision) == "applied"
+    expect center.tuesday() == ["104", "104", "104", "100"]
+    expect decide(center.pat, "approve", propose(center.bo, "outage", 16)) == "duplicate"
+  })
+}
+
+test "an earlier merge isn't signed until it's corrected too" {
+  with_causes(center => {
+    ids = [propose(center.ann, "bill-run", 200), propose(center.bo, "price-rise", 200)]
+    merged = merging(center.pat, copy ids, 400).text_at("id")
+    expect decide(center.pat, "approve", merged) == "awaiting_manager"
+    expect outcome(correcting(center.pat, ids[0], "bill-run", "outage")) == "pending"
+    expect decide(center.meg, "sign", merged) == "cause_corrected"
+
+    expect outcome(correcting(center.pat, merged, "bill-run", "outage")) == "awaiting_manager"
+    expect decide(center.meg, "sign", merged) == "applied"
+    expect center.tuesday() == ["200", "200", "200", "200"]
+  })
+}
+
+test "a revision may drop its original's cause by a correction of its own" {
+  with_bill_run(16, (center, id) => {
+    other = propose(center.bo, "outage", 16)
+    expect decide(center.pat, "approve", other) == "applied"
+    revision = revising(center.bo, other, "09T10:00", 4).text_at("id")
+    expect outcome(correcting(center.pat, revision, "outage", "bill-run")) == "pending"
+    expect decide(center.pat, "approve", revision) == "duplicate"
+    expect rule_on(center.pat, revision, id).status() == 201
+    expect decide(center.pat, "approve", revision) == "applied"
+    expect center.tuesday() == ["108", "108", "106", "106"]
   })
 }
 
