@@ -97,6 +97,13 @@ pub fn Adjustment.duplicates(self, other: Adjustment) -> Bool {
   @period().overlaps(other.period()) and @terms.causes.any(cause => other.terms.causes.has(cause))
 }
 
+// Whether it has each of that one's causes, or shows the correction that removed it.
+pub fn Adjustment.accounts_for_causes(self, source: Adjustment) -> Bool {
+  source.terms.causes.all(cause => {
+    @terms.causes.has(cause) or @corrections.any(correction => correction.old_cause == cause)
+  })
+}
+
 // The new cause takes the old one's place, unless it's there already.
 pub fn Adjustment.corrected(self, correction: Correction) -> Adjustment {
   Correction { old_cause, new_cause, .. } = correction

@@ -171,6 +171,15 @@ fn expect_explained_causes(state: State, first_causes: Map<Text, List<Text>>) {
   }
 }
 
+// Each cause of what has been replaced is in what replaced it, or was corrected there.
+fn expect_no_cause_lost(state: State) {
+  for replaced in state.adjustments.all().values() {
+    heir = state.source_of_merge(replaced.merged_into else replaced.revised_into else continue)
+    known = Set.of(heir.terms.causes + heir.corrections.map(correction => correction.old_cause))
+    expect known.has_all(Set.of(replaced.terms.causes))
+  }
+}
+
 // Its own id, and those of all that it was revised from.
 fn lineage(state: State, id: Str) -> List<Text> {
   row = state.source_of_merge(id)
@@ -218,6 +227,7 @@ test "no history breaks a rule, and each record is what the frozen forecasts say
     }
 
     expect_explained_causes(state, first_causes)
+    expect_no_cause_lost(state)
     plain = List.filled_by(intervals + 12, interval => snapshot(state, interval).calls)
     expect state.forecast(Period { from: 0, to: plain.size }) == plain
     expect plain.all(calls => calls >= 0)

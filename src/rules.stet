@@ -90,6 +90,17 @@ pub State is saved_state.Stored {
       tx.keeps_rule("causes change only by another planner's correction", shows_corrections)
     proved require kept_shows_corrections
 
+    drops_no_cause = adjustments.all_changes(before.adjustments, (_, earlier, later) => {
+      (none, some(entered)) = (if_applied(earlier), if_applied(later)) else return true
+      entered.terms.replaces.all(id => {
+        before.adjustments.get(id) is some(source) and entered.accounts_for_causes(source)
+      })
+    })
+
+    kept_drops_no_cause =
+      tx.keeps_rule("a merge or a revision drops a cause only by a correction", drops_no_cause)
+    proved require kept_drops_no_cause
+
     within_quota = adjustments.all_changes(before.adjustments, (_, earlier, later) => {
       (none, some(row)) = (earlier, later) else return true
       after.submissions_in_a_day(row.terms.submission.by, tx.now) <= max_submissions_per_day

@@ -335,6 +335,29 @@ test "a revision isn't applied beside its original, or beside another of the sam
   expect broken.contains("replaces its original")
 }
 
+test "a merge or a revision has the causes of what it replaces, or shows where each went" {
+  (causes, corrections, is_allowed) = each<(List<Text>, List<Correction>, Bool)>(
+    (["bills", "sale"], [], true),
+    (["bills"], [sale_to("storm"), Correction { ..sale_to("bills"), old_cause: "storm" }], true),
+    (["bills"], [], false),
+    (["bills"], [Correction { ..sale_to("bills"), old_cause: "storm" }], false),
+  )
+  changes_from: Interval? = each(none, 1_200)
+  terms = Terms { ..by_ann(1_200, 50).terms, causes, replaces: ["large"], changes_from }
+  var before = starting_state(), tx = saved_state.fake_tx("meg", now(), Role.admin.rank)
+  before.adjustments.put("revision", Adjustment { terms, corrections })
+  var after = copy before
+  apply(edit after, "revision", Adjustment { terms, corrections })
+  mark_revised(edit after, "large")
+  if changes_from is none {
+    expect after.adjustments.update("large", source => { source.status = :merged })
+  }
+
+  saved_state.run_rules(before, after, edit tx)
+  expect (tx.broken_rule is none) == is_allowed
+  if tx.broken_rule is some(rule) { expect "{rule.text()}".contains("drops a cause") }
+}
+
 test "a revised adjustment doesn't come back" {
   var before = starting_state(), tx = saved_state.fake_tx("meg", now(), Role.admin.rank)
   mark_revised(edit before, "large")
