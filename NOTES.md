@@ -32,6 +32,8 @@ Each of these is answered as it says here until the owner says otherwise.
 14. A correction changes no forecast and no author's record.
 15. An adjustment's causes change only by a correction that it shows, in the name of a planner who
     isn't one of its authors.
+16. A merge or a revision never drops a cause of what it replaces, unless a correction that it shows
+    removed that cause.
 
 ## Other rules
 - Planners are trusted with baselines. A new one isn't reviewed, whatever its size, and only replacing

@@ -47,7 +47,14 @@ fn check_applying(state: State, tx: Tx, id: Str, adjustment: Adjustment) -> Asse
 
   refuse_if_own(adjustment, tx)
   refuse_if_begun(state, adjustment.first_change(), tx.now)
-  for source_id in adjustment.terms.replaces { _ = live_adjustment(state, tx, source_id) }
+  sources = adjustment.terms.replaces.map(source_id => live_adjustment(state, tx, source_id))
+  if not sources.all(source => adjustment.accounts_for_causes(source)) {
+    fail error.conflict(
+      "what it replaces has been corrected, so it needs that correction too",
+      code: "cause_corrected",
+    )
+  }
+
   refuse_if_duplicate(state, id, adjustment)
   assess(state, adjustment, :apply, tx.now) else fail out_of_range()
 }

@@ -127,8 +127,9 @@ test "only a merge that's asked for afterward takes the corrected cause" {
     first = merging(center.pat, copy ids, 40).text_at("id")
     expect outcome(correcting(center.pat, id, "bill-run", "outage")) == "applied"
     expect_uncorrected(merging(center.pat, copy ids, 40), `["outage","price-rise"]`)
-    expect decide(center.pat, "approve", first) == "applied"
+    expect decide(center.pat, "approve", first) == "cause_corrected"
     expect_uncorrected(center.show(first), `["bill-run","price-rise"]`)
+    expect center.pat.get("/adjustments/{first}/review").status() == 200  // It's still waiting.
   })
 }
 
@@ -264,7 +265,34 @@ test "an earlier revision can't bring back a cause that another has since taken"
     revision = revising(center.ann, id, "09T10:00", 10).text_at("id")
     expect outcome(correcting(center.pat, id, "bill-run", "outage")) == "applied"
     expect decide(center.pat, "approve", propose(center.bo, "bill-run", 8)) == "applied"
+    expect decide(center.pat, "approve", revision) == "cause_corrected"
+
+    // Correcting it there and back gets past that refusal, but not past the next.
+    expect outcome(correcting(center.pat, revision, "bill-run", "outage")) == "pending"
+    expect outcome(correcting(center.pat, revision, "outage", "bill-run")) == "pending"
     expect decide(center.pat, "approve", revision) == "duplicate"
+  })
+}
+
+test "a merge that has lost one source gets `wrong_status`, even if another was corrected" {
+  with_bill_run((center, id) => {
+    ids = [id, propose(center.bo, "price-rise", 8)]
+    merged = merging(center.pat, copy ids, 40).text_at("id")
+    expect outcome(correcting(center.pat, id, "bill-run", "outage")) == "applied"
+    expect decide(center.bo, "withdraw", ids[1]) == "withdrawn"
+    expect decide(center.pat, "approve", merged) == "wrong_status"
+  })
+}
+
+test "of a correction and an earlier revision's approval at once, just one takes effect" {
+  with_bill_run((center, id) => {
+    revision = revising(center.ann, id, "09T10:30", 0).text_at("id")
+    outcomes = simulate(only: [], () => tasks.map_index(2, index => match index {
+      0 => outcome(correcting(center.pat, id, "bill-run", "outage"))
+      else => decide(center.quinn, "approve", revision)
+    }))
+
+    expect outcomes == ["applied", "cause_corrected"] or outcomes == ["wrong_status", "applied"]
   })
 }
 

@@ -2,6 +2,7 @@ import random { Rng }
 import server/saved_state { Tx }
 import server/scenarios { day, wait }
 import /src/access { Role }
+import /src/adjustment { Correction }
 import /src/corrections { correct }
 import /src/decisions
 import /src/overlaps as planning { Merge }
@@ -154,10 +155,21 @@ fn can_both_apply(state: State, id: Str, other_id: Str, now: Moment, is_ruled: B
 fn can_apply_in_order(state: State, id: Str, other_id: Str, now: Moment) -> Bool {
   var tried = copy state
   for each_id in [id, other_id] {
+    show_both_causes_corrected(edit tried, each_id, now)
     put_in_forecast(edit tried, each_id, now) catch _ { return false }
   }
 
   is_applied(tried, id) and is_applied(tried, other_id)
+}
+
+// One that would get `cause_corrected` is still waiting, since it can be corrected. This is as if
+// it had been, there and back, which leaves its causes as the review saw them.
+fn show_both_causes_corrected(edit state: State, id: Str, now: Moment) {
+  act = proposals.act(as_manager(now), "")
+  expect state.adjustments.update(id, row => {
+    row.corrections.push(Correction { old_cause: "sale", new_cause: "bills", act })
+    row.corrections.push(Correction { old_cause: "bills", new_cause: "sale", act })
+  })
 }
 
 // Every adjustment adds a few calls, so none is refused for being out of range.
