@@ -205,6 +205,18 @@ test "a correction gets the first refusal that applies, and changes nothing" {
   })
 }
 
+test "a planner can't correct away the cause that stands in the way of their own" {
+  with_bill_run(16, (center, id) => {
+    expect decide(center.pat, "approve", propose(center.quinn, "bill-run", 16)) == "duplicate"
+    refused = correcting(center.quinn, id, "bill-run", "outage")
+    expect refused.status() == 403 and outcome(refused) == "own_adjustment"
+    expect_uncorrected(center.show(id), `["bill-run"]`)
+
+    expect correcting(center.pat, id, "bill-run", "outage").status() == 200
+    expect correcting(center.quinn, id, "outage", "price-rise").status() == 200
+  })
+}
+
 test "a correction can't leave two with the same cause and period applied, even once they're over" {
   with_bill_run((center, id) => {
     other = propose(center.bo, "outage", 2, from: "09T10:30")
