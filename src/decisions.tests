@@ -180,6 +180,25 @@ fn expect_no_cause_lost(state: State) {
   }
 }
 
+// A step takes from no adjustment a cause that it shared with a live one of that person's.
+fn expect_no_way_cleared(before: State, after: State, person: Str, now: Int) {
+  rows = before.adjustments.all().to_map()
+  for id, was in rows {
+    lost = was.terms.causes.filter(cause => not after.source_of_merge(id).terms.causes.has(cause))
+    for cause in lost {
+      for theirs in rows.values() {
+        if not theirs.is_by(person) or not theirs.terms.causes.has(cause) { continue }
+        is_waiting = theirs.status.is_open
+          and theirs.first_change() > now
+          and theirs.terms.replaces.all(source_id => rows[source_id].status.is_live())
+        if theirs.status is :applied or is_waiting {
+          expect not theirs.period().overlaps(was.period())
+        }
+      }
+    }
+  }
+}
+
 // Its own id, and those of all that it was revised from.
 fn lineage(state: State, id: Str) -> List<Text> {
   row = state.source_of_merge(id)
@@ -220,6 +239,7 @@ test "no history breaks a rule, and each record is what the frozen forecasts say
       saved_state.run_rules(state, after, edit tx)
       expect tx.broken_rule is none
       if role is not :manager { expect_small_and_early(state, after, now) }
+      expect_no_way_cleared(state, after, person, now)
       new_id = "{state.adjustments.size()}"
       if after.adjustments.get(new_id) is some(new) { first_causes[new_id] = new.terms.causes }
       state = after

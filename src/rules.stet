@@ -278,6 +278,16 @@ pub State is saved_state.Stored {
       proof the_past_keeps_its_scores(before, after, tx.now)
       proved require if before.scores_fairly() { after.scores_fairly() }
 
+      // Nobody takes away a cause that an adjustment shares with one of theirs.
+      proved require every id: Text, cause: Text {
+        if before.adjustments.row(id) is some(was)
+            and was.terms.causes.has(cause)
+            and adjustments.row(id) is some(row)
+            and not row.terms.causes.has(cause) {
+          before.has_no_stake(tx.user_id, id, cause, was.period(), tx.now)
+        }
+      }
+
       // Nobody reports or corrects a count that they have a stake in.
       proved require every interval: Interval {
         actuals.row(interval) == before.actuals.row(interval)

@@ -262,6 +262,25 @@ fn State.waiting_revisions(self, period: Period, now: Moment) -> Map<Text, Adjus
   nearby.filter((_, row) => @is_waiting(row, now) and row.period().overlaps(period))
 }
 
+// No other adjustment of theirs that's applied or waiting has this cause during the period.
+pub spec fn State.has_no_stake(
+  self,
+  person: Text,
+  id: Text,
+  cause: Text,
+  period: Period,
+  now: Moment,
+) -> Bool {
+  every other_id: Text {
+    if other_id != id
+        and @adjustments.row(other_id) is some(other)
+        and (other.status is :applied or @is_waiting(other, now))
+        and other.period().overlaps(period) {
+      not (other.terms.authors.has(person) and other.terms.causes.has(cause))
+    }
+  }
+}
+
 // What their applied adjustments add to an interval. This reads every row, so it doesn't rest on an
 // index.
 pub spec fn State.added_at(self, whose: Whose, interval: Int) -> Int {
