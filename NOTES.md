@@ -34,6 +34,8 @@ Each of these is answered as it says here until the owner says otherwise.
     isn't one of its authors.
 16. A merge or a revision never drops a cause of what it replaces, unless a correction that it shows
     removed that cause.
+17. Nobody's correction removes a cause that an adjustment shares, for the same period, with one of
+    theirs that's applied or waiting.
 
 ## Other rules
 - Planners are trusted with baselines. A new one isn't reviewed, whatever its size, and only replacing

@@ -44,6 +44,13 @@ pub fn correct(edit state: State, tx: Tx, id: Str, old_cause: Str, new_cause: St
   refuse_unless(tx, :planner)
   found = error.found(state.adjustments.get(id))
   refuse_if_own(found, tx)
+  if state.has_stake(tx.user_id, id, old_cause, found.period(), tx.now) {
+    fail error.forbidden(
+      "one of your own adjustments has that cause in the same period",
+      code: "own_adjustment",
+    )
+  }
+
   if not found.status.is_live() {
     fail error.conflict("it's already {found.status}", code: "wrong_status")
   }

@@ -7,15 +7,15 @@ fn as_planner(person: Str) -> Tx {
   saved_state.fake_tx(person, Moment.epoch(), Role.planner.rank)
 }
 
-fn submit_as(edit state: State, person: Str) {
-  proposal = Proposal { cause: "sale", period: Period { from: 1, to: 2 }, calls: 5 }
+fn submit_as(edit state: State, person: Str, cause: Str = "sale") {
+  proposal = Proposal { cause, period: Period { from: 1, to: 2 }, calls: 5 }
   proposals.submit(edit state, as_planner(person), "{state.adjustments.size()}", proposal)
 }
 
 // Ann's pending adjustment for "sale" has the id "0".
 fn starting_state() -> State {
   var state = State {}
-  for cause in ["sale", "bills"] { state.causes.put(cause, "") }
+  for cause in ["sale", "bills", "storm"] { state.causes.put(cause, "") }
   state.baselines.put(1, 100)
   submit_as(edit state, "ann")
   state
@@ -45,11 +45,11 @@ test "corrections use up neither quota, and a full one doesn't stop them" {
 
   submit_as(edit state, "ann")
   for _ in 0..500 {
-    submit_as(edit state, "pat")
+    submit_as(edit state, "pat", "storm")
     proposals.withdraw(edit state, as_planner("pat"), "{state.adjustments.size() - 1}", "")
   }
 
-  for _ in 0..500 { submit_as(edit state, "pat") }
-  expect submit_as(edit state, "pat") fails error.Error { code: "too_many", .. }
+  for _ in 0..500 { submit_as(edit state, "pat", "storm") }
+  expect submit_as(edit state, "pat", "storm") fails error.Error { code: "too_many", .. }
   correct(edit state, as_planner("pat"), "0", "sale", "bills", "")
 }

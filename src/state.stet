@@ -281,6 +281,75 @@ pub spec fn State.has_no_stake(
   }
 }
 
+pub fn State.has_stake(
+  self,
+  person: Str,
+  id: Str,
+  cause: Str,
+  period: Period,
+  now: Moment,
+) -> Bool {
+  claim result == not @has_no_stake(person, id, cause, period, now)
+
+  nearby = @applied_near(period) + @open_near(period, now) + @open_revisions_near(period, now)
+  nearby.any(other_id => {
+    other_id != id
+      and @adjustments.get(other_id) is some(other)
+      and other.is_by(person)
+      and other.terms.causes.has(cause)
+      and other.period().overlaps(period)
+      and (other.status is :applied or @is_waiting(other, now))
+  })
+}
+
+// The next three search as `applied_during` and `waiting_during` do, but give only ids, since
+// copies of that many rows might not fit in a request's memory.
+fn State.applied_near(self, period: Period) -> List<Text> {
+  claim every id: Text {
+    if @adjustments.row(id) is some(row)
+        and row.status is :applied
+        and row.period().overlaps(period) {
+      result.has(id)
+    }
+  }
+
+  @adjustments.all_by(it => it.applied).after(period.from - max_intervals).before(period.to).keys()
+}
+
+fn State.open_near(self, period: Period, now: Moment) -> List<Text> {
+  claim every id: Text {
+    if @adjustments.row(id) is some(row)
+        and not row.is_revision()
+        and @is_waiting(row, now)
+        and row.period().overlaps(period) {
+      result.has(id)
+    }
+  }
+
+  @adjustments
+    .all_by(it => it.open)
+    .after(max(period.from - max_intervals, current_interval(now)))
+    .before(period.to)
+    .keys()
+}
+
+fn State.open_revisions_near(self, period: Period, now: Moment) -> List<Text> {
+  claim every id: Text {
+    if @adjustments.row(id) is some(row)
+        and row.is_revision()
+        and @is_waiting(row, now)
+        and row.period().overlaps(period) {
+      result.has(id)
+    }
+  }
+
+  @adjustments
+    .all_by(it => it.open_revisions)
+    .after(max(period.from - max_intervals, current_interval(now)))
+    .before(period.to + max_intervals)
+    .keys()
+}
+
 // What their applied adjustments add to an interval. This reads every row, so it doesn't rest on an
 // index.
 pub spec fn State.added_at(self, whose: Whose, interval: Int) -> Int {

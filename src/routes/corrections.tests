@@ -2,8 +2,8 @@ import json
 import tasks
 import server/scenarios { Reply, day, power_loss, start, wait }
 import /src/scene {
-  Center, correcting, counts, decide, merging, outcome, propose, revising, rule_on, totals,
-  with_center,
+  Center, correcting, counts, decide, last_half_hour, merging, month_ends, outcome, propose,
+  revising, rule_on, totals, with_center,
 }
 
 with scenarios
@@ -214,6 +214,43 @@ test "a planner can't correct away the cause that stands in the way of their own
 
     expect correcting(center.pat, id, "bill-run", "outage").status() == 200
     expect correcting(center.quinn, id, "outage", "price-rise").status() == 200
+  })
+}
+
+test "nor once theirs is ruled on, applied or over, and that comes before the other refusals" {
+  with_bill_run((center, id) => {
+    theirs = propose(center.quinn, "bill-run", 2, from: "09T10:30")
+    expect rule_on(center.pat, id, theirs).status() == 201
+    expect outcome(correcting(center.quinn, id, "bill-run", "outage")) == "own_adjustment"
+    expect decide(center.pat, "approve", theirs) == "applied"
+    expect outcome(correcting(center.quinn, id, "bill-run", "storm")) == "own_adjustment"
+    wait(9 * day)
+    expect outcome(correcting(center.quinn, id, "bill-run", "outage")) == "own_adjustment"
+  })
+}
+
+test "one of theirs that's elsewhere, dropped or too late to apply doesn't stop a correction" {
+  with_causes(center => {
+    id = propose(center.ann, "bill-run", 8, from: "09T10:00")
+    _ = propose(center.quinn, "bill-run", 8, to: "09T10:00")
+    expect decide(center.quinn, "withdraw", propose(center.quinn, "bill-run", 8)) == "withdrawn"
+    _ = propose(center.quinn, "outage", 8)
+    expect outcome(correcting(center.quinn, id, "bill-run", "outage")) == "pending"
+    expect outcome(correcting(center.quinn, id, "outage", "bill-run")) == "own_adjustment"
+    wait(8 * day)
+    expect outcome(correcting(center.quinn, id, "outage", "bill-run")) == "pending"
+  })
+}
+
+test "a waiting revision of theirs stops it, even where it only extends what's under way" {
+  with_causes(center => {
+    center.load_month()
+    id = propose(center.ann, "bill-run", 2, last_half_hour, month_ends)
+    theirs = propose(center.quinn, "bill-run", 8)
+    expect decide(center.pat, "approve", theirs) == "applied"
+    wait(8 * day)
+    expect revising(center.quinn, theirs, "09T10:00", 2_000, month_ends).status() == 201
+    expect outcome(correcting(center.quinn, id, "bill-run", "outage")) == "own_adjustment"
   })
 }
 
