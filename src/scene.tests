@@ -32,6 +32,16 @@ pub data Center {
   meg: TestClient,
 }
 
+pub fn everyone_logged_in() -> Center {
+  Center {
+    ann: logged_in("ann"),
+    bo: logged_in("bo"),
+    pat: logged_in("pat"),
+    quinn: logged_in("quinn"),
+    meg: logged_in("meg"),
+  }
+}
+
 // The causes are "sale" and "bills". On Tuesday the 9th, the four half hours from 09:00 have a
 // baseline of 100 calls each, which need 21 agents.
 pub fn with_center(scene: fn(Center)) {
@@ -51,6 +61,26 @@ pub fn with_center(scene: fn(Center)) {
 
     expect center.pat.put("/baseline", counts("09T09:00", [100, 100, 100, 100])).status() == 204
     scene(center)
+  })
+}
+
+// This adds three more causes.
+pub fn with_causes(scene: fn(Center)) {
+  with_center(center => {
+    for name in ["bill-run", "price-rise", "outage"] {
+      expect center.pat.post("/causes", json.object().put("name", name).finish()).status() == 201
+    }
+
+    scene(center)
+  })
+}
+
+// The scene is also given the id of Ann's calls for "bill-run", which are applied.
+pub fn with_bill_run(calls: Int = 40, scene: fn(Center, Text)) {
+  with_causes(center => {
+    id = propose(center.ann, "bill-run", calls)
+    expect decide(center.pat, "approve", id) == "applied"
+    scene(center, id)
   })
 }
 
@@ -100,9 +130,9 @@ pub fn decide(person: TestClient, action: Str, id: Str) -> Text {
   outcome(person.post("/adjustments/{id}/{action}", `{"note":"as discussed"}`))
 }
 
-// The forecast for Tuesday's four half hours.
-pub fn Center.tuesday(self) -> List<Text> {
-  column(@ann.get("/forecast?from={at("09T09:00")}&to={at("09T11:00")}"), "calls")
+// The forecast for Tuesday's four half hours, or another of their fields.
+pub fn Center.tuesday(self, field: Str = "calls") -> List<Text> {
+  column(@ann.get("/forecast?from={at("09T09:00")}&to={at("09T11:00")}"), field)
 }
 
 pub fn record(center: Center, name: Str) -> Reply {
@@ -143,6 +173,8 @@ pub fn correcting(planner: TestClient, id: Str, old_cause: Str, new_cause: Str) 
   body = json.object().put("old", old_cause).put("new", new_cause).finish()
   planner.post("/adjustments/{id}/corrections", body)
 }
+
+pub fn discarding(admin: TestClient) -> Reply { admin.post("/actuals/discard", `{}`) }
 
 // The longest period, of 31 days, ends with the half hour at 08:30 on April 9th.
 pub const month_ends = "04-09T09:00"

@@ -1,31 +1,11 @@
-import json
 import tasks
 import server/scenarios { Reply, day, power_loss, start, wait }
 import /src/scene {
-  Center, correcting, counts, decide, last_half_hour, merging, month_ends, outcome, propose,
-  revising, rule_on, totals, with_center,
+  with_bill_run, with_causes, Center, correcting, counts, decide, last_half_hour, merging,
+  month_ends, outcome, propose, revising, rule_on, totals,
 }
 
 with scenarios
-
-fn with_causes(scene: fn(Center)) {
-  with_center(center => {
-    for name in ["bill-run", "price-rise", "outage"] {
-      expect center.pat.post("/causes", json.object().put("name", name).finish()).status() == 201
-    }
-
-    scene(center)
-  })
-}
-
-// The scene is also given the id of Ann's calls for "bill-run", which are applied.
-fn with_bill_run(calls: Int = 40, scene: fn(Center, Text)) {
-  with_causes(center => {
-    id = propose(center.ann, "bill-run", calls)
-    expect decide(center.pat, "approve", id) == "applied"
-    scene(center, id)
-  })
-}
 
 fn Center.show(self, id: Str) -> Reply { @ann.get("/adjustments/{id}") }
 

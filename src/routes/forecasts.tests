@@ -1,5 +1,8 @@
-import server/scenarios { day, wait }
-import /src/scene { at, counts, with_center }
+import server/scenarios { day, move_clock, power_loss, start, wait }
+import /src/scene {
+  Center, at, counts, decide, discarding, everyone_logged_in, logged_in, outcome, proposal, propose,
+  revising, totals, with_bill_run, with_center,
+}
 
 with scenarios
 
@@ -38,5 +41,48 @@ test "a half hour is counted once it has ended, and its count can be corrected" 
     expect center.pat.put("/actuals", counts("09T09:30", [85])).status() == 204
     shown = center.ann.get("/forecast?from={at("09T09:00")}&to={at("09T10:30")}")
     expect scene.column(shown, "actual") == ["90", "85", "null"]
+  })
+}
+
+// Sessions don't outlast such a jump of the clock, so everyone logs in again.
+fn after_moving_clock(by: Duration) -> Center {
+  move_clock(by)
+  everyone_logged_in()
+}
+
+test "an admin discards the counts of a fast clock, and planning goes on" {
+  with_bill_run(16, (_, _) => {
+    ahead = after_moving_clock(366 * day)
+    expect ahead.pat.put("/actuals", counts("09T09:00", [104, 104, 104, 104])).status() == 204
+    expect ahead.pat.put("/actuals", `{"from":"2028-03-01T08:30:00Z","calls":[90]}`).status() == 204
+    expect totals(ahead, "ann") == [4, 0, 16, 16, 3]
+
+    center = after_moving_clock(-366 * day)
+    expect outcome(center.bo.post("/adjustments", proposal("outage", 16))) == "frozen"
+    refused = discarding(center.meg)
+    expect refused.status() == 403 and outcome(refused) == "forbidden"
+    expect discarding(logged_in("root")).body == `{"discarded":5}`
+    expect discarding(logged_in("root")).body == `{"discarded":0}`
+
+    power_loss()
+    start([])
+    expect totals(center, "ann") == [0, 0, 0, 0, 3]
+    expect center.tuesday() == ["104", "104", "104", "104"]
+    expect center.tuesday("actual") == ["null", "null", "null", "null"]
+    expect decide(center.pat, "approve", propose(center.bo, "outage", 16)) == "applied"
+    expect center.tuesday() == ["108", "108", "108", "108"]
+  })
+}
+
+test "a discard keeps the counts that have ended, and frees only what hasn't begun" {
+  with_bill_run(16, (center, id) => {
+    move_clock(8 * day + 3h)
+    expect center.pat.put("/actuals", counts("09T09:00", [104, 104, 104, 104])).status() == 204
+    move_clock(-110m)
+    expect discarding(logged_in("root")).body == `{"discarded":2}`
+    expect center.tuesday("actual") == ["104", "104", "null", "null"]
+    expect totals(center, "ann") == [2, 0, 8, 8, 3]
+    expect outcome(revising(center.ann, id, "09T10:00", 1)) == "frozen"
+    expect outcome(revising(center.ann, id, "09T10:30", 1)) == "pending"
   })
 }

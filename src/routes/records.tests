@@ -1,8 +1,8 @@
 import server/scenarios { Reply, TestClient, day, move_clock, power_loss, start, wait }
 import /src/main
 import /src/scene {
-  Center, correcting, counts, decide, hire, last_half_hour, logged_in, merging, month_ends, outcome,
-  propose, propose_month, record, revising, rule_on, totals, with_center,
+  Center, correcting, counts, decide, everyone_logged_in, hire, last_half_hour, logged_in, merging,
+  month_ends, outcome, propose, propose_month, record, revising, rule_on, totals, with_center,
 }
 
 with scenarios
@@ -202,13 +202,7 @@ fn with_old_data(scene: fn(Center)) {
   files = List.filled_by(paths.size, index => (paths[index][..], first_scoring[index].1))
   scenarios.run(main.main, files: files, () => {
     move_clock(70 * day)
-    scene(Center {
-      ann: logged_in("ann"),
-      bo: logged_in("bo"),
-      pat: logged_in("pat"),
-      quinn: logged_in("quinn"),
-      meg: logged_in("meg"),
-    })
+    scene(everyone_logged_in())
   })
 }
 
