@@ -223,14 +223,29 @@ pub State is saved_state.Stored {
 
     // ## Counts and records
 
-    counts_are_past = counted_until >= before.counted_until
-      and actuals.all_changes(before.actuals, (interval, _, _) => {
-        interval < current_interval(tx.now) and interval < counted_until
-      })
+    counts_are_past = actuals.all_changes(before.actuals, (interval, _, later) => {
+      later is none or (interval < current_interval(tx.now) and interval < counted_until)
+    })
 
     kept_counts_are_past =
       tx.keeps_rule("what's counted has ended, and stays frozen", counts_are_past)
     proved require kept_counts_are_past
+
+    discards_ahead = actuals.all_changes(before.actuals, (interval, _, later) => {
+      later is not none or (acts_as(tx, :admin) and interval >= current_interval(tx.now))
+    })
+
+    kept_discards_ahead =
+      tx.keeps_rule("only an admin removes a count, and only before it has ended", discards_ahead)
+    proved require kept_discards_ahead
+
+    has_new_counts =
+      not actuals.all_changes(before.actuals, (_, earlier, later) => earlier == later)
+
+    // Nothing stays frozen once no count calls for it, and nothing thaws while one does.
+    freezes_to_last_count = counted_until
+      == if has_new_counts { after.end_of_counts() } else { before.counted_until }
+    tx.guard_rule("the forecast is frozen just as far as it's counted", freezes_to_last_count)
 
     counted_by_planner = actuals.all_changes(before.actuals, (_, _, _) => acts_as(tx, :planner))
     kept_counted_by_planner = tx.keeps_rule("only a planner reports the calls", counted_by_planner)
@@ -240,8 +255,6 @@ pub State is saved_state.Stored {
     kept_scores_others = tx.keeps_rule("nobody changes their own record", scores_others)
     proved require kept_scores_others
 
-    has_new_counts =
-      not actuals.all_changes(before.actuals, (_, earlier, later) => earlier == later)
     is_rescored = before.scored_by < scored_by and scored_by == scoring_version
     follows_counts = is_rescored
       or (scored_by == before.scored_by
@@ -288,10 +301,12 @@ pub State is saved_state.Stored {
         }
       }
 
-      // Nobody reports or corrects a count that they have a stake in.
+      // Nobody reports or corrects a count that they have a stake in, or removes one that they're
+      // scored on.
       proved require every interval: Interval {
         actuals.row(interval) == before.actuals.row(interval)
           or before.is_impartial(tx.user_id, interval)
+          or (actuals.row(interval) is none and before.part_at(tx.user_id, interval) == 0)
       }
     }
   }

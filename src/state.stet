@@ -89,6 +89,14 @@ pub fn State.has_begun(self, interval: Interval, now: Moment) -> Bool {
   interval <= current_interval(now) or interval < @counted_until
 }
 
+// The end of the latest interval that has a count.
+pub fn State.end_of_counts(self) -> Int {
+  claim every interval: Interval { @actuals.row(interval) is none or interval < result }
+  claim result == 0 or @actuals.row(result - 1) is not none
+
+  if @actuals.all().reversed().limit(1).keys().first() is some(last) { last + 1 } else { 0 }
+}
+
 pub fn State.baseline_under_adjustment(self, interval: Interval) -> Calls {
   @baselines.get(interval) else panic("an adjustment needs a baseline, and none is ever removed")
 }

@@ -377,6 +377,29 @@ test "the actual counts" {
   expect broken_by(:admin, state => count(edit state, 999, 999)).contains("stays frozen")
 }
 
+// The half hours at 998, 999 and 1,000 have been counted, the last of them by a fast clock.
+fn broken_by_removing(role: Role, intervals: [Interval], until: Interval) -> Text {
+  var before = starting_state(), tx = saved_state.fake_tx("pat", now(), role.rank)
+  for interval in 998..1_001 { count(edit before, interval, 1_001) }
+  var after = copy before
+  for interval in intervals { after.actuals.remove(interval) }
+  after.counted_until = until
+  saved_state.run_rules(before, after, edit tx)
+  if tx.broken_rule is some(rule) { "{rule.text()}" } else { "" }
+}
+
+test "removing a count" {
+  expect broken_by_removing(:admin, [1_000], 1_000) == ""
+  expect broken_by_removing(:manager, [1_000], 1_000).contains("only an admin removes")
+  expect broken_by_removing(:admin, [999, 1_000], 999).contains("before it has ended")
+  expect broken_by_removing(:admin, [998], 1_001).contains("before it has ended")
+}
+
+test "the forecast is frozen as far as the last count, and no further" {
+  expect broken_by_removing(:admin, [1_000], each(999, 1_001)).contains("just as far")
+  expect broken_by_removing(:admin, [], each(1_000, 1_002)).contains("just as far")
+}
+
 fn reward(edit state: State, author: Str) {
   state.records.put(author, Record { error_without: 900 })
 }

@@ -1,7 +1,7 @@
 import server/scenarios { day, move_clock, power_loss, start, wait }
 import /src/scene {
-  Center, at, counts, decide, discarding, everyone_logged_in, logged_in, outcome, proposal, propose,
-  revising, totals, with_bill_run, with_center,
+  Center, at, column, record, counts, decide, discarding, everyone_logged_in, logged_in, outcome,
+  proposal, propose, revising, totals, with_bill_run, with_center,
 }
 
 with scenarios
@@ -84,5 +84,62 @@ test "a discard keeps the counts that have ended, and frees only what hasn't beg
     expect totals(center, "ann") == [2, 0, 8, 8, 3]
     expect outcome(revising(center.ann, id, "09T10:00", 1)) == "frozen"
     expect outcome(revising(center.ann, id, "09T10:30", 1)) == "pending"
+  })
+}
+
+// The rest sets the clock back and forth over Tuesday's first eight half hours from 09:00. Ann's
+// adjustment adds 4 calls to each of the first four.
+
+type HalfHour = Int where 0 <= it < 8
+type Action = count(HalfHour, Volume) | discard
+type Volume = as_baseline | as_adjusted | quiet
+data Step { clock: HalfHour, action: Action }
+type Steps = List<Step> where it.size <= 12
+
+table calls_in(volume: Volume) -> Int {
+  :as_baseline => 100
+  :as_adjusted => 104
+  :quiet       => 0
+}
+
+fn time_of(half_hour: Int) -> Text {
+  "09T{(9 + half_hour / 2).zero_pad(2)}:{(half_hour % 2 * 30).zero_pad(2)}"
+}
+
+test "wherever the clock has been, the counts that remain are all that's scored and frozen" (
+  steps: Steps,
+) {
+  with_bill_run(16, (center, _) => {
+    admin = logged_in("root")
+    move_clock(8 * day)
+    var now = 0, model = Map<Int, Int>()
+    for done, step in steps {
+      move_clock((step.clock - now) * 30m)
+      now = step.clock
+      match step.action {
+        :count(half_hour, volume) => {
+          reply = center.pat.put("/actuals", counts(time_of(half_hour), [calls_in(volume)]))
+          expect reply.status() == if half_hour < now { 204 } else { 409 }
+          if half_hour < now { model[half_hour] = calls_in(volume) }
+        }
+        :discard => {
+          expect discarding(admin).int_at("discarded") == model.count((it, _) => it >= now)
+          model.retain((it, _) => it < now)
+        }
+      }
+
+      shown = center.ann.get("/forecast?from={at(time_of(0))}&to={at(time_of(8))}")
+      expect column(shown, "actual")
+        == List.filled_by(8, it => model.get(it).map(calls => "{calls}") else "null")
+      scores =
+        model.filter_map((it, calls) => if it >= 4 { none } else if calls == 104 { 4 } else { -4 })
+      anns = record(center, "ann")
+      expect anns.int_at("intervals") == scores.size and anns.int_at("gain") == scores.sum()
+      for half_hour in 4..8 {
+        is_frozen = half_hour <= now or model.any((it, _) => it >= half_hour)
+        reply = center.meg.put("/baseline", counts(time_of(half_hour), [done]))
+        expect reply.status() == if is_frozen { 409 } else { 204 }
+      }
+    }
   })
 }
