@@ -36,13 +36,17 @@ Each of these is answered as it says here until the owner says otherwise.
     removed that cause.
 17. Nobody's correction removes a cause that an adjustment shares, for the same period, with one of
     theirs that's applied or waiting.
+18. Only an admin removes a count, and never once its half hour has ended. Every record stays the sum
+    of its scores for the counts that remain.
 
 ## Other rules
 - Planners are trusted with baselines. A new one isn't reviewed, whatever its size, and only replacing
   one late takes a manager.
 - Managers are trusted with the policy, even where it decides their own adjustment.
 - The server's clock is trusted. If it's set back, a half hour that had begun can change again, unless
-  it or a later one has been counted.
+  it or a later one has a count.
+- An admin may discard a count where they have no part, even as an author of a merge that covers it.
+- What a discard unfreezes is waiting again, if it's still pending or awaiting a manager.
 - A planner approves every adjustment. Nothing applies by itself, whatever its author's limit.
 - A manager may sign what they approved. A planner may approve a merge or a cut that they proposed,
   and may reject one that would cut their own adjustment.
@@ -53,7 +57,8 @@ Each of these is answered as it says here until the owner says otherwise.
   after that admin's role is lowered.
 - "The same cause and period" is the same name from the planners' list, and at least one half hour in
   common. Approving both isn't a ruling.
-- A record never fades. Data is kept forever, in memory, and no account is removed. A planner's
+- A record never fades. Data is kept forever, in memory, apart from discarded counts, and no account
+  is removed. A planner's
   baselines, counts, causes, rulings and corrections have no quota.
 - One server holds one forecast, for one queue.
 - Lateness and size are judged when an adjustment is approved, signed or canceled, and not when it's

@@ -4,7 +4,7 @@ import server/saved_state { Tx }
 import ./access { refuse_unless }
 import ./erlang { Calls }
 import ./parts { parts_by_author }
-import ./period { Interval, Period, current_interval }
+import ./period { Interval, Period, current_interval, max_intervals }
 import ./scoring { Measure, Record, score }
 import ./state { Count, State, one_count_changes }
 import ./totals { added }
@@ -33,6 +33,60 @@ pub fn report(edit state: State, tx: Tx, period: Period, counts: [Calls]) {
   }
 
   if changes_own_count(state, tx.user_id, period, counts) { fail own_count() }
+  recount(edit state, tx, period, counts.map(calls => some(calls)))
+}
+
+// Removes the counts that a fast clock let in, with their scores, and returns how many there were.
+pub fn discard(edit state: State, tx: Tx) -> Int {
+  claim if succeeds and (old state).scores_fairly() { state.scores_fairly() }
+
+  // Each count that hasn't ended goes, unless they're scored on one, and the others stay.
+  claim if succeeds {
+    every interval: Interval {
+      if tx.now.seconds() >= (interval + 1) * 1_800 {
+        state.actuals.row(interval) == (old state).actuals.row(interval)
+      } else {
+        state.actuals.row(interval) is none
+          and ((old state).actuals.row(interval) is none
+            or (old state).part_at(tx.user_id, interval) == 0)
+      }
+    }
+  }
+
+  refuse_unless(tx, :admin)
+  size = state.actuals.size()
+  first = max(current_interval(tx.now), 0)
+  while state.end_of_counts() > first {
+    to = state.end_of_counts()
+    period = Period { from: max(first, to - max_intervals), to }
+    recount(edit state, tx, period, List.filled(period.size(), none))
+  }
+
+  size - state.actuals.size()
+}
+
+// Gives each of the period's intervals this count, or none, and moves the scores and the freeze to
+// match. It fails if that would change the caller's own record.
+fn recount(edit state: State, tx: Tx, period: Period, counts: [Calls?]) {
+  require counts.size == period.size()
+  claim if succeeds and (old state).scores_fairly() { state.scores_fairly() }
+  claim if succeeds {
+    is_unaffected(old state, tx.user_id, period, counts)
+      and state.records.row(tx.user_id) == (old state).records.row(tx.user_id)
+  }
+
+  claim if succeeds {
+    every offset, calls in counts { state.actuals.row(period.from + offset)?.calls == calls }
+  }
+
+  claim if succeeds {
+    every interval: Interval {
+      state.actuals.row(interval) == (old state).actuals.row(interval)
+        or (period.from <= interval < period.to
+          and state.actuals.row(interval)?.calls != (old state).actuals.row(interval)?.calls)
+    }
+  }
+
   records = rescored(state, period, counts)
   for author, record in records {
     invariant every other: Text {
@@ -49,7 +103,7 @@ pub fn report(edit state: State, tx: Tx, period: Period, counts: [Calls]) {
   }
 
   prove not records.has(tx.user_id)
-  for offset, calls in counts {
+  for offset, count in counts {
     invariant every other: Interval {
       period.from <= other < period.from + offset
         or state.actuals.row(other) == (old state).actuals.row(other)
@@ -62,13 +116,17 @@ pub fn report(edit state: State, tx: Tx, period: Period, counts: [Calls]) {
     }
 
     interval = period.from + offset
-    if state.actuals.get(interval)?.calls == calls { continue }
+    if state.actuals.get(interval)?.calls == count { continue }
     spec earlier = state.actuals.contents()
-    state.actuals.put(interval, Count { calls, by: tx.user_id, at: tx.now })
+    match count {
+      some(calls) => state.actuals.put(interval, Count { calls, by: tx.user_id, at: tx.now })
+      none => state.actuals.remove(interval)
+    }
+
     proof one_count_changes(old state, earlier, state.actuals.contents(), interval)
   }
 
-  state.counted_until = max(state.counted_until, period.to)
+  state.counted_until = state.end_of_counts()
   prove every author: Text, measure: Measure {
     state.earnings(state.actuals.contents(), author, measure)
       == (old state).earnings(state.actuals.contents(), author, measure)
@@ -76,7 +134,7 @@ pub fn report(edit state: State, tx: Tx, period: Period, counts: [Calls]) {
 }
 
 fn own_count() -> error.Error {
-  error.forbidden("nobody reports the counts for their own adjustment", code: "own_adjustment")
+  error.forbidden("nobody changes the counts for their own adjustment", code: "own_adjustment")
 }
 
 // Whether a count is new for an interval that this person's adjustments changed. That takes in the
@@ -109,9 +167,9 @@ fn changes_own_count(state: State, person: Str, period: Period, counts: [Calls])
   false
 }
 
-// Returns the new record of each author whom these counts affect. The period has ended, so its
-// forecast is frozen as it stood before the calls, and an earlier score can be worked out again.
-fn rescored(state: State, period: Period, counts: [Calls]) -> Map<Text, Record> {
+// Returns the new record of each author whom these counts affect. A counted interval's forecast
+// is frozen as it stood before the calls, so an earlier score can be worked out again.
+fn rescored(state: State, period: Period, counts: [Calls?]) -> Map<Text, Record> {
   require counts.size == period.size()
   claim every author: Text, measure: Measure {
     (result.get(author) else state.stored_record(author)).amount(measure)
@@ -158,8 +216,8 @@ fn rescored(state: State, period: Period, counts: [Calls]) -> Map<Text, Record> 
       if own == 0 or earlier_counts[offset] == counts[offset] { continue }
       baseline = state.baseline_under_adjustment(period.from + offset)
       earlier = earlier_counts[offset].map(calls => score(calls, baseline, forecast[offset], own))
-        else Record {}
-      record.rescore(earlier, score(counts[offset], baseline, forecast[offset], own))
+      latest = counts[offset].map(calls => score(calls, baseline, forecast[offset], own))
+      record.rescore(earlier else Record {}, latest else Record {})
       is_affected = true
     }
 
@@ -175,7 +233,7 @@ spec fn recounted(
   author: Text,
   measure: Measure,
   period: Period,
-  counts: [Calls],
+  counts: [Calls?],
 ) -> Int {
   if not (0 < counts.size <= period.size()) { return 0 }
   last = counts.size - 1
@@ -186,7 +244,7 @@ spec fn recounted(
 }
 
 // None of these counts is new for an interval in which the author has a part.
-spec fn is_unaffected(state: State, author: Text, period: Period, counts: [Calls]) -> Bool {
+spec fn is_unaffected(state: State, author: Text, period: Period, counts: [Calls?]) -> Bool {
   counts.size <= period.size() and every offset, calls in counts {
     state.part_at(author, period.from + offset) == 0
       or state.actuals.row(period.from + offset)?.calls == calls

@@ -153,12 +153,11 @@ test "nobody gains or loses more calls than they asked for, or is scored where t
   }
 }
 
-test "each record is the sum of the scores of its author's parts" (seed: u32) {
-  state = random_rush(seed)
+fn expect_scores_until(state: State, end: Int) {
   forecast = state.forecast(rush)
   for author in authors {
     var expected = Record {}
-    for interval in rush.from..rush.to {
+    for interval in rush.from..end {
       (actual, baseline) = (count_at(state, interval), state.baseline_under_adjustment(interval))
       part = plain_part(state, author, interval)
       if part == 0 { continue }
@@ -167,6 +166,21 @@ test "each record is the sum of the scores of its author's parts" (seed: u32) {
 
     expect state.record_of(author) == expected
   }
+}
+
+test "each record is the sum of the scores of its author's parts, before and after a discard" (
+  seed: u32,
+) {
+  var state = random_rush(seed)
+  expect_scores_until(state, rush.to)
+
+  // This count is a month after the middle of the rush, so `discard` takes the rush in two parts.
+  far = Period { from: rush.from + 1 + max_intervals, to: rush.from + 2 + max_intervals }
+  report(edit state, as_manager(start_of(far.to)), far, [1])
+  now = rush.from + Int(seed) % (rush.size() + 1)
+  expect discard(edit state, saved_state.fake_tx("root", start_of(now), Role.admin.rank))
+    == rush.to - now + 1
+  expect_scores_until(state, now)
 }
 
 test "working the records out again gives the same, whatever had been saved" (seed: u32) {

@@ -2,13 +2,19 @@
 import tasks
 import server/access_test { Customer }
 import server/request_search
-import server/scenarios { Reply, day, wait }
+import server/scenarios { Reply, TestClient, day, move_clock, wait }
 import ./scene {
-  Center, column, proposal, with_center, at, correcting, counts, decide, hire, logged_in, merging,
-  propose, revising, rule_on, with_server,
+  Center, column, proposal, with_center, at, correcting, counts, decide, discarding, hire,
+  logged_in, merging, propose, revising, rule_on, with_server,
 }
 
 with scenarios
+
+fn count_by_a_fast_clock(planner: TestClient) {
+  move_clock(1h)
+  expect planner.put("/actuals", counts("01T09:30", [90])).status() == 204
+  move_clock(-1h)
+}
 
 // The access test sets up two customers on one server. Here they're colleagues, who share it all.
 fn set_up(name: Str) -> Customer {
@@ -35,12 +41,15 @@ fn set_up(name: Str) -> Customer {
   expect planner.post("/causes", "\{\"name\":\"{name}-other\"}").status() == 201
   expect correcting(planner, propose(author, name, 8), name, "{name}-other").status() == 200
   expect planner.put("/actuals", counts("01T08:00", [90])).status() == 204
+  count_by_a_fast_clock(planner)
+  expect discarding(admin).int_at("discarded") == 1
+  count_by_a_fast_clock(planner)  // so that the search has one to discard
   passwords = "\{\"old_password\":\"{name}-spare password\",\"password\":\"a better one\"}"
   expect hire(admin, "{name}-spare", :author).client.post("/password", passwords).status() == 200
   Customer {
     people: [manager, planner, author, visitor],
     staff: [admin],
-    staff_only: ["POST /people", "/people/:id/role"],
+    staff_only: ["POST /people", "/people/:id/role", "POST /actuals/discard"],
     refused: [
       (visitor, "/* except /login /logout /password /healthz"),
       (planner, "PUT /policy"),

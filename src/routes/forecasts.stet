@@ -1,7 +1,7 @@
 // Loading the baseline and the actual counts, and reading the forecast.
 import json { Json }
 import time { Timestamp }
-import server/http { Request, Response }
+import server/http { Request, Response, Staff }
 import server/verbs { Verbs }
 import /src/access { Author, Planner }
 import /src/actuals
@@ -13,6 +13,7 @@ import /src/state { State, database }
 pub fn add_routes(edit router: http.Router<Text>) {
   router.write("PUT /baseline", set_baseline)
   router.write("PUT /actuals", report_actuals)
+  router.write("POST /actuals/discard", discard_actuals)
   router.read("GET /forecast", show)
 }
 
@@ -32,6 +33,15 @@ fn report_actuals(planner: Planner, request: Request, counts: Counts) -> Respons
   database.write(request, planner.caller, (state, tx) => {
     actuals.report(edit state, tx, period, counts.calls)
     http.empty(204)
+  })
+}
+
+data NoFields is Json {}
+data Discarded is Json { discarded: Int }
+
+fn discard_actuals(admin: Staff<Text>, request: Request, _: NoFields) -> Response {
+  database.write(request, admin, (state, tx) => {
+    http.json_of(200, Discarded { discarded: actuals.discard(edit state, tx) })
   })
 }
 

@@ -1,7 +1,9 @@
+import tasks
 import server/scenarios { day, move_clock, power_loss, start, wait }
 import /src/scene {
-  Center, at, column, record, counts, decide, discarding, everyone_logged_in, logged_in, outcome,
-  proposal, propose, revising, totals, with_bill_run, with_center,
+  Center, hire, merging, with_causes, at, column, record, counts, decide, discarding,
+  everyone_logged_in, logged_in, outcome, proposal, propose, revising, totals, with_bill_run,
+  with_center,
 }
 
 with scenarios
@@ -84,6 +86,55 @@ test "a discard keeps the counts that have ended, and frees only what hasn't beg
     expect totals(center, "ann") == [2, 0, 8, 8, 3]
     expect outcome(revising(center.ann, id, "09T10:00", 1)) == "frozen"
     expect outcome(revising(center.ann, id, "09T10:30", 1)) == "pending"
+  })
+}
+
+test "an admin who's scored on one of those counts can't discard any" {
+  with_causes(center => {
+    admin = logged_in("root")
+    expect decide(center.pat, "approve", propose(admin, "outage", 4, "09T10:00", "09T10:30"))
+      == "applied"
+    ahead = after_moving_clock(366 * day)
+    expect ahead.pat.put("/actuals", counts("09T09:00", [102, 102, 102, 102])).status() == 204
+    expect ahead.pat.put("/actuals", counts("12-25T09:00", [90])).status() == 204
+
+    later = after_moving_clock(-358 * day + 1h)
+    refused = discarding(logged_in("root"))
+    expect refused.status() == 403 and outcome(refused) == "own_adjustment"
+    expect totals(later, "root") == [1, 2, 2, 0, 3]
+
+    // Their own half hour has now ended.
+    wait(30m)
+    expect discarding(logged_in("root")).body == `{"discarded":2}`
+    expect later.tuesday("actual") == ["102", "102", "102", "null"]
+  })
+}
+
+test "an admin may discard a merge's count where they have no part, and so no score" {
+  with_center(center => {
+    admin = logged_in("root")
+    ids = [propose(center.ann, "sale", 16), propose(admin, "sale", 1, to: "09T09:30")]
+    expect decide(center.pat, "approve", merging(center.pat, copy ids, 16).text_at("id"))
+      == "applied"
+    move_clock(8 * day + 3h)
+    expect center.pat.put("/actuals", counts("09T10:30", [104])).status() == 204
+    move_clock(-3h)
+    expect discarding(admin).body == `{"discarded":1}`
+  })
+}
+
+test "of two discards at once, one removes the counts, and no score is taken away twice" {
+  with_bill_run(16, (center, _) => {
+    admins = [logged_in("root"), hire(logged_in("root"), "al", :admin).client]
+    move_clock(8 * day + 3h)
+    expect center.pat.put("/actuals", counts("09T09:00", [104, 104, 104, 104])).status() == 204
+    move_clock(-110m)
+    discarded = simulate(only: [], () => {
+      tasks.map_index(2, index => discarding(admins[index]).int_at("discarded"))
+    })
+
+    expect discarded.sorted() == [0, 2]
+    expect totals(center, "ann") == [2, 0, 8, 8, 3]
   })
 }
 
