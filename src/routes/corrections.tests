@@ -234,6 +234,25 @@ test "a waiting revision of theirs stops it, even where it only extends what's u
   })
 }
 
+fn correct_ten_times(center: Center, id: Str) {
+  for _ in 0..5 {
+    expect correcting(center.pat, id, "bill-run", "outage").status() == 200
+    expect correcting(center.pat, id, "outage", "bill-run").status() == 200
+  }
+}
+
+test "an adjustment takes ten corrections, and no more" {
+  with_causes(center => {
+    id = propose(center.ann, "bill-run", 16)
+    correct_ten_times(center, id)
+    refused = correcting(center.pat, id, "bill-run", "outage")
+    expect refused.status() == 409 and outcome(refused) == "too_many"
+    expect outcome(correcting(center.pat, id, "outage", "price-rise")) == "bad_correction"
+    expect decide(center.pat, "approve", id) == "applied"
+    expect center.show(id).int_at("corrections.size") == 10
+  })
+}
+
 test "a correction can't leave two with the same cause and period applied, even once they're over" {
   with_bill_run((center, id) => {
     other = propose(center.bo, "outage", 2, from: "09T10:30")
