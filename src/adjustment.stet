@@ -38,6 +38,9 @@ pub fn Terms.matches_apart_from_causes(self, other: Terms) -> Bool {
 // A planner's change of a cause that was picked by mistake.
 pub data Correction { old_cause: Text, new_cause: Text, act: Act }
 
+// Each one saves the whole adjustment again. An earlier version's data may have more.
+pub const max_corrections = 10
+
 pub table Status   | is_open: Bool {
   pending          | true
   awaiting_manager | true

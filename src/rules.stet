@@ -90,6 +90,15 @@ pub State is saved_state.Stored {
       tx.keeps_rule("causes change only by another planner's correction", shows_corrections)
     proved require kept_shows_corrections
 
+    has_few_corrections = adjustments.all_changes(before.adjustments, (_, earlier, later) => {
+      row = later else return true
+      row.corrections.size <= max(earlier?.corrections.size else 0, max_corrections)
+    })
+
+    kept_has_few_corrections =
+      tx.keeps_rule("an adjustment's corrections don't grow past their limit", has_few_corrections)
+    proved require kept_has_few_corrections
+
     drops_no_cause = adjustments.all_changes(before.adjustments, (_, earlier, later) => {
       (none, some(entered)) = (if_applied(earlier), if_applied(later)) else return true
       entered.terms.replaces.all(id => {

@@ -151,6 +151,22 @@ test "a correction stays as it was made" {
   expect tx.broken_rule is some(rule) and "{rule.text()}".contains("another planner's correction")
 }
 
+test "an adjustment gets no eleventh correction, but may keep more from an earlier version" {
+  saved = each(9, 10, 12)
+  var before = starting_state(), tx = saved_state.fake_tx("pat", now(), Role.planner.rank)
+  for _ in 0..saved { correct(edit before, "small", sale_to("bills")) }
+  var after = copy before
+  approve(edit after, "pat")
+  saved_state.run_rules(before, after, edit tx)
+  expect tx.broken_rule is none
+
+  after = copy before
+  correct(edit after, "small", sale_to("bills"))
+  saved_state.run_rules(before, after, edit tx)
+  expect (tx.broken_rule is none) == (saved == 9)
+  if tx.broken_rule is some(rule) { expect "{rule.text()}".contains("past their limit") }
+}
+
 fn add_withdrawn(edit state: State, count: Int) {
   for index in 0..count {
     state.adjustments.put("new-{index}", Adjustment { ..by_ann(1_096, 5), status: :withdrawn })
