@@ -58,8 +58,8 @@ Each of these is answered as it says here until the owner says otherwise.
 - "The same cause and period" is the same name from the planners' list, and at least one half hour in
   common. Approving both isn't a ruling.
 - A record never fades. Data is kept forever, in memory, apart from discarded counts, and no account
-  is removed. A planner's
-  baselines, counts, causes, rulings and corrections have no quota.
+  is removed. A planner's baselines, counts, causes and rulings have no quota, and nor do their
+  corrections, apart from each adjustment's 10.
 - One server holds one forecast, for one queue.
 - Lateness and size are judged when an adjustment is approved, signed or canceled, and not when it's
   submitted. Exactly 48 hours' notice isn't late.
@@ -77,6 +77,9 @@ Each of these is answered as it says here until the owner says otherwise.
   only in the half hours that it drops, though its `intervals` cover those too.
 - An author's part is 0 in a share that goes against what they asked for.
 - In a correction, an `old` or a `new` that couldn't be a cause's name gets 400, as in a submission.
+- An adjustment that an earlier version gave more than 10 corrections keeps them.
+- A merge or a revision that gets `cause_corrected` and has no corrections left is still shown as
+  waiting. It has to be asked for again.
 - A planner may correct a merge or a cut that they proposed, and what a manager signed.
 - A good change can lose credit if someone else's has already overshot.
 - A ruling is final. It covers one pair and every revision descended from either, whatever their causes

@@ -2,7 +2,7 @@
 import error
 import server/saved_state { Tx }
 import ./access { refuse_unless }
-import ./adjustment { Adjustment, Correction, Note, Terms }
+import ./adjustment { Adjustment, Correction, Note, Terms, max_corrections }
 import ./decisions { refuse_if_duplicate, refuse_if_own }
 import ./period { Interval }
 import ./proposals { act, refuse_if_unknown }
@@ -61,6 +61,10 @@ pub fn correct(edit state: State, tx: Tx, id: Str, old_cause: Str, new_cause: St
       "`old` has to be one of its causes, and differ from `new`",
       code: "bad_correction",
     )
+  }
+
+  if found.corrections.size >= max_corrections {
+    fail error.conflict("an adjustment may have {max_corrections} corrections", code: "too_many")
   }
 
   corrected = found.corrected(Correction { old_cause, new_cause, act: act(tx, note) })

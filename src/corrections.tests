@@ -38,12 +38,15 @@ test "it has to be pending, awaiting a manager or applied" {
 
 test "corrections use up neither quota, and a full one doesn't stop them" {
   var state = starting_state()
-  for _ in 0..500 {
-    correct(edit state, as_planner("pat"), "0", "sale", "bills", "")
-    correct(edit state, as_planner("pat"), "0", "bills", "sale", "")
+  for id in 0..100 {
+    for _ in 0..5 {
+      correct(edit state, as_planner("pat"), "{id}", "sale", "bills", "")
+      correct(edit state, as_planner("pat"), "{id}", "bills", "sale", "")
+    }
+
+    submit_as(edit state, "ann")
   }
 
-  submit_as(edit state, "ann")
   for _ in 0..500 {
     submit_as(edit state, "pat", "storm")
     proposals.withdraw(edit state, as_planner("pat"), "{state.adjustments.size() - 1}", "")
@@ -51,5 +54,17 @@ test "corrections use up neither quota, and a full one doesn't stop them" {
 
   for _ in 0..500 { submit_as(edit state, "pat", "storm") }
   expect submit_as(edit state, "pat", "storm") fails error.Error { code: "too_many", .. }
-  correct(edit state, as_planner("pat"), "0", "sale", "bills", "")
+  correct(edit state, as_planner("pat"), "100", "sale", "bills", "")
+}
+
+test "one that an earlier version gave more than ten keeps them, and gets no more" {
+  var state = starting_state()
+  earlier = Correction { old_cause: "bills", new_cause: "sale", act: act(as_planner("pat"), "") }
+  expect state.adjustments.update("0", row => { row.corrections = List.filled(12, earlier) })
+  expect correct(edit state, as_planner("pat"), "0", "sale", "bills", "") fails error.Error {
+    code: "too_many",
+    ..,
+  }
+
+  expect state.source_of_merge("0").corrections.size == 12
 }

@@ -122,14 +122,25 @@ fn main() {
     approve_and_sign(admin, latest)
   }
 
-  // Each of its 20 causes is corrected, ten times over.
-  for index in 0..200 {
-    correct(
-      admin,
-      latest,
-      "cause-{if index < 20 { index } else { index + 80 }}",
-      "cause-{index + 100}",
-    )
+  // It gets all the corrections that it may, and so does each on the largest page of the list.
+  for index in 0..10 {
+    correct(admin, latest, "cause-{index + 10}", "cause-{index + 290}")
+  }
+
+  status_of_eleventh = status_of_post(
+    admin,
+    "/adjustments/{latest}/corrections",
+    `{"old":"cause-0","new":"cause-100"}`,
+  )
+  if status_of_eleventh != 409 {
+    panic("an eleventh correction got {status_of_eleventh else 0}")
+  }
+
+  for index in 300..500 {
+    for _ in 0..5 {
+      correct(admin, ids[index], "cause-{index}", "cause-0")
+      correct(admin, ids[index], "cause-0", "cause-{index}")
+    }
   }
 
   _ = ann.get("/adjustments?limit=200")
@@ -156,7 +167,7 @@ fn main() {
 
   corrected = json.parse(ann.get("/adjustments/{latest}").body)
   if corrected.at("causes").item(19).text() != "cause-299"
-      or corrected.at("corrections").item(199).at("new").text() != "cause-299" {
+      or corrected.at("corrections").item(9).at("new").text() != "cause-299" {
     panic("a correction is lost")
   }
 

@@ -253,6 +253,16 @@ test "an adjustment takes ten corrections, and no more" {
   })
 }
 
+test "`too_many` comes before `duplicate`, and a revision starts afresh" {
+  with_bill_run((center, id) => {
+    correct_ten_times(center, id)
+    expect decide(center.pat, "approve", propose(center.bo, "outage", 2)) == "applied"
+    expect outcome(correcting(center.pat, id, "bill-run", "outage")) == "too_many"
+    revision = revising(center.ann, id, "09T10:00", 10).text_at("id")
+    expect outcome(correcting(center.pat, revision, "bill-run", "price-rise")) == "pending"
+  })
+}
+
 test "a correction can't leave two with the same cause and period applied, even once they're over" {
   with_bill_run((center, id) => {
     other = propose(center.bo, "outage", 2, from: "09T10:30")
