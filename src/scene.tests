@@ -135,14 +135,17 @@ pub fn Center.tuesday(self, field: Str = "calls") -> List<Text> {
   column(@ann.get("/forecast?from={at("09T09:00")}&to={at("09T11:00")}"), field)
 }
 
-pub fn record(center: Center, name: Str) -> Reply {
+pub fn id_of(center: Center, name: Str) -> Text {
   people = center.meg.get("/people")
   for index in 0..people.int_at("items.size") {
-    if people.text_at("items.{index}.name") != name { continue }
-    return center.meg.get("/people/{people.text_at("items.{index}.id")}/record")
+    if people.text_at("items.{index}.name") == name { return people.text_at("items.{index}.id") }
   }
 
   panic("nobody has that name")
+}
+
+pub fn record(center: Center, name: Str) -> Reply {
+  center.meg.get("/people/{id_of(center, name)}/record")
 }
 
 // Their `intervals`, `error_with`, `error_without`, `gain` and `limit`.

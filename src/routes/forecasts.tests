@@ -1,7 +1,8 @@
+import json
 import tasks
-import server/scenarios { day, move_clock, power_loss, start, wait }
+import server/scenarios { TestClient, day, move_clock, power_loss, start, wait }
 import /src/scene {
-  Center, hire, merging, with_causes, at, column, record, counts, decide, discarding,
+  Center, hire, id_of, merging, with_causes, at, column, record, counts, decide, discarding,
   everyone_logged_in, logged_in, outcome, proposal, propose, revising, totals, with_bill_run,
   with_center,
 }
@@ -46,6 +47,43 @@ test "a half hour is counted once it has ended, and its count can be corrected" 
   })
 }
 
+fn count_tuesday(planner: TestClient, calls: Int) {
+  expect planner.put("/actuals", counts("09T09:00", List.filled(4, calls))).status() == 204
+}
+
+fn expect_uncounted(center: Center) {
+  for field in ["actual", "first_actual", "counted_by", "counted_at"] {
+    expect center.tuesday(field) == ["null", "null", "null", "null"]
+  }
+}
+
+test "a count that's been replaced shows the first one, and who set it when" {
+  with_causes(center => {
+    id = propose(center.ann, "bill-run", 400)
+    expect decide(center.pat, "approve", id) == "awaiting_manager"
+    expect decide(center.meg, "sign", id) == "applied"
+    wait(9 * day)
+    expect_uncounted(center)
+    count_tuesday(center.pat, 200)
+    expect record(center, "ann").int_at("limit") == 7
+    for calls in [150, 100] {
+      wait(1m)
+      count_tuesday(center.quinn, calls)
+    }
+
+    wait(1m)
+    count_tuesday(center.pat, 100)
+
+    power_loss()
+    start([])
+    expect center.tuesday("actual") == ["100", "100", "100", "100"]
+    expect center.tuesday("first_actual") == ["200", "200", "200", "200"]
+    expect center.tuesday("counted_by") == List.filled(4, json.quote(id_of(center, "quinn")))
+    expect center.tuesday("counted_at").all(time => time.starts_with(`"2027-03-10T09:02:`))
+    expect totals(center, "ann") == [4, 400, 0, -400, 0]
+  })
+}
+
 // Sessions don't outlast such a jump of the clock, so everyone logs in again.
 fn after_moving_clock(by: Duration) -> Center {
   move_clock(by)
@@ -55,7 +93,7 @@ fn after_moving_clock(by: Duration) -> Center {
 test "an admin discards the counts of a fast clock, and planning goes on" {
   with_bill_run(16, (_, _) => {
     ahead = after_moving_clock(366 * day)
-    expect ahead.pat.put("/actuals", counts("09T09:00", [104, 104, 104, 104])).status() == 204
+    count_tuesday(ahead.pat, 104)
     expect ahead.pat.put("/actuals", `{"from":"2028-03-01T08:30:00Z","calls":[90]}`).status() == 204
     expect totals(ahead, "ann") == [4, 0, 16, 16, 3]
 
@@ -70,7 +108,7 @@ test "an admin discards the counts of a fast clock, and planning goes on" {
     start([])
     expect totals(center, "ann") == [0, 0, 0, 0, 3]
     expect center.tuesday() == ["104", "104", "104", "104"]
-    expect center.tuesday("actual") == ["null", "null", "null", "null"]
+    expect_uncounted(center)
     expect decide(center.pat, "approve", propose(center.bo, "outage", 16)) == "applied"
     expect center.tuesday() == ["108", "108", "108", "108"]
   })
@@ -79,7 +117,7 @@ test "an admin discards the counts of a fast clock, and planning goes on" {
 test "a discard keeps the counts that have ended, and frees only what hasn't begun" {
   with_bill_run(16, (center, id) => {
     move_clock(8 * day + 3h)
-    expect center.pat.put("/actuals", counts("09T09:00", [104, 104, 104, 104])).status() == 204
+    count_tuesday(center.pat, 104)
     move_clock(-110m)
     expect discarding(logged_in("root")).body == `{"discarded":2}`
     expect center.tuesday("actual") == ["104", "104", "null", "null"]
@@ -95,7 +133,7 @@ test "an admin who's scored on one of those counts can't discard any" {
     expect decide(center.pat, "approve", propose(admin, "outage", 4, "09T10:00", "09T10:30"))
       == "applied"
     ahead = after_moving_clock(366 * day)
-    expect ahead.pat.put("/actuals", counts("09T09:00", [102, 102, 102, 102])).status() == 204
+    count_tuesday(ahead.pat, 102)
     expect ahead.pat.put("/actuals", counts("12-25T09:00", [90])).status() == 204
 
     later = after_moving_clock(-358 * day + 1h)
@@ -127,7 +165,7 @@ test "of two discards at once, one removes the counts, and no score is taken awa
   with_bill_run(16, (center, _) => {
     admins = [logged_in("root"), hire(logged_in("root"), "al", :admin).client]
     move_clock(8 * day + 3h)
-    expect center.pat.put("/actuals", counts("09T09:00", [104, 104, 104, 104])).status() == 204
+    count_tuesday(center.pat, 104)
     move_clock(-110m)
     discarded = simulate(only: [], () => {
       tasks.map_index(2, index => discarding(admins[index]).int_at("discarded"))

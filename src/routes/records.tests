@@ -1,7 +1,8 @@
+import json
 import server/scenarios { Reply, TestClient, day, move_clock, power_loss, start, wait }
 import /src/main
 import /src/scene {
-  Center, correcting, counts, decide, everyone_logged_in, hire, last_half_hour, logged_in, merging,
+  Center, correcting, counts, decide, everyone_logged_in, hire, id_of, last_half_hour, logged_in, merging,
   month_ends, outcome, propose, propose_month, record, revising, rule_on, totals, with_center,
 }
 
@@ -218,6 +219,15 @@ test "records that were saved before gains were capped and merges shared are wor
     start([])
     expect totals(center, "ann") == [4, 120, 320, 200, 5]
     expect totals(center, "bo") == [4, 120, 40, -80, 3]
+  })
+}
+
+test "a count that was saved before first counts were kept is taken as the first" {
+  with_old_data(center => {
+    expect center.tuesday("first_actual") == ["140", "140", "140", "140"]
+    expect center.tuesday("counted_by") == List.filled(4, json.quote(id_of(center, "pat")))
+    report_tuesday(center, 160)
+    expect center.tuesday("first_actual") == ["140", "140", "140", "140"]
   })
 }
 
