@@ -260,6 +260,18 @@ pub State is saved_state.Stored {
     kept_counted_by_planner = tx.keeps_rule("only a planner reports the calls", counted_by_planner)
     proved require kept_counted_by_planner
 
+    shows_recounts = actuals.all_changes(before.actuals, (_, earlier, later) => {
+      count = later else return true
+      count.calls != earlier?.calls
+        and count.by == tx.user_id
+        and count.at == tx.now
+        and count.first_calls() == (earlier?.first_calls() else count.calls)
+    })
+
+    kept_shows_recounts =
+      tx.keeps_rule("a new count keeps the first, and shows who set it when", shows_recounts)
+    proved require kept_shows_recounts
+
     scores_others = records.all_changes(before.records, (author, _, _) => author != tx.user_id)
     kept_scores_others = tx.keeps_rule("nobody changes their own record", scores_others)
     proved require kept_scores_others

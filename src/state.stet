@@ -21,8 +21,11 @@ pub type CauseName = Text
   where 1 <= it.size <= 64 and it.bytes.all(byte => byte is 'a'..='z' | '0'..='9' | '-'),
     "must be 1 to 64 lower-case letters, digits and hyphens"
 
-// The calls that arrived in an interval, and who reported them.
-pub data Count { calls: Calls, by: Text, at: Moment }
+// The calls that arrived in an interval, and who reported them. If this replaced another count,
+// `first` is the earliest that's known.
+pub data Count { calls: Calls, by: Text, at: Moment, first: Calls? = none }
+
+pub fn Count.first_calls(self) -> Calls { @first else @calls }
 
 pub const any_status = ""
 

@@ -393,6 +393,27 @@ test "the actual counts" {
   expect broken_by(:admin, state => count(edit state, 999, 999)).contains("stays frozen")
 }
 
+test "a count keeps the first one, and bears the name of whoever changed it" {
+  var before = starting_state(), tx = saved_state.fake_tx("pat", now(), Role.planner.rank)
+  before.actuals.put(999, Count { calls: 7, by: "meg", at: now() - 1m, first: 5 })
+  before.counted_until = 1_000
+  right = Count { calls: 8, by: "pat", at: now(), first: 5 }
+  (interval, saved) = each(
+    (999, right),
+    (999, Count { ..right, first: none }),
+    (999, Count { ..right, first: 7 }),
+    (999, Count { ..right, by: "meg" }),
+    (999, Count { ..right, at: now() - 1m }),
+    (999, Count { ..right, calls: 7 }),
+    (998, right),
+  )
+  var after = copy before
+  after.actuals.put(interval, saved)
+  saved_state.run_rules(before, after, edit tx)
+  expect (tx.broken_rule is none) == (interval == 999 and saved == right)
+  if tx.broken_rule is some(rule) { expect "{rule.text()}".contains("keeps the first") }
+}
+
 // The half hours at 998, 999 and 1,000 have been counted, the last of them by a fast clock.
 fn broken_by_removing(role: Role, intervals: [Interval], until: Interval) -> Text {
   var before = starting_state(), tx = saved_state.fake_tx("pat", now(), role.rank)
