@@ -38,6 +38,7 @@ Each of these is answered as it says here until the owner says otherwise.
     theirs that's applied or waiting.
 18. Only an admin removes a count, and never once its half hour has ended. Every record stays the sum
     of its scores for the counts that remain.
+19. A half hour's count changes only in the name of whoever changed it, and keeps the first one.
 
 ## Other rules
 - Planners are trusted with baselines. A new one isn't reviewed, whatever its size, and only replacing

@@ -9,7 +9,7 @@ import ./scoring { Measure, Record, score }
 import ./state { Count, State, one_count_changes }
 import ./totals { added }
 
-// A count that's sent again replaces the earlier one, and so does its score.
+// A different count replaces the earlier one, and so does its score. The first is remembered.
 pub fn report(edit state: State, tx: Tx, period: Period, counts: [Calls]) {
   require counts.size == period.size()
   claim if succeeds and (old state).scores_fairly() { state.scores_fairly() }
@@ -116,10 +116,16 @@ fn recount(edit state: State, tx: Tx, period: Period, counts: [Calls?]) {
     }
 
     interval = period.from + offset
-    if state.actuals.get(interval)?.calls == count { continue }
+    saved = state.actuals.get(interval)
+    if saved?.calls == count { continue }
     spec earlier = state.actuals.contents()
     match count {
-      some(calls) => state.actuals.put(interval, Count { calls, by: tx.user_id, at: tx.now })
+      some(calls) => state.actuals.put(interval, Count {
+        calls,
+        by: tx.user_id,
+        at: tx.now,
+        first: saved?.first_calls(),
+      })
       none => state.actuals.remove(interval)
     }
 

@@ -48,7 +48,17 @@ fn discard_actuals(admin: Staff<Text>, request: Request, _: NoFields) -> Respons
 data Range is http.Query { from: Timestamp, to: Timestamp }
 
 // An interval that has no baseline has no forecast either.
-data IntervalView { start: Timestamp, baseline: Int?, calls: Int?, agents: Int?, actual: Int? }
+data IntervalView {
+  start: Timestamp,
+  baseline: Int?,
+  calls: Int?,
+  agents: Int?,
+  actual: Int?,
+  first_actual: Int?,
+  counted_by: Text?,
+  counted_at: Moment?,
+}
+
 IntervalView is Json { writes_null = true }
 
 data ForecastView is Json { intervals: List<IntervalView> }
@@ -75,12 +85,16 @@ fn interval_views(state: State, period: Period) -> List<IntervalView> {
   List.filled_by(period.size(), offset => {
     interval = Interval(period.from + offset)
     baseline = state.baselines.get(interval)
+    count = state.actuals.get(interval)
     IntervalView {
       start: timestamp_of(interval),
       baseline,
       calls: baseline.map(_ => totals[offset]),
       agents: baseline.map(_ => agents_needed(totals[offset], state.policy.service)),
-      actual: state.actuals.get(interval)?.calls,
+      actual: count?.calls,
+      first_actual: count?.first_calls(),
+      counted_by: count?.by,
+      counted_at: count?.at,
     }
   })
 }

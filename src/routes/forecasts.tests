@@ -195,13 +195,17 @@ fn time_of(half_hour: Int) -> Text {
   "09T{(9 + half_hour / 2).zero_pad(2)}:{(half_hour % 2 * 30).zero_pad(2)}"
 }
 
+fn as_column(by_half_hour: Map<Int, Int>) -> List<Text> {
+  List.filled_by(8, it => by_half_hour.get(it).map(calls => "{calls}") else "null")
+}
+
 test "wherever the clock has been, the counts that remain are all that's scored and frozen" (
   steps: Steps,
 ) {
   with_bill_run(16, (center, _) => {
     admin = logged_in("root")
     move_clock(8 * day)
-    var now = 0, model = Map<Int, Int>()
+    var now = 0, model = Map<Int, Int>(), firsts = Map<Int, Int>()
     for done, step in steps {
       move_clock((step.clock - now) * 30m)
       now = step.clock
@@ -209,17 +213,21 @@ test "wherever the clock has been, the counts that remain are all that's scored 
         :count(half_hour, volume) => {
           reply = center.pat.put("/actuals", counts(time_of(half_hour), [calls_in(volume)]))
           expect reply.status() == if half_hour < now { 204 } else { 409 }
-          if half_hour < now { model[half_hour] = calls_in(volume) }
+          if half_hour < now {
+            if not model.has(half_hour) { firsts[half_hour] = calls_in(volume) }
+            model[half_hour] = calls_in(volume)
+          }
         }
         :discard => {
           expect discarding(admin).int_at("discarded") == model.count((it, _) => it >= now)
           model.retain((it, _) => it < now)
+          firsts.retain((it, _) => it < now)
         }
       }
 
       shown = center.ann.get("/forecast?from={at(time_of(0))}&to={at(time_of(8))}")
-      expect column(shown, "actual")
-        == List.filled_by(8, it => model.get(it).map(calls => "{calls}") else "null")
+      expect column(shown, "actual") == as_column(model)
+      expect column(shown, "first_actual") == as_column(firsts)
       scores =
         model.filter_map((it, calls) => if it >= 4 { none } else if calls == 104 { 4 } else { -4 })
       anns = record(center, "ann")

@@ -2,8 +2,9 @@ import json
 import server/scenarios { Reply, TestClient, day, move_clock, power_loss, start, wait }
 import /src/main
 import /src/scene {
-  Center, correcting, counts, decide, everyone_logged_in, hire, id_of, last_half_hour, logged_in, merging,
-  month_ends, outcome, propose, propose_month, record, revising, rule_on, totals, with_center,
+  Center, correcting, counts, decide, everyone_logged_in, hire, id_of, last_half_hour, logged_in,
+  merging, month_ends, outcome, propose, propose_month, record, revising, rule_on, totals,
+  with_center,
 }
 
 with scenarios
