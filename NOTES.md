@@ -1,13 +1,7 @@
 # Notes
 
 ## Open questions
-Each of these is answered as it says here until the owner says otherwise.
-
-- **May a correction give two applied adjustments the same cause and period?** Only if a ruling already
-  covers them. Otherwise it would break rule 1, so it gets 409 `duplicate`, after the ticket's refusals.
-- **May a planner rule on two adjustments ahead of such a correction?** No. While their causes differ,
-  that still gets `not_duplicates`. A revision can be corrected, ruled on and applied instead, but once
-  it's too late to revise either one, that correction can't be made.
+There are none.
 
 ## Rules that must always hold
 1. The same rush is never counted twice: two adjustments for the same cause and period are never
@@ -43,6 +37,7 @@ Each of these is answered as it says here until the owner says otherwise.
 ## Other rules
 - Planners are trusted with baselines. A new one isn't reviewed, whatever its size, and only replacing
   one late takes a manager.
+- A new baseline changes what authors are scored against, even if one of them loads it.
 - Managers are trusted with the policy, even where it decides their own adjustment.
 - The server's clock is trusted. If it's set back, a half hour that had begun can change again, unless
   it or a later one has a count.
@@ -78,6 +73,9 @@ Each of these is answered as it says here until the owner says otherwise.
   only in the half hours that it drops, though its `intervals` cover those too.
 - An author's part is 0 in a share that goes against what they asked for.
 - In a correction, an `old` or a `new` that couldn't be a cause's name gets 400, as in a submission.
+- A planner can't rule on two adjustments ahead of a correction that would give them the same cause.
+  While their causes differ, that gets `not_duplicates`. So if both are applied, and it's too late to
+  revise either one, that correction can't be made.
 - An adjustment that an earlier version gave more than 10 corrections keeps them.
 - A merge or a revision that gets `cause_corrected` and has no corrections left is still shown as
   waiting. It has to be asked for again.
