@@ -41,12 +41,16 @@ pub fn refuse_if_duplicate(state: State, id: Str, adjustment: Adjustment) {
   }
 }
 
-// Fails unless this person could apply the adjustment now, with a manager's signature if need be.
-fn check_applying(state: State, tx: Tx, id: Str, adjustment: Adjustment) -> Assessment {
-  claim if succeeds { state.has_room_for(id, adjustment) }
+// Fails unless this person may have it take the place of all that it replaces.
+fn check_sources(state: State, tx: Tx, adjustment: Adjustment) {
+  claim if succeeds {
+    every source_id in adjustment.terms.replaces {
+      state.adjustments.row(source_id) is some(source)
+        and not source.is_by(tx.user_id)
+        and adjustment.accounts_for_causes(source)
+    }
+  }
 
-  refuse_if_own(adjustment, tx)
-  refuse_if_begun(state, adjustment.first_change(), tx.now)
   sources = adjustment.terms.replaces.map(source_id => live_adjustment(state, tx, source_id))
   if not sources.all(source => adjustment.accounts_for_causes(source)) {
     fail error.conflict(
@@ -54,7 +58,15 @@ fn check_applying(state: State, tx: Tx, id: Str, adjustment: Adjustment) -> Asse
       code: "cause_corrected",
     )
   }
+}
 
+// Fails unless this person could apply the adjustment now, with a manager's signature if need be.
+fn check_applying(state: State, tx: Tx, id: Str, adjustment: Adjustment) -> Assessment {
+  claim if succeeds { state.has_room_for(id, adjustment) }
+
+  refuse_if_own(adjustment, tx)
+  refuse_if_begun(state, adjustment.first_change(), tx.now)
+  check_sources(state, tx, adjustment)
   refuse_if_duplicate(state, id, adjustment)
   assess(state, adjustment, :apply, tx.now) else fail out_of_range()
 }
