@@ -38,9 +38,6 @@ pub fn Terms.matches_apart_from_causes(self, other: Terms) -> Bool {
 // A planner's change of a cause that was picked by mistake.
 pub data Correction { old_cause: Text, new_cause: Text, act: Act }
 
-// Each one saves the whole adjustment again. An earlier version's data may have more.
-pub const max_corrections = 10
-
 pub table Status   | is_open: Bool {
   pending          | true
   awaiting_manager | true
@@ -102,6 +99,10 @@ pub fn Adjustment.duplicates(self, other: Adjustment) -> Bool {
 
 // Whether it has each of that one's causes, or shows the correction that removed it.
 pub fn Adjustment.accounts_for_causes(self, source: Adjustment) -> Bool {
+  claim result == every cause in source.terms.causes {
+    @terms.causes.has(cause) or any correction in @corrections { correction.old_cause == cause }
+  }
+
   source.terms.causes.all(cause => {
     @terms.causes.has(cause) or @corrections.any(correction => correction.old_cause == cause)
   })

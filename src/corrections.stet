@@ -2,12 +2,15 @@
 import error
 import server/saved_state { Tx }
 import ./access { refuse_unless }
-import ./adjustment { Adjustment, Correction, Note, Terms, max_corrections }
+import ./adjustment { Adjustment, Correction, Note, Terms }
 import ./decisions { refuse_if_duplicate, refuse_if_own }
 import ./period { Interval }
 import ./proposals { act, refuse_if_unknown }
 import ./state { State }
 import ./totals { Whose, has_every_source, parts_agree, totals_agree }
+
+// Each one saves the whole adjustment again. An earlier version's data may have more.
+const max_corrections = 10
 
 // No calls move, so it needs no approval, and the adjustment may have begun.
 pub fn correct(edit state: State, tx: Tx, id: Str, old_cause: Str, new_cause: Str, note: Note) {

@@ -92,11 +92,11 @@ pub State is saved_state.Stored {
 
     has_few_corrections = adjustments.all_changes(before.adjustments, (_, earlier, later) => {
       row = later else return true
-      row.corrections.size <= max(earlier?.corrections.size else 0, max_corrections)
+      row.corrections.size <= max(earlier?.corrections.size else 0, 10)
     })
 
     kept_has_few_corrections =
-      tx.keeps_rule("an adjustment's corrections don't grow past their limit", has_few_corrections)
+      tx.keeps_rule("an adjustment's corrections don't grow past 10", has_few_corrections)
     proved require kept_has_few_corrections
 
     drops_no_cause = adjustments.all_changes(before.adjustments, (_, earlier, later) => {

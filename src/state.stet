@@ -4,7 +4,7 @@ part rules, earnings
 import server/saved_state { Tx }
 import server/store
 import ./access { Role, acts_as }
-import ./adjustment { Act, Adjustment, Note, Status, Terms, max_corrections }
+import ./adjustment { Act, Adjustment, Note, Status, Terms }
 import ./erlang { Calls }
 import ./descent { ancestor_of, descends, descent_stays }
 import ./period { Interval, Period, current_interval, max_intervals }

@@ -164,7 +164,7 @@ test "an adjustment gets no eleventh correction, but may keep more from an earli
   correct(edit after, "small", sale_to("bills"))
   saved_state.run_rules(before, after, edit tx)
   expect (tx.broken_rule is none) == (saved == 9)
-  if tx.broken_rule is some(rule) { expect "{rule.text()}".contains("past their limit") }
+  if tx.broken_rule is some(rule) { expect "{rule.text()}".contains("past 10") }
 }
 
 fn add_withdrawn(edit state: State, count: Int) {
