@@ -1,38 +1,30 @@
 # Notes
 
-## Open questions
-There are none.
-
 ## Rules that must always hold
 1. The same rush is never counted twice: two adjustments for the same cause and period are never
    both applied without a planner's ruling, on them or on what they were revised from.
-2. Nobody rewrites the forecast after the fact: authors are scored against it as it stood before
-   the calls arrived.
-3. No call is lost or invented: an adjustment spread across intervals keeps its exact total.
+2. Nobody rewrites the forecast after the fact: authors are scored against it as it stood before the
+   calls arrived. A revision is applied only while its `changes_from` is ahead, and changes no
+   forecast, no author's part and no score before that. A correction changes none of them at all.
+3. No call is lost or invented: an adjustment spread across intervals keeps its exact total. A
+   revision has exactly the calls kept plus the calls asked for, and is never in the forecast beside
+   its original.
 4. No large or late adjustment enters or leaves the forecast without a manager, and what a manager
    signed leaves it only by a manager.
 5. Nobody approves, signs, cancels, rules on or reports the counts for their own adjustment.
-6. My limit rises only if my own changes brought the baseline closer to the real counts, and I never
-   gain or lose more calls than I asked for. Each count is scored once.
-7. The forecast never has a negative number of calls.
-8. Nobody submits more than 1,000 adjustments in 24 hours, whatever becomes of them.
-9. Only an admin creates an account, and there's always an admin.
-10. Only whoever submitted an adjustment may withdraw it. For a merge, that's the planner.
-11. A revision changes nothing before its `changes_from`: no forecast, no author's part and no score.
-    That half hour is still ahead when it's applied.
-12. An adjustment and its revision are never both in the forecast, and a revision's shares are exactly
-    the calls kept plus the calls asked for.
-13. Nobody else's revision adds calls in my name.
-14. A correction changes no forecast and no author's record.
-15. An adjustment's causes change only by a correction that it shows, in the name of a planner who
-    isn't one of its authors.
-16. A merge or a revision never drops a cause of what it replaces, unless a correction that it shows
-    removed that cause.
-17. Nobody's correction removes a cause that an adjustment shares, for the same period, with one of
-    theirs that's applied or waiting.
-18. Only an admin removes a count, and never once its half hour has ended. Every record stays the sum
-    of its scores for the counts that remain.
-19. A half hour's count changes only in the name of whoever changed it, and keeps the first one.
+6. My record is the sum of my scores for the counts that remain, each scored once. My limit rises only
+   if my own changes brought the baseline closer to those counts. I never gain or lose more calls than
+   I asked for, and nobody else's revision adds calls in my name.
+7. A half hour's count changes only in the name of whoever changed it, and keeps the first one. Only
+   an admin removes a count, and never once its half hour has ended.
+8. A cause is changed or dropped only by a correction that the adjustment shows, even where a merge or
+   a revision takes its place. A correction is in the name of a planner who isn't one of its authors,
+   and never removes a cause that it shares, for the same period, with one of theirs that's applied or
+   waiting.
+9. The forecast never has a negative number of calls.
+10. Nobody submits more than 1,000 adjustments in 24 hours, whatever becomes of them.
+11. Only whoever submitted an adjustment may withdraw it. For a merge, that's the planner.
+12. Only an admin creates an account, and there's always an admin.
 
 ## Other rules
 - Planners are trusted with baselines. A new one isn't reviewed, whatever its size, and only replacing
@@ -76,7 +68,6 @@ There are none.
 - A planner can't rule on two adjustments ahead of a correction that would give them the same cause.
   While their causes differ, that gets `not_duplicates`. So if both are applied, and it's too late to
   revise either one, that correction can't be made.
-- An adjustment that an earlier version gave more than 10 corrections keeps them.
 - A merge or a revision that gets `cause_corrected` and has no corrections left is still shown as
   waiting. It has to be asked for again.
 - A planner may correct a merge or a cut that they proposed, and what a manager signed.
