@@ -76,7 +76,7 @@ fn plain_record(state: State, frozen: [Snapshot], person: Int) -> Record {
 fn some_id(state: State, edit rng: Rng) -> Text { "{state.adjustments.size() - 1 - rng.below(3)}" }
 
 fn other_cause(cause: Str) -> Text {
-  if cause == "sale" { "bills" } else { "sale" }
+  if cause == "bill-run" { "outage" } else { "bill-run" }
 }
 
 fn random_step(edit state: State, tx: Tx, edit rng: Rng, now: Int) {
@@ -88,7 +88,7 @@ fn random_step(edit state: State, tx: Tx, edit rng: Rng, now: Int) {
     rng.below(if rng.below(4) == 0 { 400 } else { 40 }) * (if rng.below(5) == 0 { -1 } else { 1 })
   count = Calls(rng.below(200))
   past = rng.below(now + 1)
-  cause = if rng.below(3) == 0 { "bills" } else { "sale" }
+  cause = if rng.below(3) == 0 { "outage" } else { "bill-run" }
   asked = state.adjustments.get(id)?.terms.spread.total else calls
   match rng.below(23) {
     0..=2 => if tx.user_id is "ann" | "bo" {
@@ -224,7 +224,7 @@ test "no history breaks a rule, and each record is what the frozen forecasts say
   var first_causes = Map<Text, List<Text>>()
   state.policy.notice_hours = 1
   state.policy.calls_per_step = 10
-  for cause in ["sale", "bills"] { state.causes.put(cause, "") }
+  for cause in ["bill-run", "outage"] { state.causes.put(cause, "") }
   for interval in 0..intervals + 12 { state.baselines.put(interval, 100) }
 
   for now in 0..intervals {

@@ -88,12 +88,12 @@ fn approve_and_report(center: Center, id: Str) -> List<Reply> {
 test "whatever fails, what was acknowledged is kept, and a retry applies and scores once" {
   set_time_limit(5m)
   with_center(center => {
-    scored = center.ann.post("/adjustments", proposal("sale", 40))
+    scored = center.ann.post("/adjustments", proposal("bill-run", 40))
     expect decide(center.pat, "approve", scored.text_at("id")) == "applied"
     record = "/people/{scored.text_at("authors.0")}/record"
     wait(9 * day)
     expect center.pat.put("/baseline", counts("23T09:00", [100])).status() == 204
-    id = propose(center.bo, "sale", 5, "23T09:00", "23T09:30")
+    id = propose(center.bo, "bill-run", 5, "23T09:00", "23T09:30")
     forecast = "/forecast?from={at("23T09:00")}&to={at("23T09:30")}"
 
     replies = simulate(() => approve_and_report(center, id))

@@ -1,12 +1,12 @@
 fn submit_as(edit state: State, person: Str, now: Moment, from: Int) {
-  proposal = Proposal { cause: "sale", period: Period { from, to: from + 1 }, calls: 5 }
+  proposal = Proposal { cause: "bill-run", period: Period { from, to: from + 1 }, calls: 5 }
   id = "{state.adjustments.size()}"
   submit(edit state, saved_state.fake_tx(person, now), id, proposal)
 }
 
 test "a person has at most 500 adjustments waiting, apart from those that have begun" {
   var state = State {}
-  state.causes.put("sale", "")
+  state.causes.put("bill-run", "")
   for interval in [1, 2] { state.baselines.put(interval, 100) }
   for _ in 0..500 { submit_as(edit state, "ann", Moment.epoch(), 1) }
 
@@ -22,7 +22,7 @@ fn submit_and_withdraw(edit state: State, person: Str, now: Moment) {
 
 test "a person submits at most 1,000 adjustments in any 24 hours, even if they withdraw them" {
   var state = State {}
-  state.causes.put("sale", "")
+  state.causes.put("bill-run", "")
   state.baselines.put(100, 100)
   submit_and_withdraw(edit state, "bo", Moment.epoch())
   for _ in 1..1_000 { submit_and_withdraw(edit state, "bo", Moment.epoch() + 1h) }

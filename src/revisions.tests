@@ -6,7 +6,7 @@ fn state_with(shares: [Int]) -> State {
   spread =
     Spread(Period { from: 0, to: shares.size }, shares.sum(), shares.map(it => Size(it.abs())))
   submission = act(saved_state.fake_tx("ann", Moment.epoch()), "")
-  terms = Terms { authors: ["ann"], causes: ["sale"], spread, submission }
+  terms = Terms { authors: ["ann"], causes: ["bill-run"], spread, submission }
   var state = State {}
   state.adjustments.put("0", Adjustment { terms, status: :applied })
   state

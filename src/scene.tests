@@ -42,9 +42,9 @@ pub fn everyone_logged_in() -> Center {
   }
 }
 
-// The causes are "sale" and "bills". On Tuesday the 9th, the four half hours from 09:00 have a
-// baseline of 100 calls each, which need 21 agents.
-pub fn with_center(scene: fn(Center)) {
+// The causes are "bill-run", "price-rise" and "outage". On Tuesday the 9th, the half hours from
+// 09:00 have a baseline of 100 calls each, which need 21 agents.
+pub fn with_center(half_hours: Size = 4, scene: fn(Center)) {
   with_server(() => {
     admin = logged_in("root")
     center = Center {
@@ -55,29 +55,20 @@ pub fn with_center(scene: fn(Center)) {
       meg: hire(admin, "meg", :manager).client,
     }
 
-    for name in ["sale", "bills"] {
-      expect center.pat.post("/causes", json.object().put("name", name).finish()).status() == 201
-    }
-
-    expect center.pat.put("/baseline", counts("09T09:00", [100, 100, 100, 100])).status() == 204
-    scene(center)
-  })
-}
-
-// This adds three more causes.
-pub fn with_causes(scene: fn(Center)) {
-  with_center(center => {
     for name in ["bill-run", "price-rise", "outage"] {
       expect center.pat.post("/causes", json.object().put("name", name).finish()).status() == 201
     }
 
+    baseline = counts("09T09:00", List.filled(half_hours, 100))
+    expect center.pat.put("/baseline", baseline).status() == 204
     scene(center)
   })
 }
 
-// The scene is also given the id of Ann's calls for "bill-run", which are applied.
-pub fn with_bill_run(calls: Int = 40, scene: fn(Center, Text)) {
-  with_causes(center => {
+// The scene is also given the id of Ann's calls for "bill-run" from 09:00 to 11:00, which are
+// applied.
+pub fn with_bill_run(calls: Int = 40, half_hours: Size = 4, scene: fn(Center, Text)) {
+  with_center(half_hours, center => {
     id = propose(center.ann, "bill-run", calls)
     expect decide(center.pat, "approve", id) == "applied"
     scene(center, id)

@@ -14,13 +14,13 @@ fn act_by(person: Str) -> Act { Act { by: person, at: now(), note: "" } }
 fn by_ann(from: Interval, calls: Int) -> Adjustment {
   spread = Spread(Period { from, to: from + 1 }, calls, [1])
   Adjustment {
-    terms: Terms { authors: ["ann"], causes: ["sale"], spread, submission: act_by("ann") },
+    terms: Terms { authors: ["ann"], causes: ["bill-run"], spread, submission: act_by("ann") },
   }
 }
 
 fn starting_state() -> State {
   var state = State {}
-  state.causes.put("sale", "")
+  state.causes.put("bill-run", "")
   for interval in [1_000, 1_001, 1_096, 1_200, 1_300, 9_000] { state.baselines.put(interval, 100) }
   state.adjustments.put("small", by_ann(1_096, 5))
   apply(edit state, "begun", by_ann(1_000, 5))
@@ -65,9 +65,9 @@ test "the roles" {
 test "the policy and the causes" {
   expect broken_by(:manager, state => state.policy.notice_hours = 1) == ""
   expect broken_by(:planner, state => state.policy.notice_hours = 1).contains("only a manager")
-  expect broken_by(:planner, state => state.causes.put("bills", "")) == ""
-  expect broken_by(:author, state => state.causes.put("bills", "")).contains("only a planner")
-  expect broken_by(:admin, state => state.causes.remove("sale")).contains("never changed")
+  expect broken_by(:planner, state => state.causes.put("outage", "")) == ""
+  expect broken_by(:author, state => state.causes.put("outage", "")).contains("only a planner")
+  expect broken_by(:admin, state => state.causes.remove("bill-run")).contains("never changed")
 }
 
 test "the baseline" {
@@ -106,8 +106,8 @@ test "an adjustment's terms" {
   expect broken_by(:admin, state => state.adjustments.remove("small")).contains("terms")
 }
 
-fn sale_to(new_cause: Str, person: Str = "pat") -> Correction {
-  Correction { old_cause: "sale", new_cause, act: act_by(person) }
+fn correction_to(new_cause: Str, person: Str = "pat") -> Correction {
+  Correction { old_cause: "bill-run", new_cause, act: act_by(person) }
 }
 
 fn correct(edit state: State, id: Str, correction: Correction) {
@@ -116,21 +116,21 @@ fn correct(edit state: State, id: Str, correction: Correction) {
 
 test "a correction is another planner's, in their own name" {
   id = each("small", "begun", "signed")
-  expect broken_by(:planner, state => correct(edit state, id, sale_to("bills"))) == ""
+  expect broken_by(:planner, state => correct(edit state, id, correction_to("outage"))) == ""
   for broken in [
-    broken_by(:author, state => correct(edit state, id, sale_to("bills"))),
-    broken_by(:admin, state => correct(edit state, id, sale_to("bills", "meg"))),
-    broken_by(:admin, "ann", state => correct(edit state, id, sale_to("bills", "ann"))),
+    broken_by(:author, state => correct(edit state, id, correction_to("outage"))),
+    broken_by(:admin, state => correct(edit state, id, correction_to("outage", "meg"))),
+    broken_by(:admin, "ann", state => correct(edit state, id, correction_to("outage", "ann"))),
   ] {
     expect broken.contains("another planner's correction")
   }
 }
 
 test "a correction is shown, says what changed, and changes nothing else" {
-  (small, corrected) = (by_ann(1_096, 5), by_ann(1_096, 5).corrected(sale_to("bills")))
+  (small, corrected) = (by_ann(1_096, 5), by_ann(1_096, 5).corrected(correction_to("outage")))
   (id, row) = each(
     ("small", Adjustment { ..corrected, corrections: [] }),
-    ("small", Adjustment { ..corrected, corrections: [sale_to("storm")] }),
+    ("small", Adjustment { ..corrected, corrections: [correction_to("price-rise")] }),
     ("small", Adjustment { ..corrected, terms: small.terms }),
     ("small", Adjustment { ..corrected, status: :applied }),
     ("new", corrected),
@@ -141,10 +141,10 @@ test "a correction is shown, says what changed, and changes nothing else" {
 
 test "a correction stays as it was made" {
   var before = starting_state(), tx = saved_state.fake_tx("pat", now(), Role.admin.rank)
-  correct(edit before, "small", sale_to("bills", "meg"))
+  correct(edit before, "small", correction_to("outage", "meg"))
   var after = copy before
   expect after.adjustments.update("small", row => {
-    row.corrections = each(List<Correction>(), [sale_to("bills")])
+    row.corrections = each(List<Correction>(), [correction_to("outage")])
   })
 
   saved_state.run_rules(before, after, edit tx)
@@ -154,14 +154,14 @@ test "a correction stays as it was made" {
 test "an adjustment gets no eleventh correction, but may keep more from an earlier version" {
   saved = each(9, 10, 12)
   var before = starting_state(), tx = saved_state.fake_tx("pat", now(), Role.planner.rank)
-  for _ in 0..saved { correct(edit before, "small", sale_to("bills")) }
+  for _ in 0..saved { correct(edit before, "small", correction_to("outage")) }
   var after = copy before
   approve(edit after, "pat")
   saved_state.run_rules(before, after, edit tx)
   expect tx.broken_rule is none
 
   after = copy before
-  correct(edit after, "small", sale_to("bills"))
+  correct(edit after, "small", correction_to("outage"))
   saved_state.run_rules(before, after, edit tx)
   expect (tx.broken_rule is none) == (saved == 9)
   if tx.broken_rule is some(rule) { expect "{rule.text()}".contains("past 10") }
@@ -353,10 +353,17 @@ test "a revision isn't applied beside its original, or beside another of the sam
 
 test "a merge or a revision has the causes of what it replaces, or shows where each went" {
   (causes, corrections, is_allowed) = each<(List<Text>, List<Correction>, Bool)>(
-    (["bills", "sale"], [], true),
-    (["bills"], [sale_to("storm"), Correction { ..sale_to("bills"), old_cause: "storm" }], true),
-    (["bills"], [], false),
-    (["bills"], [Correction { ..sale_to("bills"), old_cause: "storm" }], false),
+    (["outage", "bill-run"], [], true),
+    (
+      ["outage"],
+      [
+        correction_to("price-rise"),
+        Correction { ..correction_to("outage"), old_cause: "price-rise" },
+      ],
+      true,
+    ),
+    (["outage"], [], false),
+    (["outage"], [Correction { ..correction_to("outage"), old_cause: "price-rise" }], false),
   )
   changes_from: Interval? = each(none, 1_200)
   terms = Terms { ..by_ann(1_200, 50).terms, causes, replaces: ["large"], changes_from }

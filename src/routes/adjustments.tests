@@ -9,25 +9,25 @@ with scenarios
 test "an adjustment needs a known cause, some calls, and a baseline that's still ahead" {
   with_center(center => {
     ann = center.ann
-    made = ann.post("/adjustments", proposal("sale", 40))
+    made = ann.post("/adjustments", proposal("bill-run", 40))
     expect made.status() == 201 and made.text_at("status") == "pending"
     expect ann.get("/adjustments/{made.text_at("id")}").body == made.body
 
-    expect ann.post("/adjustments", proposal("sales", 40)).text_at("error") == "unknown_cause"
-    expect ann.post("/adjustments", proposal("sale", 0)).status() == 400
-    expect ann.post("/adjustments", proposal("sale", 40, to: "09T11:30")).text_at("error")
+    expect ann.post("/adjustments", proposal("bill-runs", 40)).text_at("error") == "unknown_cause"
+    expect ann.post("/adjustments", proposal("bill-run", 0)).status() == 400
+    expect ann.post("/adjustments", proposal("bill-run", 40, to: "09T11:30")).text_at("error")
       == "no_baseline"
 
     wait(8 * day)
-    expect ann.post("/adjustments", proposal("sale", 40)).text_at("error") == "frozen"
-    expect ann.post("/adjustments", proposal("sale", 40, from: "09T09:30")).status() == 201
+    expect ann.post("/adjustments", proposal("bill-run", 40)).text_at("error") == "frozen"
+    expect ann.post("/adjustments", proposal("bill-run", 40, from: "09T09:30")).status() == 201
     expect ann.get("/adjustments/{made.text_at("id")}").json_at("is_frozen") == "true"
   })
 }
 
 test "its author can withdraw an adjustment, or a planner can reject it, once" {
   with_center(center => {
-    ids = [10, 20, 30].map(calls => propose(center.ann, "sale", calls))
+    ids = [10, 20, 30].map(calls => propose(center.ann, "bill-run", calls))
     expect decide(center.bo, "withdraw", ids[0]) == "not_yours"
     expect decide(center.ann, "withdraw", ids[0]) == "withdrawn"
     expect decide(center.pat, "reject", ids[0]) == "wrong_status"
@@ -44,7 +44,7 @@ test "its author can withdraw an adjustment, or a planner can reject it, once" {
 
 test "a planner's approval puts someone else's adjustment into the forecast, once" {
   with_center(center => {
-    id = propose(center.pat, "sale", 22)
+    id = propose(center.pat, "bill-run", 22)
     expect center.tuesday() == ["100", "100", "100", "100"]
     expect decide(center.pat, "approve", id) == "own_adjustment"
     expect decide(center.quinn, "approve", id) == "applied"
@@ -60,7 +60,7 @@ test "a planner's approval puts someone else's adjustment into the forecast, onc
 
 test "it's too late to approve an adjustment whose period has begun" {
   with_center(center => {
-    id = propose(center.ann, "sale", 4)
+    id = propose(center.ann, "bill-run", 4)
     wait(8 * day)
     expect decide(center.pat, "approve", id) == "frozen"
   })
@@ -68,8 +68,8 @@ test "it's too late to approve an adjustment whose period has begun" {
 
 test "neither an adjustment nor a new baseline takes the forecast below 0" {
   with_center(center => {
-    expect decide(center.pat, "approve", propose(center.ann, "sale", -401)) == "out_of_range"
-    expect decide(center.pat, "approve", propose(center.ann, "sale", -20)) == "applied"
+    expect decide(center.pat, "approve", propose(center.ann, "bill-run", -401)) == "out_of_range"
+    expect decide(center.pat, "approve", propose(center.ann, "bill-run", -20)) == "applied"
     expect center.pat.put("/baseline", counts("09T09:00", [4])).text_at("error") == "out_of_range"
     expect center.tuesday() == ["95", "95", "95", "95"]
   })
@@ -77,13 +77,13 @@ test "neither an adjustment nor a new baseline takes the forecast below 0" {
 
 test "a duplicate has the same cause and a half hour in common" {
   with_center(center => {
-    expect decide(center.pat, "approve", propose(center.ann, "sale", 4, to: "09T10:00"))
+    expect decide(center.pat, "approve", propose(center.ann, "bill-run", 4, to: "09T10:00"))
       == "applied"
-    expect decide(center.pat, "approve", propose(center.bo, "sale", 3, from: "09T09:30"))
+    expect decide(center.pat, "approve", propose(center.bo, "bill-run", 3, from: "09T09:30"))
       == "duplicate"
-    expect decide(center.pat, "approve", propose(center.bo, "sale", 2, from: "09T10:00"))
+    expect decide(center.pat, "approve", propose(center.bo, "bill-run", 2, from: "09T10:00"))
       == "applied"
-    expect decide(center.pat, "approve", propose(center.bo, "bills", 4)) == "applied"
+    expect decide(center.pat, "approve", propose(center.bo, "outage", 4)) == "applied"
     expect center.tuesday() == ["103", "103", "102", "102"]
   })
 }
@@ -91,7 +91,7 @@ test "a duplicate has the same cause and a half hour in common" {
 test "when two planners approve duplicates at the same time, only one is applied" {
   with_center(center => {
     planners = [center.pat, center.quinn]
-    ids = [propose(center.ann, "sale", 8), propose(center.bo, "sale", 8)]
+    ids = [propose(center.ann, "bill-run", 8), propose(center.bo, "bill-run", 8)]
     outcomes =
       simulate(only: [], () => tasks.map_index(2, i => decide(planners[i], "approve", ids[i])))
     expect outcomes.sorted() == ["applied", "duplicate"]
@@ -103,8 +103,8 @@ test "when two planners approve duplicates at the same time, only one is applied
 test "a change that's over its author's limit waits for a manager" {
   with_center(center => {
     (within, over) = (
-      propose(center.ann, "sale", 18, to: "09T09:30"),
-      propose(center.ann, "sale", 20, from: "09T10:30"),
+      propose(center.ann, "bill-run", 18, to: "09T09:30"),
+      propose(center.ann, "bill-run", 20, from: "09T10:30"),
     )
     expect decide(center.pat, "approve", within) == "applied"
     expect decide(center.meg, "sign", over) == "wrong_status"
@@ -121,14 +121,14 @@ test "a change that's over its author's limit waits for a manager" {
 
 test "two small changes that are large together need a manager" {
   with_center(center => {
-    expect decide(center.pat, "approve", propose(center.ann, "sale", 40)) == "applied"
-    expect decide(center.pat, "approve", propose(center.bo, "bills", 40)) == "awaiting_manager"
+    expect decide(center.pat, "approve", propose(center.ann, "bill-run", 40)) == "applied"
+    expect decide(center.pat, "approve", propose(center.bo, "outage", 40)) == "awaiting_manager"
   })
 }
 
 test "a change is late if it's approved late, whenever it was submitted" {
   with_center(center => {
-    (first, second) = (propose(center.ann, "sale", 4), propose(center.ann, "bills", 4))
+    (first, second) = (propose(center.ann, "bill-run", 4), propose(center.ann, "outage", 4))
     wait(6 * day - 1m)
     expect decide(center.pat, "approve", first) == "applied"
     wait(1m)
@@ -140,20 +140,20 @@ test "a change is late if it's approved late, whenever it was submitted" {
 
 test "a manager can't sign their own adjustment, or one that has become a duplicate" {
   with_center(center => {
-    (by_meg, by_ann) = (propose(center.meg, "bills", 200), propose(center.ann, "sale", 200))
+    (by_meg, by_ann) = (propose(center.meg, "outage", 200), propose(center.ann, "bill-run", 200))
     for id in [by_meg, by_ann] {
       expect decide(center.pat, "approve", id) == "awaiting_manager"
     }
 
     expect decide(center.meg, "sign", by_meg) == "own_adjustment"
-    expect decide(center.pat, "approve", propose(center.bo, "sale", 4)) == "applied"
+    expect decide(center.pat, "approve", propose(center.bo, "bill-run", 4)) == "applied"
     expect decide(center.meg, "sign", by_ann) == "duplicate"
   })
 }
 
 test "canceling takes an adjustment out again, and makes room for its duplicate" {
   with_center(center => {
-    (first, second) = (propose(center.pat, "sale", 22), propose(center.bo, "sale", 8))
+    (first, second) = (propose(center.pat, "bill-run", 22), propose(center.bo, "bill-run", 8))
     expect decide(center.quinn, "cancel", first) == "wrong_status"
     expect decide(center.quinn, "approve", first) == "applied"
     expect decide(center.pat, "cancel", first) == "own_adjustment"
@@ -168,7 +168,7 @@ test "canceling takes an adjustment out again, and makes room for its duplicate"
 
 test "a large cancellation takes a manager, and none takes the forecast below 0" {
   with_center(center => {
-    (up, down) = (propose(center.ann, "sale", 400), propose(center.bo, "bills", -600))
+    (up, down) = (propose(center.ann, "bill-run", 400), propose(center.bo, "outage", -600))
     for id in [up, down] {
       expect decide(center.pat, "approve", id) == "awaiting_manager"
       expect decide(center.meg, "sign", id) == "applied"
@@ -182,7 +182,7 @@ test "a large cancellation takes a manager, and none takes the forecast below 0"
 
 test "canceling what a manager signed takes a manager, even when it's neither large nor late" {
   with_center(center => {
-    (first, second) = (propose(center.ann, "sale", 40), propose(center.bo, "bills", 40))
+    (first, second) = (propose(center.ann, "bill-run", 40), propose(center.bo, "outage", 40))
     expect decide(center.pat, "approve", first) == "applied"
     expect decide(center.pat, "approve", second) == "awaiting_manager"
     expect decide(center.meg, "sign", second) == "applied"
@@ -192,7 +192,7 @@ test "canceling what a manager signed takes a manager, even when it's neither la
 
     // An opposite adjustment leaves it in the forecast.
     expect decide(center.pat, "cancel", first) == "canceled"
-    expect decide(center.pat, "approve", propose(center.ann, "sale", -40)) == "applied"
+    expect decide(center.pat, "approve", propose(center.ann, "bill-run", -40)) == "applied"
     expect decide(center.meg, "cancel", second) == "canceled"
   })
 }
@@ -203,11 +203,12 @@ test "a month's adjustment is large, or out of range, if just its last half hour
     expect decide(
       center.pat,
       "approve",
-      propose(center.bo, "bills", 18, last_half_hour, month_ends),
+      propose(center.bo, "outage", 18, last_half_hour, month_ends),
     ) == "applied"
-    expect decide(center.pat, "approve", propose_month(center.ann, "sale", 2)) == "awaiting_manager"
+    expect decide(center.pat, "approve", propose_month(center.ann, "bill-run", 2))
+      == "awaiting_manager"
 
-    cut = propose_month(center.ann, "sale", -20)
+    cut = propose_month(center.ann, "bill-run", -20)
     expect center.pat.put("/baseline", counts(last_half_hour, [1])).status() == 204
     expect decide(center.pat, "approve", cut) == "out_of_range"
   })

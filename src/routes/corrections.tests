@@ -1,7 +1,7 @@
 import tasks
 import server/scenarios { Reply, day, power_loss, start, wait }
 import /src/scene {
-  with_bill_run, with_causes, Center, correcting, counts, decide, last_half_hour, merging,
+  with_bill_run, with_center, Center, correcting, counts, decide, last_half_hour, merging,
   month_ends, outcome, propose, revising, rule_on, totals,
 }
 
@@ -14,7 +14,7 @@ fn expect_uncorrected(reply: Reply, causes: Str) {
 }
 
 test "a pending adjustment is corrected, and then approved" {
-  with_causes(center => {
+  with_center(center => {
     id = propose(center.ann, "bill-run", 40)
     expect_uncorrected(center.show(id), `["bill-run"]`)
     wait(1h)
@@ -36,7 +36,7 @@ test "a pending adjustment is corrected, and then approved" {
 }
 
 test "corrections keep an approval and a signature, and outlast a restart" {
-  with_causes(center => {
+  with_center(center => {
     id = propose(center.ann, "bill-run", 400)
     expect decide(center.pat, "approve", id) == "awaiting_manager"
     expect outcome(correcting(center.pat, id, "bill-run", "outage")) == "awaiting_manager"
@@ -75,7 +75,7 @@ test "correcting one that's been scored changes no record and no forecast" {
 }
 
 test "a merge's causes are corrected one at a time, and its sources keep theirs" {
-  with_causes(center => {
+  with_center(center => {
     ids = [propose(center.ann, "bill-run", 20), propose(center.bo, "price-rise", 20)]
     merged = merging(center.pat, copy ids, 40).text_at("id")
     expect decide(center.pat, "approve", merged) == "applied"
@@ -130,7 +130,7 @@ test "an earlier revision isn't applied until it's corrected too" {
 }
 
 test "an earlier merge isn't signed until it's corrected too" {
-  with_causes(center => {
+  with_center(center => {
     ids = [propose(center.ann, "bill-run", 200), propose(center.bo, "price-rise", 200)]
     merged = merging(center.pat, copy ids, 400).text_at("id")
     expect decide(center.pat, "approve", merged) == "awaiting_manager"
@@ -157,7 +157,7 @@ test "a revision may drop its original's cause by a correction of its own" {
 }
 
 test "a correction gets the first refusal that applies, and changes nothing" {
-  with_causes(center => {
+  with_center(center => {
     id = propose(center.quinn, "bill-run", 40)
     expect correcting(center.pat, "nothing", "outage", "storm").status() == 404
     for (person, old_cause, new_cause, status, code) in [
@@ -210,7 +210,7 @@ test "nor once theirs is ruled on, applied or over, and that comes before the ot
 }
 
 test "one of theirs that's elsewhere, dropped or too late to apply doesn't stop a correction" {
-  with_causes(center => {
+  with_center(center => {
     id = propose(center.ann, "bill-run", 8, from: "09T10:00")
     _ = propose(center.quinn, "bill-run", 8, to: "09T10:00")
     expect decide(center.quinn, "withdraw", propose(center.quinn, "bill-run", 8)) == "withdrawn"
@@ -223,7 +223,7 @@ test "one of theirs that's elsewhere, dropped or too late to apply doesn't stop 
 }
 
 test "a waiting revision of theirs stops it, even where it only extends what's under way" {
-  with_causes(center => {
+  with_center(center => {
     center.load_month()
     id = propose(center.ann, "bill-run", 2, last_half_hour, month_ends)
     theirs = propose(center.quinn, "bill-run", 8)
@@ -242,7 +242,7 @@ fn correct_ten_times(center: Center, id: Str) {
 }
 
 test "an adjustment takes ten corrections, and no more" {
-  with_causes(center => {
+  with_center(center => {
     id = propose(center.ann, "bill-run", 16)
     correct_ten_times(center, id)
     refused = correcting(center.pat, id, "bill-run", "outage")

@@ -2,9 +2,8 @@ import json
 import tasks
 import server/scenarios { TestClient, day, move_clock, power_loss, start, wait }
 import /src/scene {
-  Center, hire, id_of, merging, with_causes, at, column, record, counts, decide, discarding,
-  everyone_logged_in, logged_in, outcome, proposal, propose, revising, totals, with_bill_run,
-  with_center,
+  Center, hire, id_of, merging, at, column, record, counts, decide, discarding, everyone_logged_in,
+  logged_in, outcome, proposal, propose, revising, totals, with_bill_run, with_center,
 }
 
 with scenarios
@@ -58,7 +57,7 @@ fn expect_uncounted(center: Center) {
 }
 
 test "a count that's been replaced shows the first one, and who set it when" {
-  with_causes(center => {
+  with_center(center => {
     id = propose(center.ann, "bill-run", 400)
     expect decide(center.pat, "approve", id) == "awaiting_manager"
     expect decide(center.meg, "sign", id) == "applied"
@@ -128,7 +127,7 @@ test "a discard keeps the counts that have ended, and frees only what hasn't beg
 }
 
 test "an admin who's scored on one of those counts can't discard any" {
-  with_causes(center => {
+  with_center(center => {
     admin = logged_in("root")
     expect decide(center.pat, "approve", propose(admin, "outage", 4, "09T10:00", "09T10:30"))
       == "applied"
@@ -151,7 +150,7 @@ test "an admin who's scored on one of those counts can't discard any" {
 test "an admin may discard a merge's count where they have no part, and so no score" {
   with_center(center => {
     admin = logged_in("root")
-    ids = [propose(center.ann, "sale", 16), propose(admin, "sale", 1, to: "09T09:30")]
+    ids = [propose(center.ann, "bill-run", 16), propose(admin, "bill-run", 1, to: "09T09:30")]
     expect decide(center.pat, "approve", merging(center.pat, copy ids, 16).text_at("id"))
       == "applied"
     move_clock(8 * day + 3h)

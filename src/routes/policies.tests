@@ -34,12 +34,12 @@ fn change_policy(center: Center, change: fn(edit Policy)) {
 test "a change is measured by the service that's now in force" {
   with_center(center => {
     change_policy(center, policy => policy.service.handle_seconds = 600)
-    slower = propose(center.ann, "sale", 18, to: "09T09:30")
+    slower = propose(center.ann, "bill-run", 18, to: "09T09:30")
     expect decide(center.pat, "approve", slower) == "awaiting_manager"
     expect center.ann.get("/adjustments/{slower}").int_at("assessment.agents_moved") == 6
 
     change_policy(center, policy => policy.service.handle_seconds = 180)
-    quicker = propose(center.ann, "sale", 30, from: "09T10:30")
+    quicker = propose(center.ann, "bill-run", 30, from: "09T10:30")
     expect decide(center.pat, "approve", quicker) == "applied"
 
     change_policy(center, policy => policy.service.handle_seconds = 600)
@@ -49,10 +49,10 @@ test "a change is measured by the service that's now in force" {
 
 test "a new service restaffs reviews and the forecast, even its past, and undoes nothing" {
   with_center(center => {
-    expect decide(center.pat, "approve", propose(center.ann, "sale", 10, to: "09T09:30"))
+    expect decide(center.pat, "approve", propose(center.ann, "bill-run", 10, to: "09T09:30"))
       == "applied"
-    waiting = propose(center.bo, "bills", 20, to: "09T09:30")
-    _ = propose(center.bo, "sale", 20, to: "09T09:30")
+    waiting = propose(center.bo, "outage", 20, to: "09T09:30")
+    _ = propose(center.bo, "bill-run", 20, to: "09T09:30")
     change_policy(center, policy => policy.service.handle_seconds = 600)
 
     review = center.pat.get("/adjustments/{waiting}/review")
@@ -68,7 +68,7 @@ test "a new service restaffs reviews and the forecast, even its past, and undoes
 
 test "a new policy moves every limit at once, as it's shown and as it's used" {
   with_center(center => {
-    scored = center.ann.post("/adjustments", proposal("sale", 40))
+    scored = center.ann.post("/adjustments", proposal("bill-run", 40))
     record = "/people/{scored.text_at("authors.0")}/record"
     expect decide(center.pat, "approve", scored.text_at("id")) == "applied"
     wait(9 * day)
@@ -77,7 +77,7 @@ test "a new policy moves every limit at once, as it's shown and as it's used" {
 
     // 30 more calls need 6 more agents.
     expect center.pat.put("/baseline", counts("23T09:00", [100])).status() == 204
-    id = propose(center.ann, "sale", 30, "23T09:00", "23T09:30")
+    id = propose(center.ann, "bill-run", 30, "23T09:00", "23T09:30")
     for (starting, per_step, highest, limit) in [(1, 100, 20, 1), (1, 10, 20, 5), (1, 5, 4, 4)] {
       change_policy(center, policy => {
         (policy.starting_limit, policy.calls_per_step) = (starting, per_step)
@@ -98,7 +98,7 @@ test "a new policy moves every limit at once, as it's shown and as it's used" {
 // Tuesday is eight days away.
 test "what's late depends on the notice that's now in force" {
   with_center(center => {
-    (applied, waiting) = (propose(center.ann, "sale", 4), propose(center.bo, "bills", 4))
+    (applied, waiting) = (propose(center.ann, "bill-run", 4), propose(center.bo, "outage", 4))
     expect decide(center.pat, "approve", applied) == "applied"
 
     change_policy(center, policy => policy.notice_hours = 9 * 24)

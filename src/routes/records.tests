@@ -21,8 +21,8 @@ fn report_tuesday(center: Center, calls: Int) {
 
 test "an author who was right gets more latitude, and one who was wrong gets less" {
   with_center(center => {
-    apply(center, propose(center.ann, "sale", 200, to: "09T10:00"))
-    apply(center, propose(center.bo, "bills", -100, from: "09T10:00"))
+    apply(center, propose(center.ann, "bill-run", 200, to: "09T10:00"))
+    apply(center, propose(center.bo, "outage", -100, from: "09T10:00"))
     wait(9 * day)
     report_tuesday(center, 190)
     expect record(center, "ann").body
@@ -31,13 +31,13 @@ test "an author who was right gets more latitude, and one who was wrong gets les
 
     // 20 more calls need 4 more agents, and 18 need 3.
     expect center.pat.put("/baseline", counts("23T09:00", [100, 100])).status() == 204
-    by_ann = propose(center.ann, "sale", 20, "23T09:00", "23T09:30")
-    by_bo = propose(center.bo, "sale", 18, "23T09:30", "23T10:00")
+    by_ann = propose(center.ann, "bill-run", 20, "23T09:00", "23T09:30")
+    by_bo = propose(center.bo, "bill-run", 18, "23T09:30", "23T10:00")
     expect decide(center.pat, "approve", by_ann) == "applied"
     expect decide(center.pat, "approve", by_bo) == "awaiting_manager"
 
     // A merge is held to the lowest of its authors' limits.
-    both = [by_bo, propose(center.ann, "sale", 18, "23T09:30", "23T10:00")]
+    both = [by_bo, propose(center.ann, "bill-run", 18, "23T09:30", "23T10:00")]
     expect decide(center.pat, "approve", merging(center.pat, copy both, 18).text_at("id"))
       == "awaiting_manager"
   })
@@ -45,7 +45,7 @@ test "an author who was right gets more latitude, and one who was wrong gets les
 
 test "a count is scored once, however often it's sent or corrected" {
   with_center(center => {
-    apply(center, propose(center.ann, "sale", 200))
+    apply(center, propose(center.ann, "bill-run", 200))
     wait(9 * day)
     for calls in [150, 150, 100, 140] { report_tuesday(center, calls) }
     expect record(center, "ann").int_at("intervals") == 4
@@ -55,10 +55,10 @@ test "a count is scored once, however often it's sent or corrected" {
 
 test "a change and its undoing earn nothing, and nor does one that wasn't applied" {
   with_center(center => {
-    (up, down) = (propose(center.ann, "sale", 200), propose(center.ann, "sale", -200))
+    (up, down) = (propose(center.ann, "bill-run", 200), propose(center.ann, "bill-run", -200))
     expect rule_on(center.pat, up, down).status() == 201
     for id in [up, down] { apply(center, id) }
-    _ = propose(center.bo, "bills", 40)
+    _ = propose(center.bo, "outage", 40)
     wait(9 * day)
     report_tuesday(center, 110)
     for name in ["ann", "bo"] { expect record(center, name).int_at("intervals") == 0 }
@@ -67,8 +67,8 @@ test "a change and its undoing earn nothing, and nor does one that wasn't applie
 
 test "an author gains nothing by being corrected, and nor does whoever corrects them" {
   with_center(center => {
-    apply(center, propose(center.ann, "sale", 2_000))
-    apply(center, propose(center.bo, "bills", -2_000))
+    apply(center, propose(center.ann, "bill-run", 2_000))
+    apply(center, propose(center.bo, "outage", -2_000))
     wait(9 * day)
     report_tuesday(center, 100)
     expect totals(center, "ann") == [4, 0, 400, 0, 3]
@@ -78,8 +78,8 @@ test "an author gains nothing by being corrected, and nor does whoever corrects 
 
 test "a gain is at most what the author's part would have gained alone, and a loss isn't capped" {
   with_center(center => {
-    apply(center, propose(center.ann, "sale", 200))
-    apply(center, propose(center.bo, "bills", -80))
+    apply(center, propose(center.ann, "bill-run", 200))
+    apply(center, propose(center.bo, "outage", -80))
     wait(9 * day)
     report_tuesday(center, 140)
     expect totals(center, "ann") == [4, 40, 240, 120, 4]
@@ -93,7 +93,7 @@ test "a gain is at most what the author's part would have gained alone, and a lo
 
 test "each author of a merge is scored on it, and can't report its counts" {
   with_center(center => {
-    ids = [propose(center.ann, "sale", 40), propose(center.quinn, "sale", 40)]
+    ids = [propose(center.ann, "bill-run", 40), propose(center.quinn, "bill-run", 40)]
     apply(center, merging(center.pat, copy ids, 40).text_at("id"))
     wait(9 * day)
     expect center.quinn.put("/actuals", counts("09T09:00", [110])).text_at("error")
@@ -106,7 +106,10 @@ test "each author of a merge is scored on it, and can't report its counts" {
 
 test "an author who asked for one call of a merge is scored on one call" {
   with_center(center => {
-    ids = [propose(center.ann, "sale", 2_000), propose(center.bo, "sale", 1, to: "09T09:30")]
+    ids = [
+      propose(center.ann, "bill-run", 2_000),
+      propose(center.bo, "bill-run", 1, to: "09T09:30"),
+    ]
     apply(center, merging(center.pat, copy ids, 2_000).text_at("id"))
     wait(9 * day)
     report_tuesday(center, 600)
@@ -118,10 +121,10 @@ test "an author who asked for one call of a merge is scored on one call" {
 test "what an author asked for is followed through earlier merges" {
   with_center(center => {
     cy = hire(logged_in("root"), "cy", :author).client
-    ids = [propose(center.ann, "sale", 400), propose(center.bo, "sale", 400)]
+    ids = [propose(center.ann, "bill-run", 400), propose(center.bo, "bill-run", 400)]
     first = merging(center.pat, copy ids, 400).text_at("id")
     apply(center, first)
-    apply(center, merging(center.pat, [first, propose(cy, "sale", 40)], 440).text_at("id"))
+    apply(center, merging(center.pat, [first, propose(cy, "bill-run", 40)], 440).text_at("id"))
     wait(9 * day)
     report_tuesday(center, 210)
     for name in ["ann", "bo"] { expect totals(center, name) == [4, 0, 400, 400, 7] }
@@ -131,10 +134,13 @@ test "what an author asked for is followed through earlier merges" {
 
 test "an author's part is all that they submitted, even if an earlier merge had cut it" {
   with_center(center => {
-    ids = [propose(center.ann, "sale", 400), propose(center.bo, "sale", 400)]
+    ids = [propose(center.ann, "bill-run", 400), propose(center.bo, "bill-run", 400)]
     first = merging(center.pat, copy ids, 40).text_at("id")
     apply(center, first)
-    apply(center, merging(center.pat, [first, propose(center.bo, "sale", 760)], 800).text_at("id"))
+    apply(
+      center,
+      merging(center.pat, [first, propose(center.bo, "bill-run", 760)], 800).text_at("id"),
+    )
     wait(9 * day)
     report_tuesday(center, 300)
     expect totals(center, "ann") == [4, 0, 400, 400, 7]
@@ -144,7 +150,10 @@ test "an author's part is all that they submitted, even if an earlier merge had 
 
 test "an author of a merge can't report its counts, even where they have no part in it" {
   with_center(center => {
-    ids = [propose(center.ann, "sale", 40), propose(center.quinn, "sale", 1, to: "09T09:30")]
+    ids = [
+      propose(center.ann, "bill-run", 40),
+      propose(center.quinn, "bill-run", 1, to: "09T09:30"),
+    ]
     apply(center, merging(center.pat, copy ids, 40).text_at("id"))
     wait(9 * day)
     expect outcome(center.quinn.put("/actuals", counts("09T10:30", [110]))) == "own_adjustment"
@@ -157,9 +166,9 @@ test "an author of a merge can't report its counts, even where they have no part
 
 test "a part in a merge adds to the author's other adjustments, and they can't report on the sum" {
   with_center(center => {
-    ids = [propose(center.ann, "sale", 200), propose(center.quinn, "sale", 40)]
+    ids = [propose(center.ann, "bill-run", 200), propose(center.quinn, "bill-run", 40)]
     apply(center, merging(center.pat, copy ids, 200).text_at("id"))
-    apply(center, propose(center.quinn, "bills", -200))
+    apply(center, propose(center.quinn, "outage", -200))
     wait(9 * day)
     expect outcome(center.quinn.put("/actuals", counts("09T09:00", [70]))) == "own_adjustment"
 
@@ -172,7 +181,7 @@ test "a part in a merge adds to the author's other adjustments, and they can't r
 test "a month's campaign is scored to its last half hour, as each count comes in" {
   with_center(center => {
     center.load_month()
-    campaign = propose_month(center.ann, "sale", 10)
+    campaign = propose_month(center.ann, "bill-run", 10)
     apply(center, campaign)
     anns = "/people/{center.ann.get("/adjustments/{campaign}").text_at("authors.0")}/record"
 

@@ -18,12 +18,12 @@ with scenarios
 
 test "a review spots the overlaps, and staffs their combined volume" {
   with_center(center => {
-    sale = propose(center.ann, "sale", 80)
-    bills = propose(center.bo, "bills", 60, to: "09T10:00")
-    twin = propose(center.bo, "sale", 5, from: "09T10:30")
-    expect decide(center.pat, "reject", propose(center.bo, "sale", 999)) == "rejected"
+    bill_run = propose(center.ann, "bill-run", 80)
+    outage = propose(center.bo, "outage", 60, to: "09T10:00")
+    twin = propose(center.bo, "bill-run", 5, from: "09T10:30")
+    expect decide(center.pat, "reject", propose(center.bo, "bill-run", 999)) == "rejected"
 
-    review = center.pat.get("/adjustments/{sale}/review")
+    review = center.pat.get("/adjustments/{bill_run}/review")
     expect review.int_at("assessment.agents_moved") == 4
     expect column(review, "share") == ["20", "20", "20", "20"]
     expect column(review, "before.agents") == ["21", "21", "21", "21"]
@@ -32,12 +32,12 @@ test "a review spots the overlaps, and staffs their combined volume" {
     expect column(review, "combined.agents") == ["30", "30", "25", "26"]
 
     expect review.int_at("overlaps.size") == 2
-    expect review.text_at("overlaps.0.id") == bills and review.text_at("overlaps.1.id") == twin
+    expect review.text_at("overlaps.0.id") == outage and review.text_at("overlaps.1.id") == twin
     expect review.json_at("overlaps.0.needs_ruling") == "false"
     expect review.json_at("overlaps.1.needs_ruling") == "true"
 
-    expect rule_on(center.pat, twin, sale).status() == 201
-    ruled = center.pat.get("/adjustments/{sale}/review")
+    expect rule_on(center.pat, twin, bill_run).status() == 201
+    ruled = center.pat.get("/adjustments/{bill_run}/review")
     expect ruled.json_at("overlaps.1.needs_ruling") == "false"
     expect ruled.text_at("overlaps.1.ruling.note") == "two mailings"
   })
@@ -45,7 +45,7 @@ test "a review spots the overlaps, and staffs their combined volume" {
 
 test "a review counts a merge's calls once, and shows what canceling would do" {
   with_center(center => {
-    ids = [propose(center.ann, "sale", 40), propose(center.bo, "sale", 20)]
+    ids = [propose(center.ann, "bill-run", 40), propose(center.bo, "bill-run", 20)]
     expect decide(center.pat, "approve", ids[0]) == "applied"
     merged = merging(center.pat, copy ids, 48).text_at("id")
     review = center.pat.get("/adjustments/{merged}/review")
@@ -61,8 +61,8 @@ test "a review counts a merge's calls once, and shows what canceling would do" {
 
 test "the combined volume leaves out what can no longer be applied, and may be out of range" {
   with_center(center => {
-    _ = propose(center.ann, "sale", 40)
-    later = propose(center.bo, "bills", -150, from: "09T10:30")
+    _ = propose(center.ann, "bill-run", 40)
+    later = propose(center.bo, "outage", -150, from: "09T10:30")
     wait(8 * day)
     review = center.pat.get("/adjustments/{later}/review")
     expect column(review, "combined") == [`{"calls":-50}`]
@@ -74,10 +74,10 @@ test "a review finds what began up to 31 days earlier, whether it's waiting or a
   with_center(center => {
     center.load_month()
     (waiting, applied) =
-      (propose_month(center.ann, "sale", 20), propose_month(center.ann, "bills", 5))
+      (propose_month(center.ann, "bill-run", 20), propose_month(center.ann, "outage", 5))
     expect decide(center.pat, "approve", applied) == "applied"
 
-    last = propose(center.bo, "sale", 1, last_half_hour, month_ends)
+    last = propose(center.bo, "bill-run", 1, last_half_hour, month_ends)
     review = center.pat.get("/adjustments/{last}/review")
     expect review.int_at("overlaps.size") == 2
     expect review.text_at("overlaps.0.id") == applied and review.text_at("overlaps.1.id") == waiting
@@ -86,18 +86,21 @@ test "a review finds what began up to 31 days earlier, whether it's waiting or a
 
     // The long one's review finds the short one too, and a duplicate is refused that far on.
     expect center.pat.get("/adjustments/{waiting}/review").text_at("overlaps.1.id") == last
-    expect decide(center.pat, "approve", propose(center.bo, "bills", 1, last_half_hour, month_ends))
-      == "duplicate"
+    expect decide(
+      center.pat,
+      "approve",
+      propose(center.bo, "outage", 1, last_half_hour, month_ends),
+    ) == "duplicate"
   })
 }
 
 test "a review leaves out an adjustment that missed its start" {
   with_center(center => {
-    missed = propose(center.ann, "sale", 40)
+    missed = propose(center.ann, "bill-run", 40)
     wait(8 * day)
     expect decide(center.pat, "approve", missed) == "frozen"
 
-    rest = propose(center.bo, "sale", 30, from: "09T09:30")
+    rest = propose(center.bo, "bill-run", 30, from: "09T09:30")
     expect center.pat.get("/adjustments/{rest}/review").json_at("overlaps") == "[]"
     expect outcome(center.pat.get("/adjustments/{missed}/review")) == "frozen"
   })
@@ -105,7 +108,7 @@ test "a review leaves out an adjustment that missed its start" {
 
 test "two merges of the same calls need no ruling, and the one that loses isn't reviewed" {
   with_center(center => {
-    ids = [propose(center.ann, "sale", 40), propose(center.bo, "sale", 40)]
+    ids = [propose(center.ann, "bill-run", 40), propose(center.bo, "bill-run", 40)]
     first = merging(center.pat, copy ids, 40).text_at("id")
     second = merging(center.pat, copy ids, 48).text_at("id")
     rivals = center.pat.get("/adjustments/{second}/review")
@@ -167,8 +170,8 @@ fn can_apply_in_order(state: State, id: Str, other_id: Str, now: Moment) -> Bool
 fn show_both_causes_corrected(edit state: State, id: Str, now: Moment) {
   act = proposals.act(as_manager(now), "")
   expect state.adjustments.update(id, row => {
-    row.corrections.push(Correction { old_cause: "sale", new_cause: "bills", act })
-    row.corrections.push(Correction { old_cause: "bills", new_cause: "sale", act })
+    row.corrections.push(Correction { old_cause: "bill-run", new_cause: "outage", act })
+    row.corrections.push(Correction { old_cause: "outage", new_cause: "bill-run", act })
   })
 }
 
@@ -178,7 +181,7 @@ fn random_change(edit state: State, edit rng: Rng, now: Moment) {
   (id, other_id) = ("{rng.below(size + 1)}", "{rng.below(size + 1)}")
   from = 1 + rng.below(4)
   proposal = Proposal {
-    cause: if rng.below(3) == 0 { "bills" } else { "sale" },
+    cause: if rng.below(3) == 0 { "outage" } else { "bill-run" },
     period: Period { from, to: from + 1 + rng.below(4) },
     calls: 5,
   }
@@ -193,7 +196,7 @@ fn random_change(edit state: State, edit rng: Rng, now: Moment) {
     11 => decisions.cancel(edit state, tx, id, "")
     12..=13 => put_in_forecast(edit state, "{size - 1}", now)
     14..=16 => {
-      new_cause = if proposal.cause == "sale" { "bills" } else { "sale" }
+      new_cause = if proposal.cause == "bill-run" { "outage" } else { "bill-run" }
       correct(edit state, tx, id, proposal.cause, new_cause, "")
     }
     else => {
@@ -242,7 +245,7 @@ test "a review shows just what can be applied, and asks for just the rulings tha
   seed: u32,
 ) {
   var state = State {}, rng = random.new(seed)
-  for cause in ["sale", "bills"] { state.causes.put(cause, "") }
+  for cause in ["bill-run", "outage"] { state.causes.put(cause, "") }
   for interval in 1..8 { state.baselines.put(interval, 100) }
   for interval in 0..3 {
     now = start_of(interval)

@@ -2,30 +2,14 @@ import tasks
 import server/scenarios { Reply, day, power_loss, start, wait }
 import /src/scene {
   Center, at, column, counts, decide, last_half_hour, logged_in, merging, outcome, propose,
-  propose_month, revising, rule_on, totals, with_center,
+  propose_month, revising, rule_on, totals, with_bill_run, with_center,
 }
 
 with scenarios
 
-// Tuesday's six half hours from 09:00 have a baseline of 100 calls each.
-fn with_morning(scene: fn(Center)) {
-  with_center(center => {
-    expect center.pat.put("/baseline", counts("09T11:00", [100, 100])).status() == 204
-    scene(center)
-  })
-}
-
-// The scene is also given the id of Ann's 40 calls for 09:00 to 11:00, which are applied.
-fn with_campaign(scene: fn(Center, Text)) {
-  with_morning(center => {
-    id = propose(center.ann, "sale", 40)
-    expect decide(center.pat, "approve", id) == "applied"
-    scene(center, id)
-  })
-}
-
 fn wait_until_ten_past_nine() { wait(8 * day + 10m) }
 
+// The forecast for Tuesday's six half hours from 09:00.
 fn Center.morning(self) -> Text {
   column(@ann.get("/forecast?from={at("09T09:00")}&to={at("09T12:00")}"), "calls").join(" ")
 }
@@ -44,7 +28,7 @@ fn Center.report(self, calls: List<Int>) {
 }
 
 test "a revision is pending, with the old start, authors and causes" {
-  with_campaign((center, id) => {
+  with_bill_run(half_hours: 6, (center, id) => {
     wait_until_ten_past_nine()
     revision = revising(center.pat, id, "09T10:00", 6)
     expect revision.status() == 201 and outcome(revision) == "pending"
@@ -64,7 +48,7 @@ test "a revision is pending, with the old start, authors and causes" {
 }
 
 test "a revision that's someone else's, badly placed or too late is refused" {
-  with_campaign((center, id) => {
+  with_bill_run(half_hours: 6, (center, id) => {
     expect revising(center.bo, id, "09T10:00", 5).status() == 403
     expect outcome(revising(center.bo, id, "09T10:00", 5)) == "not_yours"
     for refused in [
@@ -92,7 +76,7 @@ test "a revision that's someone else's, badly placed or too late is refused" {
 
     expect revising(center.ann, id, "09T10:10", 5).status() == 400
     expect revising(center.ann, "nothing", "09T10:00", 5).status() == 404
-    expect outcome(revising(center.ann, propose(center.ann, "bills", 8), "09T10:00", 5))
+    expect outcome(revising(center.ann, propose(center.ann, "outage", 8), "09T10:00", 5))
       == "wrong_status"
 
     wait_until_ten_past_nine()
@@ -101,22 +85,23 @@ test "a revision that's someone else's, badly placed or too late is refused" {
 }
 
 test "a planner who is one of several authors can't revise it" {
-  with_campaign((center, id) => {
-    merged = merging(center.pat, [id, propose(center.quinn, "sale", 8)], 40).text_at("id")
+  with_bill_run(half_hours: 6, (center, id) => {
+    merged = merging(center.pat, [id, propose(center.quinn, "bill-run", 8)], 40).text_at("id")
     expect decide(center.pat, "approve", merged) == "applied"
     expect outcome(revising(center.quinn, merged, "09T10:00", 5)) == "not_yours"
   })
 }
 
 test "a revision can't be merged until it's applied" {
-  with_campaign((center, id) => {
+  with_bill_run(half_hours: 6, (center, id) => {
     revision = revising(center.ann, id, "09T10:00", 5).text_at("id")
-    expect outcome(merging(center.pat, [revision, propose(center.bo, "sale", 8)], 8)) == "bad_merge"
+    expect outcome(merging(center.pat, [revision, propose(center.bo, "bill-run", 8)], 8))
+      == "bad_merge"
   })
 }
 
 test "a revision's total may be more than one request can ask for" {
-  with_campaign((center, id) => {
+  with_bill_run(half_hours: 6, (center, id) => {
     revision = revising(center.ann, id, "09T10:00", 148_800_000)
     expect revision.int_at("calls") == 148_800_020
     expect decide(center.pat, "approve", revision.text_at("id")) == "out_of_range"
@@ -124,7 +109,7 @@ test "a revision's total may be more than one request can ask for" {
 }
 
 test "an adjustment that's under way is ended early" {
-  with_campaign((center, id) => {
+  with_bill_run(half_hours: 6, (center, id) => {
     wait_until_ten_past_nine()
     asked = revising(center.ann, id, "09T10:00", 0)
     expect outcome(asked) == "pending" and asked.int_at("calls") == 20
@@ -151,7 +136,7 @@ test "an adjustment that's under way is ended early" {
 }
 
 test "an extension follows the current baseline, and canceling it brings nothing back" {
-  with_campaign((center, id) => {
+  with_bill_run(half_hours: 6, (center, id) => {
     expect center.pat.put("/baseline", counts("09T11:00", [200, 200])).status() == 204
     revision = revising(center.ann, id, "09T10:00", 30, "09T12:00")
     expect revision.int_at("calls") == 50
@@ -165,8 +150,8 @@ test "an extension follows the current baseline, and canceling it brings nothing
 }
 
 test "a revision is measured by the half hours that it drops, and undoes a signature" {
-  with_morning(center => {
-    id = propose(center.ann, "sale", 400)
+  with_center(half_hours: 6, center => {
+    id = propose(center.ann, "bill-run", 400)
     center.approve_and_sign(id)
     revision = revising(center.ann, id, "09T10:30", 0).text_at("id")
     expect decide(center.pat, "approve", revision) == "awaiting_manager"
@@ -182,7 +167,7 @@ test "a revision is measured by the half hours that it drops, and undoes a signa
 }
 
 test "a revision waits until its changes begin, or the old one stops being applied" {
-  with_campaign((center, id) => {
+  with_bill_run(half_hours: 6, (center, id) => {
     ids = ["09T09:30", "09T10:00", "09T10:30"].map(from => {
       revising(center.ann, id, from, 0).text_at("id")
     })
@@ -198,7 +183,7 @@ test "a revision waits until its changes begin, or the old one stops being appli
 }
 
 test "a revision that's approved in time can't be signed once its changes have begun" {
-  with_campaign((center, id) => {
+  with_bill_run(half_hours: 6, (center, id) => {
     wait_until_ten_past_nine()
     revision = revising(center.ann, id, "09T09:30", 0).text_at("id")
     expect decide(center.pat, "approve", revision) == "awaiting_manager"
@@ -208,7 +193,7 @@ test "a revision that's approved in time can't be signed once its changes have b
 }
 
 test "lateness is judged where the changes begin" {
-  with_campaign((center, id) => {
+  with_bill_run(half_hours: 6, (center, id) => {
     policy = center.meg.get("/policy").body.replace(`"notice_hours":48`, `"notice_hours":1`)
     expect center.meg.put("/policy", policy).status() == 200
     wait_until_ten_past_nine()
@@ -222,8 +207,8 @@ test "lateness is judged where the changes begin" {
 }
 
 test "a planner's cut follows the old shares, whichever way they go" {
-  with_morning(center => {
-    id = propose(center.ann, "sale", -40)
+  with_center(half_hours: 6, center => {
+    id = propose(center.ann, "bill-run", -40)
     expect decide(center.pat, "approve", id) == "applied"
     expect center.pat.put("/baseline", counts("09T10:30", [300])).status() == 204
     expect outcome(revising(center.pat, id, "09T10:00", -21)) == "bad_revision"
@@ -234,16 +219,16 @@ test "a planner's cut follows the old shares, whichever way they go" {
 }
 
 test "a half hour that's dropped can't be left below 0" {
-  with_campaign((center, id) => {
-    center.approve_and_sign(propose(center.bo, "bills", -105, from: "09T10:30"))
+  with_bill_run(half_hours: 6, (center, id) => {
+    center.approve_and_sign(propose(center.bo, "outage", -105, from: "09T10:30"))
     revision = revising(center.ann, id, "09T10:00", 0).text_at("id")
     expect decide(center.pat, "approve", revision) == "out_of_range"
   })
 }
 
 test "a planner revises their own adjustment as its author, and can't approve that" {
-  with_morning(center => {
-    id = propose(center.quinn, "sale", 8)
+  with_center(half_hours: 6, center => {
+    id = propose(center.quinn, "bill-run", 8)
     expect decide(center.pat, "approve", id) == "applied"
     revision = revising(center.quinn, id, "09T09:00", 12, "09T10:00").text_at("id")
     expect decide(center.quinn, "approve", revision) == "own_adjustment"
@@ -253,13 +238,13 @@ test "a planner revises their own adjustment as its author, and can't approve th
 }
 
 test "of two revisions, a merge and a cancellation at once, just one takes effect" {
-  with_campaign((center, id) => {
+  with_bill_run(half_hours: 6, (center, id) => {
     steps = [
       ("approve", revising(center.ann, id, "09T10:00", 0).text_at("id"), "110 110 100 100"),
       ("approve", revising(center.pat, id, "09T10:00", 8).text_at("id"), "110 110 104 104"),
       (
         "approve",
-        merging(center.pat, [id, propose(center.bo, "sale", 8)], 48).text_at("id"),
+        merging(center.pat, [id, propose(center.bo, "bill-run", 8)], 48).text_at("id"),
         "112 112 112 112",
       ),
       ("cancel", id, "100 100 100 100"),
@@ -275,7 +260,7 @@ test "of two revisions, a merge and a cancellation at once, just one takes effec
 }
 
 test "a waiting revision's review covers the old period and the new" {
-  with_campaign((center, id) => {
+  with_bill_run(half_hours: 6, (center, id) => {
     wait_until_ten_past_nine()
     ending = revising(center.ann, id, "09T10:00", 0).text_at("id")
     review = center.pat.get("/adjustments/{ending}/review")
@@ -300,10 +285,10 @@ test "a waiting revision's review covers the old period and the new" {
 test "a review finds a revision whose changes begin a month later, until they do" {
   with_center(center => {
     center.load_month()
-    id = propose_month(center.ann, "sale", 5)
+    id = propose_month(center.ann, "bill-run", 5)
     expect decide(center.pat, "approve", id) == "applied"
     revision = revising(center.ann, id, last_half_hour, 7).text_at("id")
-    first = propose(center.bo, "bills", 1, to: "09T09:30")
+    first = propose(center.bo, "outage", 1, to: "09T09:30")
     expect center.pat.get("/adjustments/{first}/review").text_at("overlaps.1.id") == revision
 
     wait(39 * day - 1h)
@@ -316,8 +301,11 @@ test "a review finds a revision whose changes begin a month later, until they do
 }
 
 test "in a planner's cut of a merge, each author has asked for no more than before" {
-  with_morning(center => {
-    ids = [propose(center.ann, "sale", 400), propose(center.bo, "sale", 20, from: "09T10:30")]
+  with_center(half_hours: 6, center => {
+    ids = [
+      propose(center.ann, "bill-run", 400),
+      propose(center.bo, "bill-run", 20, from: "09T10:30"),
+    ]
     merged = merging(center.pat, copy ids, 420).text_at("id")
     center.approve_and_sign(merged)
     wait_until_ten_past_nine()
@@ -335,11 +323,11 @@ test "in a planner's cut of a merge, each author has asked for no more than befo
 }
 
 test "a later merge goes by what was asked for in a revision" {
-  with_campaign((center, id) => {
+  with_bill_run(half_hours: 6, (center, id) => {
     (person, calls) = if each(true, false) { (center.ann, 30) } else { (center.pat, 4) }
     revision = revising(person, id, "09T10:00", calls).text_at("id")
     expect decide(center.pat, "approve", revision) == "applied"
-    merged = merging(center.pat, [revision, propose(center.bo, "sale", 80)], 100 + calls)
+    merged = merging(center.pat, [revision, propose(center.bo, "bill-run", 80)], 100 + calls)
     center.approve_and_sign(merged.text_at("id"))
     center.report([200, 200, 200, 200])
     expect totals(center, "ann")[3] == 20 + calls and totals(center, "bo")[3] == 80
@@ -347,7 +335,7 @@ test "a later merge goes by what was asked for in a revision" {
 }
 
 test "a revision leaves a counted half hour's score alone, and it can still be corrected" {
-  with_campaign((center, id) => {
+  with_bill_run(half_hours: 6, (center, id) => {
     wait(8 * day + 40m)
     expect center.pat.put("/actuals", counts("09T09:00", [108])).status() == 204
     center.approve_and_sign(revising(center.ann, id, "09T10:00", 200).text_at("id"))
@@ -361,9 +349,9 @@ test "a revision leaves a counted half hour's score alone, and it can still be c
 }
 
 test "a ruling covers the revisions of both, and a new duplicate needs its own" {
-  with_campaign((center, id) => {
-    first = propose(center.bo, "sale", 8)
-    second = propose(center.bo, "sale", 8, "09T11:00", "09T12:00")
+  with_bill_run(half_hours: 6, (center, id) => {
+    first = propose(center.bo, "bill-run", 8)
+    second = propose(center.bo, "bill-run", 8, "09T11:00", "09T12:00")
     expect rule_on(center.pat, first, id).status() == 201
     for by_bo in [first, second] { expect decide(center.pat, "approve", by_bo) == "applied" }
 
@@ -388,8 +376,8 @@ test "a ruling covers the revisions of both, and a new duplicate needs its own" 
 }
 
 test "a ruling passes from an original to its waiting revisions, and not the other way" {
-  with_campaign((center, id) => {
-    twin = propose(center.bo, "sale", 8)
+  with_bill_run(half_hours: 6, (center, id) => {
+    twin = propose(center.bo, "bill-run", 8)
     ids = [4, 6].map(calls => revising(center.ann, id, "09T10:00", calls).text_at("id"))
     expect rule_on(center.pat, ids[0], twin).status() == 201
     expect decide(center.pat, "approve", twin) == "duplicate"
@@ -403,20 +391,20 @@ test "a ruling passes from an original to its waiting revisions, and not the oth
 }
 
 test "a merge of a revision inherits no ruling" {
-  with_campaign((center, id) => {
-    twin = propose(center.bo, "sale", 8)
+  with_bill_run(half_hours: 6, (center, id) => {
+    twin = propose(center.bo, "bill-run", 8)
     expect rule_on(center.pat, id, twin).status() == 201
     revision = revising(center.ann, id, "09T10:00", 4).text_at("id")
     for next in [twin, revision] { expect decide(center.pat, "approve", next) == "applied" }
-    merged = merging(center.pat, [revision, propose(center.bo, "bills", 4)], 24).text_at("id")
+    merged = merging(center.pat, [revision, propose(center.bo, "outage", 4)], 24).text_at("id")
     expect decide(center.pat, "approve", merged) == "duplicate"
   })
 }
 
 test "nobody has a part in a share that goes against what they asked for" {
-  with_campaign((center, id) => {
+  with_bill_run(half_hours: 6, (center, id) => {
     // Ann has asked for 11 calls at 09:00, and is left with none, so she may then go either way.
-    merged = merging(center.pat, [id, propose(center.ann, "sale", 4)], 1).text_at("id")
+    merged = merging(center.pat, [id, propose(center.ann, "bill-run", 4)], 1).text_at("id")
     expect decide(center.pat, "approve", merged) == "applied"
     ended = revising(center.ann, merged, "09T10:00", 0)
     expect ended.int_at("calls") == 0
@@ -424,7 +412,7 @@ test "nobody has a part in a share that goes against what they asked for" {
     turned = revising(center.ann, ended.text_at("id"), "09T09:30", -1).text_at("id")
     expect decide(center.pat, "approve", turned) == "applied"
 
-    with_bos = merging(center.pat, [turned, propose(center.bo, "sale", -32)], -33).text_at("id")
+    with_bos = merging(center.pat, [turned, propose(center.bo, "bill-run", -32)], -33).text_at("id")
     expect decide(center.pat, "approve", with_bos) == "applied"
     expect center.morning() == "92 91 92 92 100 100"
     center.report([92, 91])
@@ -435,7 +423,7 @@ test "nobody has a part in a share that goes against what they asked for" {
 test "a month's campaign is cut on its last day, and then scored whole" {
   with_center(center => {
     center.load_month()
-    id = propose_month(center.ann, "sale", 5)
+    id = propose_month(center.ann, "bill-run", 5)
     expect decide(center.pat, "approve", id) == "applied"
 
     wait(39 * day - 1h)

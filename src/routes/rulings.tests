@@ -6,9 +6,9 @@ with scenarios
 
 test "a ruling lets just its own pair both apply" {
   with_center(center => {
-    first = propose(center.ann, "sale", 4)
-    second = propose(center.bo, "sale", 8)
-    third = propose(center.ann, "sale", 12)
+    first = propose(center.ann, "bill-run", 4)
+    second = propose(center.bo, "bill-run", 8)
+    third = propose(center.ann, "bill-run", 12)
     expect decide(center.pat, "approve", first) == "applied"
     expect decide(center.pat, "approve", second) == "duplicate"
     expect rule_on(center.pat, first, second).status() == 201
@@ -25,8 +25,8 @@ test "a ruling lets just its own pair both apply" {
 
 test "a ruling takes a reason, two duplicates, and a planner who wrote neither" {
   with_center(center => {
-    (by_ann, by_pat) = (propose(center.ann, "sale", 4), propose(center.pat, "sale", 4))
-    unrelated = propose(center.bo, "bills", 4)
+    (by_ann, by_pat) = (propose(center.ann, "bill-run", 4), propose(center.pat, "bill-run", 4))
+    unrelated = propose(center.bo, "outage", 4)
     expect rule_on(center.bo, by_ann, by_pat).status() == 403
     expect rule_on(center.pat, by_ann, by_pat).text_at("error") == "own_adjustment"
     expect rule_on(center.quinn, by_ann, by_ann).text_at("error") == "not_duplicates"
@@ -39,7 +39,7 @@ test "a ruling takes a reason, two duplicates, and a planner who wrote neither" 
 
 test "a merge takes its sources' place, but not until it's signed" {
   with_center(center => {
-    (first, second) = (propose(center.ann, "sale", 40), propose(center.bo, "sale", 200))
+    (first, second) = (propose(center.ann, "bill-run", 40), propose(center.bo, "bill-run", 200))
     expect decide(center.pat, "approve", first) == "applied"
     merged = merging(center.pat, [first, second], 200).text_at("id")
     expect decide(center.pat, "approve", merged) == "awaiting_manager"
@@ -55,11 +55,11 @@ test "a merge takes its sources' place, but not until it's signed" {
 
 // Ann's 34 calls move 6 agents, and Meg has signed them. Returns Pat's merge of them down to 17.
 fn merge_signed_down(center: Center) -> Text {
-  signed = propose(center.ann, "sale", 34, to: "09T09:30")
+  signed = propose(center.ann, "bill-run", 34, to: "09T09:30")
   expect center.pat.post("/adjustments/{signed}/approve", `{}`).int_at("assessment.agents_moved")
     == 6
   expect decide(center.meg, "sign", signed) == "applied"
-  merging(center.pat, [signed, propose(center.bo, "sale", 1, to: "09T09:30")], 17).text_at("id")
+  merging(center.pat, [signed, propose(center.bo, "bill-run", 1, to: "09T09:30")], 17).text_at("id")
 }
 
 test "a planner can't undo what a manager signed by merging it down and canceling the merge" {
@@ -91,7 +91,7 @@ test "a merge is withdrawn by the planner who proposed it, and not by its author
 
 test "a merge that's approved as its source is signed never takes out the signed one" {
   with_center(center => {
-    ids = [propose(center.ann, "sale", 34, to: "09T09:30"), propose(center.bo, "sale", 1)]
+    ids = [propose(center.ann, "bill-run", 34, to: "09T09:30"), propose(center.bo, "bill-run", 1)]
     expect decide(center.pat, "approve", ids[0]) == "awaiting_manager"
     merged = merging(center.pat, copy ids, 17).text_at("id")
     outcomes = simulate(only: [], () => tasks.map_index(2, index => {
@@ -108,15 +108,15 @@ test "a merge that's approved as its source is signed never takes out the signed
 
 test "a merge keeps its sources' shape, and each of their causes" {
   with_center(center => {
-    rush = propose(center.ann, "sale", 20, from: "09T10:30")
-    slight = propose(center.bo, "bills", 8)
+    rush = propose(center.ann, "bill-run", 20, from: "09T10:30")
+    slight = propose(center.bo, "outage", 8)
     expect decide(center.pat, "approve", rush) == "awaiting_manager"
     expect decide(center.meg, "sign", rush) == "applied"
     merged = merging(center.pat, [rush, slight], 14).text_at("id")
     expect decide(center.pat, "approve", merged) == "awaiting_manager"
     expect decide(center.meg, "sign", merged) == "applied"
     expect center.tuesday() == ["101", "101", "101", "111"]
-    for cause in ["sale", "bills"] {
+    for cause in ["bill-run", "outage"] {
       expect decide(center.pat, "approve", propose(center.ann, cause, 1)) == "duplicate"
     }
   })
@@ -124,7 +124,7 @@ test "a merge keeps its sources' shape, and each of their causes" {
 
 test "a merge can't be applied once a source is gone" {
   with_center(center => {
-    ids = [propose(center.ann, "sale", 8), propose(center.bo, "sale", 8)]
+    ids = [propose(center.ann, "bill-run", 8), propose(center.bo, "bill-run", 8)]
     merged = merging(center.pat, ids, 8).text_at("id")
     expect decide(center.bo, "withdraw", ids[1]) == "withdrawn"
     expect decide(center.pat, "approve", merged) == "wrong_status"
@@ -133,9 +133,9 @@ test "a merge can't be applied once a source is gone" {
 
 test "a merge is of others' overlapping adjustments, and stays within what they asked for" {
   with_center(center => {
-    early = propose(center.ann, "sale", 8, to: "09T10:00")
-    late = propose(center.bo, "sale", 8, from: "09T10:00")
-    (whole, fewer) = (propose(center.quinn, "sale", 8), propose(center.bo, "sale", -8))
+    early = propose(center.ann, "bill-run", 8, to: "09T10:00")
+    late = propose(center.bo, "bill-run", 8, from: "09T10:00")
+    (whole, fewer) = (propose(center.quinn, "bill-run", 8), propose(center.bo, "bill-run", -8))
     expect outcome(merging(center.quinn, [early, whole], 8)) == "own_adjustment"
     expect merging(center.pat, [early], 8).status() == 400
     for ids in [[early, early], [early, late], [early, fewer]] {
