@@ -1,6 +1,7 @@
 import random { Rng }
 import ./access { Role }
 import ./decisions
+import ./direct { as_manager, put_in_forecast }
 import ./forecast { set_baseline }
 import ./overlaps { Merge }
 import ./period { max_intervals, start_of }
@@ -28,8 +29,6 @@ const authors: List<Text> = ["ann", "bo", "cy"]
 // It spans two of the periods that `rescore_all` works through.
 const rush = Period { from: max_intervals - 2, to: max_intervals + 2 }
 
-fn as_manager(now: Moment) -> Tx { saved_state.fake_tx("meg", now, Role.manager.rank) }
-
 fn random_change(edit state: State, edit rng: Rng) {
   (size, tx) = (state.adjustments.size(), as_manager(start_of(rush.from - 1)))
   (id, other_id) = ("{size - 1 - rng.below(4)}", "{size - 1 - rng.below(4)}")
@@ -50,9 +49,9 @@ fn random_change(edit state: State, edit rng: Rng) {
       together = [id, other_id].sum(it => state.adjustments.get(it)?.terms.spread.total else 0)
       merge = Merge { sources: [id, other_id], calls: together / (1 + rng.below(3)) }
       overlaps.merge(edit state, tx, "{size}", merge)
-      apply(edit state, tx, "{size}")
+      put_in_forecast(edit state, "{size}", tx.now)
     }
-    7..=8 => apply(edit state, tx, id)
+    7..=8 => put_in_forecast(edit state, id, tx.now)
     9 => decisions.cancel(edit state, tx, id, "")
     else => {
       original = error.found(state.adjustments.get(id))
@@ -64,14 +63,9 @@ fn random_change(edit state: State, edit rng: Rng) {
 
       by = if rng.below(2) == 0 { "meg" } else { original.terms.authors[0][..] }
       revise(edit state, saved_state.fake_tx(by, tx.now, Role.planner.rank), "{size}", id, revision)
-      apply(edit state, tx, "{size}")
+      put_in_forecast(edit state, "{size}", tx.now)
     }
   }
-}
-
-fn apply(edit state: State, tx: Tx, id: Str) {
-  decisions.approve(edit state, tx, id, "")
-  decisions.sign(edit state, tx, id, "")  // They're all late.
 }
 
 // Each half hour ends up counted, and most are corrected.

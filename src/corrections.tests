@@ -1,15 +1,9 @@
 import ./access { Role }
 import ./adjustment { Status }
-import ./period { Period }
-import ./proposals { Proposal }
+import ./direct { submit_as }
 
 fn as_planner(person: Str) -> Tx {
   saved_state.fake_tx(person, Moment.epoch(), Role.planner.rank)
-}
-
-fn submit_as(edit state: State, person: Str, cause: Str = "bill-run") {
-  proposal = Proposal { cause, period: Period { from: 1, to: 2 }, calls: 5 }
-  proposals.submit(edit state, as_planner(person), "{state.adjustments.size()}", proposal)
 }
 
 // Ann's pending adjustment for "bill-run" has the id "0".

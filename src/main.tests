@@ -4,8 +4,8 @@ import server/access_test { Customer }
 import server/request_search
 import server/scenarios { Reply, TestClient, day, move_clock, wait }
 import ./scene {
-  Center, column, proposal, with_center, at, correcting, counts, decide, discarding, hire,
-  logged_in, merging, propose, revising, rule_on, with_server,
+  Center, at, column, correcting, counts, decide, discarding, hire, logged_in, merging, proposal,
+  propose, revising, rule_on, with_center, with_server,
 }
 
 with scenarios

@@ -32,6 +32,7 @@ pub data Center {
   meg: TestClient,
 }
 
+// Sessions expire, so a test calls this again after it has let a month or more pass.
 pub fn everyone_logged_in() -> Center {
   Center {
     ann: logged_in("ann"),
@@ -80,8 +81,8 @@ pub fn at(time: Str) -> Text {
   if time.has('-') { "2027-{time}:00Z" } else { "2027-03-{time}:00Z" }
 }
 
-pub fn counts(from: Str, calls: List<Int>) -> Text {
-  json.object().put("from", at(from)).put("calls", calls).finish()
+pub fn counts(from: Str, calls: [Int]) -> Text {
+  json.object().put("from", at(from)).put("calls", copy calls).finish()
 }
 
 // One field of each of a reply's intervals, as JSON.
@@ -119,6 +120,18 @@ pub fn outcome(reply: Reply) -> Text {
 
 pub fn decide(person: TestClient, action: Str, id: Str) -> Text {
   outcome(person.post("/adjustments/{id}/{action}", `{"note":"as discussed"}`))
+}
+
+pub fn Center.approve_and_sign(self, id: Str) {
+  expect decide(@pat, "approve", id) == "awaiting_manager"
+  expect decide(@meg, "sign", id) == "applied"
+}
+
+pub fn Center.show(self, id: Str) -> Reply { @ann.get("/adjustments/{id}") }
+
+// Reports the counts for the half hours from Tuesday at 09:00, which have to be accepted.
+pub fn report(planner: TestClient, calls: [Int]) {
+  expect planner.put("/actuals", counts("09T09:00", calls)).status() == 204
 }
 
 // The forecast for Tuesday's four half hours, or another of their fields.

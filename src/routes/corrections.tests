@@ -1,13 +1,11 @@
 import tasks
 import server/scenarios { Reply, day, power_loss, start, wait }
 import /src/scene {
-  with_bill_run, with_center, Center, correcting, counts, decide, last_half_hour, merging,
-  month_ends, outcome, propose, revising, rule_on, totals,
+  Center, correcting, decide, last_half_hour, merging, month_ends, outcome, propose, report,
+  revising, rule_on, totals, with_bill_run, with_center,
 }
 
 with scenarios
-
-fn Center.show(self, id: Str) -> Reply { @ann.get("/adjustments/{id}") }
 
 fn expect_uncorrected(reply: Reply, causes: Str) {
   expect reply.json_at("causes") == causes and reply.json_at("corrections") == "[]"
@@ -65,7 +63,7 @@ test "corrections keep an approval and a signature, and outlast a restart" {
 test "correcting one that's been scored changes no record and no forecast" {
   with_bill_run((center, id) => {
     wait(9 * day)
-    expect center.pat.put("/actuals", counts("09T09:00", [110, 110, 110, 110])).status() == 204
+    report(center.pat, [110; 4])
     expect totals(center, "ann") == [4, 0, 40, 40, 3]
     reply = correcting(center.pat, id, "bill-run", "outage")
     expect reply.status() == 200 and reply.json_at("is_frozen") == "true"

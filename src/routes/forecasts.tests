@@ -1,9 +1,9 @@
 import json
 import tasks
-import server/scenarios { TestClient, day, move_clock, power_loss, start, wait }
+import server/scenarios { day, move_clock, power_loss, start, wait }
 import /src/scene {
-  Center, hire, id_of, merging, at, column, record, counts, decide, discarding, everyone_logged_in,
-  logged_in, outcome, proposal, propose, revising, totals, with_bill_run, with_center,
+  Center, at, column, counts, decide, discarding, everyone_logged_in, hire, id_of, logged_in,
+  merging, outcome, proposal, propose, record, report, revising, totals, with_bill_run, with_center,
 }
 
 with scenarios
@@ -46,10 +46,6 @@ test "a half hour is counted once it has ended, and its count can be corrected" 
   })
 }
 
-fn count_tuesday(planner: TestClient, calls: Int) {
-  expect planner.put("/actuals", counts("09T09:00", List.filled(4, calls))).status() == 204
-}
-
 fn expect_uncounted(center: Center) {
   for field in ["actual", "first_actual", "counted_by", "counted_at"] {
     expect center.tuesday(field) == ["null", "null", "null", "null"]
@@ -58,20 +54,18 @@ fn expect_uncounted(center: Center) {
 
 test "a count that's been replaced shows the first one, and who set it when" {
   with_center(center => {
-    id = propose(center.ann, "bill-run", 400)
-    expect decide(center.pat, "approve", id) == "awaiting_manager"
-    expect decide(center.meg, "sign", id) == "applied"
+    center.approve_and_sign(propose(center.ann, "bill-run", 400))
     wait(9 * day)
     expect_uncounted(center)
-    count_tuesday(center.pat, 200)
+    report(center.pat, [200; 4])
     expect record(center, "ann").int_at("limit") == 7
     for calls in [150, 100] {
       wait(1m)
-      count_tuesday(center.quinn, calls)
+      report(center.quinn, [calls; 4])
     }
 
     wait(1m)
-    count_tuesday(center.pat, 100)
+    report(center.pat, [100; 4])
 
     power_loss()
     start([])
@@ -83,20 +77,16 @@ test "a count that's been replaced shows the first one, and who set it when" {
   })
 }
 
-// Sessions don't outlast such a jump of the clock, so everyone logs in again.
-fn after_moving_clock(by: Duration) -> Center {
-  move_clock(by)
-  everyone_logged_in()
-}
-
 test "an admin discards the counts of a fast clock, and planning goes on" {
   with_bill_run(16, (_, _) => {
-    ahead = after_moving_clock(366 * day)
-    count_tuesday(ahead.pat, 104)
+    move_clock(366 * day)
+    ahead = everyone_logged_in()
+    report(ahead.pat, [104; 4])
     expect ahead.pat.put("/actuals", `{"from":"2028-03-01T08:30:00Z","calls":[90]}`).status() == 204
     expect totals(ahead, "ann") == [4, 0, 16, 16, 3]
 
-    center = after_moving_clock(-366 * day)
+    move_clock(-366 * day)
+    center = everyone_logged_in()
     expect outcome(center.bo.post("/adjustments", proposal("outage", 16))) == "frozen"
     refused = discarding(center.meg)
     expect refused.status() == 403 and outcome(refused) == "forbidden"
@@ -116,7 +106,7 @@ test "an admin discards the counts of a fast clock, and planning goes on" {
 test "a discard keeps the counts that have ended, and frees only what hasn't begun" {
   with_bill_run(16, (center, id) => {
     move_clock(8 * day + 3h)
-    count_tuesday(center.pat, 104)
+    report(center.pat, [104; 4])
     move_clock(-110m)
     expect discarding(logged_in("root")).body == `{"discarded":2}`
     expect center.tuesday("actual") == ["104", "104", "null", "null"]
@@ -131,11 +121,13 @@ test "an admin who's scored on one of those counts can't discard any" {
     admin = logged_in("root")
     expect decide(center.pat, "approve", propose(admin, "outage", 4, "09T10:00", "09T10:30"))
       == "applied"
-    ahead = after_moving_clock(366 * day)
-    count_tuesday(ahead.pat, 102)
+    move_clock(366 * day)
+    ahead = everyone_logged_in()
+    report(ahead.pat, [102; 4])
     expect ahead.pat.put("/actuals", counts("12-25T09:00", [90])).status() == 204
 
-    later = after_moving_clock(-358 * day + 1h)
+    move_clock(-358 * day + 1h)
+    later = everyone_logged_in()
     refused = discarding(logged_in("root"))
     expect refused.status() == 403 and outcome(refused) == "own_adjustment"
     expect totals(later, "root") == [1, 2, 2, 0, 3]
@@ -164,7 +156,7 @@ test "of two discards at once, one removes the counts, and no score is taken awa
   with_bill_run(16, (center, _) => {
     admins = [logged_in("root"), hire(logged_in("root"), "al", :admin).client]
     move_clock(8 * day + 3h)
-    count_tuesday(center.pat, 104)
+    report(center.pat, [104; 4])
     move_clock(-110m)
     discarded = simulate(only: [], () => {
       tasks.map_index(2, index => discarding(admins[index]).int_at("discarded"))

@@ -1,7 +1,7 @@
 import server/scenarios { day, wait }
 import /src/scene {
-  Center, at, column, counts, decide, hire, logged_in, outcome, proposal, propose, with_center,
-  with_server,
+  Center, at, column, counts, decide, hire, logged_in, outcome, proposal, propose, report,
+  with_center, with_server,
 }
 
 with scenarios
@@ -72,7 +72,7 @@ test "a new policy moves every limit at once, as it's shown and as it's used" {
     record = "/people/{scored.text_at("authors.0")}/record"
     expect decide(center.pat, "approve", scored.text_at("id")) == "applied"
     wait(9 * day)
-    expect center.pat.put("/actuals", counts("09T09:00", [110, 110, 110, 110])).status() == 204
+    report(center.pat, [110; 4])
     expect center.ann.get(record).int_at("gain") == 40
 
     // 30 more calls need 6 more agents.

@@ -3,28 +3,18 @@ import server/scenarios { Reply, TestClient, day, move_clock, power_loss, start,
 import /src/main
 import /src/scene {
   Center, correcting, counts, decide, everyone_logged_in, hire, id_of, last_half_hour, logged_in,
-  merging, month_ends, outcome, propose, propose_month, record, revising, rule_on, totals,
+  merging, month_ends, outcome, propose, propose_month, record, report, revising, rule_on, totals,
   with_center,
 }
 
 with scenarios
 
-fn apply(center: Center, id: Str) {
-  if decide(center.pat, "approve", id) != "applied" {
-    expect decide(center.meg, "sign", id) == "applied"
-  }
-}
-
-fn report_tuesday(center: Center, calls: Int) {
-  expect center.pat.put("/actuals", counts("09T09:00", List.filled(4, calls))).status() == 204
-}
-
 test "an author who was right gets more latitude, and one who was wrong gets less" {
   with_center(center => {
-    apply(center, propose(center.ann, "bill-run", 200, to: "09T10:00"))
-    apply(center, propose(center.bo, "outage", -100, from: "09T10:00"))
+    center.approve_and_sign(propose(center.ann, "bill-run", 200, to: "09T10:00"))
+    center.approve_and_sign(propose(center.bo, "outage", -100, from: "09T10:00"))
     wait(9 * day)
-    report_tuesday(center, 190)
+    report(center.pat, [190; 4])
     expect record(center, "ann").body
       == `{"intervals":2,"error_with":20,"error_without":180,"gain":160,"limit":4}`
     expect record(center, "bo").int_at("limit") == 2
@@ -45,9 +35,9 @@ test "an author who was right gets more latitude, and one who was wrong gets les
 
 test "a count is scored once, however often it's sent or corrected" {
   with_center(center => {
-    apply(center, propose(center.ann, "bill-run", 200))
+    center.approve_and_sign(propose(center.ann, "bill-run", 200))
     wait(9 * day)
-    for calls in [150, 150, 100, 140] { report_tuesday(center, calls) }
+    for calls in [150, 150, 100, 140] { report(center.pat, [calls; 4]) }
     expect record(center, "ann").int_at("intervals") == 4
     expect record(center, "ann").int_at("gain") == 120
   })
@@ -57,20 +47,20 @@ test "a change and its undoing earn nothing, and nor does one that wasn't applie
   with_center(center => {
     (up, down) = (propose(center.ann, "bill-run", 200), propose(center.ann, "bill-run", -200))
     expect rule_on(center.pat, up, down).status() == 201
-    for id in [up, down] { apply(center, id) }
+    for id in [up, down] { center.approve_and_sign(id) }
     _ = propose(center.bo, "outage", 40)
     wait(9 * day)
-    report_tuesday(center, 110)
+    report(center.pat, [110; 4])
     for name in ["ann", "bo"] { expect record(center, name).int_at("intervals") == 0 }
   })
 }
 
 test "an author gains nothing by being corrected, and nor does whoever corrects them" {
   with_center(center => {
-    apply(center, propose(center.ann, "bill-run", 2_000))
-    apply(center, propose(center.bo, "outage", -2_000))
+    center.approve_and_sign(propose(center.ann, "bill-run", 2_000))
+    center.approve_and_sign(propose(center.bo, "outage", -2_000))
     wait(9 * day)
-    report_tuesday(center, 100)
+    report(center.pat, [100; 4])
     expect totals(center, "ann") == [4, 0, 400, 0, 3]
     expect totals(center, "bo") == [4, 0, 2_000, 0, 3]
   })
@@ -78,14 +68,14 @@ test "an author gains nothing by being corrected, and nor does whoever corrects 
 
 test "a gain is at most what the author's part would have gained alone, and a loss isn't capped" {
   with_center(center => {
-    apply(center, propose(center.ann, "bill-run", 200))
-    apply(center, propose(center.bo, "outage", -80))
+    center.approve_and_sign(propose(center.ann, "bill-run", 200))
+    center.approve_and_sign(propose(center.bo, "outage", -80))
     wait(9 * day)
-    report_tuesday(center, 140)
+    report(center.pat, [140; 4])
     expect totals(center, "ann") == [4, 40, 240, 120, 4]
     expect totals(center, "bo") == [4, 40, 40, 0, 3]
 
-    report_tuesday(center, 160)
+    report(center.pat, [160; 4])
     expect totals(center, "ann") == [4, 120, 320, 200, 5]
     expect totals(center, "bo") == [4, 120, 40, -80, 3]
   })
@@ -94,11 +84,12 @@ test "a gain is at most what the author's part would have gained alone, and a lo
 test "each author of a merge is scored on it, and can't report its counts" {
   with_center(center => {
     ids = [propose(center.ann, "bill-run", 40), propose(center.quinn, "bill-run", 40)]
-    apply(center, merging(center.pat, copy ids, 40).text_at("id"))
+    merged = merging(center.pat, copy ids, 40).text_at("id")
+    expect decide(center.pat, "approve", merged) == "applied"
     wait(9 * day)
     expect center.quinn.put("/actuals", counts("09T09:00", [110])).text_at("error")
       == "own_adjustment"
-    report_tuesday(center, 110)
+    report(center.pat, [110; 4])
     for name in ["ann", "quinn"] { expect record(center, name).int_at("gain") == 40 }
     expect record(center, "pat").int_at("intervals") == 0
   })
@@ -110,9 +101,9 @@ test "an author who asked for one call of a merge is scored on one call" {
       propose(center.ann, "bill-run", 2_000),
       propose(center.bo, "bill-run", 1, to: "09T09:30"),
     ]
-    apply(center, merging(center.pat, copy ids, 2_000).text_at("id"))
+    center.approve_and_sign(merging(center.pat, copy ids, 2_000).text_at("id"))
     wait(9 * day)
-    report_tuesday(center, 600)
+    report(center.pat, [600; 4])
     expect totals(center, "ann") == [4, 0, 2_000, 2_000, 20]
     expect totals(center, "bo") == [1, 0, 1, 1, 3]
   })
@@ -123,10 +114,12 @@ test "what an author asked for is followed through earlier merges" {
     cy = hire(logged_in("root"), "cy", :author).client
     ids = [propose(center.ann, "bill-run", 400), propose(center.bo, "bill-run", 400)]
     first = merging(center.pat, copy ids, 400).text_at("id")
-    apply(center, first)
-    apply(center, merging(center.pat, [first, propose(cy, "bill-run", 40)], 440).text_at("id"))
+    center.approve_and_sign(first)
+    center.approve_and_sign(
+      merging(center.pat, [first, propose(cy, "bill-run", 40)], 440).text_at("id")
+    )
     wait(9 * day)
-    report_tuesday(center, 210)
+    report(center.pat, [210; 4])
     for name in ["ann", "bo"] { expect totals(center, name) == [4, 0, 400, 400, 7] }
     expect totals(center, "cy") == [4, 0, 40, 40, 3]
   })
@@ -136,13 +129,12 @@ test "an author's part is all that they submitted, even if an earlier merge had 
   with_center(center => {
     ids = [propose(center.ann, "bill-run", 400), propose(center.bo, "bill-run", 400)]
     first = merging(center.pat, copy ids, 40).text_at("id")
-    apply(center, first)
-    apply(
-      center,
-      merging(center.pat, [first, propose(center.bo, "bill-run", 760)], 800).text_at("id"),
+    expect decide(center.pat, "approve", first) == "applied"
+    center.approve_and_sign(
+      merging(center.pat, [first, propose(center.bo, "bill-run", 760)], 800).text_at("id")
     )
     wait(9 * day)
-    report_tuesday(center, 300)
+    report(center.pat, [300; 4])
     expect totals(center, "ann") == [4, 0, 400, 400, 7]
     expect totals(center, "bo") == [4, 0, 800, 800, 11]
   })
@@ -154,12 +146,13 @@ test "an author of a merge can't report its counts, even where they have no part
       propose(center.ann, "bill-run", 40),
       propose(center.quinn, "bill-run", 1, to: "09T09:30"),
     ]
-    apply(center, merging(center.pat, copy ids, 40).text_at("id"))
+    merged = merging(center.pat, copy ids, 40).text_at("id")
+    expect decide(center.pat, "approve", merged) == "applied"
     wait(9 * day)
     expect outcome(center.quinn.put("/actuals", counts("09T10:30", [110]))) == "own_adjustment"
 
     // A count that's sent again unchanged isn't theirs.
-    report_tuesday(center, 110)
+    report(center.pat, [110; 4])
     expect center.quinn.put("/actuals", counts("09T10:30", [110, 90])).status() == 204
   })
 }
@@ -167,13 +160,13 @@ test "an author of a merge can't report its counts, even where they have no part
 test "a part in a merge adds to the author's other adjustments, and they can't report on the sum" {
   with_center(center => {
     ids = [propose(center.ann, "bill-run", 200), propose(center.quinn, "bill-run", 40)]
-    apply(center, merging(center.pat, copy ids, 200).text_at("id"))
-    apply(center, propose(center.quinn, "outage", -200))
+    center.approve_and_sign(merging(center.pat, copy ids, 200).text_at("id"))
+    center.approve_and_sign(propose(center.quinn, "outage", -200))
     wait(9 * day)
     expect outcome(center.quinn.put("/actuals", counts("09T09:00", [70]))) == "own_adjustment"
 
     // Quinn's part is 10 less 50 in each half hour.
-    report_tuesday(center, 70)
+    report(center.pat, [70; 4])
     expect totals(center, "quinn") == [4, 120, 280, 80, 3]
   })
 }
@@ -182,11 +175,11 @@ test "a month's campaign is scored to its last half hour, as each count comes in
   with_center(center => {
     center.load_month()
     campaign = propose_month(center.ann, "bill-run", 10)
-    apply(center, campaign)
+    expect decide(center.pat, "approve", campaign) == "applied"
     anns = "/people/{center.ann.get("/adjustments/{campaign}").text_at("authors.0")}/record"
 
     wait(40 * day)
-    pat = logged_in("pat")  // The earlier session has expired.
+    pat = everyone_logged_in().pat
     for done, from in ["09T09:00", "11T09:00", "16T09:00", last_half_hour] {
       expect pat.put("/actuals", counts(from, [110])).status() == 204
       expect pat.get(anns).int_at("gain") == 10 * (done + 1)
@@ -224,7 +217,7 @@ test "records that were saved before gains were capped and merges shared are wor
     expect totals(center, "cy") == [4, 0, 2_000, 2_000, 20]
     expect totals(center, "quinn") == [1, 0, 1, 1, 3]
 
-    report_tuesday(center, 160)
+    report(center.pat, [160; 4])
     power_loss()
     start([])
     expect totals(center, "ann") == [4, 120, 320, 200, 5]
@@ -236,7 +229,7 @@ test "a count that was saved before first counts were kept is taken as the first
   with_old_data(center => {
     expect center.tuesday("first_actual") == ["140", "140", "140", "140"]
     expect center.tuesday("counted_by") == List.filled(4, json.quote(id_of(center, "pat")))
-    report_tuesday(center, 160)
+    report(center.pat, [160; 4])
     expect center.tuesday("first_actual") == ["140", "140", "140", "140"]
   })
 }

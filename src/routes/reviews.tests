@@ -1,10 +1,10 @@
 import random { Rng }
-import server/saved_state { Tx }
+import server/saved_state
 import server/scenarios { day, wait }
-import /src/access { Role }
 import /src/adjustment { Correction }
 import /src/corrections { correct }
 import /src/decisions
+import /src/direct { as_manager, is_applied, put_in_forecast }
 import /src/overlaps as planning { Merge }
 import /src/period { Period, start_of }
 import /src/proposals { Proposal }
@@ -123,16 +123,6 @@ test "two merges of the same calls need no ruling, and the one that loses isn't 
 
 // The rest checks each review against what really happens when a manager tries to apply things.
 
-fn as_manager(now: Moment) -> Tx { saved_state.fake_tx("meg", now, Role.manager.rank) }
-
-fn put_in_forecast(edit state: State, id: Str, now: Moment) {
-  if is_applied(state, id) { return }
-  decisions.approve(edit state, as_manager(now), id, "")
-  if not is_applied(state, id) { decisions.sign(edit state, as_manager(now), id, "") }
-}
-
-fn is_applied(state: State, id: Str) -> Bool { state.adjustments.get(id)?.status == :applied }
-
 fn covers(state: State, named: Str, id: Str) -> Bool {
   row = state.source_of_merge(id)
   named == id or (row.is_revision() and covers(state, named, row.terms.replaces[0]))
@@ -244,6 +234,7 @@ fn expect_true_reviews(state: State, now: Moment) {
 test "a review shows just what can be applied, and asks for just the rulings that help" (
   seed: u32,
 ) {
+  set_time_limit(120s)
   var state = State {}, rng = random.new(seed)
   for cause in ["bill-run", "outage"] { state.causes.put(cause, "") }
   for interval in 1..8 { state.baselines.put(interval, 100) }

@@ -1,8 +1,8 @@
 import tasks
-import server/scenarios { Reply, day, power_loss, start, wait }
+import server/scenarios { day, power_loss, start, wait }
 import /src/scene {
-  Center, at, column, counts, decide, last_half_hour, logged_in, merging, outcome, propose,
-  propose_month, revising, rule_on, totals, with_bill_run, with_center,
+  Center, at, column, counts, decide, everyone_logged_in, last_half_hour, merging, outcome, propose,
+  propose_month, report, revising, rule_on, totals, with_bill_run, with_center,
 }
 
 with scenarios
@@ -12,19 +12,6 @@ fn wait_until_ten_past_nine() { wait(8 * day + 10m) }
 // The forecast for Tuesday's six half hours from 09:00.
 fn Center.morning(self) -> Text {
   column(@ann.get("/forecast?from={at("09T09:00")}&to={at("09T12:00")}"), "calls").join(" ")
-}
-
-fn Center.show(self, id: Str) -> Reply { @ann.get("/adjustments/{id}") }
-
-fn Center.approve_and_sign(self, id: Str) {
-  expect decide(@pat, "approve", id) == "awaiting_manager"
-  expect decide(@meg, "sign", id) == "applied"
-}
-
-// Waits for the morning to end, and reports its counts from 09:00 on.
-fn Center.report(self, calls: List<Int>) {
-  wait(9 * day)
-  expect @pat.put("/actuals", counts("09T09:00", calls)).status() == 204
 }
 
 test "a revision is pending, with the old start, authors and causes" {
@@ -130,7 +117,8 @@ test "an adjustment that's under way is ended early" {
     expect center.morning() == "110 110 100 100 100 100"
     expect decide(center.meg, "cancel", revision) == "frozen"
 
-    center.report([110, 110, 100, 100])
+    wait(9 * day)
+    report(center.pat, [110, 110, 100, 100])
     expect totals(center, "ann") == [2, 0, 20, 20, 3]
   })
 }
@@ -292,7 +280,7 @@ test "a review finds a revision whose changes begin a month later, until they do
     expect center.pat.get("/adjustments/{first}/review").text_at("overlaps.1.id") == revision
 
     wait(39 * day - 1h)
-    pat = logged_in("pat")  // The earlier session has expired.
+    pat = everyone_logged_in().pat
     expect pat.get("/adjustments/{id}/review").text_at("overlaps.0.id") == revision
     wait(30m)
     expect pat.get("/adjustments/{id}/review").json_at("overlaps") == "[]"
@@ -316,7 +304,8 @@ test "in a planner's cut of a merge, each author has asked for no more than befo
     center.approve_and_sign(cut.text_at("id"))
     expect center.morning() == "200 200 150 160 100 100"
 
-    center.report([200, 200, 150, 160, 100, 100])
+    wait(9 * day)
+    report(center.pat, [200, 200, 150, 160, 100, 100])
     expect totals(center, "ann") == [4, 0, 310, 310, 6]
     expect totals(center, "bo") == [1, 0, 20, 20, 3]
   })
@@ -329,7 +318,8 @@ test "a later merge goes by what was asked for in a revision" {
     expect decide(center.pat, "approve", revision) == "applied"
     merged = merging(center.pat, [revision, propose(center.bo, "bill-run", 80)], 100 + calls)
     center.approve_and_sign(merged.text_at("id"))
-    center.report([200, 200, 200, 200])
+    wait(9 * day)
+    report(center.pat, [200, 200, 200, 200])
     expect totals(center, "ann")[3] == 20 + calls and totals(center, "bo")[3] == 80
   })
 }
@@ -343,7 +333,8 @@ test "a revision leaves a counted half hour's score alone, and it can still be c
 
     power_loss()
     start([])
-    center.report([110, 110, 200])
+    wait(9 * day)
+    report(center.pat, [110, 110, 200])
     expect totals(center, "ann") == [3, 0, 120, 120, 4]
   })
 }
@@ -415,7 +406,8 @@ test "nobody has a part in a share that goes against what they asked for" {
     with_bos = merging(center.pat, [turned, propose(center.bo, "bill-run", -32)], -33).text_at("id")
     expect decide(center.pat, "approve", with_bos) == "applied"
     expect center.morning() == "92 91 92 92 100 100"
-    center.report([92, 91])
+    wait(9 * day)
+    report(center.pat, [92, 91])
     expect totals(center, "ann") == [1, 0, 1, 1, 3]
   })
 }
@@ -427,9 +419,10 @@ test "a month's campaign is cut on its last day, and then scored whole" {
     expect decide(center.pat, "approve", id) == "applied"
 
     wait(39 * day - 1h)
-    later = Center { ..center, pat: logged_in("pat"), meg: logged_in("meg") }
+    later = everyone_logged_in()
     later.approve_and_sign(revising(later.pat, id, last_half_hour, 2).text_at("id"))
-    later.report(List.filled(31 * 48, 105))
+    wait(9 * day)
+    report(later.pat, List.filled(31 * 48, 105))
     expect totals(later, "ann") == [1_488, 3, 7_440, 7_437, 20]
   })
 }
