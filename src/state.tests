@@ -36,16 +36,20 @@ fn starting_state() -> State {
 fn broken_by(
   role: Role,
   person: Str = "pat",
-  policy: Policy = first_policy,
+  before: State = starting_state(),
   make_edit: fn(edit State),
 ) -> Text {
-  before = State { ..starting_state(), policy }
   var after = copy before, tx = saved_state.fake_tx(person, now(), role.rank)
   make_edit(edit after)
   saved_state.run_rules(before, after, edit tx)
   if tx.broken_rule is some(rule) { "{rule.text()}" } else { "" }
 }
 
+fn expect_verdict(broken: Str, is_allowed: Bool, rule: Str) {
+  expect if is_allowed { broken == "" } else { broken.contains(rule) }
+}
+
+// This changes the accounts, which are in the Tx and not in the State.
 fn may_lower_al(role: Role, is_al: Bool) -> Bool {
   var setup = saved_state.fake_tx("", now())
   al = members.add_account(edit setup, "al", members.no_password(), database)
@@ -92,11 +96,7 @@ test "a baseline stays, and keeps the forecast in range" {
       state.baselines.put(interval, calls)
     })
 
-    expect if calls == fits {
-      broken == ""
-    } else {
-      broken.contains("baseline leaves the forecast")
-    }
+    expect_verdict(broken, is_allowed: calls == fits, "baseline leaves the forecast")
   }
 }
 
@@ -140,31 +140,24 @@ test "a correction is shown, says what changed, and changes nothing else" {
 }
 
 test "a correction stays as it was made" {
-  var before = starting_state(), tx = saved_state.fake_tx("pat", now(), Role.admin.rank)
+  var before = starting_state()
   correct(edit before, "small", correction_to("outage", "meg"))
-  var after = copy before
-  expect after.adjustments.update("small", row => {
-    row.corrections = each(List<Correction>(), [correction_to("outage")])
+  corrections = each(List<Correction>(), [correction_to("outage")])
+  broken = broken_by(:admin, before: before, state => {
+    expect state.adjustments.update("small", row => { row.corrections = corrections })
   })
 
-  saved_state.run_rules(before, after, edit tx)
-  expect tx.broken_rule is some(rule) and "{rule.text()}".contains("another planner's correction")
+  expect broken.contains("another planner's correction")
 }
 
 test "an adjustment gets no eleventh correction, but may keep more from an earlier version" {
-  saved = each(9, 10, 12)
-  var before = starting_state(), tx = saved_state.fake_tx("pat", now(), Role.planner.rank)
-  for _ in 0..saved { correct(edit before, "small", correction_to("outage")) }
-  var after = copy before
-  approve(edit after, "pat")
-  saved_state.run_rules(before, after, edit tx)
-  expect tx.broken_rule is none
+  (saved, correction) = (each(9, 10, 12), correction_to("outage"))
+  var before = starting_state()
+  for _ in 0..saved { correct(edit before, "small", correction) }
+  expect broken_by(:planner, before: before, state => approve(edit state, "pat")) == ""
 
-  after = copy before
-  correct(edit after, "small", correction_to("outage"))
-  saved_state.run_rules(before, after, edit tx)
-  expect (tx.broken_rule is none) == (saved == 9)
-  if tx.broken_rule is some(rule) { expect "{rule.text()}".contains("past 10") }
+  broken = broken_by(:planner, before: before, state => correct(edit state, "small", correction))
+  expect_verdict(broken, is_allowed: saved == 9, "past 10")
 }
 
 fn add_withdrawn(edit state: State, count: Int) {
@@ -186,7 +179,7 @@ test "a withdrawal, which for a merge isn't its author's" {
     state.adjustments.put("merge", Adjustment { terms, status: :withdrawn })
   })
 
-  expect if person == "pat" { broken == "" } else { broken.contains("only its submitter") }
+  expect_verdict(broken, is_allowed: person == "pat", "only its submitter")
 }
 
 fn apply(edit state: State, id: Str, adjustment: Adjustment) {
@@ -216,13 +209,14 @@ test "large and late are judged by the policy that's in force" {
     Policy { ..first_policy, starting_limit: 0 },
     Policy { ..first_policy, notice_hours: 49 },
   )
-  expect broken_by(:planner, policy: policy, state => apply(edit state, "small", by_ann(1_096, 5)))
+  before = State { ..starting_state(), policy }
+  expect broken_by(:planner, before: before, state => apply(edit state, "small", by_ann(1_096, 5)))
     .contains("takes a manager")
 }
 
 test "a late baseline is judged by it too" {
-  policy = Policy { ..first_policy, notice_hours: 49 }
-  expect broken_by(:planner, policy: policy, state => state.baselines.put(1_096, 1))
+  before = State { ..starting_state(), policy: Policy { ..first_policy, notice_hours: 49 } }
+  expect broken_by(:planner, before: before, state => state.baselines.put(1_096, 1))
     .contains("a manager")
 }
 
@@ -367,25 +361,24 @@ test "a merge or a revision has the causes of what it replaces, or shows where e
   )
   changes_from: Interval? = each(none, 1_200)
   terms = Terms { ..by_ann(1_200, 50).terms, causes, replaces: ["large"], changes_from }
-  var before = starting_state(), tx = saved_state.fake_tx("meg", now(), Role.admin.rank)
+  var before = starting_state()
   before.adjustments.put("revision", Adjustment { terms, corrections })
-  var after = copy before
-  apply(edit after, "revision", Adjustment { terms, corrections })
-  mark_revised(edit after, "large")
-  if changes_from is none {
-    expect after.adjustments.update("large", source => { source.status = :merged })
-  }
+  broken = broken_by(:admin, "meg", before, state => {
+    apply(edit state, "revision", Adjustment { terms, corrections })
+    mark_revised(edit state, "large")
+    if changes_from is none {
+      expect state.adjustments.update("large", source => { source.status = :merged })
+    }
+  })
 
-  saved_state.run_rules(before, after, edit tx)
-  expect (tx.broken_rule is none) == is_allowed
-  if tx.broken_rule is some(rule) { expect "{rule.text()}".contains("drops a cause") }
+  expect_verdict(broken, is_allowed, "drops a cause")
 }
 
 test "a revised adjustment doesn't come back" {
-  var before = starting_state(), tx = saved_state.fake_tx("meg", now(), Role.admin.rank)
+  var before = starting_state()
   mark_revised(edit before, "large")
-  saved_state.run_rules(before, starting_state(), edit tx)
-  expect tx.broken_rule is some(rule) and "{rule.text()}".contains("stays revised")
+  expect broken_by(:admin, "meg", before, state => apply(edit state, "large", by_ann(1_200, 50)))
+    .contains("stays revised")
 }
 
 fn count(edit state: State, interval: Interval, until: Interval) {
@@ -401,7 +394,7 @@ test "the actual counts" {
 }
 
 test "a count keeps the first one, and bears the name of whoever changed it" {
-  var before = starting_state(), tx = saved_state.fake_tx("pat", now(), Role.planner.rank)
+  var before = starting_state()
   before.actuals.put(999, Count { calls: 7, by: "meg", at: now() - 1m, first: 5 })
   before.counted_until = 1_000
   right = Count { calls: 8, by: "pat", at: now(), first: 5 }
@@ -414,22 +407,18 @@ test "a count keeps the first one, and bears the name of whoever changed it" {
     (999, Count { ..right, calls: 7 }),
     (998, right),
   )
-  var after = copy before
-  after.actuals.put(interval, saved)
-  saved_state.run_rules(before, after, edit tx)
-  expect (tx.broken_rule is none) == (interval == 999 and saved == right)
-  if tx.broken_rule is some(rule) { expect "{rule.text()}".contains("keeps the first") }
+  broken = broken_by(:planner, before: before, state => state.actuals.put(interval, saved))
+  expect_verdict(broken, is_allowed: interval == 999 and saved == right, "keeps the first")
 }
 
 // The half hours at 998, 999 and 1,000 have been counted, the last of them by a fast clock.
 fn broken_by_removing(role: Role, intervals: [Interval], until: Interval) -> Text {
-  var before = starting_state(), tx = saved_state.fake_tx("pat", now(), role.rank)
+  var before = starting_state()
   for interval in 998..1_001 { count(edit before, interval, 1_001) }
-  var after = copy before
-  for interval in intervals { after.actuals.remove(interval) }
-  after.counted_until = until
-  saved_state.run_rules(before, after, edit tx)
-  if tx.broken_rule is some(rule) { "{rule.text()}" } else { "" }
+  broken_by(role, before: before, state => {
+    for interval in intervals { state.actuals.remove(interval) }
+    state.counted_until = until
+  })
 }
 
 test "removing a count" {
@@ -460,5 +449,5 @@ test "the records are worked out again only for the latest scoring" {
     state.scored_by = version
   })
 
-  expect if version == scoring_version { broken == "" } else { broken.contains("or the scoring") }
+  expect_verdict(broken, is_allowed: version == scoring_version, "or the scoring")
 }
