@@ -1,7 +1,7 @@
 import tasks
 import server/scenarios { day, wait }
 import /src/scene {
-  counts, decide, last_half_hour, month_ends, proposal, propose, propose_month, with_center,
+  counts, decide, id_of, last_half_hour, month_ends, proposal, propose, propose_month, with_center,
 }
 
 with scenarios
@@ -135,6 +135,19 @@ test "a change is late if it's approved late, whenever it was submitted" {
     expect decide(center.pat, "approve", second) == "awaiting_manager"
     wait(2 * day)
     expect decide(center.meg, "sign", second) == "frozen"
+  })
+}
+
+test "a manager may sign what they approved" {
+  with_center(center => {
+    id = propose(center.ann, "bill-run", 200)
+    expect decide(center.meg, "approve", id) == "awaiting_manager"
+    expect decide(center.meg, "sign", id) == "applied"
+    for field in ["approval.by", "signature.by"] {
+      expect center.show(id).text_at(field) == id_of(center, "meg")
+    }
+
+    expect center.tuesday() == ["150", "150", "150", "150"]
   })
 }
 

@@ -207,6 +207,15 @@ test "nor once theirs is ruled on, applied or over, and that comes before the ot
   })
 }
 
+test "a planner who corrects first and submits afterward isn't stopped" {
+  with_bill_run(16, (center, id) => {
+    expect outcome(correcting(center.quinn, id, "bill-run", "outage")) == "applied"
+    expect decide(center.pat, "approve", propose(center.quinn, "bill-run", 16)) == "applied"
+    expect center.tuesday() == ["108", "108", "108", "108"]
+    expect outcome(correcting(center.pat, id, "outage", "bill-run")) == "duplicate"
+  })
+}
+
 test "one of theirs that's elsewhere, dropped or too late to apply doesn't stop a correction" {
   with_center(center => {
     id = propose(center.ann, "bill-run", 8, from: "09T10:00")
@@ -234,8 +243,8 @@ test "a waiting revision of theirs stops it, even where it only extends what's u
 
 fn correct_ten_times(center: Center, id: Str) {
   for _ in 0..5 {
-    expect correcting(center.pat, id, "bill-run", "outage").status() == 200
-    expect correcting(center.pat, id, "outage", "bill-run").status() == 200
+    expect correcting(center.pat, id, "bill-run", "price-rise").status() == 200
+    expect correcting(center.pat, id, "price-rise", "bill-run").status() == 200
   }
 }
 
@@ -258,6 +267,22 @@ test "`too_many` comes before `duplicate`, and a revision starts afresh" {
     expect outcome(correcting(center.pat, id, "bill-run", "outage")) == "too_many"
     revision = revising(center.ann, id, "09T10:00", 10).text_at("id")
     expect outcome(correcting(center.pat, revision, "bill-run", "price-rise")) == "pending"
+  })
+}
+
+test "a revision that needs a correction and has none left has to be asked for again" {
+  with_bill_run(16, (center, id) => {
+    stuck = revising(center.ann, id, "09T10:30", 0).text_at("id")
+    correct_ten_times(center, stuck)
+    expect outcome(correcting(center.pat, id, "bill-run", "outage")) == "applied"
+    expect decide(center.pat, "approve", stuck) == "cause_corrected"
+    expect outcome(correcting(center.pat, stuck, "bill-run", "outage")) == "too_many"
+    expect outcome(center.show(stuck)) == "pending"
+
+    again = revising(center.ann, id, "09T10:30", 0)
+    expect again.json_at("causes") == `["outage"]`
+    expect decide(center.pat, "approve", again.text_at("id")) == "applied"
+    expect center.tuesday() == ["104", "104", "104", "100"]
   })
 }
 

@@ -103,6 +103,26 @@ test "an admin discards the counts of a fast clock, and planning goes on" {
   })
 }
 
+test "what a discard unfreezes is waiting again" {
+  with_center(first => {
+    (anns, bos) = (propose(first.ann, "bill-run", 16), propose(first.bo, "bill-run", 16))
+    move_clock(366 * day)
+    report(everyone_logged_in().pat, [104; 4])
+    move_clock(-366 * day)
+    center = everyone_logged_in()
+    expect center.show(anns).json_at("is_frozen") == "true"
+    expect decide(center.pat, "approve", anns) == "frozen"
+
+    expect discarding(logged_in("root")).int_at("discarded") == 4
+    expect center.show(anns).json_at("is_frozen") == "false"
+    review = center.pat.get("/adjustments/{anns}/review")
+    expect review.text_at("overlaps.0.id") == bos
+    expect review.json_at("overlaps.0.needs_ruling") == "true"
+    expect decide(center.pat, "approve", anns) == "applied"
+    expect center.tuesday() == ["104", "104", "104", "104"]
+  })
+}
+
 test "a discard keeps the counts that have ended, and frees only what hasn't begun" {
   with_bill_run(16, (center, id) => {
     move_clock(8 * day + 3h)

@@ -1,6 +1,6 @@
 import server/scenarios { day, wait }
 import /src/scene {
-  Center, at, column, counts, decide, hire, logged_in, outcome, proposal, propose, report,
+  Center, at, column, counts, decide, hire, id_of, logged_in, outcome, proposal, propose, report,
   with_center, with_server,
 }
 
@@ -92,6 +92,22 @@ test "a new policy moves every limit at once, as it's shown and as it's used" {
 
     change_policy(center, policy => policy.highest_limit = 6)
     expect decide(center.pat, "approve", id) == "applied"
+  })
+}
+
+test "a higher limit applies nothing by itself, and a new approval replaces the old" {
+  with_center(center => {
+    id = propose(center.ann, "bill-run", 200)
+    expect decide(center.pat, "approve", id) == "awaiting_manager"
+    change_policy(center, policy => policy.starting_limit = 9)
+    expect outcome(center.show(id)) == "awaiting_manager"
+    expect center.tuesday() == ["100", "100", "100", "100"]
+
+    expect decide(center.quinn, "approve", id) == "applied"
+    expect center.tuesday() == ["150", "150", "150", "150"]
+    expect center.show(id).text_at("approval.by") == id_of(center, "quinn")
+    expect not center.show(id).contains(`"signature"`)
+    expect decide(center.pat, "cancel", id) == "canceled"
   })
 }
 

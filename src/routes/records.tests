@@ -30,6 +30,17 @@ test "an author who was right gets more latitude, and one who was wrong gets les
   })
 }
 
+test "an author is scored against a baseline that was loaded after their change" {
+  with_center(center => {
+    center.approve_and_sign(propose(center.ann, "bill-run", 400))
+    expect center.pat.put("/baseline", counts("09T09:00", [200; 4])).status() == 204
+    expect center.tuesday() == ["300", "300", "300", "300"]
+    wait(9 * day)
+    report(center.pat, [200; 4])
+    expect totals(center, "ann") == [4, 400, 0, -400, 0]
+  })
+}
+
 test "a count is scored once, however often it's sent or corrected" {
   with_center(center => {
     center.approve_and_sign(propose(center.ann, "bill-run", 200))

@@ -225,6 +225,19 @@ test "a planner revises their own adjustment as its author, and can't approve th
   })
 }
 
+test "a planner may reject a manager's cut of their own adjustment" {
+  with_center(center => {
+    id = propose(center.quinn, "bill-run", 400)
+    center.approve_and_sign(id)
+    cut = revising(center.meg, id, "09T10:00", 0).text_at("id")
+    expect decide(center.pat, "approve", cut) == "awaiting_manager"
+    expect decide(center.quinn, "reject", cut) == "rejected"
+    expect decide(center.meg, "sign", cut) == "wrong_status"
+    expect outcome(center.show(id)) == "applied"
+    expect center.tuesday() == ["200", "200", "200", "200"]
+  })
+}
+
 test "of two revisions, a merge and a cancellation at once, just one takes effect" {
   with_bill_run(half_hours: 6, (center, id) => {
     steps = [
@@ -363,6 +376,21 @@ test "a ruling covers the revisions of both, and a new duplicate needs its own" 
     expect decide(center.pat, "approve", longer) == "applied"
     expect center.show(longer).int_at("calls") == 40
     expect center.morning() == "112 112 106 106 109 109"
+  })
+}
+
+test "a ruling on one half hour still covers a revision that shares four" {
+  with_center(center => {
+    anns = propose(center.ann, "bill-run", 4, to: "09T09:30")
+    expect decide(center.pat, "approve", anns) == "applied"
+    bos = propose(center.bo, "bill-run", 16)
+    expect rule_on(center.pat, bos, anns).status() == 201
+    expect decide(center.pat, "approve", bos) == "applied"
+    expect center.tuesday() == ["108", "104", "104", "104"]
+
+    longer = revising(center.ann, anns, "09T09:00", 16, "09T11:00").text_at("id")
+    expect decide(center.pat, "approve", longer) == "applied"
+    expect center.tuesday() == ["108", "108", "108", "108"]
   })
 }
 
