@@ -1,5 +1,5 @@
 // The stored data, and how to look things up in it. rules.stet has what every change has to follow.
-part rules, duplicates, past, earnings
+part rules, searches, duplicates, past, earnings
 
 import server/saved_state { Tx }
 import server/store
@@ -106,259 +106,6 @@ pub fn State.baseline_under_adjustment(self, interval: Interval) -> Calls {
 
 pub fn State.source_of_merge(self, id: Str) -> Adjustment {
   @adjustments.get(id) else panic("a merge names adjustments that exist, and none is ever removed")
-}
-
-// The applied adjustments that overlap the period, by id.
-pub fn State.applied_during(self, period: Period) -> Map<Text, Adjustment> {
-  // The index misses none, however long before the period it began.
-  claim every id: Text {
-    if @adjustments.row(id) is some(row)
-        and row.status is :applied
-        and row.period().overlaps(period) {
-      identical(result.get(id), some(row))
-    } else {
-      result.get(id) is none
-    }
-  }
-
-  // So they're all that has to be added up.
-  claim every whose: Whose {
-    every interval in period.from..period.to {
-      added(result.entry_list(), whose, interval) == @added_at(whose, interval)
-    }
-  }
-
-  nearby = @adjustments
-    .all_by(it => it.applied)
-    .after(period.from - max_intervals)
-    .before(period.to)
-    .to_map()
-  prove every id: Text {
-    nearby.get(id) is none or identical(nearby.get(id), @adjustments.row(id))
-  }
-
-  prove every id: Text {
-    if nearby.get(id) is some(row) { row.status is :applied }
-  }
-
-  prove every id: Text {
-    if @adjustments.row(id) is some(row)
-        and row.status is :applied
-        and row.period().overlaps(period) {
-      nearby.has(id)
-    }
-  }
-
-  found = nearby.filter((_, adjustment) => adjustment.period().overlaps(period))
-  prove every whose: Whose {
-    every interval in period.from..period.to {
-      added(found.entry_list(), whose, interval) == @added_at(whose, interval)
-    }
-  } by {
-    prove every id: Text {
-      adds(SpecMap.of(found).get(id), whose, interval)
-        == adds(@adjustments.contents().get(id), whose, interval)
-    }
-
-    totals_agree(SpecMap.of(found), @adjustments.contents(), whose, interval)
-  }
-
-  found
-}
-
-pub fn State.has_live_sources(self, adjustment: Adjustment) -> Bool {
-  adjustment.terms.replaces.all(id => @adjustments.get(id) is some(row) and row.status.is_live())
-}
-
-// Whether it may yet be applied. One that has missed its start or lost a source keeps its open
-// status until someone drops it, but no decision can put it in the forecast.
-pub fn State.is_waiting(self, adjustment: Adjustment, now: Moment) -> Bool {
-  adjustment.status.is_open
-    and not @has_begun(adjustment.first_change(), now)
-    and @has_live_sources(adjustment)
-}
-
-// The waiting adjustments that overlap the period, by id.
-pub fn State.waiting_during(self, period: Period, now: Moment) -> Map<Text, Adjustment> {
-  claim every id: Text {
-    if @adjustments.row(id) is some(row)
-        and @is_waiting(row, now)
-        and row.period().overlaps(period) {
-      identical(result.get(id), some(row))
-    } else {
-      result.get(id) is none
-    }
-  }
-
-  var found = @waiting_apart_from_revisions(period, now)
-  revisions = @waiting_revisions(period, now)
-  for revision_id, revision in revisions { found[revision_id] = revision }
-
-  found
-}
-
-fn State.waiting_apart_from_revisions(self, period: Period, now: Moment) -> Map<Text, Adjustment> {
-  claim every id: Text {
-    if @adjustments.row(id) is some(row)
-        and not row.is_revision()
-        and @is_waiting(row, now)
-        and row.period().overlaps(period) {
-      identical(result.get(id), some(row))
-    } else {
-      result.get(id) is none
-    }
-  }
-
-  // No quota limits those that have begun, so they aren't even read.
-  nearby = @adjustments
-    .all_by(it => it.open)
-    .after(max(period.from - max_intervals, current_interval(now)))
-    .before(period.to)
-    .to_map()
-  prove every id: Text {
-    nearby.get(id) is none or identical(nearby.get(id), @adjustments.row(id))
-  }
-
-  prove every id: Text {
-    if nearby.get(id) is some(row) { not row.is_revision() }
-  }
-
-  prove every id: Text {
-    if @adjustments.row(id) is some(row)
-        and not row.is_revision()
-        and @is_waiting(row, now)
-        and row.period().overlaps(period) {
-      nearby.has(id)
-    }
-  }
-
-  nearby.filter((_, row) => @is_waiting(row, now) and row.period().overlaps(period))
-}
-
-fn State.waiting_revisions(self, period: Period, now: Moment) -> Map<Text, Adjustment> {
-  claim every id: Text {
-    if @adjustments.row(id) is some(row)
-        and row.is_revision()
-        and @is_waiting(row, now)
-        and row.period().overlaps(period) {
-      identical(result.get(id), some(row))
-    } else {
-      result.get(id) is none
-    }
-  }
-
-  // A revision's changes may begin a whole period after it does.
-  nearby = @adjustments
-    .all_by(it => it.open_revisions)
-    .after(max(period.from - max_intervals, current_interval(now)))
-    .before(period.to + max_intervals)
-    .to_map()
-  prove every id: Text {
-    nearby.get(id) is none or identical(nearby.get(id), @adjustments.row(id))
-  }
-
-  prove every id: Text {
-    if nearby.get(id) is some(row) { row.is_revision() }
-  }
-
-  prove every id: Text {
-    if @adjustments.row(id) is some(row)
-        and row.is_revision()
-        and @is_waiting(row, now)
-        and row.period().overlaps(period) {
-      nearby.has(id)
-    }
-  }
-
-  nearby.filter((_, row) => @is_waiting(row, now) and row.period().overlaps(period))
-}
-
-// No other adjustment of theirs that's applied or waiting has this cause during the period.
-pub spec fn State.has_no_stake(
-  self,
-  person: Text,
-  id: Text,
-  cause: Text,
-  period: Period,
-  now: Moment,
-) -> Bool {
-  every other_id: Text {
-    if other_id != id
-        and @adjustments.row(other_id) is some(other)
-        and (other.status is :applied or @is_waiting(other, now))
-        and other.period().overlaps(period) {
-      not (other.terms.authors.has(person) and other.terms.causes.has(cause))
-    }
-  }
-}
-
-pub fn State.has_stake(
-  self,
-  person: Str,
-  id: Str,
-  cause: Str,
-  period: Period,
-  now: Moment,
-) -> Bool {
-  claim result == not @has_no_stake(person, id, cause, period, now)
-
-  nearby = @applied_near(period) + @open_near(period, now) + @open_revisions_near(period, now)
-  nearby.any(other_id => {
-    other_id != id
-      and @adjustments.get(other_id) is some(other)
-      and other.is_by(person)
-      and other.terms.causes.has(cause)
-      and other.period().overlaps(period)
-      and (other.status is :applied or @is_waiting(other, now))
-  })
-}
-
-// The next three search as `applied_during` and `waiting_during` do, but give only ids, since
-// copies of that many rows might not fit in a request's memory.
-fn State.applied_near(self, period: Period) -> List<Text> {
-  claim every id: Text {
-    if @adjustments.row(id) is some(row)
-        and row.status is :applied
-        and row.period().overlaps(period) {
-      result.has(id)
-    }
-  }
-
-  @adjustments.all_by(it => it.applied).after(period.from - max_intervals).before(period.to).keys()
-}
-
-fn State.open_near(self, period: Period, now: Moment) -> List<Text> {
-  claim every id: Text {
-    if @adjustments.row(id) is some(row)
-        and not row.is_revision()
-        and @is_waiting(row, now)
-        and row.period().overlaps(period) {
-      result.has(id)
-    }
-  }
-
-  @adjustments
-    .all_by(it => it.open)
-    .after(max(period.from - max_intervals, current_interval(now)))
-    .before(period.to)
-    .keys()
-}
-
-fn State.open_revisions_near(self, period: Period, now: Moment) -> List<Text> {
-  claim every id: Text {
-    if @adjustments.row(id) is some(row)
-        and row.is_revision()
-        and @is_waiting(row, now)
-        and row.period().overlaps(period) {
-      result.has(id)
-    }
-  }
-
-  @adjustments
-    .all_by(it => it.open_revisions)
-    .after(max(period.from - max_intervals, current_interval(now)))
-    .before(period.to + max_intervals)
-    .keys()
 }
 
 // What their applied adjustments add to an interval. This reads every row, so it doesn't rest on an
