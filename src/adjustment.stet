@@ -1,4 +1,5 @@
 // A proposed change to the forecast, and what has been decided about it.
+import server/saved_state { Tx }
 import ./period { Interval, Period }
 import ./spread { Spread }
 import ./staffing { Assessment }
@@ -7,6 +8,8 @@ pub type Note = Text where it.size <= 2_000
 
 // Something that a person did. `by` is their id.
 pub data Act { by: Text, at: Moment, note: Note }
+
+pub fn act(tx: Tx, note: Note) -> Act { Act { by: tx.user_id, at: tx.now, note } }
 
 // What was asked for. Only its causes ever change, by a correction. A merge starts with the authors
 // and causes of all that it `replaces`, and its submission is a planner's. A revision replaces one

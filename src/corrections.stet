@@ -2,10 +2,9 @@
 import error
 import server/saved_state { Tx }
 import ./access { refuse_unless }
-import ./adjustment { Adjustment, Correction, Note, Terms }
-import ./decisions { refuse_if_duplicate, refuse_if_own }
+import ./adjustment { Adjustment, Correction, Note, Terms, act }
 import ./period { Interval }
-import ./proposals { act, refuse_if_unknown }
+import ./refusals { refuse_if_duplicate, refuse_if_not_live, refuse_if_own, refuse_if_unknown }
 import ./state { State }
 import ./totals { Whose, has_every_source, parts_agree, totals_agree }
 
@@ -54,10 +53,7 @@ pub fn correct(edit state: State, tx: Tx, id: Str, old_cause: Str, new_cause: St
     )
   }
 
-  if not found.status.is_live() {
-    fail error.conflict("it's already {found.status}", code: "wrong_status")
-  }
-
+  refuse_if_not_live(found)
   refuse_if_unknown(state, new_cause)
   if not found.terms.causes.has(old_cause) or old_cause == new_cause {
     fail error.conflict(

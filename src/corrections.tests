@@ -1,6 +1,7 @@
 import ./access { Role }
 import ./adjustment { Status }
 import ./direct { submit_as }
+import ./proposals
 
 fn as_planner(person: Str) -> Tx {
   saved_state.fake_tx(person, Moment.epoch(), Role.planner.rank)

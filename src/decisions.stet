@@ -2,44 +2,18 @@
 import error
 import server/saved_state { Tx }
 import ./access { acts_as, refuse_unless }
-import ./adjustment { Adjustment, Note }
-import ./forecast { out_of_range, refuse_if_begun }
+import ./adjustment { Adjustment, Note, act }
 import ./parts { revised_requests }
-import ./proposals { act, applied_adjustment, open_adjustment }
+import ./refusals {
+  applied_adjustment, live_adjustment, open_adjustment, out_of_range, refuse_if_begun,
+  refuse_if_duplicate, refuse_if_own,
+}
 import ./review { assess }
 import ./staffing { Assessment }
 import ./state {
   State, a_revision_keeps_the_past, has_frozen_rows, keeps_the_past, rulings_keep_their_cover,
 }
 import ./totals { has_same_terms, keeps_requests }
-
-pub fn refuse_if_own(adjustment: Adjustment, tx: Tx) {
-  if adjustment.is_by(tx.user_id) {
-    fail error.forbidden("nobody decides on their own adjustment", code: "own_adjustment")
-  }
-}
-
-// Returns an adjustment by someone else that is in the forecast, or may yet be.
-pub fn live_adjustment(state: State, tx: Tx, id: Str) -> Adjustment {
-  found = error.found(state.adjustments.get(id))
-  refuse_if_own(found, tx)
-  if not found.status.is_live() {
-    fail error.conflict("one of them is already {found.status}", code: "wrong_status")
-  }
-
-  found
-}
-
-pub fn refuse_if_duplicate(state: State, id: Str, adjustment: Adjustment) {
-  claim if succeeds { state.has_room_for(id, adjustment) }
-
-  if not state.unruled_duplicates(id, adjustment).is_empty() {
-    fail error.conflict(
-      "one with the same cause and period is applied, so it needs a ruling",
-      code: "duplicate",
-    )
-  }
-}
 
 // Fails unless this person may have it take the place of all that it replaces.
 fn check_sources(state: State, tx: Tx, adjustment: Adjustment) {

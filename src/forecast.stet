@@ -2,19 +2,10 @@
 import error
 import server/saved_state { Tx }
 import ./access { acts_as, refuse_unless }
-import ./erlang { Calls, max_calls }
-import ./period { Interval, Period }
+import ./erlang { Calls }
+import ./period { Period }
+import ./refusals { out_of_range, refuse_if_begun }
 import ./state { State }
-
-pub fn refuse_if_begun(state: State, from: Interval, now: Moment) {
-  if state.has_begun(from, now) {
-    fail error.conflict("the forecast can't change once its calls have begun", code: "frozen")
-  }
-}
-
-pub fn out_of_range() -> error.Error {
-  error.conflict("a half hour's forecast has to be 0 to {max_calls} calls", code: "out_of_range")
-}
 
 // Numbers that are unchanged are always accepted, so a whole week can be sent again on Wednesday.
 pub fn set_baseline(edit state: State, tx: Tx, period: Period, counts: [Calls]) {

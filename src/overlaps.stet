@@ -2,11 +2,9 @@
 import error
 import server/saved_state { Tx }
 import ./access { refuse_unless }
-import ./adjustment { Adjustment, Note, Terms }
-import ./decisions { live_adjustment }
-import ./forecast { refuse_if_begun }
+import ./adjustment { Adjustment, Note, Terms, act }
 import ./period { period_from }
-import ./proposals { act, refuse_if_over_quota }
+import ./refusals { live_adjustment, refuse_if_begun, refuse_if_over_quota }
 import ./spread { Change, Spread }
 import ./state { State }
 import ./totals { is_settled }

@@ -2,10 +2,10 @@
 import error
 import server/saved_state { Tx }
 import ./access { acts_as }
-import ./adjustment { Adjustment, Note, Terms }
-import ./forecast { refuse_if_begun }
+import ./adjustment { Adjustment, Note, Terms, act }
 import ./period { Interval, Period, period_from }
-import ./proposals { act, applied_adjustment, refuse_if_over_quota, spread_by_baseline }
+import ./proposals { spread_by_baseline }
+import ./refusals { applied_adjustment, refuse_if_begun, refuse_if_over_quota }
 import ./spread { Change, Spread }
 import ./state { State }
 

@@ -7,8 +7,8 @@ import server/verbs { Verbs }
 import /src/access { Author }
 import /src/adjustment { Act, Adjustment, Status }
 import /src/erlang { Calls, Service, agents_needed }
-import /src/forecast { refuse_if_begun }
 import /src/period { timestamp_of }
+import /src/refusals { refuse_if_begun, refuse_if_not_live }
 import /src/review { Step, assess, forecast_after, forecast_with_every_claim, period_of_step }
 import /src/state { State, database }
 import ./views { ActView, AssessmentView, act_view, assessment_view }
@@ -59,10 +59,7 @@ fn show(_: Author, request: Request, id: Str) -> Review {
 // Shows what applying it would do now, or canceling it if it's applied.
 fn review_of(state: State, id: Str, now: Moment) -> Review {
   found = error.found(state.adjustments.get(id))
-  if not found.status.is_live() {
-    fail error.conflict("it's already {found.status}", code: "wrong_status")
-  }
-
+  refuse_if_not_live(found)
   if found.status.is_open {
     refuse_if_begun(state, found.first_change(), now)
     if not state.has_live_sources(found) {

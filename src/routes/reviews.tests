@@ -1,7 +1,7 @@
 import random { Rng }
 import server/saved_state
 import server/scenarios { day, wait }
-import /src/adjustment { Correction }
+import /src/adjustment { Correction, act }
 import /src/corrections { correct }
 import /src/decisions
 import /src/direct { as_manager, is_applied, put_in_forecast }
@@ -137,7 +137,7 @@ fn can_both_apply(state: State, id: Str, other_id: Str, now: Moment, is_ruled: B
       is_this_pair = (covers(state, one, id) and covers(state, other, other_id))
         or (covers(state, one, other_id) and covers(state, other, id))
       if is_this_pair and not is_ruled { continue }
-      tried.rulings.put((one, other), proposals.act(as_manager(now), ""))
+      tried.rulings.put((one, other), act(as_manager(now), ""))
     }
   }
 
@@ -158,10 +158,10 @@ fn can_apply_in_order(state: State, id: Str, other_id: Str, now: Moment) -> Bool
 // One that would get `cause_corrected` is still waiting, since it can be corrected. This is as if
 // it had been, there and back, which leaves its causes as the review saw them.
 fn show_both_causes_corrected(edit state: State, id: Str, now: Moment) {
-  act = proposals.act(as_manager(now), "")
+  by_meg = act(as_manager(now), "")
   expect state.adjustments.update(id, row => {
-    row.corrections.push(Correction { old_cause: "bill-run", new_cause: "outage", act })
-    row.corrections.push(Correction { old_cause: "outage", new_cause: "bill-run", act })
+    row.corrections.push(Correction { old_cause: "bill-run", new_cause: "outage", act: by_meg })
+    row.corrections.push(Correction { old_cause: "outage", new_cause: "bill-run", act: by_meg })
   })
 }
 

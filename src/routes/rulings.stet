@@ -3,9 +3,8 @@ import json { Json }
 import server/http { Request, Response }
 import server/verbs { Verbs }
 import /src/access { Planner }
-import /src/adjustment { Note }
+import /src/adjustment { Note, act }
 import /src/overlaps { Merge, SourceIds }
-import /src/proposals { act }
 import /src/spread { Change }
 import /src/state { database }
 import ./views { act_view, adjustment_reply }
