@@ -2,7 +2,7 @@ import random { Rng }
 import ./access { Role }
 import ./decisions
 import ./direct { as_manager, put_in_forecast }
-import ./forecast { set_baseline }
+import ./baselines { set_baseline }
 import ./overlaps { Merge }
 import ./period { max_intervals, start_of }
 import ./proposals { Proposal }

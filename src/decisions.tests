@@ -6,7 +6,7 @@ import ./access { Role }
 import ./actuals
 import ./corrections { correct }
 import ./erlang { Calls, Service, agents_needed }
-import ./forecast
+import ./baselines
 import ./overlaps { Merge }
 import ./period { Period }
 import ./policy { Policy }
@@ -100,7 +100,7 @@ fn random_step(edit state: State, tx: Tx, edit rng: Rng, now: Int) {
     10..=12 =>
       overlaps.merge(edit state, tx, new_id, Merge { sources: [id, other_id], calls: asked })
     13 => cancel(edit state, tx, id, "")
-    14 => forecast.set_baseline(edit state, tx, Period { from, to: from + 1 }, [count])
+    14 => baselines.set_baseline(edit state, tx, Period { from, to: from + 1 }, [count])
     15 => actuals.report(edit state, tx, Period { from: past, to: past + 1 }, [count])
     16..=18 => {
       ids = state.adjustments.all_with_key(it => it.status, "applied").keys() + [id]

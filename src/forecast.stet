@@ -1,30 +1,53 @@
-// The baseline forecast, which planners load.
-import error
-import server/saved_state { Tx }
-import ./access { acts_as, refuse_unless }
-import ./erlang { Calls }
-import ./period { Period }
-import ./refusals { out_of_range, refuse_if_begun }
-import ./state { State }
+// The forecast, as it's added up from the baseline and the applied adjustments.
+part of state
 
-// Numbers that are unchanged are always accepted, so a whole week can be sent again on Wednesday.
-pub fn set_baseline(edit state: State, tx: Tx, period: Period, counts: [Calls]) {
-  require counts.size == period.size()
+// What their applied adjustments add to an interval. This reads every row, so it doesn't rest on an
+// index.
+pub spec fn State.added_at(self, whose: Whose, interval: Int) -> Int {
+  added(@adjustments.contents().entry_list(), whose, interval)
+}
 
-  refuse_unless(tx, :planner)
-  for offset, calls in counts {
-    interval = period.from + offset
-    earlier = state.baselines.get(interval)
-    if earlier == calls { continue }
-    refuse_if_begun(state, interval, tx.now)
-    if earlier is not none
-        and state.policy.is_late(interval, tx.now)
-        and not acts_as(tx, :manager) {
-      fail error.forbidden("it takes a manager to replace a baseline late", code: "manager_needed")
+// What they're scored on.
+pub spec fn State.part_at(self, author: Text, interval: Int) -> Int {
+  @added_at(:part(author, @adjustments.contents()), interval)
+}
+
+// They aren't scored on this interval, and the adjustments that name them leave it as it was.
+pub spec fn State.is_impartial(self, person: Text, interval: Int) -> Bool {
+  @part_at(person, interval) == 0 and @added_at(:author(person), interval) == 0
+}
+
+// An interval's forecast is its baseline, plus each applied adjustment's share exactly once.
+pub spec fn State.calls_at(self, interval: Interval) -> Int {
+  (@baselines.row(interval) else 0) + @added_at(:everyone, interval)
+}
+
+// The forecast isn't stored. It's always the baseline plus the adjustments that are applied. An
+// interval that has no baseline has no adjustments either, and is 0 here.
+pub fn State.forecast(self, period: Period) -> List<Int> {
+  claim result.size == period.size()
+  claim every offset, calls in result { calls == @calls_at(period.from + offset) }
+
+  var calls =
+    List.filled_by(period.size(), offset => Int(@baselines.get(period.from + offset) else 0))
+  applied = @applied_during(period)
+  spec var done = 0
+  for _, adjustment in applied {
+    invariant every offset, sum in calls {
+      sum
+        == (@baselines.row(period.from + offset) else 0)
+          + added(applied.entry_list()[..done], :everyone, period.from + offset)
     }
 
-    state.baselines.put(interval, calls)
+    adjustment.terms.spread.add_to(edit calls, period)
+    spec done += 1
   }
 
-  if not state.is_in_range(period) { fail out_of_range() }
+  calls
+}
+
+pub fn State.is_in_range(self, period: Period) -> Bool {
+  claim result == every interval in period.from..period.to { 0 <= @calls_at(interval) <= 100_000 }
+
+  @forecast(period).all(calls => Calls.of(calls) is not none)
 }

@@ -1,6 +1,6 @@
 import ./direct { submit_as }
 
-test "a person has at most 500 adjustments waiting, apart from those that have begun" {
+test "a person has at most 500 open adjustments, apart from those that have begun" {
   var state = State {}
   state.causes.put("bill-run", "")
   for interval in [1, 2] { state.baselines.put(interval, 100) }

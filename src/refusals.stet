@@ -4,10 +4,8 @@ import error
 import server/saved_state { Tx }
 import ./adjustment { Adjustment, Status }
 import ./erlang { max_calls }
-import ./period { Interval, current_interval }
-import ./state { State, max_submissions_per_day }
-
-const max_waiting_per_person = 500
+import ./period { Interval }
+import ./state { State, max_open_ahead_per_person, max_submissions_per_day }
 
 // Returns an adjustment that's still waiting for a decision.
 pub fn open_adjustment(state: State, id: Str) -> Adjustment {
@@ -74,10 +72,9 @@ pub fn refuse_if_duplicate(state: State, id: Str, adjustment: Adjustment) {
 }
 
 pub fn refuse_if_over_quota(state: State, tx: Tx) {
-  theirs = state.adjustments.all_by(it => it.open_by_submitter).under(tx.user_id)
-  if theirs.from((tx.user_id, current_interval(tx.now) + 1)).count() >= max_waiting_per_person {
+  if state.open_ahead(tx.user_id, tx.now) >= max_open_ahead_per_person {
     fail error.conflict(
-      "you already have {max_waiting_per_person} adjustments waiting",
+      "you already have {max_open_ahead_per_person} adjustments waiting",
       code: "too_many",
     )
   }

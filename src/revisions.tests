@@ -22,7 +22,7 @@ fn ask_to_end(edit state: State, now: Interval, from: Interval) -> Text {
   id
 }
 
-test "a revision is one of a person's 500 that are waiting, until its changes begin" {
+test "a revision is one of a person's 500 that are open, until its changes begin" {
   var state = state_with([5, 5, 5])
   for _ in 0..500 { _ = ask_to_end(edit state, now: 0, from: 1) }
   expect ask_to_end(edit state, now: 0, from: 2) fails error.Error { code: "too_many", .. }

@@ -6,7 +6,7 @@ import server/verbs { Verbs }
 import /src/access { Author, Planner }
 import /src/actuals
 import /src/erlang { Calls, agents_needed }
-import /src/forecast
+import /src/baselines
 import /src/period { Interval, Period, period_between, period_of, timestamp_of }
 import /src/state { State, database }
 
@@ -23,7 +23,7 @@ data Counts is Json { from: Timestamp, calls: List<Calls> }
 fn set_baseline(planner: Planner, request: Request, counts: Counts) -> Response {
   period = period_of(counts.from, counts.calls.size)
   database.write(request, planner.caller, (state, tx) => {
-    forecast.set_baseline(edit state, tx, period, counts.calls)
+    baselines.set_baseline(edit state, tx, period, counts.calls)
     http.empty(204)
   })
 }
