@@ -3,7 +3,7 @@ import ./access { Role }
 import ./decisions
 import ./direct { as_manager, put_in_forecast }
 import ./baselines { set_baseline }
-import ./overlaps { Merge }
+import ./merges { Merge }
 import ./period { max_intervals, start_of }
 import ./proposals { Proposal }
 import ./rescoring { rescore_all }
@@ -48,7 +48,7 @@ fn random_change(edit state: State, edit rng: Rng) {
     3..=6 => {
       together = [id, other_id].sum(it => state.adjustments.get(it)?.terms.spread.total else 0)
       merge = Merge { sources: [id, other_id], calls: together / (1 + rng.below(3)) }
-      overlaps.merge(edit state, tx, "{size}", merge)
+      merges.merge(edit state, tx, "{size}", merge)
       put_in_forecast(edit state, "{size}", tx.now)
     }
     7..=8 => put_in_forecast(edit state, id, tx.now)

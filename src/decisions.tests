@@ -7,11 +7,12 @@ import ./actuals
 import ./corrections { correct }
 import ./erlang { Calls, Service, agents_needed }
 import ./baselines
-import ./overlaps { Merge }
+import ./merges { Merge }
 import ./period { Period }
 import ./policy { Policy }
 import ./proposals { Proposal }
 import ./revisions { Revision, revise }
+import ./rulings { rule_distinct }
 import ./scoring { Record }
 
 const people: List<Text> = ["ann", "bo", "pat", "meg"]
@@ -96,9 +97,8 @@ fn random_step(edit state: State, tx: Tx, edit rng: Rng, now: Int) {
     }
     3..=5 => approve(edit state, tx, id, "")
     6..=8 => if acts_as(tx, :manager) { sign(edit state, tx, id, "") }
-    9 => overlaps.rule_distinct(edit state, tx, id, other_id, "")
-    10..=12 =>
-      overlaps.merge(edit state, tx, new_id, Merge { sources: [id, other_id], calls: asked })
+    9 => rule_distinct(edit state, tx, id, other_id, "")
+    10..=12 => merges.merge(edit state, tx, new_id, Merge { sources: [id, other_id], calls: asked })
     13 => cancel(edit state, tx, id, "")
     14 => baselines.set_baseline(edit state, tx, Period { from, to: from + 1 }, [count])
     15 => actuals.report(edit state, tx, Period { from: past, to: past + 1 }, [count])

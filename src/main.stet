@@ -16,6 +16,7 @@ import ./routes/adjustments
 import ./routes/causes
 import ./routes/corrections
 import ./routes/forecasts
+import ./routes/merges
 import ./routes/policies
 import ./routes/records
 import ./routes/reviews
@@ -36,6 +37,7 @@ fn add_routes(edit router: http.Router<Text>) {
     adjustments.add_routes(edit group)
     corrections.add_routes(edit group)
     forecasts.add_routes(edit group)
+    merges.add_routes(edit group)
     reviews.add_routes(edit group)
     revisions.add_routes(edit group)
     rulings.add_routes(edit group)

@@ -5,10 +5,11 @@ import /src/adjustment { Correction, act }
 import /src/corrections { correct }
 import /src/decisions
 import /src/direct { as_manager, is_applied, put_in_forecast }
-import /src/overlaps as planning { Merge }
+import /src/merges { Merge }
 import /src/period { Period, start_of }
 import /src/proposals { Proposal }
 import /src/revisions { Revision, revise }
+import /src/rulings { rule_distinct }
 import /src/scene {
   column, decide, last_half_hour, merging, month_ends, outcome, propose, propose_month, rule_on,
   with_center,
@@ -179,9 +180,9 @@ fn random_change(edit state: State, edit rng: Rng, now: Moment) {
   tx = as_manager(now)
   match rng.below(21) {
     0..=2 => proposals.submit(edit state, saved_state.fake_tx("ann", now), "{size}", proposal)
-    3..=6 => planning.merge(edit state, tx, "{size}", Merge { sources: [id, other_id], calls: 5 })
+    3..=6 => merges.merge(edit state, tx, "{size}", Merge { sources: [id, other_id], calls: 5 })
     7..=8 => put_in_forecast(edit state, id, now)
-    9 => planning.rule_distinct(edit state, tx, id, other_id, "")
+    9 => rule_distinct(edit state, tx, id, other_id, "")
     10 => proposals.reject(edit state, tx, id, "")
     11 => decisions.cancel(edit state, tx, id, "")
     12..=13 => put_in_forecast(edit state, "{size - 1}", now)

@@ -1,29 +1,12 @@
-// What a planner can do about adjustments that overlap.
+// Proposing one adjustment in place of several that overlap. decisions.stet applies it.
 import error
 import server/saved_state { Tx }
-import ./access { refuse_unless }
 import ./adjustment { Adjustment, Note, Terms, act }
 import ./period { period_from }
 import ./refusals { live_adjustment, refuse_if_begun, refuse_if_over_quota }
 import ./spread { Change, Spread }
 import ./state { State }
 import ./totals { is_settled }
-
-// Records that two adjustments with the same cause and period are about different calls, so that
-// both may be applied. Each still needs its approval.
-pub fn rule_distinct(edit state: State, tx: Tx, id: Str, other_id: Str, reason: Note) {
-  refuse_unless(tx, :planner)
-  (one, other) = (live_adjustment(state, tx, id), live_adjustment(state, tx, other_id))
-  if id == other_id or not one.duplicates(other) {
-    fail error.conflict("it takes two with the same cause and period", code: "not_duplicates")
-  }
-
-  if state.ruling_among(state.rulings_for(id), other_id) is not none {
-    fail error.conflict("there's already a ruling on those two", code: "already_ruled")
-  }
-
-  state.rulings.insert((id, other_id), act(tx, reason))
-}
 
 pub type SourceIds = List<Text> where 2 <= it.size <= 20, "has to have 2 to 20 ids"
 
