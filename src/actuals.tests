@@ -95,7 +95,7 @@ fn count_at(state: State, interval: Int) -> Int {
 fn standing_requests(state: State, author: Str, interval: Int) -> Map<Text, Int> {
   var requests = Map<Text, Int>()
   for index in 0..state.adjustments.size() {
-    terms = state.source_of_merge("{index}").terms
+    terms = state.known_adjustment("{index}").terms
     (share, earlier) = (terms.spread.share_at(interval), terms.replaces.sum(id => requests[id]))
     requests["{index}"] = match terms.changes_from {
       some(from) if interval < from => earlier
@@ -105,13 +105,13 @@ fn standing_requests(state: State, author: Str, interval: Int) -> Map<Text, Int>
     }
   }
 
-  requests.filter((id, _) => state.source_of_merge(id).status is :applied)
+  requests.filter((id, _) => state.known_adjustment(id).status is :applied)
 }
 
 fn plain_part(state: State, author: Str, interval: Int) -> Int {
   var part = 0
   for id, asked in standing_requests(state, author, interval) {
-    share = state.source_of_merge(id).terms.spread.share_at(interval)
+    share = state.known_adjustment(id).terms.spread.share_at(interval)
     part += asked.clamp(-share.abs(), share.abs())
   }
 

@@ -41,6 +41,8 @@ pub fn Terms.matches_apart_from_causes(self, other: Terms) -> Bool {
 // A planner's change of a cause that was picked by mistake.
 pub data Correction { old_cause: Text, new_cause: Text, act: Act }
 
+// An open one hasn't been applied or dropped. It's also waiting only while it could still be
+// applied, as `State.is_waiting` says.
 pub table Status   | is_open: Bool {
   pending          | true
   awaiting_manager | true
@@ -54,6 +56,10 @@ pub table Status   | is_open: Bool {
 
 // Whether it's in the forecast, or may yet be.
 pub fn Status.is_live(self) -> Bool { @is_open or self is :applied }
+
+// No store could hold a longer chain of merges. It gives an end to following them back, both in the
+// code and in claims.
+pub const max_merge_depth = 1 << 48
 
 // By author, a number of calls for each of a period's intervals.
 pub type ByAuthor = Map<Text, List<Int>>

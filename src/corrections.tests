@@ -22,7 +22,7 @@ test "it has to be pending, awaiting a manager or applied" {
   expect state.adjustments.update("0", row => { row.status = status })
   if status is :pending | :awaiting_manager | :applied {
     correct(edit state, tx, "0", "bill-run", "outage", "")
-    expect state.source_of_merge("0").status == status
+    expect state.known_adjustment("0").status == status
   } else {
     expect correct(edit state, tx, "0", "bill-run", "outage", "") fails error.Error {
       code: "wrong_status",
@@ -66,5 +66,5 @@ test "one that an earlier version gave more than ten keeps them, and gets no mor
     ..,
   }
 
-  expect state.source_of_merge("0").corrections.size == 12
+  expect state.known_adjustment("0").corrections.size == 12
 }

@@ -27,7 +27,7 @@ fn submitted(state: State, adjustment: Adjustment, person: Str, interval: Int) -
   }
 
   earlier = adjustment.terms.replaces.sum(id => {
-    submitted(state, state.source_of_merge(id), person, interval)
+    submitted(state, state.known_adjustment(id), person, interval)
   })
 
   if interval < (adjustment.terms.changes_from else return earlier) { return earlier }
@@ -174,7 +174,7 @@ fn expect_explained_causes(state: State, first_causes: Map<Text, List<Text>>) {
 // Each cause of what has been replaced is in what replaced it, or was corrected there.
 fn expect_no_cause_lost(state: State) {
   for replaced in state.adjustments.all().values() {
-    heir = state.source_of_merge(replaced.merged_into else replaced.revised_into else continue)
+    heir = state.known_adjustment(replaced.merged_into else replaced.revised_into else continue)
     known = Set.of(heir.terms.causes + heir.corrections.map(correction => correction.old_cause))
     expect known.has_all(Set.of(replaced.terms.causes))
   }
@@ -184,7 +184,7 @@ fn expect_no_cause_lost(state: State) {
 fn expect_no_way_cleared(before: State, after: State, person: Str, now: Int) {
   rows = before.adjustments.all().to_map()
   for id, was in rows {
-    lost = was.terms.causes.filter(cause => not after.source_of_merge(id).terms.causes.has(cause))
+    lost = was.terms.causes.filter(cause => not after.known_adjustment(id).terms.causes.has(cause))
     for cause in lost {
       for theirs in rows.values() {
         if not theirs.is_by(person) or not theirs.terms.causes.has(cause) { continue }
@@ -201,7 +201,7 @@ fn expect_no_way_cleared(before: State, after: State, person: Str, now: Int) {
 
 // Its own id, and those of all that it was revised from.
 fn lineage(state: State, id: Str) -> List<Text> {
-  row = state.source_of_merge(id)
+  row = state.known_adjustment(id)
   if row.is_revision() { lineage(state, row.terms.replaces[0]) + [id] } else { [id] }
 }
 

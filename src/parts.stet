@@ -1,11 +1,10 @@
 // Each author's part in the forecast, which is what they're scored on.
-import ./adjustment { Adjustment, ByAuthor, Terms }
+import ./adjustment { Adjustment, ByAuthor, Terms, max_merge_depth }
 import ./period { Period }
 import ./spread { Spread }
 import ./state { State }
 import ./totals {
-  added, asked, asked_after, asked_directly, asked_in, calls_of, has_true_requests, max_merge_depth,
-  smaller_in_size,
+  added, asked, asked_after, asked_directly, asked_in, calls_of, has_true_requests, smaller_in_size,
 }
 
 spec fn fits(calls: ByAuthor, period: Period) -> Bool {
@@ -75,11 +74,11 @@ fn add_parts(edit parts: ByAuthor, spread: Spread, requests: ByAuthor, period: P
     }
 
     edit theirs = parts.get_or_insert_by(author, () => List.filled(period.size(), 0))
-    add_smaller(edit theirs, spread, requested, period)
+    add_part_of_one_author(edit theirs, spread, requested, period)
   }
 }
 
-fn add_smaller(edit part: List<Int>, spread: Spread, requested: [Int], period: Period) {
+fn add_part_of_one_author(edit part: List<Int>, spread: Spread, requested: [Int], period: Period) {
   require part.size == period.size(), requested.size == period.size()
   claim part.size == period.size()
   claim every offset, sum in part {
@@ -147,7 +146,12 @@ fn asked_by_author(state: State, row: Adjustment, period: Period) -> ByAuthor {
 
   spec rows = state.adjustments.contents()
   var requests = ByAuthor(), ids = List<Text>(), depth = max_merge_depth
-  if row.is_merge() { ids = row.terms.replaces } else { add_direct(edit requests, row, period) }
+  if row.is_merge() {
+    ids = row.terms.replaces
+  } else {
+    add_requests_of_non_merge(edit requests, row, period)
+  }
+
   while depth > 0 and not ids.is_empty() {
     invariant every person: Text {
       every offset in 0..period.size() {
@@ -194,18 +198,19 @@ fn add_generation(
       }
     }
 
-    row = state.source_of_merge(id)
+    row = state.known_adjustment(id)
     if row.is_merge() {
       sources.extend(row.terms.replaces)
     } else {
-      add_direct(edit requests, row, period)
+      add_requests_of_non_merge(edit requests, row, period)
     }
   }
 
   sources
 }
 
-fn add_direct(edit requests: ByAuthor, row: Adjustment, period: Period) {
+// A revision has saved what each author asked for. In a submission, that's its shares.
+fn add_requests_of_non_merge(edit requests: ByAuthor, row: Adjustment, period: Period) {
   proved require fits(requests, period)
   claim fits(requests, period)
   claim every person: Text {
@@ -216,7 +221,10 @@ fn add_direct(edit requests: ByAuthor, row: Adjustment, period: Period) {
     }
   }
 
-  if not row.is_revision() { return add_for_authors(edit requests, row.terms, period) }
+  if not row.is_revision() {
+    return add_requests_of_submission(edit requests, row.terms, period)
+  }
+
   from = row.period().from
   for author, requested in row.requests {
     invariant fits(requests, period)
@@ -233,12 +241,12 @@ fn add_direct(edit requests: ByAuthor, row: Adjustment, period: Period) {
     }
 
     edit theirs = requests.get_or_insert_by(author, () => List.filled(period.size(), 0))
-    add_from(edit theirs, requested, from - period.from)
+    add_shifted(edit theirs, requested, from - period.from)
   }
 }
 
 // Adds `calls` to the sums from index `start` on, leaving out any that fall outside them.
-fn add_from(edit sums: List<Int>, calls: [Int], start: Int) {
+fn add_shifted(edit sums: List<Int>, calls: [Int], start: Int) {
   claim sums.size == (old sums).size
   claim every index, sum in sums {
     sum
@@ -250,7 +258,7 @@ fn add_from(edit sums: List<Int>, calls: [Int], start: Int) {
   }
 }
 
-fn add_for_authors(edit requests: ByAuthor, terms: Terms, period: Period) {
+fn add_requests_of_submission(edit requests: ByAuthor, terms: Terms, period: Period) {
   proved require fits(requests, period)
   claim fits(requests, period)
   claim every person: Text {

@@ -7,7 +7,8 @@ import ./erlang { max_calls }
 import ./period { Interval }
 import ./state { State, max_open_ahead_per_person, max_submissions_per_day }
 
-// Returns an adjustment that's still waiting for a decision.
+// Returns an adjustment that's pending or awaiting a manager. It may no longer be waiting, but it
+// can still be withdrawn or rejected.
 pub fn open_adjustment(state: State, id: Str) -> Adjustment {
   found = error.found(state.adjustments.get(id))
   if not found.status.is_open { fail already(found.status) }

@@ -30,7 +30,7 @@ pub fn period_of_step(state: State, adjustment: Adjustment, step: Step) -> Perio
 
   period = adjustment.period()
   (:apply, some(original_id)) = (step, adjustment.terms.original_id()) else return period
-  Period { ..period, to: max(period.to, state.source_of_merge(original_id).period().to) }
+  Period { ..period, to: max(period.to, state.known_adjustment(original_id).period().to) }
 }
 
 // A step is late if this interval is too soon.
@@ -60,7 +60,7 @@ pub fn forecast_after(state: State, adjustment: Adjustment, step: Step) -> List<
               - added_by_ids(state, adjustment.terms.replaces[..done], interval)
         }
 
-        source = state.source_of_merge(source_id)
+        source = state.known_adjustment(source_id)
         if source.status is :applied { source.terms.spread.add_to(edit calls, period, sign: -1) }
       }
     }
@@ -70,9 +70,9 @@ pub fn forecast_after(state: State, adjustment: Adjustment, step: Step) -> List<
   calls
 }
 
-// The forecast if all that the authors are still asking for were applied. A merge or a revision is
+// The forecast if every waiting adjustment were applied. A merge or a revision is
 // left out until it's applied, since what it replaces has the same calls.
-pub fn forecast_with_every_claim(state: State, period: Period, now: Moment) -> List<Int> {
+pub fn combined_forecast(state: State, period: Period, now: Moment) -> List<Int> {
   var calls = state.forecast(period)
   for _, waiting in state.waiting_during(period, now) {
     if waiting.is_replacement() { continue }
@@ -124,7 +124,7 @@ pub fn assess(state: State, adjustment: Adjustment, step: Step, now: Moment) -> 
 // A replacement is assessed only while its sources are live, so a signed one is in the forecast.
 fn undoes_signature(state: State, adjustment: Adjustment, step: Step) -> Bool {
   match step {
-    :apply => adjustment.terms.replaces.any(id => state.source_of_merge(id).signature is not none)
+    :apply => adjustment.terms.replaces.any(id => state.known_adjustment(id).signature is not none)
     :cancel => adjustment.signature is not none
   }
 }

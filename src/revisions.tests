@@ -53,7 +53,7 @@ test "a planner's cut leaves each share between 0 and the old one" (
     return
   }
 
-  for interval, share in state.source_of_merge("1").terms.spread.shares {
+  for interval, share in state.known_adjustment("1").terms.spread.shares {
     expect min(shares[interval], 0) <= share <= max(shares[interval], 0)
   }
 }

@@ -16,7 +16,7 @@ import ./totals {
   keeps_terms, parts_agree, totals_agree, two_rows_change,
 }
 
-// A cause has one spelling, so that two claims about it can't pass as different.
+// A cause has one spelling, so that two adjustments for it can't pass as different.
 pub type CauseName = Text
   where 1 <= it.size <= 64 and it.bytes.all(byte => byte is 'a'..='z' | '0'..='9' | '-'),
     "must be 1 to 64 lower-case letters, digits and hyphens"
@@ -104,8 +104,10 @@ pub fn State.baseline_under_adjustment(self, interval: Interval) -> Calls {
   @baselines.get(interval) else panic("an adjustment needs a baseline, and none is ever removed")
 }
 
-pub fn State.source_of_merge(self, id: Str) -> Adjustment {
-  @adjustments.get(id) else panic("a merge names adjustments that exist, and none is ever removed")
+// This is for an id that stored data names. One from a request may be unknown, so that takes `get`.
+pub fn State.known_adjustment(self, id: Str) -> Adjustment {
+  @adjustments.get(id)
+    else panic("only an adjustment that exists is named, and none is ever removed")
 }
 
 pub fn State.record_of(self, author: Str) -> Record { @records.get(author) else Record {} }

@@ -111,7 +111,7 @@ fn correction_to(new_cause: Str, person: Str = "pat") -> Correction {
 }
 
 fn correct(edit state: State, id: Str, correction: Correction) {
-  state.adjustments.put(id, state.source_of_merge(id).corrected(correction))
+  state.adjustments.put(id, state.known_adjustment(id).corrected(correction))
 }
 
 test "a correction is another planner's, in their own name" {

@@ -1,5 +1,5 @@
 // What claims mean by the calls that adjustments add to an interval. None of this runs.
-import ./adjustment { Adjustment, ByAuthor, Terms }
+import ./adjustment { Adjustment, ByAuthor, Terms, max_merge_depth }
 
 pub type Rows = SpecMap<Text, Adjustment>
 
@@ -25,9 +25,6 @@ pub spec fn smaller_in_size(one: Int, other: Int) -> Int {
   if one < 0 < other or other < 0 < one { return 0 }
   if other.abs() < one.abs() { other } else { one }
 }
-
-// No store could hold a longer chain of merges. This only gives `asked` an end.
-pub const max_merge_depth = 1 << 48
 
 pub spec fn calls_of(calls: ByAuthor, author: Text, offset: Int) -> Int {
   if calls.get(author) is some(theirs) and 0 <= offset < theirs.size { theirs[offset] } else { 0 }

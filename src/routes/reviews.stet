@@ -9,7 +9,7 @@ import /src/adjustment { Act, Adjustment, Status }
 import /src/erlang { Calls, Service, agents_needed }
 import /src/period { timestamp_of }
 import /src/refusals { refuse_if_begun, refuse_if_not_live }
-import /src/review { Step, assess, forecast_after, forecast_with_every_claim, period_of_step }
+import /src/review { Step, assess, combined_forecast, forecast_after, period_of_step }
 import /src/state { State, database }
 import ./views { ActView, AssessmentView, act_view, assessment_view }
 
@@ -114,7 +114,7 @@ fn intervals(
 ) -> List<IntervalReview> {
   (period, service) = (period_of_step(state, adjustment, step), state.policy.service)
   (before, after) = (state.forecast(period), forecast_after(state, adjustment, step))
-  combined = forecast_with_every_claim(state, period, now)
+  combined = combined_forecast(state, period, now)
   List.filled_by(period.size(), offset => IntervalReview {
     start: timestamp_of(period.from + offset),
     share: adjustment.terms.spread.share_at(period.from + offset),

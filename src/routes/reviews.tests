@@ -125,7 +125,7 @@ test "two merges of the same calls need no ruling, and the one that loses isn't 
 // The rest checks each review against what really happens when a manager tries to apply things.
 
 fn covers(state: State, named: Str, id: Str) -> Bool {
-  row = state.source_of_merge(id)
+  row = state.known_adjustment(id)
   named == id or (row.is_revision() and covers(state, named, row.terms.replaces[0]))
 }
 
