@@ -70,8 +70,8 @@ pub fn forecast_after(state: State, adjustment: Adjustment, step: Step) -> List<
   calls
 }
 
-// The forecast if every waiting adjustment were applied. A merge or a revision is
-// left out until it's applied, since what it replaces has the same calls.
+// The forecast if every waiting adjustment were applied. A merge or a revision is left out until
+// it's applied, since what it replaces has the same calls.
 pub fn combined_forecast(state: State, period: Period, now: Moment) -> List<Int> {
   var calls = state.forecast(period)
   for _, waiting in state.waiting_during(period, now) {
