@@ -91,8 +91,9 @@
 - Its `corrections` are shown oldest first, each with `old`, `new`, `by`, `at` and `note`.
 - A correction gets the first of these that applies:
   - 400, if `old` or `new` couldn't be a cause's name, and then 404 for an unknown id
-  - 403 `own_adjustment`, if it would break rule 8, even where the two have a ruling. That doesn't stop
-    a planner who corrects first and submits afterward
+  - 403 `own_adjustment`, if the planner is an author of it, or of another that's applied or waiting,
+    shares a half hour with it and has the cause `old`, ruled on or not. That doesn't stop a planner who
+    corrects first and submits afterward
   - 409 `wrong_status`, unless it's open or applied
   - 409 `unknown_cause`, if `new` isn't on the planners' list
   - 409 `bad_correction`, if `old` isn't one of its causes, or is the same as `new`
